@@ -1,0 +1,2 @@
+# Orbit Element Lines
+Reads and writes two-line satellite orbit records, for a program in C++.
