@@ -1,0 +1,34 @@
+// Published lines, and helpers that the other tests share.
+
+import ./columns { Line }
+
+pub const iss_1 = "1 25544U 98067A   08264.51782528 -.00002182  00000-0 -11606-4 0  2927"
+pub const iss_2 = "2 25544  51.6416 247.4627 0006703 130.5360 325.0288 15.72125391563537"
+pub const vanguard_1 = "1 00005U 58002B   00179.78495062  .00000023  00000-0  28098-4 0  4753"
+pub const vanguard_2 = "2 00005  34.2682 348.7242 1859667 331.7664  19.3264 10.82419157413667"
+
+// This has no designator and no ephemeris type.
+pub const report_1 = "1 11801U          80230.29629788  .01431103  00000-0  14311-1      13"
+pub const report_2 = "2 11801  46.7916 230.4354 7318036  47.4722  10.4117  2.28537848    13"
+
+// This has a space inside its epoch, and no second derivative.
+pub const noaa_1 = "1 11416U          86 50.28438588 0.00000140           67960-4 0  5293"
+pub const noaa_2 = "2 11416  98.5105  69.3305 0012788  63.2828 296.9658 14.24899292346978"
+
+pub const published = [iss_1, iss_2, vanguard_1, vanguard_2, report_1, report_2, noaa_1, noaa_2]
+
+pub fn line_of(text: Str) -> Line {
+  require text.size == 69
+
+  var line: Line = [' '; 69]
+  line.copy_from(text.bytes)
+  line
+}
+
+// Overwrites part of a line, from a column that's counted from 1, and mends its checksum.
+pub fn edited(text: Str, column: Int, part: Str) -> Text {
+  var line = line_of(text)
+  line[column - 1..column - 1 + part.size].copy_from(part.bytes)
+  line[68] = columns.checksum(line)
+  Text.from_latin1(line)
+}
