@@ -32,3 +32,5 @@ pub fn edited(text: Str, column: Int, part: Str) -> Text {
   line[68] = columns.checksum(line)
   Text.from_latin1(line)
 }
+
+pub fn collapsed(text: Str) -> Text { text.words().list().join(" ") }
