@@ -1,0 +1,47 @@
+import ./samples { collapsed, edited, iss_1, iss_2, line_of, noaa_1 }
+
+test "an intact line is taken as it stands" {
+  line = each(samples.published)
+  expect restore(line).line == line_of(line)
+}
+
+test "a collapsed line is restored" {
+  line = each(samples.published.filter(text => text != noaa_1))
+  expect restore(collapsed(line)) == restore(line)
+}
+
+test "a line of the right width whose fields have slipped is restored" {
+  slipped = iss_1.replace("A   0", "A  0").replace("0  2927", "0   2927")
+  expect slipped.size == 69
+  expect restore(slipped).line == line_of(iss_1)
+}
+
+test "two sets of values are refused, and both are offered" {
+  other = edited(noaa_1, 45, " 67960-4         ")
+  expect restore(collapsed(noaa_1)) fails :ambiguous([a, b])
+    and a == line_of(other)
+    and b == line_of(noaa_1)
+}
+
+test "several layouts with the same values are accepted" {
+  line = each(edited(noaa_1, 54, " 00000-0"), edited(iss_1, 10, "86 17  A"))
+  expect layouts.candidates(collapsed(line)).size == 2
+  expect restore(collapsed(line)).values == restore(line).values
+}
+
+test "a changed digit is refused and not mended" {
+  original = each(iss_1, iss_2)
+  at = each(1..69)
+  if original[at] is '0'..='9' {
+    var line = line_of(original)
+    line[at] = '0' + (line[at] - '0' + u8(each(1..10))) % 10
+    expect restore(line) fails :bad_checksum
+    expect restore(collapsed(Text.from_latin1(line))) fails :bad_checksum
+  }
+}
+
+test "a refusal names the field at fault" {
+  expect restore(collapsed(edited(iss_2, 9, "181"))) fails :out_of_range(:inclination)
+  expect restore(iss_2.replace("51.6416", "51,6416")) fails :malformed(:inclination)
+  expect restore("") fails :malformed(:line_number)
+}
