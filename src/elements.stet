@@ -123,3 +123,6 @@ pub data SecondLine {
   mean_motion: MeanMotion,
   revolution_number: RevolutionNumber,
 }
+
+// One orbit.
+pub data Elements { first: FirstLine, second: SecondLine } where first.satellite == second.satellite

@@ -4,15 +4,7 @@ import ./columns { Line }
 import ./decode { Values }
 import ./elements { Field }
 import ./layouts
-
-// Why a line wasn't used.
-pub type Problem =
-  // No spacing fits. This is the field where the best attempt stopped.
-  | malformed(Field)
-  | bad_checksum
-  | out_of_range(Field)
-  // More than one set of values fits. This has a line for each, for a person to choose from.
-  | ambiguous(List<Line>)
+import ./problem { Problem }
 
 pub data Restored { line: Line, values: Values }
 

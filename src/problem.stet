@@ -1,0 +1,32 @@
+// Why an element line wasn't used.
+
+import ./columns { Line }
+import ./elements { Field }
+
+pub type Problem =
+  // No spacing fits. This is the field where the best attempt stopped.
+  | malformed(Field)
+  | bad_checksum
+  | out_of_range(Field)
+  // More than one set of values fits. This has a line for each, for a person to choose from.
+  | ambiguous(List<Line>)
+  // The line is sound, but there's no line of the other kind for its satellite.
+  | no_partner
+  // The line is sound, but the order of its satellite's lines doesn't show which is its partner.
+  | unclear_partner
+  // The line is sound, but its partner, which has this line number, was refused.
+  | partner_refused(Size)
+
+pub Problem is Shown {
+  fn text(self) -> Text {
+    match self {
+      :malformed(field) => "no spacing fits, because of the text at {field.key}"
+      :bad_checksum => "the checksum is wrong"
+      :out_of_range(field) => "{field.key} is out of range"
+      :ambiguous(lines) => "{lines.size} different sets of values fit"
+      :no_partner => "its satellite's other line is missing"
+      :unclear_partner => "it isn't clear which of its satellite's lines it goes with"
+      :partner_refused(line_number) => "its partner on line {line_number} was refused"
+    }
+  }
+}

@@ -1,0 +1,87 @@
+// Reads all the records in a message.
+
+import ./columns { Line }
+import ./elements { Elements }
+import ./email { Found }
+import ./pairing { Label, Partner }
+import ./problem { Problem }
+import ./restore { Restored }
+
+// Where one of a record's lines came from. Lines are counted from 1.
+pub data Source { line_number: Size, restored: Line, was_respaced: Bool }
+
+pub data Record { elements: Elements, first: Source, second: Source }
+pub data Refusal { line_number: Size, problem: Problem }
+
+// Each element line is in one record or one refusal. Both lists are in the order of the message,
+// where a record counts as being at its line 1.
+pub data Reading { records: List<Record>, refusals: List<Refusal> }
+
+type Outcome = sound(Restored) | refused(Problem)
+type Examined { found: Found, outcome: Outcome }
+
+pub fn read(message: [u8]) -> Reading {
+  var lines = List<Examined>()
+  for found in take email.element_lines(message) { lines.push(examine(found)) }
+
+  partners = pairing.partners(lines.map(line => line.label()))
+  var reading = Reading { records: [], refusals: [] }
+  for index, line in lines {
+    if refusal_reason(line, partners[index], lines) is some(problem) {
+      reading.refusals.push(Refusal { line_number: line.found.line_number, problem })
+    } else if partners[index] is :at(other) and record_of(line, lines[other]) is some(record) {
+      reading.records.push(record)
+    }
+  }
+
+  reading
+}
+
+fn examine(take found: Found) -> Examined {
+  outcome = Outcome.sound(restore.restore(found.text)) catch problem { :refused(problem) }
+  Examined { found, outcome }
+}
+
+fn Examined.label(self) -> Label {
+  match @outcome {
+    :sound(Restored { values: :first(values), .. }) => Label {
+      kind: :first,
+      satellite: values.satellite,
+    }
+    :sound(Restored { values: :second(values), .. }) => Label {
+      kind: :second,
+      satellite: values.satellite,
+    }
+    :refused(_) => Label { kind: @found.kind, satellite: @found.satellite() }
+  }
+}
+
+fn refusal_reason(line: Examined, partner: Partner, lines: [Examined]) -> Problem? {
+  if line.outcome is :refused(problem) { return problem }
+
+  match partner {
+    :missing => :no_partner
+    :unclear => :unclear_partner
+    :at(other) if lines[other].outcome is :refused(_) =>
+      :partner_refused(lines[other].found.line_number)
+    :at(_) => none
+  }
+}
+
+// Returns none if the partners are the other way round, so that each pair gives one record.
+fn record_of(first: Examined, second: Examined) -> Record? {
+  :sound(Restored { line: first_line, values: :first(first_values) }) =
+    first.outcome else return none
+  :sound(Restored { line: second_line, values: :second(second_values) }) =
+    second.outcome else return none
+
+  Record {
+    elements: Elements { first: first_values, second: second_values },
+    first: source(first.found, first_line),
+    second: source(second.found, second_line),
+  }
+}
+
+fn source(found: Found, restored: Line) -> Source {
+  Source { line_number: found.line_number, restored, was_respaced: found.text != restored[..] }
+}

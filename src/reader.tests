@@ -1,0 +1,88 @@
+import ./samples {
+  collapsed, edited, iss_1, iss_2, line_of, noaa_1, noaa_2, vanguard_1, vanguard_2,
+}
+
+fn pairs(reading: Reading) -> List<(Int, Int)> {
+  reading.records.map(record => (Int(record.first.line_number), Int(record.second.line_number)))
+}
+
+fn reasons(reading: Reading) -> List<Text> {
+  reading.refusals.map(refusal => "{refusal.line_number}: {refusal.problem}")
+}
+
+test "an email's separated and collapsed lines become records" {
+  reading = read("""
+    Here are today's orbits.
+    > {collapsed(iss_1)}
+    > {vanguard_1}
+
+    and the rest:
+    {collapsed(vanguard_2)}
+    {iss_2}
+    """)
+
+  expect pairs(reading) == [(2, 7), (3, 6)]
+  expect reading.refusals.is_empty()
+
+  iss = reading.records[0]
+  expect iss.first == Source { line_number: 2, restored: line_of(iss_1), was_respaced: true }
+  expect iss.second == Source { line_number: 7, restored: line_of(iss_2), was_respaced: false }
+  expect iss.elements.first.epoch.day == 264.51782528
+  expect iss.elements.second.inclination == 51.6416
+}
+
+test "neighbors that name different satellites aren't a pair" {
+  reading = read("{iss_1}\n{vanguard_2}")
+  expect reading.records.is_empty()
+  expect reading.refusals == [1, 2].map(n => Refusal { line_number: n, problem: :no_partner })
+}
+
+test "a satellite is the same however its number is padded" {
+  expect pairs(read("{collapsed(edited(vanguard_1, 3, "    5"))}\n{vanguard_2}")) == [(1, 2)]
+}
+
+test "a refused line takes only its partner with it" {
+  reading = read([collapsed(noaa_1), noaa_2, iss_1, iss_2].join("\n"))
+  expect pairs(reading) == [(3, 4)]
+  expect reasons(reading)
+    == ["1: 2 different sets of values fit", "2: its partner on line 1 was refused"]
+}
+
+test "a damaged line keeps its place, so two records aren't spliced across it" {
+  reading = read([iss_1, iss_2.replace("51.6", "51.7"), iss_1.first_bytes(30), iss_2].join("\n"))
+  expect reading.records.is_empty()
+  expect reasons(reading) == [
+    "1: its partner on line 2 was refused",
+    "2: the checksum is wrong",
+    "3: no spacing fits, because of the text at EPOCH",
+    "4: its partner on line 3 was refused",
+  ]
+}
+
+test "two records of one satellite that are shuffled together are refused" {
+  reading = read([iss_1, edited(iss_1, 21, "265"), iss_2, edited(iss_2, 44, "100")].join("\n"))
+  expect reading.refusals.map(refusal => refusal.problem) == List.filled(4, Problem.unclear_partner)
+}
+
+type Sample = Int where 0 <= it < 8
+type Damage = intact | collapsed | cut_short | prose
+
+test "every element line is accounted for once" (lines: [(Sample, Damage)]) {
+  var message = "", expected = List<Int>()
+  for index, (sample, damage) in lines {
+    line = samples.published[sample]
+    message.add(match damage {
+      :intact => "{line}\n"
+      :collapsed => "{collapsed(line)}\n"
+      :cut_short => "{line.first_bytes(40)}\n"
+      :prose => "2 more to come\n"
+    })
+
+    if damage != :prose { expected.push(index + 1) }
+  }
+
+  reading = read(message)
+  var seen = reading.refusals.map(refusal => Int(refusal.line_number))
+  for (first, second) in pairs(reading) { seen.extend([first, second]) }
+  expect seen.sorted() == expected
+}
