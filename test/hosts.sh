@@ -1,0 +1,13 @@
+#!/bin/sh
+# Builds the library and its C++ caller, and tests them. It runs in the package's folder.
+set -e
+
+stet build --lib c orbitlines.stet -o dist/c
+make -s -B dist/orbit dist/tests
+dist/tests
+
+# One of the example's lines is ambiguous, so the caller exits with 1.
+status=0
+dist/orbit read < examples/email.txt > dist/read.out 2> dist/read.err || status=$?
+test "$status" = 1
+cat dist/read.out dist/read.err | diff test/expected/read.txt -
