@@ -1,6 +1,7 @@
 // Published lines, and helpers that the other tests share.
 
 import ./columns { Line }
+import ./omm { NamedField }
 
 pub const iss_1 = "1 25544U 98067A   08264.51782528 -.00002182  00000-0 -11606-4 0  2927"
 pub const iss_2 = "2 25544  51.6416 247.4627 0006703 130.5360 325.0288 15.72125391563537"
@@ -34,3 +35,29 @@ pub fn edited(text: Str, column: Int, part: Str) -> Text {
 }
 
 pub fn collapsed(text: Str) -> Text { text.words().list().join(" ") }
+
+// The same orbit as iss_1 and iss_2.
+const iss_pairs = [
+  ("OBJECT_NAME", "ISS (ZARYA)"),
+  ("OBJECT_ID", "1998-067A"),
+  ("EPOCH", "2008-09-20T12:25:40.104192"),
+  ("MEAN_MOTION", "15.72125391"),
+  ("ECCENTRICITY", ".0006703"),
+  ("INCLINATION", "51.6416"),
+  ("RA_OF_ASC_NODE", "247.4627"),
+  ("ARG_OF_PERICENTER", "130.536"),
+  ("MEAN_ANOMALY", "325.0288"),
+  ("NORAD_CAT_ID", "25544"),
+  ("ELEMENT_SET_NO", "292"),
+  ("REV_AT_EPOCH", "56353"),
+  ("BSTAR", "-.11606E-4"),
+  ("MEAN_MOTION_DOT", "-2.182e-05"),
+  ("MEAN_MOTION_DDOT", "0"),
+]
+
+// Returns that orbit's named fields, with these in place of any that have the same names.
+pub fn iss_fields(changes: [(Str, Str)] = []) -> List<NamedField> {
+  var pairs = iss_pairs.filter(pair => not changes.any(change => change.0 == pair.0))
+  pairs.extend(changes)
+  pairs.map(((name, value)) => NamedField { name, value })
+}

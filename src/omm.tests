@@ -1,0 +1,49 @@
+import ./samples { iss_fields }
+
+test "a record's values are read without rounding" {
+  given = read(iss_fields([("INCLINATION", " 51.641651 [deg] ")]))
+  expect given.satellite == 25544
+  expect given.designator == Designator { year: 1998, launch: 67, piece: "A" }
+  expect given.inclination == Cut { is_negative: false, tenths: 5164165, has_more: true }
+  expect given.classification == :unclassified and given.ephemeris_type == 0
+}
+
+test "an object may have no designator" {
+  expect read(iss_fields([("OBJECT_ID", each("", "UNKNOWN"))])).designator is none
+}
+
+test "a record may repeat itself, and say what the lines assume" {
+  fields = iss_fields([
+    ("BSTAR", "-.11606E-4"),
+    ("bstar", "-.11606E-4"),
+    ("TIME_SYSTEM", "UTC"),
+    ("CENTER_NAME", "Earth"),
+  ])
+  expect read(fields) == read(iss_fields())
+  expect read(iss_fields([("BSTAR", "1"), ("BSTAR", "2")])) fails :conflicting(:bstar)
+}
+
+fn refusal(name: Str, value: Str) -> Text {
+  _ = read(iss_fields([(name, value)])) catch e { return "{e}" }
+  "accepted"
+}
+
+test refusal {
+  "BSTAR", " "                  => "BSTAR is missing"
+  "BSTAR", "1e-4 [1/ER]"        => "accepted"
+  "INCLINATION", "0.9 [rad]"    => "INCLINATION is in the wrong unit"
+  "INCLINATION", "51 [deg"      => "INCLINATION is malformed"
+  "MEAN_MOTION", "NaN"          => "MEAN_MOTION is malformed"
+  "NORAD_CAT_ID", "339999"      => "accepted"
+  "NORAD_CAT_ID", "340000"      => "NORAD_CAT_ID is outside what two lines can hold"
+  "NORAD_CAT_ID", "25544.5"     => "NORAD_CAT_ID is malformed"
+  "ELEMENT_SET_NO", "10000"     => "ELEMENT_SET_NO is outside what two lines can hold"
+  "EPHEMERIS_TYPE", "-1"        => "EPHEMERIS_TYPE is outside what two lines can hold"
+  "CLASSIFICATION_TYPE", "TS"   => "CLASSIFICATION_TYPE is malformed"
+  "OBJECT_ID", "2057-001A"      => "OBJECT_ID is outside what two lines can hold"
+  "OBJECT_ID", "1998-067ABCD"   => "OBJECT_ID is malformed"
+  "OBJECT_ID", "98067A"         => "OBJECT_ID is malformed"
+  "TIME_SYSTEM", "TAI"          => "two lines can't say that TIME_SYSTEM is TAI"
+  "REF_FRAME", "GCRF"           => "two lines can't say that REF_FRAME is GCRF"
+  "MEAN_ELEMENT_THEORY", "DSST" => "two lines can't say that MEAN_ELEMENT_THEORY is DSST"
+}
