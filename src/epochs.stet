@@ -47,15 +47,15 @@ fn parse_date(text: [u8]) -> time.Date? {
 }
 
 // Returns the nearest epoch, or the later of two. Rounding comes before the year is worked out, so
-// it carries into the next day or year.
-pub fn nearest(given: Instant) -> Fitted<Epoch> fails Flaw {
+// it carries into the next day or year. It's none if two digits can't name that year.
+pub fn nearest(given: Instant) -> Fitted<Epoch>? {
   micros = given.moment.micros()
   ticks =
     (micros + micros_per_tick / 2).floor_div(micros_per_tick) + days_before_1970 * ticks_per_day
-  if ticks < 0 { fail :out_of_range }
+  if ticks < 0 { return none }
 
   // Four years have 1,461 days, and the fourth is the leap year.
-  year = Year.of(first_year + (ticks / ticks_per_day * 4 + 3) / 1461) else fail :out_of_range
+  year = try Year.of(first_year + (ticks / ticks_per_day * 4 + 3) / 1461)
   day = Decimal8.units(ticks - days_before(year) * ticks_per_day) + 1
   Fitted {
     value: Epoch { year, day },

@@ -1,5 +1,5 @@
 fn epoch_of(text: Str) -> Text {
-  result = nearest(Instant.parse(text))
+  result = nearest(Instant.parse(text)) else fail Flaw.out_of_range
   "{result.value.year} {result.value.day}{if result.was_rounded { " rounded" } else { "" }}"
 }
 
@@ -44,7 +44,7 @@ test "every day agrees with the library's calendar, and the instant before it ca
       epoch = Epoch { year, day: Decimal8(day) }
       midnight = (try (try time.Date.of(year, 1, 1)).plus_days(day - 1)).start_of_day()
       expect moment_of(epoch) == midnight
-      expect nearest(Instant { moment: midnight - 1us, has_more: false }).value == epoch
+      expect nearest(Instant { moment: midnight - 1us, has_more: false })?.value == epoch
     }
   }
 }

@@ -145,20 +145,15 @@ fn is_unit_of(field: Field, unit: Str) -> Bool {
   }
 }
 
-// Runs a step that concerns one field, and names that field if the step fails.
-pub fn blaming<T>(field: Field, step: fn() -> T fails Flaw) -> T fails WriteError {
-  step() catch flaw {
+fn parsed<T>(fields: [NamedField], field: Field, parse: fn(Str) -> T fails Flaw) -> T
+    fails WriteError {
+  text = value_of(fields, field)
+  parse(text) catch flaw {
     match flaw {
       :malformed => fail WriteError.malformed(field)
       :out_of_range => fail WriteError.out_of_range(field)
     }
   }
-}
-
-fn parsed<T>(fields: [NamedField], field: Field, parse: fn(Str) -> T fails Flaw) -> T
-    fails WriteError {
-  text = value_of(fields, field)
-  blaming(field, () => parse(text))
 }
 
 fn decimal(fields: [NamedField], field: Field, places: Int) -> Cut fails WriteError {

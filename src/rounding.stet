@@ -1,4 +1,5 @@
-// Rounds a number to the nearest value that its columns hold. A tie goes away from zero.
+// Rounds a number to the nearest value that its columns hold. A tie goes away from zero. The
+// result is none if the number, or what it rounds to, is outside the field's range.
 
 import ./elements {
   Angle, Decimal4, Decimal7, Decimal8, Eccentricity, Exponent, Inclination, Mantissa, MeanMotion,
@@ -22,15 +23,15 @@ fn exceeds(given: Cut, units: Int) -> Bool {
   given.tenths > units * 10 or (given.tenths == units * 10 and given.has_more)
 }
 
-fn fitted<T>(take value: T?, given: Cut) -> Fitted<T> fails Flaw {
-  Fitted { value: value else fail :out_of_range, was_rounded: needs_rounding(given) }
+fn fitted<T>(take value: T?, given: Cut) -> Fitted<T>? {
+  Fitted { value: try value, was_rounded: needs_rounding(given) }
 }
 
 const full_turn = 360_0000
 
 // Takes an angle of up to a full turn either way, cut at 4 places.
-pub fn angle(given: Cut) -> Fitted<Angle> fails Flaw {
-  if exceeds(given, full_turn) { fail :out_of_range }
+pub fn angle(given: Cut) -> Fitted<Angle>? {
+  if exceeds(given, full_turn) { return none }
 
   units = nearest(given)
   Fitted {
@@ -41,24 +42,24 @@ pub fn angle(given: Cut) -> Fitted<Angle> fails Flaw {
 }
 
 // Takes a number that's cut at 4 places. An inclination doesn't wrap, since 180° isn't 0°.
-pub fn inclination(given: Cut) -> Fitted<Inclination> fails Flaw {
-  if given.is_negative or exceeds(given, full_turn / 2) { fail :out_of_range }
+pub fn inclination(given: Cut) -> Fitted<Inclination>? {
+  if given.is_negative or exceeds(given, full_turn / 2) { return none }
   fitted(Inclination.of(Decimal4.units(nearest(given))), given)
 }
 
 // Takes a number that's cut at 7 places.
-pub fn eccentricity(given: Cut) -> Fitted<Eccentricity> fails Flaw {
-  if given.is_negative { fail :out_of_range }
+pub fn eccentricity(given: Cut) -> Fitted<Eccentricity>? {
+  if given.is_negative { return none }
   fitted(Eccentricity.of(Decimal7.units(nearest(given))), given)
 }
 
 // Takes a number that's cut at 8 places.
-pub fn mean_motion(given: Cut) -> Fitted<MeanMotion> fails Flaw {
+pub fn mean_motion(given: Cut) -> Fitted<MeanMotion>? {
   fitted(MeanMotion.of(Decimal8.units(nearest(given))), given)
 }
 
 // Takes a number that's cut at 8 places.
-pub fn mean_motion_dot(given: Cut) -> Fitted<MeanMotionDot> fails Flaw {
+pub fn mean_motion_dot(given: Cut) -> Fitted<MeanMotionDot>? {
   fitted(MeanMotionDot.of(Decimal8.units(nearest(given))), given)
 }
 
@@ -73,22 +74,19 @@ pub fn significant(number: Number) -> Significant fails Flaw {
   Significant { cut, exponent }
 }
 
-pub fn scientific(given: Significant) -> Fitted<Scientific> fails Flaw {
+pub fn scientific(given: Significant) -> Fitted<Scientific>? {
   mantissa = nearest(given.cut)
   value = if mantissa.abs() < 100_000 {
     Scientific.normalized(mantissa, given.exponent)
   } else {
-    Scientific {
-      mantissa: mantissa / 10,
-      exponent: Exponent.of(given.exponent + 1) else fail :out_of_range,
-    }
+    Scientific { mantissa: mantissa / 10, exponent: try Exponent.of(given.exponent + 1) }
   }
 
   Fitted { value, was_rounded: needs_rounding(given.cut) }
 }
 
 // The count rolls over at 100,000, as it does in published lines.
-pub fn revolution_number(given: Int) -> Fitted<RevolutionNumber> fails Flaw {
-  if given < 0 { fail :out_of_range }
+pub fn revolution_number(given: Int) -> Fitted<RevolutionNumber>? {
+  if given < 0 { return none }
   Fitted { value: given % 100_000, was_rounded: false, was_wrapped: given >= 100_000 }
 }

@@ -4,7 +4,7 @@ fn marks<T>(result: Fitted<T>) -> Text {
 }
 
 fn angle_of(text: Str) -> Text {
-  result = angle(Number.parse(text).cut(4))
+  result = angle(Number.parse(text).cut(4)) else fail Flaw.out_of_range
   "{result.value}{marks(result)}"
 }
 
@@ -26,17 +26,17 @@ test angle_of {
 
 test "the other decimals stop at the ends of their ranges" {
   expect inclination(Number.parse("179.99996").cut(4)) == Fitted { value: 180, was_rounded: true }
-  expect inclination(Number.parse(each("180.000001", "-0.000001")).cut(4)) fails :out_of_range
-  expect eccentricity(Number.parse("0.99999994").cut(7)).value == 0.9999999
-  expect eccentricity(Number.parse(each("0.99999995", "-1e-20")).cut(7)) fails :out_of_range
-  expect mean_motion(Number.parse("9.999999995").cut(8)).value == 10
-  expect mean_motion(Number.parse(each("99.999999995", "4e-9", "-1")).cut(8)) fails :out_of_range
-  expect mean_motion_dot(Number.parse("-5e-9").cut(8)).value == -0.00000001
-  expect mean_motion_dot(Number.parse("-0.999999995").cut(8)) fails :out_of_range
+  expect inclination(Number.parse(each("180.000001", "-0.000001")).cut(4)) is none
+  expect eccentricity(Number.parse("0.99999994").cut(7))?.value == 0.9999999
+  expect eccentricity(Number.parse(each("0.99999995", "-1e-20")).cut(7)) is none
+  expect mean_motion(Number.parse("9.999999995").cut(8))?.value == 10
+  expect mean_motion(Number.parse(each("99.999999995", "4e-9", "-1")).cut(8)) is none
+  expect mean_motion_dot(Number.parse("-5e-9").cut(8))?.value == -0.00000001
+  expect mean_motion_dot(Number.parse("-0.999999995").cut(8)) is none
 }
 
 fn scientific_of(text: Str) -> Text {
-  result = scientific(significant(Number.parse(text)))
+  result = scientific(significant(Number.parse(text))) else fail Flaw.out_of_range
   "{result.value.mantissa}e{result.value.exponent}{marks(result)}"
 }
 
@@ -58,5 +58,5 @@ test scientific_of {
 test "a revolution number rolls over" {
   expect revolution_number(99_999) == Fitted { value: 99_999, was_rounded: false }
   expect revolution_number(100_000) == Fitted { value: 0, was_rounded: false, was_wrapped: true }
-  expect revolution_number(-1) fails :out_of_range
+  expect revolution_number(-1) is none
 }
