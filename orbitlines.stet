@@ -1,11 +1,30 @@
 // Reads and writes two-line satellite orbit records. These are the functions that C++ calls.
 
+import ./src/elements { Elements, Epoch }
+import ./src/epochs
+import ./src/omm { NamedField, WriteError }
 import ./src/problem { Problem }
 import ./src/reader { Reading }
+import ./src/writer { Change, Written }
 
 // Finds the records in an email's body or a file, restoring spacing that was lost. The bytes
 // needn't be UTF-8. Lines that don't look like element lines are passed over.
 export fn read(message: [u8]) -> Reading { reader.read(message) }
 
+// Writes the fields of a CCSDS OMM record as two lines, and lists each value that had to change.
+export fn write(fields: [NamedField]) -> Written fails WriteError { writer.write(fields) }
+
+// Returns an orbit's values as exact text, under their OMM names.
+export fn named_fields(orbit: Elements) -> List<NamedField> { writer.named_fields(orbit) }
+
+// Returns an epoch's exact time, in microseconds since 1970 without leap seconds.
+export fn epoch_time(epoch: Epoch) -> Moment { epochs.moment_of(epoch) }
+
 // Says in English why a line was refused.
 export fn describe_problem(reason: Problem) -> Text { "{reason}" }
+
+// Says in English why a record can't be written.
+export fn describe_write_error(reason: WriteError) -> Text { "{reason}" }
+
+// Says in English how a value was changed.
+export fn describe_change(change: Change) -> Text { "{change}" }
