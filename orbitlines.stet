@@ -2,6 +2,7 @@
 
 import ./src/elements { Elements, Epoch }
 import ./src/epochs
+import ./src/kvn { NamedRecord, NotAField }
 import ./src/omm { NamedField, WriteError }
 import ./src/problem { Problem }
 import ./src/reader { Reading }
@@ -13,6 +14,9 @@ export fn read(message: [u8]) -> Reading { reader.read(message) }
 
 // Writes the fields of a CCSDS OMM record as two lines, and lists each value that had to change.
 export fn write(fields: [NamedField]) -> Written fails WriteError { writer.write(fields) }
+
+// Splits OMM text with lines such as "INCLINATION = 51.6416 [deg]" into records for `write`.
+export fn split_kvn(text: [u8]) -> List<NamedRecord> fails NotAField { kvn.records(text) }
 
 // Returns an orbit's values as exact text, under their OMM names.
 export fn named_fields(orbit: Elements) -> List<NamedField> { writer.named_fields(orbit) }

@@ -1,0 +1,39 @@
+// Splits text in the OMM's keyword = value notation (KVN) into records.
+
+import ./email
+import ./omm { NamedField }
+
+// A record, and the line where it begins. Lines are counted from 1.
+pub data NamedRecord { line_number: Size, fields: List<NamedField> }
+
+// A line that isn't a field, a comment or blank. It may have been meant as a field that changes
+// the orbit's meaning, so it isn't passed over.
+pub data NotAField { line_number: Size }
+
+// Each CCSDS_OMM_VERS begins a record. The first record may do without it.
+pub fn records(text: [u8]) -> List<NamedRecord> fails NotAField {
+  var found = List<NamedRecord>()
+  for index, line in email.lines_of(text) {
+    content = line.trim()
+    if content.is_empty() or content.words().first() == "COMMENT".bytes { continue }
+
+    line_number = index + 1
+    field = field_of(content) else fail NotAField { line_number }
+    if found.is_empty() or field.name.equals_no_case_ascii("CCSDS_OMM_VERS") {
+      found.push(NamedRecord { line_number, fields: [] })
+    }
+
+    found[found.size - 1].fields.push(field)
+  }
+
+  found
+}
+
+fn field_of(line: [u8]) -> NamedField? {
+  (before, after) = line.cut('=')
+  name = before.trim()
+  if name.is_empty() or not name.all(c => c.is_letter() or c.is_digit() or c == '_') { return none }
+
+  // Only free text, such as an object's name, can be valid and not ASCII, and none of it is used.
+  NamedField { name: name.utf8_lossy(), value: (try after).trim().utf8_lossy() }
+}
