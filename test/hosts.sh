@@ -11,3 +11,6 @@ status=0
 dist/orbit read < examples/email.txt > dist/read.out 2> dist/read.err || status=$?
 test "$status" = 1
 cat dist/read.out dist/read.err | diff test/expected/read.txt -
+
+dist/orbit write < examples/record.kvn > dist/write.out 2> dist/write.err
+cat dist/write.out dist/write.err | diff test/expected/write.txt -

@@ -26,6 +26,24 @@ static bool read_email(std::string_view message) {
   return reading->refusals.size == 0;
 }
 
+static bool write_records(std::string_view text) {
+  bool is_all_written = true;
+  auto records = orbitlines::split_kvn(text);
+  for (const auto &record : items(*records)) {
+    try {
+      auto written = orbitlines::write(record.fields);
+      std::cout << view(written->first) << '\n' << view(written->second) << '\n';
+      for (const auto &change : items(written->changes)) {
+        std::clog << "line " << record.line_number << ": " << orbitlines::describe(change) << '\n';
+      }
+    } catch (const orbitlines::Refused &refused) {
+      std::clog << "line " << record.line_number << ": refused: " << refused.what() << '\n';
+      is_all_written = false;
+    }
+  }
+  return is_all_written;
+}
+
 static std::string standard_input() {
   std::string text;
   char chunk[1 << 16];
@@ -37,9 +55,11 @@ static std::string standard_input() {
 int main(int argc, char **argv) try {
   std::ios::sync_with_stdio(false);
   std::string_view command = argc == 2 ? argv[1] : "";
-  if (command != "read") throw std::runtime_error("usage: orbit read < EMAIL");
+  if (command != "read" && command != "write") {
+    throw std::runtime_error("usage: orbit read < EMAIL, or orbit write < KVN");
+  }
 
-  bool is_all_used = read_email(standard_input());
+  bool is_all_used = command == "read" ? read_email(standard_input()) : write_records(standard_input());
   if (!std::cout.flush()) throw std::runtime_error("can't write the output");
   return is_all_used ? 0 : 1;
 } catch (const std::exception &error) {

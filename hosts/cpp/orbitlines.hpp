@@ -6,14 +6,32 @@
 #include <stdexcept>
 #include <string>
 #include <string_view>
+#include <utility>
+#include <vector>
 
 #include "orbitlines.h"
 
+// The C header's types are hidden, and a class can't be more visible than its fields.
+#pragma GCC visibility push(hidden)
+
 namespace orbitlines {
 
-// The library couldn't finish a call, as when memory runs out. Later calls aren't affected.
+// The library couldn't finish a call, as when memory runs out or a field's text isn't UTF-8. Later
+// calls aren't affected.
 struct Stopped : std::runtime_error {
   using std::runtime_error::runtime_error;
+};
+
+// A named-field record can't be used. The message names the field or the line, and says why.
+struct Refused : std::runtime_error {
+  using std::runtime_error::runtime_error;
+};
+
+struct FreeHeap {
+  void operator()(orbitlines_Heap *heap) const {
+    orbitlines_free_heap(heap);
+    delete heap;
+  }
 };
 
 // A result, along with all the memory that its lists and texts point into.
@@ -25,18 +43,18 @@ class Owned {
     if (call(heap_.get(), arguments..., &value_) != orbitlines_RETURNED) throw Stopped(orbitlines_stopped());
   }
 
+  // Keeps a part of another result.
+  template <class Whole>
+  Owned(Owned<Whole> &&whole, const T &part) : heap_(std::move(whole.heap_)), value_(part) {}
+
   const T &operator*() const { return value_; }
   const T *operator->() const { return &value_; }
 
  private:
-  struct Free {
-    void operator()(orbitlines_Heap *heap) const {
-      orbitlines_free_heap(heap);
-      delete heap;
-    }
-  };
+  template <class>
+  friend class Owned;
 
-  std::unique_ptr<orbitlines_Heap, Free> heap_;
+  std::unique_ptr<orbitlines_Heap, FreeHeap> heap_;
   T value_{};
 };
 
@@ -69,4 +87,42 @@ inline std::string describe(const orbitlines_Problem &problem) {
   return std::string(view(*Owned<orbitlines_Text>(orbitlines_try_describe_problem, &problem)));
 }
 
+inline std::string describe(const orbitlines_Change &change) {
+  return std::string(view(*Owned<orbitlines_Text>(orbitlines_try_describe_change, &change)));
+}
+
+inline Owned<orbitlines_NamedFieldList> named_fields(const orbitlines_Elements &orbit) {
+  return Owned<orbitlines_NamedFieldList>(orbitlines_try_named_fields, &orbit);
+}
+
+// Microseconds since 1970, without leap seconds.
+inline int64_t epoch_time(const orbitlines_Epoch &epoch) {
+  return *Owned<orbitlines_Moment>(orbitlines_try_epoch_time, &epoch);
+}
+
+inline Owned<orbitlines_Written> write(const orbitlines_NamedFieldList &fields) {
+  Owned<orbitlines_WrittenOrWriteError> result(orbitlines_try_write, orbitlines_NamedFieldSlice{fields.data, fields.size});
+  if (result->kind == orbitlines_WrittenOrWriteError_ok) return {std::move(result), result->ok};
+  throw Refused(std::string(view(*Owned<orbitlines_Text>(orbitlines_try_describe_write_error, &result->failed))));
+}
+
+// Names and values, from JSON, XML, CSV or a database. Pass a number's own text, not a double's.
+using Fields = std::vector<std::pair<std::string, std::string>>;
+
+inline Owned<orbitlines_Written> write(const Fields &fields) {
+  std::vector<orbitlines_NamedField> lent;
+  for (const auto &[name, value] : fields) {
+    lent.push_back({{name.data(), name.size(), 0}, {value.data(), value.size(), 0}});
+  }
+  return write(orbitlines_NamedFieldList{lent.data(), lent.size(), 0});
+}
+
+inline Owned<orbitlines_NamedRecordList> split_kvn(std::string_view text) {
+  Owned<orbitlines_NamedRecordListOrNotAField> result(orbitlines_try_split_kvn, bytes(text));
+  if (result->kind == orbitlines_NamedRecordListOrNotAField_ok) return {std::move(result), result->ok};
+  throw Refused("line " + std::to_string(result->failed.line_number) + " isn't of the form NAME = value");
+}
+
 }  // namespace orbitlines
+
+#pragma GCC visibility pop

@@ -45,7 +45,61 @@ static void refusals_have_reasons() {
   EXPECT(orbitlines::read({})->refusals.size == 0);
 }
 
+static orbitlines::Fields iss_fields() {
+  auto reading = orbitlines::read(iss_1 + "\n" + iss_2);
+  auto named = orbitlines::named_fields(reading->records.data[0].elements);
+  orbitlines::Fields fields;
+  for (const auto &field : orbitlines::items(*named)) fields.emplace_back(view(field.name), view(field.value));
+  return fields;
+}
+
+static orbitlines::Fields iss_with(const std::string &name, const std::string &value) {
+  auto fields = iss_fields();
+  for (auto &field : fields) {
+    if (field.first == name) field.second = value;
+  }
+  return fields;
+}
+
+static void what_was_read_is_written_back() {
+  auto written = orbitlines::write(iss_fields());
+  EXPECT(view(written->first) == iss_1 && view(written->second) == iss_2 && written->changes.size == 0);
+}
+
+static void rounding_carries_and_is_reported() {
+  auto written = orbitlines::write(iss_with("EPOCH", "2026-12-31T23:59:59.9999"));
+  EXPECT(view(written->first).substr(18, 14) == "27001.00000000");
+  EXPECT(orbitlines::epoch_time(written->elements.first.epoch) == 1798761600'000000);
+  EXPECT(written->changes.size == 1);
+
+  const auto &change = written->changes.data[0];
+  EXPECT(change.field == orbitlines_Field_epoch && change.was_rounded && !change.was_wrapped);
+  EXPECT(view(change.given) == "2026-12-31T23:59:59.9999" && view(change.written) == "2027-01-01T00:00:00.000Z");
+}
+
+template <class Error, class Call>
+static std::string thrown(Call call) {
+  try {
+    call();
+  } catch (const Error &error) {
+    return error.what();
+  }
+  return "";
+}
+
+static void bad_input_throws_and_the_library_carries_on() {
+  using orbitlines::Refused, orbitlines::Stopped;
+  EXPECT(thrown<Refused>([] { orbitlines::write(iss_with("BSTAR", "")); }) == "BSTAR is missing");
+  EXPECT(thrown<Refused>([] { orbitlines::write(orbitlines::Fields{}); }) == "NORAD_CAT_ID is missing");
+  EXPECT(thrown<Refused>([] { orbitlines::split_kvn("\nBSTAR"); }) == "line 2 isn't of the form NAME = value");
+  EXPECT(thrown<Stopped>([] { orbitlines::write(iss_with("BSTAR", "\xFF")); }) != "");
+  EXPECT(thrown<Stopped>([] { orbitlines::epoch_time({2027, 366'00000000}); }) != "");
+}
+
 static void run_all() {
+  bad_input_throws_and_the_library_carries_on();
+  what_was_read_is_written_back();
+  rounding_carries_and_is_reported();
   fields_arrive_as_exact_integers();
   refusals_have_reasons();
 }
