@@ -14,3 +14,5 @@ cat dist/read.out dist/read.err | diff test/expected/read.txt -
 
 dist/orbit write < examples/record.kvn > dist/write.out 2> dist/write.err
 cat dist/write.out dist/write.err | diff test/expected/write.txt -
+
+python3 test/reference.py dist/orbit 30000
