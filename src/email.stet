@@ -20,7 +20,7 @@ const margin = ascii_set(" >")
 
 pub fn element_lines(message: [u8]) -> List<Found> {
   var found = List<Found>()
-  for index, line in lines_of(message) {
+  for index, line in without_byte_order_mark(message).split('\n') {
     plain = with_plain_spaces(line)
     text = plain[plain.skip(0, margin)..].trim_end()
     if kind_of(text) is some(kind) { found.push(Found { line_number: index + 1, kind, text }) }
@@ -29,10 +29,7 @@ pub fn element_lines(message: [u8]) -> List<Found> {
   found
 }
 
-// A line may still end with a carriage return.
-pub fn lines_of(message: [u8]) -> List<[u8]> {
-  (message.strip_prefix(byte_order_mark) else message).split('\n').list()
-}
+pub fn without_byte_order_mark(text: [u8]) -> [u8] { text.strip_prefix(byte_order_mark) else text }
 
 // Mail programs keep columns by no-break spaces, in UTF-8 or Latin-1, and some put in tabs.
 fn with_plain_spaces(line: [u8]) -> List<u8> {

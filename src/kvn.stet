@@ -13,7 +13,7 @@ pub data NotAField { line_number: Size }
 // Each CCSDS_OMM_VERS begins a record. The first record may do without it.
 pub fn records(text: [u8]) -> List<NamedRecord> fails NotAField {
   var found = List<NamedRecord>()
-  for index, line in email.lines_of(text) {
+  for index, line in email.without_byte_order_mark(text).split('\n') {
     content = line.trim()
     if content.is_empty() or content.words().first() == "COMMENT".bytes { continue }
 
