@@ -1,5 +1,8 @@
 // Reads and writes two-line satellite orbit records. These are the functions that C++ calls.
 
+// Input comes from email, so every index, sum and range has to be proved.
+must only panic explicitly
+
 import ./src/elements { Elements, Epoch }
 import ./src/epochs
 import ./src/kvn { NamedRecord, NotAField }

@@ -121,6 +121,9 @@ type Stuck { at: Size }
 
 // Fills the next columns in this shape, or fails if the text doesn't go on that way.
 fn Draft.extended(self, shape: [u8], text: [u8]) -> Draft fails Stuck {
+  proved require @used <= text.size
+  claim if succeeds { result.used <= text.size }
+
   if @filled + shape.size > columns.width { panic("a line's slots add up to its width") }
 
   var line = @line, used = @used

@@ -9,24 +9,41 @@ pub data Label { kind: Kind, satellite: SatelliteNumber? }
 
 pub type Partner = at(Size) | missing | unclear
 
+// Every partner is a line of the other kind that names the same satellite.
+pub spec fn are_sound(found: [Partner], labels: [Label]) -> Bool {
+  found.size == labels.size and every index, partner in found {
+    if partner is :at(other) {
+      other < labels.size
+        and labels[other].satellite == labels[index].satellite
+        and labels[other].kind != labels[index].kind
+    }
+  }
+}
+
 // Returns each line's partner.
 pub fn partners(labels: [Label]) -> List<Partner> {
-  var result = List.filled(labels.size, Partner.missing)
+  claim are_sound(result, labels)
+
+  var found = List.filled(labels.size, Partner.missing)
   for _, members in by_satellite(labels) {
     kinds = members.map(index => labels[index].kind)
     if not kinds.has(:first) or not kinds.has(:second) { continue }
 
-    for index in members { result[index] = :unclear }
+    for index in members { found[index] = :unclear }
     for at in pair_starts(kinds) {
-      result[members[at]] = :at(members[at + 1])
-      result[members[at + 1]] = :at(members[at])
+      found[members[at]] = :at(members[at + 1])
+      found[members[at + 1]] = :at(members[at])
     }
   }
 
-  result
+  found
 }
 
 fn by_satellite(labels: [Label]) -> Map<SatelliteNumber, List<Size>> {
+  claim every satellite, members in result {
+    every index in members { index < labels.size and labels[index].satellite == satellite }
+  }
+
   var groups = Map<SatelliteNumber, List<Size>>()
   for index, label in labels {
     if label.satellite is some(satellite) { groups.get_or_insert(satellite, []).push(index) }
@@ -37,6 +54,8 @@ fn by_satellite(labels: [Label]) -> Map<SatelliteNumber, List<Size>> {
 
 // Takes one satellite's lines in order, and returns the position of each that pairs with the next.
 fn pair_starts(kinds: [Kind]) -> List<Size> {
+  claim every at in result { at + 1 < kinds.size and kinds[at] != kinds[at + 1] }
+
   // With nothing else to pair with, the order doesn't matter.
   if kinds.size == 2 and kinds[0] != kinds[1] { return [0] }
 

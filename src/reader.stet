@@ -57,6 +57,8 @@ fn Examined.label(self) -> Label {
 }
 
 fn refusal_reason(line: Examined, partner: Partner, lines: [Examined]) -> Problem? {
+  proved require if partner is :at(other) { other < lines.size }
+
   if line.outcome is :refused(problem) { return problem }
 
   match partner {
@@ -70,6 +72,8 @@ fn refusal_reason(line: Examined, partner: Partner, lines: [Examined]) -> Proble
 
 // Returns none if the partners are the other way round, so that each pair gives one record.
 fn record_of(first: Examined, second: Examined) -> Record? {
+  proved require first.label().satellite == second.label().satellite
+
   :sound(Restored { line: first_line, values: :first(first_values) }) =
     first.outcome else return none
   :sound(Restored { line: second_line, values: :second(second_values) }) =
