@@ -7,6 +7,9 @@ pub const width = 69
 // A line with every character in its column. It has no line ending and no zero byte.
 pub type Line = [u8; 69]
 
+// What a line says, apart from its spacing.
+pub spec fn without_spaces(text: [u8]) -> [u8] { text.filter(c => c != ' ') }
+
 // Alpha-5 leaves out I and O, which look like digits.
 pub const ten_thousands = "0123456789ABCDEFGHJKLMNPQRSTUVWXYZ"
 

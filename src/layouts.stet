@@ -1,6 +1,6 @@
 // Finds the column layouts that a line may have had before its spaces were collapsed.
 
-import ./columns { Line }
+import ./columns { Line, without_spaces }
 import ./elements { Field }
 
 // A run of columns, and each way that it may be filled. In a shape, 9 is a digit, A is a capital
@@ -79,11 +79,21 @@ pub data Misfit { field: Field, at: Size }
 // Returns every layout that has the same words as `text`. A run of spaces may have had any length,
 // but no word is split, and no two are joined.
 pub fn candidates(text: [u8]) -> List<Line> fails Misfit {
+  claim if succeeds {
+    result.size > 0 and every line in result { without_spaces(line) == without_spaces(text) }
+  }
+
   var drafts: List<Draft> = [Draft {}], longer = List<Draft>()
   var furthest = Misfit { field: :line_number, at: 0 }
   for slot in slots_for(text) {
+    invariant longer.is_empty() and every each in drafts { each.is_from(text) }
+
     for draft in drafts {
+      invariant every each in longer { each.is_from(text) }
+
       for shape in slot.shapes {
+        invariant every each in longer { each.is_from(text) }
+
         next = draft.extended(shape, text) catch stuck {
           furthest.note(slot.field, stuck.at)
           continue
@@ -99,6 +109,9 @@ pub fn candidates(text: [u8]) -> List<Line> fails Misfit {
 
   var lines = List<Line>()
   for draft in drafts {
+    invariant every line in lines { without_spaces(line) == without_spaces(text) }
+
+    if draft.filled != columns.width { slots_are_wrong() }
     if draft.used == text.size {
       lines.push(draft.line)
     } else {
@@ -110,6 +123,8 @@ pub fn candidates(text: [u8]) -> List<Line> fails Misfit {
   lines
 }
 
+fn slots_are_wrong() -> never { panic("a line's slots add up to its width") }
+
 // A tie goes to the earlier field, since a later one only got there by taking that one for blank.
 fn Misfit.note(edit self, field: Field, at: Size) {
   if at > @at { self = Misfit { field, at } }
@@ -117,20 +132,31 @@ fn Misfit.note(edit self, field: Field, at: Size) {
 
 // A layout whose first `filled` columns hold the first `used` bytes of the text.
 type Draft { line: Line = [' '; 69], filled: Size = 0, used: Size = 0 }
+
+spec fn Draft.is_from(self, text: [u8]) -> Bool {
+  @used <= text.size
+    and @filled <= columns.width
+    and without_spaces(@line[..@filled]) == without_spaces(text[..@used])
+}
+
 type Stuck { at: Size }
 
 // Fills the next columns in this shape, or fails if the text doesn't go on that way.
 fn Draft.extended(self, shape: [u8], text: [u8]) -> Draft fails Stuck {
-  proved require @used <= text.size
-  claim if succeeds { result.used <= text.size }
+  proved require @is_from(text)
+  claim if succeeds { result.is_from(text) }
 
-  if @filled + shape.size > columns.width { panic("a line's slots add up to its width") }
+  if @filled + shape.size > columns.width { slots_are_wrong() }
 
   var line = @line, used = @used
   for at, symbol in shape {
+    invariant used <= text.size
+    invariant without_spaces(line[..@filled + at]) == without_spaces(text[..used])
+
     if symbol == ' ' {
       used = text.skip(used, " ")
       if text.get(used - 1) != ' ' { fail Stuck { at: used } }
+      line[@filled + at] = ' '
     } else {
       if used >= text.size or not allows(symbol, text[used]) { fail Stuck { at: used } }
       line[@filled + at] = text[used]

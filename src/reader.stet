@@ -1,6 +1,7 @@
 // Reads all the records in a message.
 
-import ./columns { Line }
+import ./columns { Line, without_spaces }
+import ./decode { Values }
 import ./elements { Elements }
 import ./email { Found }
 import ./pairing { Label, Partner }
@@ -18,15 +19,43 @@ pub data Refusal { line_number: Size, problem: Problem }
 pub data Reading { records: List<Record>, refusals: List<Refusal> }
 
 type Outcome = sound(Restored) | refused(Problem)
+
 type Examined { found: Found, outcome: Outcome }
+  claim if @outcome is :sound(restored) {
+    without_spaces(restored.line) == without_spaces(@found.text)
+      and restore.values_in(restored.line) == restored.values
+  }
+
+// The source is one of these lines with nothing but its spacing changed, and holds these values.
+spec fn is_faithful(source: Source, values: Values, lines: [Found]) -> Bool {
+  restore.values_in(source.restored) == values and any line in lines {
+    line.line_number == source.line_number
+      and without_spaces(line.text) == without_spaces(source.restored)
+  }
+}
+
+spec fn Record.is_from(self, lines: [Found]) -> Bool {
+  is_faithful(@first, :first(@elements.first), lines)
+    and is_faithful(@second, :second(@elements.second), lines)
+}
 
 pub fn read(message: [u8]) -> Reading {
+  spec arrived = email.element_lines(message)
+
+  claim every record in result.records { record.is_from(arrived) }
+
   var lines = List<Examined>()
-  for found in take email.element_lines(message) { lines.push(examine(found)) }
+  for found in take email.element_lines(message) {
+    invariant every line in lines { arrived.has(line.found) }
+
+    lines.push(examine(found))
+  }
 
   partners = pairing.partners(lines.map(line => line.label()))
   var reading = Reading { records: [], refusals: [] }
   for index, line in lines {
+    invariant every record in reading.records { record.is_from(arrived) }
+
     if refusal_reason(line, partners[index], lines) is some(problem) {
       reading.refusals.push(Refusal { line_number: line.found.line_number, problem })
     } else if partners[index] is :at(other) and record_of(line, lines[other]) is some(record) {

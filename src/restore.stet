@@ -1,6 +1,6 @@
 // Decides what one line says, restoring its spacing if that can be done without a guess.
 
-import ./columns { Line }
+import ./columns { Line, without_spaces }
 import ./decode { Values }
 import ./elements { Field }
 import ./layouts
@@ -8,16 +8,40 @@ import ./problem { Problem }
 
 pub data Restored { line: Line, values: Values }
 
+// A layout whose values are out of range has none.
+pub fn values_in(line: Line) -> Values? {
+  decode.values(line) catch _ { none }
+}
+
+spec fn agrees(line: Line, values: Values) -> Bool {
+  values_in(line) is none or values_in(line) == values
+}
+
 // Reads a line that has no spaces around it. If its columns are intact it's taken as it stands.
 pub fn restore(text: [u8]) -> Restored fails Problem {
-  lines = possible_lines(text)
+  // No digit, or anything else but a space, is added, dropped, changed or moved past another.
+  claim if succeeds { without_spaces(result.line) == without_spaces(text) }
+  claim if succeeds { has_right_checksum(result.line) }
 
-  // Spaces count for nothing in a checksum, so one layout speaks for all.
-  if columns.checksum(lines[0]) != lines[0][columns.width - 1] { fail :bad_checksum }
+  // The values are the line's, and no other layout that was found has different ones.
+  claim if succeeds { values_in(result.line) == result.values }
+  claim if succeeds {
+    every line in possible_lines(text) { agrees(line, result.values) }
+  }
+
+  lines = possible_lines(text)
+  if not lines.all(line => has_right_checksum(line)) { fail :bad_checksum }
   only_reading(lines)
 }
 
+// Spaces count for nothing in a checksum, so a text's layouts all pass or all fail.
+fn has_right_checksum(line: Line) -> Bool { columns.checksum(line) == line[columns.width - 1] }
+
 fn possible_lines(text: [u8]) -> List<Line> fails Problem {
+  claim if succeeds {
+    result.size > 0 and every line in result { without_spaces(line) == without_spaces(text) }
+  }
+
   if text.size == columns.width and layouts.is_in_place(text) {
     var line: Line = [' '; 69]
     line.copy_from(text)
@@ -29,8 +53,32 @@ fn possible_lines(text: [u8]) -> List<Line> fails Problem {
 
 // Layouts that differ only in how a field is padded count as one reading.
 fn only_reading(lines: [Line]) -> Restored fails Problem {
+  claim if succeeds {
+    lines.has(result.line) and values_in(result.line) == result.values
+  }
+
+  claim if succeeds {
+    every line in lines { agrees(line, result.values) }
+  }
+
+  // It only refuses if no set of values fits, or if two do.
+  claim if fails {
+    every line in lines { values_in(line) is none } or any one in lines {
+      values_in(one) is some(values) and any other in lines { not agrees(other, values) }
+    }
+  }
+
   var readings = List<Restored>(), bad_field: Field? = none
-  for line in lines {
+  for at, line in lines {
+    invariant every reading in readings {
+      lines.has(reading.line) and values_in(reading.line) == reading.values
+    }
+
+    invariant readings.size < 2 or readings[0].values != readings[1].values
+    invariant every done in lines[..at] {
+      values_in(done) is none or readings.any(reading => values_in(done) == reading.values)
+    }
+
     values = decode.values(line) catch e {
       bad_field = bad_field else e.field
       continue
