@@ -13,6 +13,21 @@ const micros_per_tick = 864
 const first_year = 1957
 const days_before_1970 = 4748
 
+// An epoch in microseconds since 1970, by the whole Gregorian rule. 477 leap days came before 1970.
+pub spec fn micros_of(epoch: Epoch) -> Int {
+  past = epoch.year - 1
+  days = (epoch.year - 1970) * 365 + past / 4 - past / 100 + past / 400 - 477
+  (days - 1) * 86_400_000_000 + epoch.day.units * 864
+}
+
+pub spec fn is_nearest(epoch: Epoch, given: Instant) -> Bool {
+  micros_of(epoch) - 432 <= given.moment.micros() < micros_of(epoch) + 432
+}
+
+pub spec fn is_exactly(epoch: Epoch, given: Instant) -> Bool {
+  not given.has_more and micros_of(epoch) == given.moment.micros()
+}
+
 // Reads a time in UTC, such as 2008-09-20T12:25:40.104192 or 2008-264T12:25:40Z.
 pub fn Instant.parse(text: [u8]) -> Instant fails Flaw {
   split = text.find_where(c => c is 'T' | ' ') else fail :malformed
@@ -49,6 +64,13 @@ fn parse_date(text: [u8]) -> time.Date? {
 // Returns the nearest epoch, or the later of two. Rounding comes before the year is worked out, so
 // it carries into the next day or year. It's none if two digits can't name that year.
 pub fn nearest(given: Instant) -> Fitted<Epoch>? {
+  // These are the starts of 1957 and 2057.
+  claim (result is not none)
+    == (-410_227_200_000_000 <= given.moment.micros() + 432 < 2_745_532_800_000_000)
+  claim if result is some(fit) {
+    is_nearest(fit.value, given) and fit.was_rounded == not is_exactly(fit.value, given)
+  }
+
   micros = given.moment.micros()
   ticks =
     (micros + micros_per_tick / 2).floor_div(micros_per_tick) + days_before_1970 * ticks_per_day
@@ -65,6 +87,8 @@ pub fn nearest(given: Instant) -> Fitted<Epoch>? {
 
 // Returns the exact time of an epoch.
 pub fn moment_of(epoch: Epoch) -> Moment {
+  claim result.micros() == micros_of(epoch)
+
   ticks = (days_before(epoch.year) - days_before_1970 - 1) * ticks_per_day + epoch.day.units
   Moment.epoch() + 1us * (ticks * micros_per_tick)
 }

@@ -6,7 +6,7 @@ import ./elements { Elements, Field, FirstLine, Scientific, SecondLine }
 import ./encode
 import ./epochs
 import ./omm { Given, NamedField, WriteError }
-import ./rounding { Fitted, angle, scientific }
+import ./rounding { Fitted, angle, is_exactly, scientific }
 
 // A field whose written value isn't the given one. It's wrapped if a whole turn was added or
 // dropped, or if the revolution count rolled over.
@@ -30,6 +30,11 @@ pub Change is Shown {
 pub data Written { first: Line, second: Line, elements: Elements, changes: List<Change> }
 
 pub fn write(fields: [NamedField]) -> Written fails WriteError {
+  claim if succeeds { is_nearest(result.elements, omm.read(fields)) }
+  claim if succeeds {
+    reports_all(result.changes.map(change => change.loss()), result.elements, omm.read(fields))
+  }
+
   (orbit, losses) = fit(omm.read(fields))
   Written {
     first: encode.first_line(orbit.first),
@@ -47,7 +52,66 @@ pub fn write(fields: [NamedField]) -> Written fails WriteError {
 
 type Loss { field: Field, was_rounded: Bool, was_wrapped: Bool }
 
+fn Change.loss(self) -> Loss {
+  Loss { field: @field, was_rounded: @was_rounded, was_wrapped: @was_wrapped }
+}
+
+// Every value is the given one, or the nearest that its columns hold.
+spec fn is_nearest(orbit: Elements, given: Given) -> Bool {
+  Elements { first, second } = orbit
+  first.satellite == given.satellite
+    and first.classification == given.classification
+    and first.designator == given.designator
+    and epochs.is_nearest(first.epoch, given.epoch)
+    and rounding.is_nearest(first.mean_motion_dot.units, given.mean_motion_dot)
+    and rounding.is_nearest_scientific(first.mean_motion_ddot, given.mean_motion_ddot)
+    and rounding.is_nearest_scientific(first.bstar, given.bstar)
+    and first.ephemeris_type == given.ephemeris_type
+    and first.element_set_number == given.element_set_number
+    and rounding.is_nearest(second.inclination.units, given.inclination)
+    and rounding.is_nearest_angle(second.ascending_node, given.ascending_node)
+    and rounding.is_nearest(second.eccentricity.units, given.eccentricity)
+    and rounding.is_nearest_angle(second.argument_of_perigee, given.argument_of_perigee)
+    and rounding.is_nearest_angle(second.mean_anomaly, given.mean_anomaly)
+    and rounding.is_nearest(second.mean_motion.units, given.mean_motion)
+    and second.revolution_number == given.revolution_number % 100_000
+}
+
+// Whether a field has the very value that was given.
+spec fn is_unchanged(field: Field, orbit: Elements, given: Given) -> Bool {
+  Elements { first, second } = orbit
+  match field {
+    :line_number | :checksum => true
+    :satellite => first.satellite == given.satellite
+    :classification => first.classification == given.classification
+    :designator => first.designator == given.designator
+    :epoch => epochs.is_exactly(first.epoch, given.epoch)
+    :mean_motion_dot => is_exactly(first.mean_motion_dot.units, given.mean_motion_dot)
+    :mean_motion_ddot =>
+      rounding.is_exact_scientific(first.mean_motion_ddot, given.mean_motion_ddot)
+    :bstar => rounding.is_exact_scientific(first.bstar, given.bstar)
+    :ephemeris_type => first.ephemeris_type == given.ephemeris_type
+    :element_set_number => first.element_set_number == given.element_set_number
+    :inclination => is_exactly(second.inclination.units, given.inclination)
+    :ascending_node => is_exactly(second.ascending_node.units, given.ascending_node)
+    :eccentricity => is_exactly(second.eccentricity.units, given.eccentricity)
+    :argument_of_perigee => is_exactly(second.argument_of_perigee.units, given.argument_of_perigee)
+    :mean_anomaly => is_exactly(second.mean_anomaly.units, given.mean_anomaly)
+    :mean_motion => is_exactly(second.mean_motion.units, given.mean_motion)
+    :revolution_number => second.revolution_number == given.revolution_number
+  }
+}
+
+spec fn reports_all(losses: [Loss], orbit: Elements, given: Given) -> Bool {
+  every field: Field {
+    losses.any(loss => loss.field == field) == not is_unchanged(field, orbit, given)
+  }
+}
+
 fn fit(given: Given) -> (Elements, List<Loss>) fails WriteError {
+  claim if succeeds { is_nearest(result.0, given) }
+  claim if succeeds { reports_all(result.1, result.0, given) }
+
   var losses = List<Loss>()
   first = FirstLine {
     satellite: given.satellite,
