@@ -7,6 +7,8 @@ pub type Problem =
   // No spacing fits. This is the field where the best attempt stopped.
   | malformed(Field)
   | bad_checksum
+  // The columns are intact, but stop just before the checksum.
+  | no_checksum
   | out_of_range(Field)
   // More than one set of values fits. This has a line for each, for a person to choose from.
   | ambiguous(List<Line>)
@@ -22,6 +24,7 @@ pub Problem is Shown {
     match self {
       :malformed(field) => "no spacing fits, because of the text at {field.key}"
       :bad_checksum => "the checksum is wrong"
+      :no_checksum => "the line ends before its checksum"
       :out_of_range(field) => "{field.key} is out of range"
       :ambiguous(lines) => "{lines.size} different sets of values fit"
       :no_partner => "its satellite's other line is missing"

@@ -48,7 +48,16 @@ fn possible_lines(text: [u8]) -> List<Line> fails Problem {
     return [line]
   }
 
+  if lacks_checksum(text) { fail :no_checksum }
   layouts.candidates(text) catch e { fail :malformed(e.field) }
+}
+
+// Widening such a line's last gap would turn the last digit of a count into the checksum, which
+// passes one time in ten. A double space shows that the line isn't short from being collapsed.
+fn lacks_checksum(text: [u8]) -> Bool {
+  text.size == columns.width - 1
+    and text.contains("  ")
+    and layouts.is_in_place(concat([text, "0"]))
 }
 
 // Layouts that differ only in how a field is padded count as one reading.

@@ -45,3 +45,15 @@ test "a refusal names the field at fault" {
   expect restore(iss_2.replace("51.6416", "51,6416")) fails :malformed(:inclination)
   expect restore("") fails :malformed(:line_number)
 }
+
+test "a line without its checksum doesn't give up a digit for one" {
+  for number in 100..1000 {
+    expect restore(edited(iss_1, 66, "{number}").first_bytes(68)) fails :no_checksum
+  }
+}
+
+test "a line that collapsed by just one column is restored" {
+  line = edited(edited(iss_2, 9, "151"), 64, "  123")
+  expect collapsed(line).size == 68
+  expect restore(collapsed(line)).line == line_of(line)
+}
