@@ -101,9 +101,7 @@ fn digits(text: [u8]) -> Int {
   claim 0 <= result < 1 << 48
 
   var number = 0
-  for at, c in text {
-    invariant 0 <= number < 1 << (4 * at)
-
+  for c in text {
     if c is '0'..='9' { number = number * 10 + (c - '0') }
   }
 

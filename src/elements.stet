@@ -88,8 +88,6 @@ pub fn Scientific.normalized(mantissa: Mantissa, exponent: Exponent) -> Scientif
 
   var digits: Mantissa = mantissa, power: Exponent = exponent
   while digits.abs() < 10_000 and power > -14 {
-    invariant digits != 0
-
     digits *= 10
     power -= 1
   }

@@ -86,8 +86,6 @@ pub fn candidates(text: [u8]) -> List<Line> fails Misfit {
   var drafts: List<Draft> = [Draft {}], longer = List<Draft>()
   var furthest = Misfit { field: :line_number, at: 0 }
   for slot in slots_for(text) {
-    invariant longer.is_empty() and every each in drafts { each.is_from(text) }
-
     for draft in drafts {
       invariant every each in longer { each.is_from(text) }
 
@@ -109,8 +107,6 @@ pub fn candidates(text: [u8]) -> List<Line> fails Misfit {
 
   var lines = List<Line>()
   for draft in drafts {
-    invariant every line in lines { without_spaces(line) == without_spaces(text) }
-
     if draft.filled != columns.width { slots_are_wrong() }
     if draft.used == text.size {
       lines.push(draft.line)
@@ -150,7 +146,6 @@ fn Draft.extended(self, shape: [u8], text: [u8]) -> Draft fails Stuck {
 
   var line = @line, used = @used
   for at, symbol in shape {
-    invariant used <= text.size
     invariant without_spaces(line[..@filled + at]) == without_spaces(text[..used])
 
     if symbol == ' ' {

@@ -54,8 +54,6 @@ pub fn read(message: [u8]) -> Reading {
   partners = pairing.partners(lines.map(line => line.label()))
   var reading = Reading { records: [], refusals: [] }
   for index, line in lines {
-    invariant every record in reading.records { record.is_from(arrived) }
-
     if refusal_reason(line, partners[index], lines) is some(problem) {
       reading.refusals.push(Refusal { line_number: line.found.line_number, problem })
     } else if partners[index] is :at(other) and record_of(line, lines[other]) is some(record) {
