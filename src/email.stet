@@ -10,7 +10,7 @@ pub data Found {
   // Counted from 1.
   line_number: Size,
   kind: Kind,
-  // Without quote marks or the spaces around it, and with plain spaces inside.
+  // From its first digit, with plain spaces inside and none after.
   text: List<u8>,
 }
 
@@ -22,8 +22,12 @@ pub fn element_lines(message: [u8]) -> List<Found> {
   var found = List<Found>()
   for index, line in without_byte_order_mark(message).split('\n') {
     plain = with_plain_spaces(line)
-    text = plain[plain.skip(0, margin)..].trim_end()
-    if kind_of(text) is some(kind) { found.push(Found { line_number: index + 1, kind, text }) }
+    start = plain.find_where(c => c.is_digit()) else continue
+    kind = kind_of(plain[start]) else continue
+    text = plain[start..].trim_end()
+    if is_element_line(text, plain.skip(0, margin) < start) {
+      found.push(Found { line_number: index + 1, kind, text })
+    }
   }
 
   found
@@ -45,18 +49,23 @@ fn with_plain_spaces(line: [u8]) -> List<u8> {
 
 // Tells an element line from a sentence such as "2 more passes on Friday". It leans toward element
 // lines, since a sentence that's taken for one is only refused, but a line that's missed is lost.
-fn kind_of(text: [u8]) -> Kind? {
-  kind: Kind = if text.starts_with("1") {
-    :first
-  } else if text.starts_with("2") {
-    :second
-  } else {
-    return none
+fn is_element_line(text: [u8], follows_words: Bool) -> Bool {
+  digits = text.count(c => c.is_digit())
+  is_mostly_digits = digits > text.count(c => c.is_letter())
+  is_long = digits >= many_digits and text.has('.')
+
+  // A mail header can be long and mostly digits too, but then it hasn't a line's five words.
+  if follows_words {
+    return is_long and is_mostly_digits and text.words().count() >= 5
   }
 
-  digits = text.count(c => c.is_digit())
-  is_short_piece = text.get(1) == ' ' and digits > text.count(c => c.is_letter())
-  if is_short_piece or digits >= many_digits and text.has('.') { kind } else { none }
+  is_long or (is_mostly_digits and text.get(1) == ' ')
+}
+
+table kind_of(first_digit: u8) -> Kind? {
+  '1'  => :first
+  '2'  => :second
+  else => none
 }
 
 // Every whole element line has more digits than this, and hardly any sentence does.

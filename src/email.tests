@@ -8,8 +8,8 @@ test "element lines are found among other text" {
   ]
 }
 
-test "quote marks, margins and a byte order mark are dropped" {
-  before = each("> ", ">>", " > > ", "\t", "\u{A0} ", "\u{FEFF}")
+test "quote marks, labels, margins and a byte order mark are dropped" {
+  before = each("> ", ">>", "| ", "Ann> ", "TLE: ", " > > ", "\t", "\u{A0} ", "\u{FEFF}")
   expect element_lines("{before}{iss_1} \u{A0}\t\r\n").map(found => found.text)
     == [copy iss_1.bytes]
 }
@@ -20,8 +20,14 @@ test "no-break spaces and tabs are spaces" {
 }
 
 test "a damaged line is still an element line" {
-  text =
-    each("1 25544U", "2 25544  51.64", iss_1.replace(" ", ""), iss_2 + " is the latest".repeat(9))
+  text = each(
+    "1 25544U",
+    "Line 1: {iss_1}",
+    "l{iss_1[1..]}",
+    "2 25544  51.64",
+    iss_1.replace(" ", ""),
+    iss_2 + " is the latest".repeat(9),
+  )
   expect element_lines(text).size == 1
 }
 
@@ -34,6 +40,9 @@ test "a sentence, a name or a date isn't an element line" {
     "1998-067A",
     "2027-01-08 09:30:00.5",
     "1KUNS-PF",
+    "Message-ID: <20270108093000.12345678@example.com>",
+    "See page 1 25544",
+    "Received: from 192.0.2.17 by mail.example.com with ESMTP; Fri, 8 Jan 2027 09:30:00 +0000",
   )
   expect element_lines(text).is_empty()
 }
