@@ -4,6 +4,8 @@ fn cut_of(text: Str, places: Int) -> (Int, Bool) {
 }
 
 test cut_of {
+  "10e2147483647", 0                        => fails :out_of_range
+  "1e-2147483649", 0                        => fails :out_of_range
   "51.6416", 4                              => (5164160, false)
   "51.641650000", 4                         => (5164165, false)
   "51.641650000000000000000000000000001", 4 => (5164165, true)

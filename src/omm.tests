@@ -29,21 +29,28 @@ fn refusal(name: Str, value: Str) -> Text {
 }
 
 test refusal {
-  "BSTAR", " "                  => "BSTAR is missing"
-  "BSTAR", "1e-4 [1/ER]"        => "accepted"
-  "INCLINATION", "0.9 [rad]"    => "INCLINATION is in the wrong unit"
-  "INCLINATION", "51 [deg"      => "INCLINATION is malformed"
-  "MEAN_MOTION", "NaN"          => "MEAN_MOTION is malformed"
-  "NORAD_CAT_ID", "339999"      => "accepted"
-  "NORAD_CAT_ID", "340000"      => "NORAD_CAT_ID is outside what two lines can hold"
-  "NORAD_CAT_ID", "25544.5"     => "NORAD_CAT_ID is malformed"
-  "ELEMENT_SET_NO", "10000"     => "ELEMENT_SET_NO is outside what two lines can hold"
-  "EPHEMERIS_TYPE", "-1"        => "EPHEMERIS_TYPE is outside what two lines can hold"
-  "CLASSIFICATION_TYPE", "TS"   => "CLASSIFICATION_TYPE is malformed"
-  "OBJECT_ID", "2057-001A"      => "OBJECT_ID is outside what two lines can hold"
-  "OBJECT_ID", "1998-067ABCD"   => "OBJECT_ID is malformed"
-  "OBJECT_ID", "98067A"         => "OBJECT_ID is malformed"
-  "TIME_SYSTEM", "TAI"          => "two lines can't say that TIME_SYSTEM is TAI"
-  "REF_FRAME", "GCRF"           => "two lines can't say that REF_FRAME is GCRF"
-  "MEAN_ELEMENT_THEORY", "DSST" => "two lines can't say that MEAN_ELEMENT_THEORY is DSST"
+  "MEAN_MOTION", "15 [rev/day]"        => "accepted"
+  "MEAN_MOTION_DOT", "0 [rev/day**2]"  => "accepted"
+  "MEAN_MOTION_DDOT", "0 [rev/day**3]" => "accepted"
+  "ECCENTRICITY", "0.1 [deg]"          => "ECCENTRICITY is in the wrong unit"
+  "CLASSIFICATION_TYPE", "X"           => "CLASSIFICATION_TYPE is malformed"
+  "OBJECT_ID", "199x-067A"             => "OBJECT_ID is malformed"
+  "OBJECT_ID", "1998-67AB"             => "OBJECT_ID is malformed"
+  "BSTAR", " "                         => "BSTAR is missing"
+  "BSTAR", "1e-4 [1/ER]"               => "accepted"
+  "INCLINATION", "0.9 [rad]"           => "INCLINATION is in the wrong unit"
+  "INCLINATION", "51 [deg"             => "INCLINATION is malformed"
+  "MEAN_MOTION", "NaN"                 => "MEAN_MOTION is malformed"
+  "NORAD_CAT_ID", "339999"             => "accepted"
+  "NORAD_CAT_ID", "340000"             => "NORAD_CAT_ID is outside what two lines can hold"
+  "NORAD_CAT_ID", "25544.5"            => "NORAD_CAT_ID is malformed"
+  "ELEMENT_SET_NO", "10000"            => "ELEMENT_SET_NO is outside what two lines can hold"
+  "EPHEMERIS_TYPE", "-1"               => "EPHEMERIS_TYPE is outside what two lines can hold"
+  "CLASSIFICATION_TYPE", "TS"          => "CLASSIFICATION_TYPE is malformed"
+  "OBJECT_ID", "2057-001A"             => "OBJECT_ID is outside what two lines can hold"
+  "OBJECT_ID", "1998-067ABCD"          => "OBJECT_ID is malformed"
+  "OBJECT_ID", "98067A"                => "OBJECT_ID is malformed"
+  "TIME_SYSTEM", "TAI"                 => "two lines can't say that TIME_SYSTEM is TAI"
+  "REF_FRAME", "GCRF"                  => "two lines can't say that REF_FRAME is GCRF"
+  "MEAN_ELEMENT_THEORY", "DSST"        => "two lines can't say that MEAN_ELEMENT_THEORY is DSST"
 }
