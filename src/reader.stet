@@ -23,15 +23,19 @@ type Outcome = sound(Restored) | refused(Problem)
 type Examined { found: Found, outcome: Outcome }
   claim if @outcome is :sound(restored) {
     without_spaces(restored.line) == without_spaces(@found.text)
+      and restore.has_right_checksum(restored.line)
       and restore.values_in(restored.line) == restored.values
   }
 
-// The source is one of these lines with nothing but its spacing changed, and holds these values.
+// The source is one of these lines with nothing but its spacing changed. It passes its checksum,
+// and holds these values.
 spec fn is_faithful(source: Source, values: Values, lines: [Found]) -> Bool {
-  restore.values_in(source.restored) == values and any line in lines {
-    line.line_number == source.line_number
-      and without_spaces(line.text) == without_spaces(source.restored)
-  }
+  restore.has_right_checksum(source.restored)
+    and restore.values_in(source.restored) == values
+    and any line in lines {
+      line.line_number == source.line_number
+        and without_spaces(line.text) == without_spaces(source.restored)
+    }
 }
 
 spec fn Record.is_from(self, lines: [Found]) -> Bool {

@@ -35,7 +35,7 @@ pub fn restore(text: [u8]) -> Restored fails Problem {
 }
 
 // Spaces count for nothing in a checksum, so a text's layouts all pass or all fail.
-fn has_right_checksum(line: Line) -> Bool { columns.checksum(line) == line[columns.width - 1] }
+pub fn has_right_checksum(line: Line) -> Bool { columns.checksum(line) == line[columns.width - 1] }
 
 fn possible_lines(text: [u8]) -> List<Line> fails Problem {
   claim if succeeds {
