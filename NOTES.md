@@ -16,3 +16,39 @@
    a year is day 1 of the next. What can't be held is refused.
 6. **Every rounded field is reported,** and no field that was written exactly is.
 7. **Written lines are valid,** and read back as the values that the writer said it wrote.
+
+## Other rules
+Reading
+- A gap may have had any width, but words are never split or joined. A line that was wrapped, or lost a gap, is refused.
+- A line whose 69 columns are intact is taken as it stands, even if it would be ambiguous once collapsed.
+- Tabs and no-break spaces count as spaces. What comes before a line's first digit, such as `> ` or `TLE: `, is dropped.
+- An element line's first digit is 1 or 2, and it has far more digits than a sentence. Other lines are passed over, and so
+  are satellites' names.
+- A line that's intact but for its checksum is refused, even if widening its last gap would make it pass.
+- The designator, the drag terms and the ephemeris type may be blank. The last three then read as zero.
+- Whole numbers may be padded with spaces or zeros, and an exponent's sign may be a space. Every decimal place has to be
+  there, including the eccentricity's leading zeros.
+- The classification is U, C or S. Satellite numbers go up to 339,999, in Alpha-5. Years are 1957 to 2056.
+- The epoch's day has to exist in its year. An angle may be 360.0000, and a mean motion can't be zero.
+
+Pairing
+- A satellite's only line 1 and only line 2 are paired at any distance, and in either order.
+- If it has more lines, a line 1 is paired with its next line only if that's a line 2, with no line 1 just before them
+  and no line 2 just after. A run that goes 2 1 2 1 is refused, since its records may be backward.
+- A refused line keeps its place in that order if its satellite can be told. But if one record's line 2 and the next
+  one's line 1 are both gone, nothing shows it, and the two that are left are paired.
+- A record that's there twice is returned twice.
+
+Writing
+- A tie rounds away from zero, and a time's tie rounds to the later epoch.
+- The three angles other than inclination may be from -360 to 360, and are written from 0 to 359.9999. The revolution
+  count rolls over at 100,000. Both are reported as wrapped.
+- A value that rounds out of its range, such as an eccentricity of 0.99999996, is refused and not clamped. So is a leap
+  second. A drag term that's too small to hold rounds to zero.
+- `OBJECT_ID` may be absent or `UNKNOWN`. `CLASSIFICATION_TYPE` defaults to U and `EPHEMERIS_TYPE` to 0, as in the
+  standard. The lines' other fields are required. A blank value is an absent one.
+- Names match in any case, and unknown ones are ignored. A field that's there twice has to have the same text.
+- A record is refused if it names a center, frame, time system or theory other than Earth, TEME, UTC and SGP4 or SGP, or
+  a unit other than the standard's.
+- `EPOCH` is a calendar or day-of-year date with a time to the second or finer, and may end in `Z` or `+00:00`.
+- One line that isn't a field, a comment or blank makes `split_kvn` refuse the whole text.

@@ -1,2 +1,94 @@
 # Orbit Element Lines
-Reads and writes two-line satellite orbit records, for a program in C++.
+A library for C++ that reads and writes two-line satellite orbit records (TLEs).
+- **Reading** finds the lines in an email, restores collapsed spacing, checks ranges and checksums, pairs the lines and
+  returns exact decimal fields. A line that it can't be sure of is refused, with a reason.
+- **Writing** turns a named-field record (a CCSDS OMM) into two lines, and reports each value that had to be rounded.
+
+It touches no files and keeps no state. Storage and orbit prediction stay with the caller.
+
+## Try it
+You need Stet, make and a C++17 compiler.
+
+    stet release orbitlines.stet --lib c -o dist/c
+    make
+    dist/orbit read < examples/email.txt
+    dist/orbit write < examples/record.kvn
+
+The last command prints the lines, and reports on standard error:
+
+    1 A0417U 26214C   27001.00000000  .00004521  00000-0  10000-2 0  9992
+    2 A0417  97.4012   0.0000 0012346  88.1000 272.1625 15.19234567 15329
+    line 1: EPOCH was rounded from 2026-12-31T23:59:59.999800 to 2027-01-01T00:00:00.000Z
+    line 1: BSTAR was rounded from 0.000999996 to 0.10000e-2
+    line 1: RA_OF_ASC_NODE was rounded and wrapped from 359.99997 to 0.0000
+    line 1: ECCENTRICITY was rounded from 0.00123456 to 0.0012346
+
+`orbit` exits with 1 if it refused a line or a record, as it does for the example email, and with 2 if it couldn't do
+its job.
+
+## Calling it
+Include hosts/cpp/orbitlines.hpp, and link as the Makefile does. hosts/cpp/orbit.cpp is a whole caller, and
+dist/c/orbitlines.h describes every struct.
+
+```cpp
+#include <iostream>
+#include "orbitlines.hpp"
+
+int main() {
+  auto reading = orbitlines::read(
+      "> 1 25544U 98067A 08264.51782528 -.00002182 00000-0 -11606-4 0 2927\n"
+      "> 2 25544 51.6416 247.4627 0006703 130.5360 325.0288 15.72125391563537\n");
+  for (const auto &refusal : orbitlines::items(reading->refusals))
+    std::cerr << "line " << refusal.line_number << ": " << orbitlines::describe(refusal.problem) << '\n';
+  for (const auto &record : orbitlines::items(reading->records))
+    std::cout << record.elements.second.inclination << '\n';  // 516416, which is 51.6416°
+
+  // This throws orbitlines::Refused if the record can't be written.
+  auto written = orbitlines::write({
+      {"NORAD_CAT_ID", "25544"}, {"EPOCH", "2027-01-08T12:00:00"}, {"MEAN_MOTION", "15.5"},
+      {"ECCENTRICITY", "0.0006703"}, {"INCLINATION", "51.64165"}, {"RA_OF_ASC_NODE", "247.4627"},
+      {"ARG_OF_PERICENTER", "130.536"}, {"MEAN_ANOMALY", "325.0288"}, {"BSTAR", "1.2e-4"},
+      {"MEAN_MOTION_DOT", "0"}, {"MEAN_MOTION_DDOT", "0"}, {"ELEMENT_SET_NO", "999"}, {"REV_AT_EPOCH", "1"}});
+  std::cout << orbitlines::view(written->first) << '\n' << orbitlines::view(written->second) << '\n';
+  for (const auto &change : orbitlines::items(written->changes))
+    std::cerr << orbitlines::describe(change) << '\n';  // INCLINATION was rounded from 51.64165 to 51.6417
+}
+```
+
+A result owns its memory, so keep it in a variable while you use its parts. `split_kvn` splits `NAME = value` text into
+records for `write`. From JSON, XML or CSV, pass each number's own text, since a double has been rounded already.
+
+No field is a float. `named_fields` gives them all as exact text, and `epoch_time` gives microseconds since 1970.
+
+| Field | In C++ |
+|-|-|
+| Inclination and the other angles | ten-thousandths of a degree |
+| Eccentricity | the value × 10^7 |
+| Mean motion, its first derivative, the epoch's day | the value × 10^8 |
+| B*, the second derivative | `mantissa` × 10^`exponent` |
+
+A million collapsed records took about 4 seconds and 1.2 GB to read in one call, and 300,000 took 3 seconds to write.
+
+## What's proved
+- Each line of a record is the element line that was found at its line number with nothing changed but spaces, and the
+  record's values are the ones read from that line. Its checksum matches.
+- A line is repaired only if all the layouts that were found for it, and that are in range, have the same values.
+- A record's two lines have the same satellite number.
+- Each written value is the nearest that its columns hold, across 360°, the end of a year or a power of ten. The
+  revolution count is kept modulo 100,000. Rounding refuses a decimal or a time only if it, or what it rounds to, is
+  outside the field's range.
+- A field is in the list of changes exactly when its value isn't the one that was given.
+- No index, sum or range can fail. Five internal assumptions, such as that the fields add up to 69 columns, are checked
+  on every call instead. If one failed, or memory ran out, the call would throw `orbitlines::Stopped`.
+
+## What's only tested
+- Finding the element lines in a message, and that each ends up in one record or one refusal.
+- That the search finds every layout. It's compared with trying every width of every gap.
+- Reading values from their columns, and the checksum's formula.
+- Choosing partners among several records of one satellite.
+- Reading numbers and times from named fields (the proofs about writing start from what was read), putting values into
+  their columns, and the details of each change. The built caller is compared with an exact reference on 30,000
+  records, which are then collapsed, separated and read back.
+- The C++ header and caller.
+
+The format's checksum doesn't notice two swapped digits, a lost leading zero or a changed letter, so nor does the reader.
