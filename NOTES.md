@@ -18,6 +18,8 @@
 7. **Written lines are valid,** and read back as the values that the writer said it wrote.
 
 ## Other rules
+A line of an email or of KVN text ends with LF, CR LF or a lone CR.
+
 Reading
 - A gap may have had any width, but words are never split or joined. A line that was wrapped, or lost a gap, is refused.
 - A line whose 69 columns are intact is taken as it stands, even if it would be ambiguous once collapsed.

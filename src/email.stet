@@ -2,6 +2,7 @@
 
 import ./columns
 import ./elements { SatelliteNumber }
+import ./lines { lines_in }
 
 pub type Kind = first | second
 
@@ -14,13 +15,12 @@ pub data Found {
   text: List<u8>,
 }
 
-const byte_order_mark: [u8; 3] = [0xEF, 0xBB, 0xBF]
 const no_break_space: u8 = 0xA0
 const margin = ascii_set(" >")
 
 pub fn element_lines(message: [u8]) -> List<Found> {
   var found = List<Found>()
-  for index, line in without_byte_order_mark(message).split('\n') {
+  for index, line in lines_in(message) {
     plain = with_plain_spaces(line)
     start = plain.find_where(c => c.is_digit()) else continue
     kind = kind_of(plain[start]) else continue
@@ -32,8 +32,6 @@ pub fn element_lines(message: [u8]) -> List<Found> {
 
   found
 }
-
-pub fn without_byte_order_mark(text: [u8]) -> [u8] { text.strip_prefix(byte_order_mark) else text }
 
 // Mail programs keep columns by no-break spaces, in UTF-8 or Latin-1, and some put in tabs.
 fn with_plain_spaces(line: [u8]) -> List<u8> {

@@ -1,6 +1,6 @@
 // Splits text in the OMM's keyword = value notation (KVN) into records.
 
-import ./email
+import ./lines { lines_in }
 import ./omm { NamedField }
 
 // A record, and the line where it begins. Lines are counted from 1.
@@ -13,7 +13,7 @@ pub data NotAField { line_number: Size }
 // Each CCSDS_OMM_VERS begins a record. The first record may do without it.
 pub fn records(text: [u8]) -> List<NamedRecord> fails NotAField {
   var found = List<NamedRecord>()
-  for index, line in email.without_byte_order_mark(text).split('\n') {
+  for index, line in lines_in(text) {
     content = line.trim()
     if content.is_empty() or content.words().first() == "COMMENT".bytes { continue }
 

@@ -6,6 +6,11 @@ test "records are split, and comments are passed over" {
   expect found[1].fields[1..] == [NamedField { name: "OBJECT_ID", value: "" }]
 }
 
+test "a lone carriage return ends a comment" {
+  found = records("COMMENT a\rTIME_SYSTEM = TAI\r")
+  expect found.map(record => record.fields) == [[NamedField { name: "TIME_SYSTEM", value: "TAI" }]]
+}
+
 test "one record needs no header, and no text is no record" {
   expect records("\nEPOCH = x").map(record => Int(record.line_number)) == [2]
   expect records("").is_empty()

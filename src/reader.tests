@@ -31,6 +31,12 @@ test "an email's separated and collapsed lines become records" {
   expect iss.elements.second.inclination == 51.6416
 }
 
+test "a named record is read however its lines end" {
+  ending = each("\n", "\r\n", "\r")
+  reading = read("LANDSAT 8{ending}{iss_1}{ending}{iss_2}{ending}")
+  expect pairs(reading) == [(2, 3)] and reading.refusals.is_empty()
+}
+
 test "neighbors that name different satellites aren't a pair" {
   reading = read("{iss_1}\n{vanguard_2}")
   expect reading.records.is_empty()
