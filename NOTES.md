@@ -24,8 +24,10 @@ Reading
 - A gap may have had any width, but words are never split or joined. A line that was wrapped, or lost a gap, is refused.
 - A line whose 69 columns are intact is taken as it stands, even if it would be ambiguous once collapsed.
 - Tabs and no-break spaces count as spaces. What comes before a line's first digit, such as `> ` or `TLE: `, is dropped.
-- An element line's first digit is 1 or 2, and it has far more digits than a sentence. Other lines are passed over, and so
-  are satellites' names.
+- No digit is dropped, so a line that comes after other digits is refused, as with `WV-3: ` or two lines joined.
+- A line is an element line if it has a line's long decimals anywhere in it. It's one too if it begins with 1 or 2, or has
+  a line's first words further in, and has far more digits than a sentence. Other lines are passed over, and so are
+  satellites' names.
 - A line that's intact but for its checksum is refused, even if widening its last gap would make it pass.
 - The designator, the drag terms and the ephemeris type may be blank. The last three then read as zero.
 - Whole numbers may be padded with spaces or zeros, and an exponent's sign may be a space. Every decimal place has to be

@@ -1,32 +1,28 @@
 // Picks the element lines out of an email's text.
 
-import ./columns
-import ./elements { SatelliteNumber }
+import ./labels
 import ./lines { lines_in }
-
-pub type Kind = first | second
 
 // A line that's meant as an element line, however damaged it is.
 pub data Found {
   // Counted from 1.
   line_number: Size,
-  kind: Kind,
   // From its first digit, with plain spaces inside and none after.
   text: List<u8>,
 }
 
 const no_break_space: u8 = 0xA0
 const margin = ascii_set(" >")
+const digit = ascii_set("0123456789")
 
 pub fn element_lines(message: [u8]) -> List<Found> {
   var found = List<Found>()
   for index, line in lines_in(message) {
     plain = with_plain_spaces(line)
     start = plain.find_where(c => c.is_digit()) else continue
-    kind = kind_of(plain[start]) else continue
     text = plain[start..].trim_end()
-    if is_element_line(text, plain.skip(0, margin) < start) {
-      found.push(Found { line_number: index + 1, kind, text })
+    if is_element_line(text, plain.skip(0, margin) < start) or has_decimals_of_a_line(line) {
+      found.push(Found { line_number: index + 1, text })
     }
   }
 
@@ -51,27 +47,34 @@ fn is_element_line(text: [u8], follows_words: Bool) -> Bool {
   digits = text.count(c => c.is_digit())
   is_mostly_digits = digits > text.count(c => c.is_letter())
   is_long = digits >= many_digits and text.has('.')
+  begins_as_one = text.first() is some(c) and labels.kind_of(c) is not none
 
   // A mail header can be long and mostly digits too, but then it hasn't a line's five words.
-  if follows_words {
-    return is_long and is_mostly_digits and text.words().count() >= 5
+  is_like_one = if follows_words {
+    is_long and is_mostly_digits and text.words().count() >= 5
+  } else {
+    is_long or (is_mostly_digits and text.get(1) == ' ')
   }
 
-  is_long or (is_mostly_digits and text.get(1) == ' ')
-}
-
-table kind_of(first_digit: u8) -> Kind? {
-  '1'  => :first
-  '2'  => :second
-  else => none
+  (begins_as_one and is_like_one) or (is_long and not labels.later(text).is_empty())
 }
 
 // Every whole element line has more digits than this, and hardly any sentence does.
 const many_digits = 20
 
-// Returns the satellite that the line names, which can often be told even if the rest is damaged.
-pub fn Found.satellite(self) -> SatelliteNumber? {
-  word = try @text.words().get(1)
-  has_classification = @kind == :first and word.last() is some('A'..='Z')
-  columns.satellite_number(if has_classification { word[..word.size - 1] } else { word })
+// Line 1 has two numbers with eight places, and line 2 has four angles and one such number. Nothing
+// that's put around a line or in its gaps can hide those.
+fn has_decimals_of_a_line(line: [u8]) -> Bool {
+  long = decimals(line, 8)
+  long >= 2 or (long == 1 and decimals(line, 4) >= 5)
+}
+
+// Counts the points that have at least this many digits after them.
+fn decimals(line: [u8], places: u8) -> Int {
+  var count = 0
+  for at, c in line {
+    if c == '.' and line.skip(at + 1, digit) > at + places { count += 1 }
+  }
+
+  count
 }

@@ -2,10 +2,8 @@ import ./samples { iss_1, iss_2 }
 
 test "element lines are found among other text" {
   message = "Hello,\r\n2 more passes on Friday.\r\nISS (ZARYA)\r\n{iss_1}\r\n\r\n1\r\n{iss_2}"
-  expect element_lines(message) == [
-    Found { line_number: 4, kind: :first, text: iss_1.bytes },
-    Found { line_number: 7, kind: :second, text: iss_2.bytes },
-  ]
+  expect element_lines(message)
+    == [Found { line_number: 4, text: iss_1.bytes }, Found { line_number: 7, text: iss_2.bytes }]
 }
 
 test "quote marks, labels, margins and a byte order mark are dropped" {
@@ -27,6 +25,10 @@ test "a damaged line is still an element line" {
     "2 25544  51.64",
     iss_1.replace(" ", ""),
     iss_2 + " is the latest".repeat(9),
+    "3{iss_1[1..]}",
+    "WV-3: {iss_1.replace("08264.", "08264,")}",
+    "WV-3: {iss_2.first_bytes(40)}",
+    "WV-3: {iss_2.replace(" ", "")}",
   )
   expect element_lines(text).size == 1
 }
@@ -41,19 +43,11 @@ test "a sentence, a name or a date isn't an element line" {
     "2027-01-08 09:30:00.5",
     "1KUNS-PF",
     "Message-ID: <20270108093000.12345678@example.com>",
+    "Message-ID: <1234567890.12345.1799400600123@example.com>",
+    "Image at 09:30 on 2027-01-08 from 51.6416, -0.1234 to 51.7021, -0.1007",
+    "We have 1 6U cubesat",
     "See page 1 25544",
     "Received: from 192.0.2.17 by mail.example.com with ESMTP; Fri, 8 Jan 2027 09:30:00 +0000",
   )
   expect element_lines(text).is_empty()
-}
-
-fn satellite_in(text: Str) -> Int? { try element_lines(text)[0].satellite() }
-
-test satellite_in {
-  "1 25544U 98067A" => 25544
-  "1     5U"        => 5
-  "1 A0001S 98067A" => 100_001
-  "2 A0001  51.64"  => 100_001
-  "2 2554A  51.64"  => none
-  "1 2?544U 98067A" => none
 }

@@ -2,31 +2,28 @@
 // satellite only their order can tell, and a wrong pair would be a plausible but false orbit.
 
 import ./elements { SatelliteNumber }
-import ./email { Kind }
-
-// All that pairing knows of a line. A damaged line takes part too, so that it keeps its place.
-pub data Label { kind: Kind, satellite: SatelliteNumber? }
+import ./labels { Kind, Label }
 
 pub type Partner = at(Size) | missing | unclear
 
 // Every partner is a line of the other kind that names the same satellite.
-pub spec fn are_sound(found: [Partner], labels: [Label]) -> Bool {
+pub spec fn are_sound(found: [Partner], labels: [Label?]) -> Bool {
   found.size == labels.size and every index, partner in found {
     if partner is :at(other) {
       other < labels.size
-        and labels[other].satellite == labels[index].satellite
-        and labels[other].kind != labels[index].kind
+        and labels[other]?.satellite == labels[index]?.satellite
+        and labels[other]?.kind != labels[index]?.kind
     }
   }
 }
 
-// Returns each line's partner.
-pub fn partners(labels: [Label]) -> List<Partner> {
+// Returns each line's partner. A damaged line takes part too, so that it keeps its place.
+pub fn partners(labels: [Label?]) -> List<Partner> {
   claim are_sound(result, labels)
 
   var found = List.filled(labels.size, Partner.missing)
   for _, members in by_satellite(labels) {
-    kinds = members.map(index => labels[index].kind)
+    kinds = members.map(index => (labels[index] else panic("it has a satellite")).kind)
     if not kinds.has(:first) or not kinds.has(:second) { continue }
 
     for index in members { found[index] = :unclear }
@@ -39,14 +36,16 @@ pub fn partners(labels: [Label]) -> List<Partner> {
   found
 }
 
-fn by_satellite(labels: [Label]) -> Map<SatelliteNumber, List<Size>> {
+fn by_satellite(labels: [Label?]) -> Map<SatelliteNumber, List<Size>> {
   claim every satellite, members in result {
-    every index in members { index < labels.size and labels[index].satellite == satellite }
+    every index in members {
+      index < labels.size and labels[index]?.satellite == satellite
+    }
   }
 
   var groups = Map<SatelliteNumber, List<Size>>()
   for index, label in labels {
-    if label.satellite is some(satellite) { groups.get_or_insert(satellite, []).push(index) }
+    if label?.satellite is some(satellite) { groups.get_or_insert(satellite, []).push(index) }
   }
 
   groups

@@ -1,9 +1,10 @@
 // Takes lines such as "1a 2a", where a letter is a satellite. Gives each one's partner, with - for
 // a missing one and ? for an unclear one.
 fn pair(text: Str) -> Text {
-  labels = text.words().map(word => Label {
-    kind: if word[0] == '1' { :first } else { :second },
-    satellite: if word[1] == '?' { none } else { Int(word[1]) },
+  labels = text.words().map(word => if word[1] == '?' {
+    none
+  } else {
+    some(Label { kind: if word[0] == '1' { :first } else { :second }, satellite: Int(word[1]) })
   })
 
   partners(labels)
@@ -51,7 +52,7 @@ test "one kind of mishap, however often it happens, never mixes two records of a
   for pattern in 0..256 {
     lines =
       arrivals(List.filled_by(8, n => if (pattern >> n) % 2 == 1 { mishap } else { Fate.whole }))
-    for index, partner in partners(lines.map(line => Label { kind: line.0, satellite: 1 })) {
+    for index, partner in partners(lines.map(line => some(Label { kind: line.0, satellite: 1 }))) {
       if partner is :at(other) { expect lines[other].1 == lines[index].1 }
       if pattern == 0 { expect partner is :at(_) }
     }
@@ -60,7 +61,7 @@ test "one kind of mishap, however often it happens, never mixes two records of a
 
 test "partners are mutual, and are a line 1 and a line 2 of one satellite" (lines: [(Kind, Bool)]) {
   labels = lines.map(line => Label { kind: line.0, satellite: if line.1 { 1 } else { 2 } })
-  found = partners(labels)
+  found = partners(labels.map(label => some(label)))
   for index, partner in found {
     if partner is :at(other) {
       expect found[other] == :at(index)

@@ -18,6 +18,8 @@ pub type Problem =
   | unclear_partner
   // The line is sound, but its partner, which has this line number, was refused.
   | partner_refused(Size)
+  // It comes after other digits on its line, as of a name, a time or another element line.
+  | shares_line
 
 pub Problem is Shown {
   fn text(self) -> Text {
@@ -30,6 +32,7 @@ pub Problem is Shown {
       :no_partner => "its satellite's other line is missing"
       :unclear_partner => "it isn't clear which of its satellite's lines it goes with"
       :partner_refused(line_number) => "its partner on line {line_number} was refused"
+      :shares_line => "an element line comes after other digits, and needs a line of its own"
     }
   }
 }

@@ -4,7 +4,8 @@ import ./columns { Line, without_spaces }
 import ./decode { Values }
 import ./elements { Elements }
 import ./email { Found }
-import ./pairing { Label, Partner }
+import ./labels { Label }
+import ./pairing { Partner }
 import ./problem { Problem }
 import ./restore { Restored }
 
@@ -69,11 +70,14 @@ pub fn read(message: [u8]) -> Reading {
 }
 
 fn examine(take found: Found) -> Examined {
-  outcome = Outcome.sound(restore.restore(found.text)) catch problem { :refused(problem) }
+  outcome = Outcome.sound(restore.restore(found.text)) catch problem {
+    :refused(if labels.later(found.text).is_empty() { problem } else { :shares_line })
+  }
+
   Examined { found, outcome }
 }
 
-fn Examined.label(self) -> Label {
+fn Examined.label(self) -> Label? {
   match @outcome {
     :sound(Restored { values: :first(values), .. }) => Label {
       kind: :first,
@@ -83,7 +87,7 @@ fn Examined.label(self) -> Label {
       kind: :second,
       satellite: values.satellite,
     }
-    :refused(_) => Label { kind: @found.kind, satellite: @found.satellite() }
+    :refused(_) => labels.leading(@found.text)
   }
 }
 
@@ -103,7 +107,7 @@ fn refusal_reason(line: Examined, partner: Partner, lines: [Examined]) -> Proble
 
 // Returns none if the partners are the other way round, so that each pair gives one record.
 fn record_of(first: Examined, second: Examined) -> Record? {
-  proved require first.label().satellite == second.label().satellite
+  proved require first.label()?.satellite == second.label()?.satellite
 
   :sound(Restored { line: first_line, values: :first(first_values) }) =
     first.outcome else return none

@@ -37,6 +37,24 @@ test "a named record is read however its lines end" {
   expect pairs(reading) == [(2, 3)] and reading.refusals.is_empty()
 }
 
+test "a record behind other digits is refused, and not passed over" {
+  before = each("WV-3: ", "WV-2: ", "09:30 ", "09:30,", "Line 1: ", "7")
+  expect read("{before}{iss_1}\n{before}{collapsed(iss_2)}").refusals
+    == [1, 2].map(n => Refusal { line_number: n, problem: :shares_line })
+}
+
+test "a record that's joined on one line is refused" {
+  text = [each("LANDSAT 8", "ISS", ""), iss_1, iss_2].join(each(" ", "", "<br>", `","`))
+  expect read(text)
+    == Reading { records: [], refusals: [Refusal { line_number: 1, problem: :shares_line }] }
+}
+
+test "nothing around a line or in its gaps makes it vanish" (before: Text, after: Text) {
+  line = each(samples.published).replace(" ", each(" ", "", "&nbsp;", "=20", "\u{2007}"))
+  reading = read(before + line + after)
+  expect not reading.refusals.is_empty()
+}
+
 test "neighbors that name different satellites aren't a pair" {
   reading = read("{iss_1}\n{vanguard_2}")
   expect reading.records.is_empty()

@@ -1,0 +1,57 @@
+// Tells which line of which satellite a text is, which can often be done even if it's refused.
+
+import ./columns
+import ./elements { SatelliteNumber }
+
+pub type Kind = first | second
+
+// All that pairing knows of a line.
+pub data Label { kind: Kind, satellite: SatelliteNumber }
+
+pub table kind_of(line_digit: u8) -> Kind? {
+  '1'  => :first
+  '2'  => :second
+  else => none
+}
+
+// Returns the label of the element line that the text begins with.
+pub fn leading(text: [u8]) -> Label? {
+  words = text.words().list()
+
+  // In "1: 1 25544U", the second word isn't satellite 1.
+  if words.size < 2 or beginning_at(words, 1) is not none { return none }
+
+  kind = try kind_of(try text.first())
+  number = if kind == :first { without_classification(words[1]) else words[1] } else { words[1] }
+  Label { kind, satellite: try columns.satellite_number(number) }
+}
+
+// Returns the labels of the element lines that begin further in, as after a name or another line.
+pub fn later(text: [u8]) -> List<Label> {
+  words = text.words().list()
+  var found = List<Label>()
+  for at in 0..words.size {
+    // The first word may be a name and a line's first digit together, as in "09:30,1".
+    if at == 0 and words[0].size == 1 { continue }
+    if beginning_at(words, at) is some(label) { found.push(label) }
+  }
+
+  found
+}
+
+// A line begins as "1 25544U" or "2 25544 51.6416" does. Its first digit may be stuck to what came
+// before, but then a short number isn't enough, since "91 12C" is a designator.
+fn beginning_at(words: [[u8]], at: Int) -> Label? {
+  require 0 <= at < words.size
+
+  kind = try kind_of(try words[at].last())
+  next = try words.get(at + 1)
+  number = if kind == :first { try without_classification(next) } else { next }
+  if words[at].size > 1 and number.size < 5 { return none }
+  if kind == :second and not (try words.get(at + 2)).has('.') { return none }
+  Label { kind, satellite: try columns.satellite_number(number) }
+}
+
+fn without_classification(word: [u8]) -> [u8]? {
+  if word.last() is some('A'..='Z') { word[..word.size - 1] } else { none }
+}
