@@ -39,7 +39,7 @@ Pairing
 - A satellite's only line 1 and only line 2 are paired at any distance, and in either order.
 - If it has more lines, a line 1 is paired with its next line only if that's a line 2, with no line 1 just before them
   and no line 2 just after. A run that goes 2 1 2 1 is refused, since its records may be backward.
-- A refused line keeps its place in that order if its satellite can be told. But if one record's line 2 and the next
+- A refused line keeps its place in that order if its satellite can be told, and so do lines that share a line. But if one record's line 2 and the next
   one's line 1 are both gone, nothing shows it, and the two that are left are paired.
 - A record that's there twice is returned twice.
 

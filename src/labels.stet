@@ -18,8 +18,10 @@ pub table kind_of(line_digit: u8) -> Kind? {
 pub fn leading(text: [u8]) -> Label? {
   words = text.words().list()
 
-  // In "1: 1 25544U", the second word isn't satellite 1.
-  if words.size < 2 or beginning_at(words, 1) is not none { return none }
+  // In "1: 1 25544U" the second word isn't satellite 1, and "12:30,2 25544" isn't a line 1.
+  if words.size < 2 or begins_later(words, 0) is not none or begins_later(words, 1) is not none {
+    return none
+  }
 
   kind = try kind_of(try text.first())
   number = if kind == :first { without_classification(words[1]) else words[1] } else { words[1] }
@@ -31,9 +33,7 @@ pub fn later(text: [u8]) -> List<Label> {
   words = text.words().list()
   var found = List<Label>()
   for at in 0..words.size {
-    // The first word may be a name and a line's first digit together, as in "09:30,1".
-    if at == 0 and words[0].size == 1 { continue }
-    if beginning_at(words, at) is some(label) { found.push(label) }
+    if begins_later(words, at) is some(label) { found.push(label) }
   }
 
   found
@@ -41,8 +41,10 @@ pub fn later(text: [u8]) -> List<Label> {
 
 // A line begins as "1 25544U" or "2 25544 51.6416" does. Its first digit may be stuck to what came
 // before, but then a short number isn't enough, since "91 12C" is a designator.
-fn beginning_at(words: [[u8]], at: Int) -> Label? {
+fn begins_later(words: [[u8]], at: Int) -> Label? {
   require 0 <= at < words.size
+
+  if at == 0 and words[0].size == 1 { return none }
 
   kind = try kind_of(try words[at].last())
   next = try words.get(at + 1)

@@ -11,6 +11,7 @@ test satellite_in {
   "1 2?544U 98067A" => none
   "3 25544U 98067A" => none
   "1: 1 25544U"     => none
+  "1,2 25544 51.6"  => none
 }
 
 test "lines are told apart, whatever is before them and between them" {

@@ -19,7 +19,11 @@ pub data Refusal { line_number: Size, problem: Problem }
 // where a record counts as being at its line 1.
 pub data Reading { records: List<Record>, refusals: List<Refusal> }
 
-type Outcome = sound(Restored) | refused(Problem)
+type Outcome =
+  | sound(Restored)
+  | refused(Problem)
+  // It begins inside a line that's refused. It only takes part in pairing, to keep its place.
+  | inside(Label)
 
 type Examined { found: Found, outcome: Outcome }
   claim if @outcome is :sound(restored) {
@@ -51,9 +55,9 @@ pub fn read(message: [u8]) -> Reading {
 
   var lines = List<Examined>()
   for found in take email.element_lines(message) {
-    invariant every line in lines { arrived.has(line.found) }
+    invariant every line in lines { line.outcome is :inside(_) or arrived.has(line.found) }
 
-    lines.push(examine(found))
+    examine(found, edit lines)
   }
 
   partners = pairing.partners(lines.map(line => line.label()))
@@ -69,12 +73,23 @@ pub fn read(message: [u8]) -> Reading {
   reading
 }
 
-fn examine(take found: Found) -> Examined {
-  outcome = Outcome.sound(restore.restore(found.text)) catch problem {
-    :refused(if labels.later(found.text).is_empty() { problem } else { :shares_line })
+fn examine(take found: Found, edit lines: List<Examined>) {
+  restored = restore.restore(found.text) catch problem {
+    inside = labels.later(found.text)
+    place = Found { line_number: found.line_number, text: [] }
+    lines.push(Examined {
+      found,
+      outcome: :refused(if inside.is_empty() { problem } else { :shares_line }),
+    })
+
+    for label in inside {
+      lines.push(Examined { found: place, outcome: :inside(label) })
+    }
+
+    return
   }
 
-  Examined { found, outcome }
+  lines.push(Examined { found, outcome: :sound(restored) })
 }
 
 fn Examined.label(self) -> Label? {
@@ -88,6 +103,7 @@ fn Examined.label(self) -> Label? {
       satellite: values.satellite,
     }
     :refused(_) => labels.leading(@found.text)
+    :inside(label) => label
   }
 }
 
@@ -95,11 +111,12 @@ fn refusal_reason(line: Examined, partner: Partner, lines: [Examined]) -> Proble
   proved require if partner is :at(other) { other < lines.size }
 
   if line.outcome is :refused(problem) { return problem }
+  if line.outcome is :inside(_) { return none }
 
   match partner {
     :missing => :no_partner
     :unclear => :unclear_partner
-    :at(other) if lines[other].outcome is :refused(_) =>
+    :at(other) if lines[other].outcome is not :sound(_) =>
       :partner_refused(lines[other].found.line_number)
     :at(_) => none
   }

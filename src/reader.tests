@@ -83,6 +83,20 @@ test "a damaged line keeps its place, so two records aren't spliced across it" {
   ]
 }
 
+test "lines that share a line keep their places too" {
+  hidden =
+    each("WV-3: {iss_2}\nWV-3: {iss_1}", "{iss_2} {iss_1}", "{vanguard_2} {iss_2}<br>{iss_1}")
+  reading = read([iss_1, hidden, iss_2].join("\n"))
+  expect reading.records.is_empty()
+  expect reasons(reading)[0] == "1: its partner on line 2 was refused"
+}
+
+test "a joined record doesn't take its satellite's other records with it" {
+  reading = read([iss_1, iss_2, "LANDSAT 8 {iss_1} {iss_2}", iss_1, iss_2].join("\n"))
+  expect pairs(reading) == [(1, 2), (4, 5)]
+  expect reading.refusals == [Refusal { line_number: 3, problem: :shares_line }]
+}
+
 test "two records of one satellite that are shuffled together are refused" {
   reading = read([iss_1, edited(iss_1, 21, "265"), iss_2, edited(iss_2, 44, "100")].join("\n"))
   expect reading.refusals.map(refusal => refusal.problem) == List.filled(4, Problem.unclear_partner)
