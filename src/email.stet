@@ -12,28 +12,72 @@ pub data Found {
 }
 
 const no_break_space: u8 = 0xA0
-const margin = ascii_set(" >")
 const digit = ascii_set("0123456789")
 
+// What a line says, apart from its blanks. UTF-8 writes a no-break space as C2 A0.
+pub spec fn visible(text: [u8]) -> [u8] {
+  text.filter(c => c is not ' ' | '\t' | '\r' | '\n' | 0x0C | 0xC2 | 0xA0)
+}
+
+// Whether the text is all that this line of the message says, from its first digit on.
+pub spec fn is_line_of(text: [u8], line_number: Int, message: [u8]) -> Bool {
+  all = lines.list_of(message)
+  1 <= line_number <= all.size and is_rest_of(text, all[line_number - 1])
+}
+
+spec fn is_rest_of(text: [u8], line: [u8]) -> Bool {
+  line.find_where(c => c is '0'..='9') is some(start) and visible(text) == visible(line[start..])
+}
+
+pub spec fn are_in_order(found: [Found]) -> Bool {
+  every later in 0..found.size {
+    every earlier in 0..later { found[earlier].line_number < found[later].line_number }
+  }
+}
+
 pub fn element_lines(message: [u8]) -> List<Found> {
+  spec all = lines.list_of(message)
+
+  claim are_in_order(result)
+  claim every each in result { is_line_of(each.text, each.line_number, message) }
+
   var found = List<Found>()
   for index, line in lines_in(message) {
-    plain = with_plain_spaces(line)
-    start = plain.find_where(c => c.is_digit()) else continue
-    text = plain[start..].trim_end()
-    if is_element_line(text, plain.skip(0, margin) < start) or has_decimals_of_a_line(line) {
-      found.push(Found { line_number: index + 1, text })
+    invariant 0 <= index <= all.size and _rest.remaining() == all[index..]
+    invariant are_in_order(found)
+    invariant every each in found {
+      each.line_number <= index and is_line_of(each.text, each.line_number, message)
     }
+
+    prove line == all[index]
+    if element_text(line) is some(text) { found.push(Found { line_number: index + 1, text }) }
   }
 
   found
 }
 
+// Returns none if it isn't an element line.
+fn element_text(line: [u8]) -> List<u8>? {
+  claim if result is some(text) { is_rest_of(text, line) }
+
+  start = try line.find_where(c => c.is_digit())
+  plain = with_plain_spaces(line[start..])
+  text = plain.trim_end()
+  proof filter_none(plain[text.size..], c => c is not ' ' | '\t' | '\r' | '\n' | 0x0C | 0xC2 | 0xA0)
+  prove plain == text + plain[text.size..]
+  follows_words = with_plain_spaces(line[..start]).any(c => c is not ' ' | '>')
+  if is_element_line(text, follows_words) or has_decimals_of_a_line(line) { text } else { none }
+}
+
 // Mail programs keep columns by no-break spaces, in UTF-8 or Latin-1, and some put in tabs.
 fn with_plain_spaces(line: [u8]) -> List<u8> {
+  claim visible(result) == visible(line)
+
   var plain = List<u8>()
   plain.reserve(line.size)
   for at, c in line {
+    invariant visible(plain) == visible(line[..at])
+
     if c == 0xC2 and line.get(at + 1) == no_break_space { continue }
     plain.push(if c == no_break_space or c == '\t' { ' ' } else { c })
   }
