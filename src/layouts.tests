@@ -1,4 +1,5 @@
-import ./samples { collapsed, iss_1, iss_2, line_of }
+import ./format
+import ./samples { collapsed, edited, iss_1, iss_2, line_of }
 
 fn layouts_of(text: Str) -> List<Text> { candidates(text).map(line => Text.from_latin1(line)) }
 
@@ -44,10 +45,64 @@ test "a line that lost or gained more than spaces has no layout" {
   expect candidates(text) fails Misfit { field, .. }
 }
 
+test "the table allows just what the format does, with any three columns changed together" {
+  set_time_limit(120s)
+  original = line_of(each(iss_1, iss_2, samples.noaa_1, samples.report_1, samples.report_2))
+  marks = " 07A-+.".bytes
+  for at in 0..67 {
+    for choice in 0..7 * 7 * 7 {
+      var line = copy original
+      line[at..at + 3].copy_from([marks[choice / 49], marks[choice / 7 % 7], marks[choice % 7]])
+      expect is_in_place(line) == format.is_layout(line)
+    }
+  }
+}
+
+// Each way to write each field, from the column where it begins. These don't come from the table.
+const drag_forms: List<Text> = [
+  " 12345-6", "-12345-6", "+12345+6", " 12345 6", "-12345 6", "+12345 6", "        ",
+]
+
+const satellite_forms: List<Text> = ["B2345", "12345", " 2345", "  345", "   45", "    5"]
+const angle_forms: List<Text> = ["123.4567", " 23.4567", "  3.4567"]
+
+const first_forms: List<(Int, List<Text>)> = [
+  (3, satellite_forms),
+  (10, ["98067", "98 67", "98  7", "     "]),
+  (15, ["A  ", "AB ", "ABC", "  A", " AB", " A ", "   "]),
+  (19, ["08264", "08 64", "08  4"]),
+  (34, [" ", "-", "+", "0"]),
+  (45, drag_forms),
+  (54, drag_forms),
+  (63, ["0", " "]),
+  (65, ["1234", " 234", "  34", "   4"]),
+]
+
+const second_forms: List<(Int, List<Text>)> = [
+  (3, satellite_forms),
+  (9, angle_forms),
+  (18, angle_forms),
+  (35, angle_forms),
+  (44, angle_forms),
+  (53, ["15", " 5"]),
+  (64, ["12345", " 2345", "  345", "   45", "    5"]),
+]
+
+test "each way to write a field is in place, and is found once it's collapsed" {
+  (original, forms) = each((iss_1, first_forms[..]), (iss_2, second_forms[..]))
+  for (column, parts) in forms {
+    for part in parts {
+      line = edited(original, column, part)
+      expect is_in_place(line)
+      expect layouts_of(collapsed(line)).has(line)
+    }
+  }
+}
+
 // Tries every width of every gap, knowing nothing of fields until a line is complete.
 fn plain_layouts(start: Str, words: [Str], spare: Int) -> List<Text> {
   if words.is_empty() {
-    return if is_in_place(start) { [start] } else { [] }
+    return if start.size == 69 and format.is_layout(line_of(start)) { [start] } else { [] }
   }
 
   var found = List<Text>()
@@ -64,11 +119,11 @@ fn plain_layouts(start: Str, words: [Str], spare: Int) -> List<Text> {
   found
 }
 
-test "the search finds just what trying every gap finds" (choices: [u8; 12], is_second: Bool) {
+test "the search finds just what trying every gap finds" (choices: [u8; 9], is_second: Bool) {
   set_time_limit(120s)
-  var line = ""
-  for at, slot in slots_for(if is_second { "2" } else { "1" }) {
-    line.add(slot.shapes[Int(choices[at]) % slot.shapes.size].replace("X", "B"))
+  var line: Text = if is_second { iss_2 } else { iss_1 }
+  for at, (column, parts) in if is_second { second_forms } else { first_forms } {
+    line = edited(line, column, parts[Int(choices[at]) % parts.size])
   }
 
   text = collapsed(line)

@@ -23,6 +23,13 @@ test "two sets of values are refused, and both are offered" {
     and b == line_of(noaa_1)
 }
 
+test "a space for an exponent's sign can leave two sets of values, which are refused" {
+  // Once it's collapsed, "-11606 4 2927" could have its drag term in either field.
+  line = edited(edited(iss_1, 45, "         {each("-", "+", " ")}11606 4"), 63, each("0", " "))
+  expect restore(line) succeeds
+  expect restore(collapsed(line)) fails :ambiguous(_)
+}
+
 test "several layouts with the same values are accepted" {
   line = each(edited(noaa_1, 54, " 00000-0"), edited(iss_1, 10, "86 17  A"))
   expect layouts.candidates(collapsed(line)).size == 2
