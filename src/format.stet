@@ -38,32 +38,32 @@ pub fn is_second_layout(line: Line) -> Bool {
     and line[68] is '0'..='9'
 }
 
-fn is_satellite(line: Line) -> Bool {
+pub fn is_satellite(line: Line) -> Bool {
   line[1] == ' ' and (is_count(line, 2, 7) or (line[2] is 'A'..='Z' and are_digits(line, 3, 7)))
 }
 
-fn is_launch(line: Line) -> Bool {
+pub fn is_launch(line: Line) -> Bool {
   are_blank(line, 8, 14) or (line[8] == ' ' and are_digits(line, 9, 11) and is_count(line, 11, 14))
 }
 
 // The letters may be anywhere in their three columns, as long as they're together.
-fn is_piece(line: Line) -> Bool {
+pub fn is_piece(line: Line) -> Bool {
   (every at in 14..17 { line[at] is ' ' | 'A'..='Z' })
     and (line[14] == ' ' or line[15] != ' ' or line[16] == ' ')
 }
 
-fn is_epoch(line: Line) -> Bool {
+pub fn is_epoch(line: Line) -> Bool {
   line[17] == ' ' and are_digits(line, 18, 20) and is_decimal(line, 20, 23, 32)
 }
 
-fn is_fraction(line: Line) -> Bool {
+pub fn is_fraction(line: Line) -> Bool {
   line[32] == ' '
     and line[33] is ' ' | '+' | '-' | '0'
     and line[34] == '.'
     and are_digits(line, 35, 43)
 }
 
-fn is_scientific(line: Line, start: Int) -> Bool {
+pub fn is_scientific(line: Line, start: Int) -> Bool {
   require start is 44 | 53
 
   are_blank(line, start - 1, start + 8)
@@ -74,20 +74,20 @@ fn is_scientific(line: Line, start: Int) -> Bool {
       and line[start + 7] is '0'..='9')
 }
 
-fn is_angle(line: Line, start: Int) -> Bool {
+pub fn is_angle(line: Line, start: Int) -> Bool {
   require 8 <= start <= 43
 
   line[start - 1] == ' ' and is_decimal(line, start, start + 3, start + 8)
 }
 
-fn is_decimal(line: Line, start: Int, point: Int, end: Int) -> Bool {
+pub fn is_decimal(line: Line, start: Int, point: Int, end: Int) -> Bool {
   require 0 <= start < point < end <= 69
 
   is_count(line, start, point) and line[point] == '.' and are_digits(line, point + 1, end)
 }
 
 // A whole number may have spaces before it.
-fn is_count(line: Line, start: Int, end: Int) -> Bool {
+pub fn is_count(line: Line, start: Int, end: Int) -> Bool {
   require 0 <= start < end <= 69
 
   line[end - 1] is '0'..='9' and every at in start..end - 1 {
@@ -95,13 +95,13 @@ fn is_count(line: Line, start: Int, end: Int) -> Bool {
   }
 }
 
-fn are_digits(line: Line, start: Int, end: Int) -> Bool {
+pub fn are_digits(line: Line, start: Int, end: Int) -> Bool {
   require 0 <= start <= end <= 69
 
   every at in start..end { line[at] is '0'..='9' }
 }
 
-fn are_blank(line: Line, start: Int, end: Int) -> Bool {
+pub fn are_blank(line: Line, start: Int, end: Int) -> Bool {
   require 0 <= start <= end <= 69
 
   every at in start..end { line[at] == ' ' }

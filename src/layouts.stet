@@ -1,7 +1,10 @@
 // Finds the column layouts that a line may have had before its spaces were collapsed.
 
+part proofs/layouts
+
 import ./columns { Line, without_spaces }
 import ./elements { Field }
+import ./format
 
 // A run of columns, and each way that it may be filled. In a shape, 9 is a digit, A is a capital
 // letter, X is either of those, and + is a sign. Any other character stands for itself.
@@ -64,13 +67,42 @@ fn has_shape(text: [u8], shape: [u8]) -> Bool {
 
 // Returns whether every character is already in a column that can hold it.
 pub fn is_in_place(text: [u8]) -> Bool {
+  claim every line: Line {
+    if line[..] == text { result == format.is_layout(line) }
+  } by {
+    slots_are_the_format(line)
+  }
+
   var rest = text
-  for slot in slots_for(text) {
+  for index, slot in slots_for(text) {
+    invariant rest.size <= text.size and rest == text[text.size - rest.size..]
+    invariant fills(text, 0, slots_for(text), 0)
+      == fills(text, text.size - rest.size, slots_for(text), index)
+
+    prove every each in slot.shapes { each.size == slot.shapes[0].size }
+    prove every each in slot.shapes {
+      has_shape(rest, each) == has_shape_at(text, text.size - rest.size, each)
+    }
+
     shape = slot.shapes.first_where(each => has_shape(rest, each)) else return false
     rest = rest[shape.size..]
   }
 
   rest.is_empty()
+}
+
+// The text from a position on, with each run of spaces as one space.
+spec fn squeezed(text: [u8], from: Int) -> [u8] {
+  decreases text.size - from
+
+  if not 0 <= from < text.size { return [] }
+  if text[from] == ' ' and text.get(from - 1) == ' ' { return squeezed(text, from + 1) }
+  [text[from]] + squeezed(text, from + 1)
+}
+
+// Whether the format allows this line, and only the widths of its gaps differ from the text's.
+pub spec fn could_have_been(line: Line, text: [u8]) -> Bool {
+  format.is_layout(line) and squeezed(line, 0) == squeezed(text, 0)
 }
 
 // No layout fits. The one that got furthest stopped in this field, at this byte of the text.
@@ -83,14 +115,45 @@ pub fn candidates(text: [u8]) -> List<Line> fails Misfit {
     result.size > 0 and every line in result { without_spaces(line) == without_spaces(text) }
   }
 
+  claim every line: Line {
+    if could_have_been(line, text) { succeeds and result.has(line) }
+  }
+
+  prove every line: Line {
+    if could_have_been(line, text) { Draft {}.leads_to(line, text, 0) }
+  } by {
+    slots_are_the_format(line)
+    stays_in_step(line, 0, text, 0)
+  }
+
   var drafts: List<Draft> = [Draft {}], longer = List<Draft>()
   var furthest = Misfit { field: :line_number, at: 0 }
-  for slot in slots_for(text) {
-    for draft in drafts {
-      invariant every each in longer { each.is_from(text) }
+  for index, slot in slots_for(text) {
+    invariant every line: Line {
+      if could_have_been(line, text) {
+        any each in drafts { each.leads_to(line, text, index) }
+      }
+    }
 
-      for shape in slot.shapes {
+    for done, draft in drafts {
+      invariant every each in longer { each.is_from(text) }
+      invariant every line: Line {
+        if any each in drafts[..done] { each.leads_to(line, text, index) } {
+          any each in longer { each.leads_to(line, text, index + 1) }
+        }
+      }
+
+      for tried, shape in slot.shapes {
         invariant every each in longer { each.is_from(text) }
+        invariant every line: Line {
+          if (any each in drafts[..done] { each.leads_to(line, text, index) })
+              or (draft.begins(line, text) and any each in slot.shapes[..tried] {
+                has_shape_at(line, draft.filled, each)
+                  and fills(line, draft.filled + each.size, slots_for(text), index + 1)
+              }) {
+            any each in longer { each.leads_to(line, text, index + 1) }
+          }
+        }
 
         next = draft.extended(shape, text) catch stuck {
           furthest.note(slot.field, stuck.at)
@@ -106,7 +169,9 @@ pub fn candidates(text: [u8]) -> List<Line> fails Misfit {
   }
 
   var lines = List<Line>()
-  for draft in drafts {
+  for done, draft in drafts {
+    invariant every each in drafts[..done] { each.used != text.size or lines.has(each.line) }
+
     if draft.filled != columns.width { slots_are_wrong() }
     if draft.used == text.size {
       lines.push(draft.line)
@@ -141,12 +206,39 @@ type Stuck { at: Size }
 fn Draft.extended(self, shape: [u8], text: [u8]) -> Draft fails Stuck {
   proved require @is_from(text)
   claim if succeeds { result.is_from(text) }
+  claim if succeeds { result.filled == @filled + shape.size }
+  claim every target: Line {
+    if @begins(target, text) and has_shape_at(target, @filled, shape) {
+      succeeds and result.begins(target, text)
+    }
+  }
 
   if @filled + shape.size > columns.width { slots_are_wrong() }
 
   var line = @line, used = @used
   for at, symbol in shape {
     invariant without_spaces(line[..@filled + at]) == without_spaces(text[..used])
+    invariant every target: Line {
+      if @begins(target, text) and has_shape_at(target, @filled, shape) {
+        is_in_step(target, @filled + at, text, used)
+          and every column in 0..@filled + at { line[column] == target[column] }
+      }
+    }
+
+    prove every target: Line {
+      if @begins(target, text) and has_shape_at(target, @filled, shape) {
+        allows(symbol, target[@filled + at])
+          and if symbol == ' ' {
+            text.get(text.skip(used, " ") - 1) == ' '
+              and is_in_step(target, @filled + at + 1, text, text.skip(used, " "))
+          } else {
+            text.get(used) == target[@filled + at]
+              and is_in_step(target, @filled + at + 1, text, used + 1)
+          }
+      }
+    } by {
+      stays_in_step(target, @filled + at, text, used)
+    }
 
     if symbol == ' ' {
       used = text.skip(used, " ")

@@ -3,7 +3,7 @@
 import ./columns { Line, without_spaces }
 import ./decode { Values }
 import ./elements { Field }
-import ./layouts
+import ./layouts { could_have_been }
 import ./problem { Problem }
 
 pub data Restored { line: Line, values: Values }
@@ -17,17 +17,22 @@ spec fn agrees(line: Line, values: Values) -> Bool {
   values_in(line) is none or values_in(line) == values
 }
 
+// Whether the text has no other set of values, whatever the widths of its gaps were.
+pub spec fn has_no_other(text: [u8], values: Values) -> Bool {
+  every line: Line {
+    if could_have_been(line, text) { agrees(line, values) }
+  }
+}
+
 // Reads a line that has no spaces around it. If its columns are intact it's taken as it stands.
 pub fn restore(text: [u8]) -> Restored fails Problem {
   // No digit, or anything else but a space, is added, dropped, changed or moved past another.
   claim if succeeds { without_spaces(result.line) == without_spaces(text) }
   claim if succeeds { has_right_checksum(result.line) }
 
-  // The values are the line's, and no other layout that was found has different ones.
+  // The values are the line's, and it's only repaired if no other spacing gives different ones.
   claim if succeeds { values_in(result.line) == result.values }
-  claim if succeeds {
-    every line in possible_lines(text) { agrees(line, result.values) }
-  }
+  claim if succeeds { result.line[..] == text or has_no_other(text, result.values) }
 
   lines = possible_lines(text)
   if not lines.all(line => has_right_checksum(line)) { fail :bad_checksum }
@@ -40,6 +45,12 @@ pub fn has_right_checksum(line: Line) -> Bool { columns.checksum(line) == line[c
 fn possible_lines(text: [u8]) -> List<Line> fails Problem {
   claim if succeeds {
     result.size > 0 and every line in result { without_spaces(line) == without_spaces(text) }
+  }
+
+  claim if succeeds {
+    (result.size == 1 and result[0][..] == text) or every line: Line {
+      if could_have_been(line, text) { result.has(line) }
+    }
   }
 
   if text.size == columns.width and layouts.is_in_place(text) {

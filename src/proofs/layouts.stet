@@ -1,0 +1,124 @@
+// Why the table of shapes allows just what the format does, and why the search misses nothing.
+
+part of layouts
+
+// Whether the columns from `start` on have this shape.
+spec fn has_shape_at(line: [u8], start: Int, shape: [u8]) -> Bool {
+  0 <= start
+    and start + shape.size <= line.size
+    and every at in 0..shape.size { allows(shape[at], line[start + at]) }
+}
+
+// Whether the columns from `start` to the end fill the slots from `index` on.
+spec fn fills(line: [u8], start: Int, slots: [Slot], index: Int) -> Bool {
+  decreases slots.size - index
+
+  if not 0 <= index < slots.size { return start == line.size }
+  any shape in slots[index].shapes {
+    has_shape_at(line, start, shape) and fills(line, start + shape.size, slots, index + 1)
+  }
+}
+
+proof fn first_slots_are_the_format(line: Line) {
+  claim fills(line, 0, first_slots, 0) == format.is_first_layout(line)
+
+  prove fills(line, 68, first_slots, 11) == (line[68] is '0'..='9')
+  prove fills(line, 63, first_slots, 10)
+    == (line[63] == ' ' and format.is_count(line, 64, 68) and fills(line, 68, first_slots, 11))
+  prove fills(line, 61, first_slots, 9)
+    == (line[61] == ' ' and line[62] is ' ' | '0'..='9' and fills(line, 63, first_slots, 10))
+  prove fills(line, 52, first_slots, 8)
+    == (format.is_scientific(line, 53) and fills(line, 61, first_slots, 9))
+  prove fills(line, 43, first_slots, 7)
+    == (format.is_scientific(line, 44) and fills(line, 52, first_slots, 8))
+  prove fills(line, 32, first_slots, 6)
+    == (format.is_fraction(line) and fills(line, 43, first_slots, 7))
+  prove fills(line, 17, first_slots, 5)
+    == (format.is_epoch(line) and fills(line, 32, first_slots, 6))
+  prove fills(line, 14, first_slots, 4)
+    == (format.is_piece(line) and fills(line, 17, first_slots, 5))
+  prove fills(line, 8, first_slots, 3)
+    == (format.is_launch(line) and fills(line, 14, first_slots, 4))
+  prove fills(line, 7, first_slots, 2) == (line[7] is 'A'..='Z' and fills(line, 8, first_slots, 3))
+  prove fills(line, 1, first_slots, 1)
+    == (format.is_satellite(line) and fills(line, 7, first_slots, 2))
+}
+
+proof fn second_slots_are_the_format(line: Line) {
+  claim fills(line, 0, second_slots, 0) == format.is_second_layout(line)
+
+  prove fills(line, 68, second_slots, 9) == (line[68] is '0'..='9')
+  prove fills(line, 63, second_slots, 8)
+    == (format.is_count(line, 63, 68) and fills(line, 68, second_slots, 9))
+  prove fills(line, 51, second_slots, 7)
+    == (line[51] == ' '
+      and format.is_decimal(line, 52, 54, 63)
+      and fills(line, 63, second_slots, 8))
+  prove fills(line, 42, second_slots, 6)
+    == (format.is_angle(line, 43) and fills(line, 51, second_slots, 7))
+  prove fills(line, 33, second_slots, 5)
+    == (format.is_angle(line, 34) and fills(line, 42, second_slots, 6))
+  prove fills(line, 25, second_slots, 4)
+    == (line[25] == ' ' and format.are_digits(line, 26, 33) and fills(line, 33, second_slots, 5))
+  prove fills(line, 16, second_slots, 3)
+    == (format.is_angle(line, 17) and fills(line, 25, second_slots, 4))
+  prove fills(line, 7, second_slots, 2)
+    == (format.is_angle(line, 8) and fills(line, 16, second_slots, 3))
+  prove fills(line, 1, second_slots, 1)
+    == (format.is_satellite(line) and fills(line, 7, second_slots, 2))
+}
+
+proof fn slots_are_the_format(line: Line) {
+  claim fills(line, 0, slots_for(line), 0) == format.is_layout(line)
+
+  first_slots_are_the_format(line)
+  second_slots_are_the_format(line)
+}
+
+// Whether the line from `filled` on has the same words as the text from `used` on.
+spec fn is_in_step(line: Line, filled: Int, text: [u8], used: Int) -> Bool {
+  0 <= filled <= 69
+    and 0 <= used <= text.size
+    and squeezed(line, filled) == squeezed(text, used)
+    and (line.get(filled - 1) == ' ') == (text.get(used - 1) == ' ')
+    and (text.get(used - 1) != ' ' or text.get(used) != ' ')
+}
+
+spec fn Draft.begins(self, line: Line, text: [u8]) -> Bool {
+  is_in_step(line, @filled, text, @used) and every at in 0..@filled { @line[at] == line[at] }
+}
+
+// Whether the draft can become this line, by the slots from `index` on.
+spec fn Draft.leads_to(self, line: Line, text: [u8], index: Int) -> Bool {
+  @begins(line, text) and fills(line, @filled, slots_for(text), index)
+}
+
+proof fn gap_is_skipped(text: [u8], from: Int) {
+  require 0 < from <= text.size, text[from - 1] == ' '
+  claim squeezed(text, from) == squeezed(text, text.skip(from, " "))
+  decreases text.size - from
+
+  if from < text.size and text[from] == ' ' { gap_is_skipped(text, from + 1) }
+}
+
+proof fn stays_in_step(line: Line, filled: Int, text: [u8], used: Int) {
+  require is_in_step(line, filled, text, used), filled < 69
+  claim if line[filled] == ' ' {
+    text.get(text.skip(used, " ") - 1) == ' '
+      and is_in_step(line, filled + 1, text, text.skip(used, " "))
+  } else {
+    text.get(used) == line[filled] and is_in_step(line, filled + 1, text, used + 1)
+  }
+
+  if line[filled] != ' ' or line.get(filled - 1) != ' ' {
+    prove squeezed(line, filled) == [line[filled]] + squeezed(line, filled + 1)
+    prove squeezed(text, used).size > 0
+    prove used < text.size
+    prove squeezed(text, used) == [text[used]] + squeezed(text, used + 1)
+    prove squeezed(text, used)[0] == text[used]
+    prove text[used] == line[filled]
+    prove squeezed(text, used + 1) == squeezed(text, used)[1..]
+    prove squeezed(line, filled + 1) == squeezed(line, filled)[1..]
+    if line[filled] == ' ' { gap_is_skipped(text, used + 1) }
+  }
+}
