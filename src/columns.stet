@@ -25,6 +25,19 @@ fn checksum_weight(c: u8) -> Int {
   }
 }
 
+// Two spacings of a line have the same checksum, and end with the same digit.
+pub proof fn spaces_count_for_nothing(one: Line, other: Line) {
+  require without_spaces(one) == without_spaces(other), one[68] != ' ', other[68] != ' '
+  claim checksum(one) == checksum(other) and one[68] == other[68]
+
+  prove without_spaces(one) == without_spaces(one[..68]) + [one[68]]
+  prove without_spaces(other) == without_spaces(other[..68]) + [other[68]]
+  prove without_spaces(one[..68]) == without_spaces(other[..68])
+
+  filter_sum(one[..68], c => c != ' ', checksum_weight)
+  filter_sum(other[..68], c => c != ' ', checksum_weight)
+}
+
 // Reads a satellite number that has no spaces around it.
 pub fn satellite_number(text: [u8]) -> SatelliteNumber? {
   if text.size < 5 { return SatelliteNumber.of(try text.parse_digits(10)) }

@@ -116,7 +116,7 @@ pub fn candidates(text: [u8]) -> List<Line> fails Misfit {
   }
 
   claim every line: Line {
-    if could_have_been(line, text) { succeeds and result.has(line) }
+    (succeeds and result.has(line)) == could_have_been(line, text)
   }
 
   prove every line: Line {
@@ -129,6 +129,8 @@ pub fn candidates(text: [u8]) -> List<Line> fails Misfit {
   var drafts: List<Draft> = [Draft {}], longer = List<Draft>()
   var furthest = Misfit { field: :line_number, at: 0 }
   for index, slot in slots_for(text) {
+    invariant longer.size == 0
+    invariant every each in drafts { each.is_from(text) and each.has_filled(text, index) }
     invariant every line: Line {
       if could_have_been(line, text) {
         any each in drafts { each.leads_to(line, text, index) }
@@ -136,7 +138,7 @@ pub fn candidates(text: [u8]) -> List<Line> fails Misfit {
     }
 
     for done, draft in drafts {
-      invariant every each in longer { each.is_from(text) }
+      invariant every each in longer { each.is_from(text) and each.has_filled(text, index + 1) }
       invariant every line: Line {
         if any each in drafts[..done] { each.leads_to(line, text, index) } {
           any each in longer { each.leads_to(line, text, index + 1) }
@@ -144,7 +146,7 @@ pub fn candidates(text: [u8]) -> List<Line> fails Misfit {
       }
 
       for tried, shape in slot.shapes {
-        invariant every each in longer { each.is_from(text) }
+        invariant every each in longer { each.is_from(text) and each.has_filled(text, index + 1) }
         invariant every line: Line {
           if (any each in drafts[..done] { each.leads_to(line, text, index) })
               or (draft.begins(line, text) and any each in slot.shapes[..tried] {
@@ -160,6 +162,8 @@ pub fn candidates(text: [u8]) -> List<Line> fails Misfit {
           continue
         }
 
+        // The search is much shorter with this step.
+        proof fills_one_more(draft, next, text, index, tried)
         longer.push(next)
       }
     }
@@ -171,9 +175,13 @@ pub fn candidates(text: [u8]) -> List<Line> fails Misfit {
   var lines = List<Line>()
   for done, draft in drafts {
     invariant every each in drafts[..done] { each.used != text.size or lines.has(each.line) }
+    invariant every line in lines { could_have_been(line, text) }
 
     if draft.filled != columns.width { slots_are_wrong() }
     if draft.used == text.size {
+      proof slots_are_the_format(draft.line)
+      prove squeezed(draft.line, 0) == squeezed(text, 0)
+      prove fills(draft.line, 0, slots_for(text), 0)
       lines.push(draft.line)
     } else {
       furthest.note(:checksum, draft.used)
@@ -194,19 +202,18 @@ fn Misfit.note(edit self, field: Field, at: Size) {
 // A layout whose first `filled` columns hold the first `used` bytes of the text.
 type Draft { line: Line = [' '; 69], filled: Size = 0, used: Size = 0 }
 
-spec fn Draft.is_from(self, text: [u8]) -> Bool {
-  @used <= text.size
-    and @filled <= columns.width
-    and without_spaces(@line[..@filled]) == without_spaces(text[..@used])
-}
-
 type Stuck { at: Size }
 
 // Fills the next columns in this shape, or fails if the text doesn't go on that way.
 fn Draft.extended(self, shape: [u8], text: [u8]) -> Draft fails Stuck {
   proved require @is_from(text)
   claim if succeeds { result.is_from(text) }
-  claim if succeeds { result.filled == @filled + shape.size }
+  claim if succeeds {
+    result.filled == @filled + shape.size
+      and agree_before(@filled, result.line, @line)
+      and has_shape_at(result.line, @filled, shape)
+  }
+
   claim every target: Line {
     if @begins(target, text) and has_shape_at(target, @filled, shape) {
       succeeds and result.begins(target, text)
@@ -217,11 +224,12 @@ fn Draft.extended(self, shape: [u8], text: [u8]) -> Draft fails Stuck {
 
   var line = @line, used = @used
   for at, symbol in shape {
-    invariant without_spaces(line[..@filled + at]) == without_spaces(text[..used])
+    invariant holds_start_of(line, @filled + at, text, used)
+    invariant agree_before(@filled, line, @line)
+    invariant every done in 0..at { allows(shape[done], line[@filled + done]) }
     invariant every target: Line {
       if @begins(target, text) and has_shape_at(target, @filled, shape) {
-        is_in_step(target, @filled + at, text, used)
-          and every column in 0..@filled + at { line[column] == target[column] }
+        is_in_step(target, @filled + at, text, used) and agree_before(@filled + at, line, target)
       }
     }
 
@@ -240,6 +248,7 @@ fn Draft.extended(self, shape: [u8], text: [u8]) -> Draft fails Stuck {
       stays_in_step(target, @filled + at, text, used)
     }
 
+    spec (line_before, used_before) = (line, used)
     if symbol == ' ' {
       used = text.skip(used, " ")
       if text.get(used - 1) != ' ' { fail Stuck { at: used } }
@@ -249,6 +258,8 @@ fn Draft.extended(self, shape: [u8], text: [u8]) -> Draft fails Stuck {
       line[@filled + at] = text[used]
       used += 1
     }
+
+    proof holds_one_more(line_before, @filled + at, text, used_before, line, used)
   }
 
   Draft { line, filled: @filled + shape.size, used }

@@ -3,6 +3,7 @@
 import ./columns { Line, without_spaces }
 import ./decode { Values }
 import ./elements { Field }
+import ./format
 import ./layouts { could_have_been }
 import ./problem { Problem }
 
@@ -24,6 +25,16 @@ pub spec fn has_no_other(text: [u8], values: Values) -> Bool {
   }
 }
 
+// Whether the line has its columns, its checksum and its ranges right.
+pub spec fn is_sound(line: Line) -> Bool {
+  format.is_layout(line) and has_right_checksum(line) and values_in(line) is not none
+}
+
+// Whether the text can't be a line in its columns, with or without the checksum.
+spec fn is_respaced(text: [u8]) -> Bool {
+  text.size != 69 and (text.size != 68 or not text.contains("  "))
+}
+
 // Reads a line that has no spaces around it. If its columns are intact it's taken as it stands.
 pub fn restore(text: [u8]) -> Restored fails Problem {
   // No digit, or anything else but a space, is added, dropped, changed or moved past another.
@@ -33,8 +44,28 @@ pub fn restore(text: [u8]) -> Restored fails Problem {
   // The values are the line's, and it's only repaired if no other spacing gives different ones.
   claim if succeeds { values_in(result.line) == result.values }
   claim if succeeds { result.line[..] == text or has_no_other(text, result.values) }
+  claim if succeeds { could_have_been(result.line, text) }
+
+  // A sound line is accepted if it's intact, or if it's respaced and has no other set of values.
+  claim every line: Line {
+    if is_sound(line) and line[..] == text { succeeds and result.line == line }
+  }
+
+  claim every line: Line {
+    if is_sound(line) and is_respaced(text) and could_have_been(line, text) {
+      if values_in(line) is some(values) and has_no_other(text, values) {
+        succeeds and result.values == values
+      }
+    }
+  }
 
   lines = possible_lines(text)
+  prove every one in lines {
+    every other in lines { has_right_checksum(one) == has_right_checksum(other) }
+  } by {
+    columns.spaces_count_for_nothing(one, other)
+  }
+
   if not lines.all(line => has_right_checksum(line)) { fail :bad_checksum }
   only_reading(lines)
 }
@@ -51,6 +82,18 @@ fn possible_lines(text: [u8]) -> List<Line> fails Problem {
     (result.size == 1 and result[0][..] == text) or every line: Line {
       if could_have_been(line, text) { result.has(line) }
     }
+  }
+
+  claim if succeeds {
+    every line in result { could_have_been(line, text) }
+  }
+
+  claim every line: Line {
+    if format.is_layout(line) and line[..] == text { succeeds and result == [line] }
+  }
+
+  claim every line: Line {
+    if is_respaced(text) and could_have_been(line, text) { succeeds and result.has(line) }
   }
 
   if text.size == columns.width and layouts.is_in_place(text) {

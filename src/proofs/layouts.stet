@@ -75,17 +75,88 @@ proof fn slots_are_the_format(line: Line) {
   second_slots_are_the_format(line)
 }
 
-// Whether the line from `filled` on has the same words as the text from `used` on.
-spec fn is_in_step(line: Line, filled: Int, text: [u8], used: Int) -> Bool {
+spec fn agree_before(end: Int, one: Line, other: Line) -> Bool {
+  end <= 69 and every at in 0..end { one[at] == other[at] }
+}
+
+// Whether both or neither have just had a gap, and the text's gap has been passed whole.
+spec fn are_level(line: Line, filled: Int, text: [u8], used: Int) -> Bool {
   0 <= filled <= 69
     and 0 <= used <= text.size
-    and squeezed(line, filled) == squeezed(text, used)
     and (line.get(filled - 1) == ' ') == (text.get(used - 1) == ' ')
     and (text.get(used - 1) != ' ' or text.get(used) != ' ')
 }
 
+// The search finds nothing wrong, because each draft holds the start of the text.
+
+spec fn holds_start_of(line: Line, filled: Int, text: [u8], used: Int) -> Bool {
+  are_level(line, filled, text, used)
+    and without_spaces(line[..filled]) == without_spaces(text[..used])
+    and every whole: Line {
+      if agree_before(filled, line, whole) and squeezed(whole, filled) == squeezed(text, used) {
+        squeezed(whole, 0) == squeezed(text, 0)
+      }
+    }
+}
+
+spec fn Draft.is_from(self, text: [u8]) -> Bool { holds_start_of(@line, @filled, text, @used) }
+
+// Whether the draft's columns fill the slots before `index`.
+spec fn Draft.has_filled(self, text: [u8], index: Int) -> Bool {
+  every whole: Line {
+    if agree_before(@filled, @line, whole) and fills(whole, @filled, slots_for(text), index) {
+      fills(whole, 0, slots_for(text), 0)
+    }
+  }
+}
+
+proof fn fills_one_more(draft: Draft, next: Draft, text: [u8], index: Int, choice: Int) {
+  require 0 <= index < slots_for(text).size, 0 <= choice < slots_for(text)[index].shapes.size
+  require draft.has_filled(text, index), agree_before(draft.filled, draft.line, next.line)
+  require has_shape_at(next.line, draft.filled, slots_for(text)[index].shapes[choice])
+  require next.filled == draft.filled + slots_for(text)[index].shapes[choice].size
+  claim next.has_filled(text, index + 1)
+
+  prove every whole: Line {
+    if agree_before(next.filled, next.line, whole) {
+      agree_before(draft.filled, draft.line, whole)
+        and has_shape_at(whole, draft.filled, slots_for(text)[index].shapes[choice])
+    }
+  }
+}
+
+proof fn holds_one_more(line: Line, filled: Int, text: [u8], used: Int, longer: Line, now: Int) {
+  require holds_start_of(line, filled, text, used), filled < 69, agree_before(filled, line, longer)
+  require if longer[filled] == ' ' {
+    now == text.skip(used, " ") and text.get(now - 1) == ' '
+  } else {
+    now == used + 1 and text.get(used) == longer[filled]
+  }
+
+  claim holds_start_of(longer, filled + 1, text, now)
+
+  prove longer[..filled + 1] == line[..filled] + [longer[filled]]
+  prove text[..now] == text[..used] + text[used..now]
+
+  if longer[filled] == ' ' { filter_none(text[used..now], c => c != ' ') }
+  if longer[filled] == ' ' and now > used { gap_is_skipped(text, used + 1) }
+  prove every whole: Line {
+    if agree_before(filled + 1, longer, whole)
+        and squeezed(whole, filled + 1) == squeezed(text, now) {
+      agree_before(filled, line, whole) and squeezed(whole, filled) == squeezed(text, used)
+    }
+  }
+}
+
+// The search misses nothing, because some draft stays in step with each line that fits.
+
+// Whether the line from `filled` on has the same words as the text from `used` on.
+spec fn is_in_step(line: Line, filled: Int, text: [u8], used: Int) -> Bool {
+  are_level(line, filled, text, used) and squeezed(line, filled) == squeezed(text, used)
+}
+
 spec fn Draft.begins(self, line: Line, text: [u8]) -> Bool {
-  is_in_step(line, @filled, text, @used) and every at in 0..@filled { @line[at] == line[at] }
+  is_in_step(line, @filled, text, @used) and agree_before(@filled, @line, line)
 }
 
 // Whether the draft can become this line, by the slots from `index` on.
