@@ -1,0 +1,147 @@
+// Why what holds of one satellite's lines in order holds of the whole message.
+
+part of pairing
+
+// Whether these are the positions of all the satellite's lines, in order.
+spec fn is_group(members: [Size], labels: [Label?], satellite: Int) -> Bool {
+  (every index in members { names(labels, index, satellite) })
+    and (every index in 0..labels.size {
+      if names(labels, index, satellite) { members.has(index) }
+    })
+    and every later in 0..members.size {
+      every earlier in 0..later { members[earlier] < members[later] }
+    }
+}
+
+spec fn is_place_in(members: [Size], at: Int, index: Int) -> Bool {
+  0 <= at < members.size and members[at] == index
+}
+
+proof fn neighbors_are_adjacent(members: [Size], labels: [Label?], satellite: Int, at: Int) {
+  require is_group(members, labels, satellite), 0 <= at < members.size
+  claim every other in 0..labels.size {
+    are_neighbors(labels, members[at], other) == is_place_in(members, at + 1, other)
+  }
+
+  claim every other in 0..labels.size {
+    are_neighbors(labels, other, members[at]) == is_place_in(members, at - 1, other)
+  }
+
+  prove if at + 1 < members.size { are_neighbors(labels, members[at], members[at + 1]) }
+  prove if at > 0 { are_neighbors(labels, members[at - 1], members[at]) }
+}
+
+proof fn two_are_alone(members: [Size], labels: [Label?], satellite: Int, one: Int, other: Int) {
+  require is_group(members, labels, satellite), names(labels, one, satellite), one < other
+  claim are_alone(labels, one, other)
+    == (members.size == 2 and members[0] == one and members[1] == other)
+
+  prove members.has(one)
+
+  if members.size > 2 {
+    prove names(labels, members[0], satellite)
+      and names(labels, members[1], satellite)
+      and names(labels, members[2], satellite)
+    prove members[0] < members[1] < members[2]
+  }
+}
+
+proof fn group_takes_turns(members: [Size], labels: [Label?], satellite: Int, kinds: [Kind]) {
+  require is_group(members, labels, satellite), members.size > 0, kinds.size == members.size
+  require every at, index in members { is_kind(labels, index, kinds[at]) }
+  claim if takes_turns(labels, satellite) { alternate(kinds) }
+
+  if takes_turns(labels, satellite) {
+    neighbors_are_adjacent(members, labels, satellite, 0)
+    prove kinds[0] == :first
+    prove every at in 1..kinds.size { kinds[at] != kinds[at - 1] } by {
+      neighbors_are_adjacent(members, labels, satellite, at)
+      prove are_neighbors(labels, members[at - 1], members[at])
+    }
+  }
+}
+
+spec fn satellite_of(members: [Size], labels: [Label?]) -> Int {
+  if members.size > 0 and members[0] < labels.size and labels[members[0]] is some(label) {
+    label.satellite
+  } else {
+    0
+  }
+}
+
+// Whether the members that have partners are those at the starts, and the ones after them.
+spec fn are_paired(found: [Partner], members: [Size], starts: [Size]) -> Bool {
+  every at, index in members {
+    index < found.size
+      and if any start in starts { start == at } {
+        found[index] is :at(other) and is_place_in(members, at + 1, other)
+      } else if any start in starts { start + 1 == at } {
+        found[index] is :at(other) and is_place_in(members, at - 1, other)
+      } else {
+        found[index] is not :at(_)
+      }
+  }
+}
+
+proof fn start_may_pair(members: [Size], labels: [Label?], satellite: Int, kinds: [Kind], at: Int) {
+  require is_group(members, labels, satellite), kinds.size == members.size
+  require every place, index in members { is_kind(labels, index, kinds[place]) }
+  require is_fair_start(kinds, at)
+  claim may_pair(labels, members[at], members[at + 1])
+
+  neighbors_are_adjacent(members, labels, satellite, at)
+  neighbors_are_adjacent(members, labels, satellite, at + 1)
+  two_are_alone(members, labels, satellite, members[at], members[at + 1])
+}
+
+proof fn member_is_settled(
+  found: [Partner],
+  members: [Size],
+  labels: [Label?],
+  satellite: Int,
+  kinds: [Kind],
+  starts: [Size],
+  at: Int,
+) {
+  require is_group(members, labels, satellite), kinds.size == members.size, 0 <= at < members.size
+  require every place, index in members { is_kind(labels, index, kinds[place]) }
+  require are_right_starts(starts, kinds),
+    found.size == labels.size,
+    are_paired(found, members, starts)
+  claim is_settled(found, labels, members[at])
+
+  neighbors_are_adjacent(members, labels, satellite, at)
+  group_takes_turns(members, labels, satellite, kinds)
+  if at + 1 < members.size {
+    two_are_alone(members, labels, satellite, members[at], members[at + 1])
+  }
+
+  if any start in starts { start == at } {
+    start_may_pair(members, labels, satellite, kinds, at)
+    prove not any start in starts { start == at + 1 }
+    prove found[members[at + 1]] is :at(back) and back == members[at]
+  } else if any start in starts { start + 1 == at } {
+    start_may_pair(members, labels, satellite, kinds, at - 1)
+    prove found[members[at - 1]] is :at(back) and back == members[at]
+  }
+}
+
+spec fn alternate(kinds: [Kind]) -> Bool {
+  kinds.get(0) == :first and every at in 1..kinds.size { kinds[at] != kinds[at - 1] }
+}
+
+spec fn is_fair_start(kinds: [Kind], at: Int) -> Bool {
+  0 <= at < kinds.size - 1
+    and kinds[at] != kinds[at + 1]
+    and (kinds.size == 2
+      or (kinds[at] == :first and kinds.get(at - 1) != :first and kinds.get(at + 2) != :second))
+}
+
+spec fn are_right_starts(starts: [Size], kinds: [Kind]) -> Bool {
+  (every at in starts { is_fair_start(kinds, at) }) and every at in 0..kinds.size - 1 {
+    if kinds[at] != kinds[at + 1]
+        and (kinds.size == 2 or (kinds[at] == :first and alternate(kinds))) {
+      any start in starts { start == at }
+    }
+  }
+}
