@@ -1,5 +1,6 @@
 // Picks the element lines out of an email's text.
 
+import ./columns
 import ./labels
 import ./lines { lines_in }
 
@@ -17,6 +18,10 @@ const digit = ascii_set("0123456789")
 // What a line says, apart from its blanks. UTF-8 writes a no-break space as C2 A0.
 pub spec fn visible(text: [u8]) -> [u8] {
   text.filter(c => c is not ' ' | '\t' | '\r' | '\n' | 0x0C | 0xC2 | 0xA0)
+}
+
+pub proof fn spaces_are_blanks(text: [u8]) {
+  claim visible(columns.without_spaces(text)) == visible(text)
 }
 
 // Whether the text is all that this line of the message says, from its first digit on.

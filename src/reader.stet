@@ -1,10 +1,13 @@
 // Reads all the records in a message.
 
+part proofs/reader
+
 import ./columns { Line, without_spaces }
 import ./decode { Values }
 import ./elements { Elements }
 import ./email { Found }
-import ./labels { Label }
+import ./labels { Kind, Label }
+import ./layouts
 import ./pairing { Partner }
 import ./problem { Problem }
 import ./restore { Restored }
@@ -19,99 +22,202 @@ pub data Refusal { line_number: Size, problem: Problem }
 // where a record counts as being at its line 1.
 pub data Reading { records: List<Record>, refusals: List<Refusal> }
 
-type Outcome =
-  | sound(Restored)
-  | refused(Problem)
-  // It begins inside a line that's refused. It only takes part in pairing, to keep its place.
-  | inside(Label)
-
-type Examined { found: Found, outcome: Outcome }
-  claim if @outcome is :sound(restored) {
-    without_spaces(restored.line) == without_spaces(@found.text)
-      and restore.has_right_checksum(restored.line)
-      and restore.values_in(restored.line) == restored.values
-  }
-
-// The source is one of these lines with nothing but its spacing changed. It passes its checksum,
-// and holds these values.
-spec fn is_faithful(source: Source, values: Values, lines: [Found]) -> Bool {
-  restore.has_right_checksum(source.restored)
+// The source is the message's line with nothing but its blanks changed. It's sound and holds these
+// values, and if it was respaced then no other spacing gives different ones.
+spec fn is_faithful(source: Source, values: Values, message: [u8], arrived: [Found]) -> Bool {
+  email.is_line_of(source.restored, source.line_number, message)
+    and restore.is_sound(source.restored)
     and restore.values_in(source.restored) == values
-    and any line in lines {
+    and any line in arrived {
       line.line_number == source.line_number
-        and without_spaces(line.text) == without_spaces(source.restored)
+        and layouts.could_have_been(source.restored, line.text)
+        and source.was_respaced == (source.restored[..] != line.text)
+        and (not source.was_respaced or restore.has_no_other(line.text, values))
     }
 }
 
-spec fn Record.is_from(self, lines: [Found]) -> Bool {
-  is_faithful(@first, :first(@elements.first), lines)
-    and is_faithful(@second, :second(@elements.second), lines)
+// No line between the record's two names its satellite, even one that's refused.
+spec fn reaches_across_none(record: Record, arrived: [Found]) -> Bool {
+  (one, other) = (record.first.line_number, record.second.line_number)
+  every line in arrived {
+    if min(one, other) < line.line_number < max(one, other) {
+      not names(line, record.elements.first.satellite)
+    }
+  }
+}
+
+pub spec fn Record.is_from(self, message: [u8], arrived: [Found]) -> Bool {
+  is_faithful(@first, :first(@elements.first), message, arrived)
+    and is_faithful(@second, :second(@elements.second), message, arrived)
+    and reaches_across_none(self, arrived)
+}
+
+// How many times a line is used, in records and refusals together.
+pub spec fn Reading.uses_of(self, line_number: Int) -> Int {
+  @records.count(record => record.first.line_number == line_number)
+    + @records.count(record => record.second.line_number == line_number)
+    + @refusals.count(refusal => refusal.line_number == line_number)
+}
+
+pub spec fn is_sound_as(line: Found, kind: Kind) -> Bool {
+  restore.values_of(line.text) is some(values) and label_of(values).kind == kind
+}
+
+// Whether the line is this satellite's, or is refused and seems to hold one of its lines.
+pub spec fn names(line: Found, satellite: Int) -> Bool {
+  if restore.values_of(line.text) is some(values) { return label_of(values).satellite == satellite }
+
+  (labels.leading(line.text) is some(label) and label.satellite == satellite)
+    or any each in labels.later(line.text) { each.satellite == satellite }
+}
+
+// Whether both name the satellite, and no line between them does.
+pub spec fn are_neighbors(earlier: Found, later: Found, satellite: Int, arrived: [Found]) -> Bool {
+  earlier.line_number < later.line_number
+    and names(earlier, satellite)
+    and names(later, satellite)
+    and every line in arrived {
+      not (earlier.line_number < line.line_number < later.line_number and names(line, satellite))
+    }
+}
+
+// Whether the satellite's lines are all sound, and go 1 2 1 2 and so on.
+pub spec fn takes_turns(satellite: Int, arrived: [Found]) -> Bool {
+  every line in arrived {
+    if names(line, satellite) {
+      restore.values_of(line.text) is not none
+        and is_sound_as(line, :second) == any earlier in arrived {
+          are_neighbors(earlier, line, satellite, arrived) and is_sound_as(earlier, :first)
+        }
+    }
+  }
+}
+
+// Whether they're a sound line 1 and line 2 that are their satellite's only lines, or that are next
+// to each other among lines that take turns.
+pub spec fn belong_together(first: Found, second: Found, arrived: [Found]) -> Bool {
+  some(:first(values)) = restore.values_of(first.text) else return false
+  satellite = values.satellite
+  is_sound_as(second, :second)
+    and ((every line in arrived { names(line, satellite) == (line == first or line == second) })
+      or (are_neighbors(first, second, satellite, arrived) and takes_turns(satellite, arrived)))
+}
+
+pub spec fn has_every_pair(records: [Record], arrived: [Found]) -> Bool {
+  every first in arrived {
+    every second in arrived {
+      if belong_together(first, second, arrived) {
+        any record in records { record.is_on(first, second) }
+      }
+    }
+  }
+}
+
+pub spec fn Record.is_on(self, first: Found, second: Found) -> Bool {
+  @first.line_number == first.line_number and @second.line_number == second.line_number
 }
 
 pub fn read(message: [u8]) -> Reading {
   spec arrived = email.element_lines(message)
 
-  claim every record in result.records { record.is_from(arrived) }
+  claim every record in result.records { record.is_from(message, arrived) }
 
-  var lines = List<Examined>()
-  for found in take email.element_lines(message) {
-    invariant every line in lines { line.outcome is :inside(_) or arrived.has(line.found) }
-
-    examine(found, edit lines)
+  // Each element line is used exactly once, and no other line is.
+  claim every number: Size {
+    result.uses_of(number) == Int(any line in arrived { line.line_number == number })
   }
 
-  partners = pairing.partners(lines.map(line => line.label()))
+  claim has_every_pair(result.records, arrived)
+
+  found = email.element_lines(message)
+  lines = examine_all(found)
+  partners = pairing.partners(lines.map(line => line.label))
+  reading = sort_out(lines, partners)
+  proof reading_is_right(reading, lines, partners, message, arrived)
+  reading
+}
+
+type Outcome =
+  | sound(Restored)
+  | refused(Problem)
+  // It begins inside a line that's refused. It only takes part in pairing, to keep its place.
+  | inside
+
+type Examined { found: read Found, label: Label?, outcome: Outcome }
+  claim match @outcome {
+    :sound(restored) => restore.values_of(@found.text) == restored.values
+      and restored.is_from(@found.text)
+      and @label == label_of(restored.values)
+    else => restore.values_of(@found.text) is none
+  }
+
+fn examine_all(arrived: [Found]) -> List<Examined> {
+  proved require email.are_in_order(arrived)
+  claim stand_for(result, arrived)
+
+  var lines = List<Examined>()
+  for done, found in arrived {
+    invariant stand_for(lines, arrived[..done])
+
+    spec before = lines
+    examine(found, edit lines)
+    proof one_more_is_examined(before, lines, arrived, done)
+  }
+
+  lines
+}
+
+fn examine(found: Found, edit lines: List<Examined>) {
+  from found
+
+  claim adds(found, old lines, lines)
+
+  restored = restore.restore(found.text) catch problem {
+    inside = labels.later(found.text)
+    reason: Problem = if inside.is_empty() { problem } else { :shares_line }
+    lines.push(Examined { found, label: labels.leading(found.text), outcome: :refused(reason) })
+    lines.append(inside.map(label => Examined { found, label, outcome: :inside }))
+    return
+  }
+
+  lines.push(Examined { found, label: label_of(restored.values), outcome: :sound(restored) })
+}
+
+fn label_of(values: Values) -> Label {
+  match values {
+    :first(line) => Label { kind: :first, satellite: line.satellite }
+    :second(line) => Label { kind: :second, satellite: line.satellite }
+  }
+}
+
+// Puts each line in a record or a refusal.
+fn sort_out(lines: [Examined], partners: [Partner]) -> Reading {
+  proved require are_numbered(lines) and are_mutual(lines, partners)
+  claim is_sorted_out(result, lines, partners, lines.size)
+
   var reading = Reading { records: [], refusals: [] }
   for index, line in lines {
+    invariant is_sorted_out(reading, lines, partners, index)
+
+    spec before = reading
     if refusal_reason(line, partners[index], lines) is some(problem) {
       reading.refusals.push(Refusal { line_number: line.found.line_number, problem })
     } else if partners[index] is :at(other) and record_of(line, lines[other]) is some(record) {
       reading.records.push(record)
     }
+
+    // The search is much shorter with this step.
+    proof one_more_is_sorted_out(before, reading, lines, partners, index)
   }
 
   reading
-}
-
-fn examine(take found: Found, edit lines: List<Examined>) {
-  restored = restore.restore(found.text) catch problem {
-    inside = labels.later(found.text)
-    place = Found { line_number: found.line_number, text: [] }
-    lines.push(Examined {
-      found,
-      outcome: :refused(if inside.is_empty() { problem } else { :shares_line }),
-    })
-
-    for label in inside {
-      lines.push(Examined { found: place, outcome: :inside(label) })
-    }
-
-    return
-  }
-
-  lines.push(Examined { found, outcome: :sound(restored) })
-}
-
-fn Examined.label(self) -> Label? {
-  match @outcome {
-    :sound(Restored { values: :first(values), .. }) => Label {
-      kind: :first,
-      satellite: values.satellite,
-    }
-    :sound(Restored { values: :second(values), .. }) => Label {
-      kind: :second,
-      satellite: values.satellite,
-    }
-    :refused(_) => labels.leading(@found.text)
-    :inside(label) => label
-  }
 }
 
 fn refusal_reason(line: Examined, partner: Partner, lines: [Examined]) -> Problem? {
   proved require if partner is :at(other) { other < lines.size }
 
   if line.outcome is :refused(problem) { return problem }
-  if line.outcome is :inside(_) { return none }
+  if line.outcome is :inside { return none }
 
   match partner {
     :missing => :no_partner
@@ -124,7 +230,7 @@ fn refusal_reason(line: Examined, partner: Partner, lines: [Examined]) -> Proble
 
 // Returns none if the partners are the other way round, so that each pair gives one record.
 fn record_of(first: Examined, second: Examined) -> Record? {
-  proved require first.label()?.satellite == second.label()?.satellite
+  proved require first.label?.satellite == second.label?.satellite
 
   :sound(Restored { line: first_line, values: :first(first_values) }) =
     first.outcome else return none

@@ -35,16 +35,24 @@ spec fn is_respaced(text: [u8]) -> Bool {
   text.size != 69 and (text.size != 68 or not text.contains("  "))
 }
 
+// No digit, or anything else but a space, was added, dropped, changed or moved past another. The
+// values are the line's, and it was only repaired if no other spacing gives different ones.
+pub spec fn Restored.is_from(self, text: [u8]) -> Bool {
+  without_spaces(@line) == without_spaces(text)
+    and could_have_been(@line, text)
+    and is_sound(@line)
+    and values_in(@line) == @values
+    and (@line[..] == text or has_no_other(text, @values))
+}
+
+// What a line says, for claims. It's none if the line is refused.
+pub fn values_of(text: [u8]) -> Values? {
+  (restore(text).values) catch _ { none }
+}
+
 // Reads a line that has no spaces around it. If its columns are intact it's taken as it stands.
 pub fn restore(text: [u8]) -> Restored fails Problem {
-  // No digit, or anything else but a space, is added, dropped, changed or moved past another.
-  claim if succeeds { without_spaces(result.line) == without_spaces(text) }
-  claim if succeeds { has_right_checksum(result.line) }
-
-  // The values are the line's, and it's only repaired if no other spacing gives different ones.
-  claim if succeeds { values_in(result.line) == result.values }
-  claim if succeeds { result.line[..] == text or has_no_other(text, result.values) }
-  claim if succeeds { could_have_been(result.line, text) }
+  claim if succeeds { result.is_from(text) }
 
   // A sound line is accepted if it's intact, or if it's respaced and has no other set of values.
   claim every line: Line {

@@ -1,0 +1,349 @@
+// Why what holds of the examined lines and their partners holds of the message.
+
+part of reader
+
+spec fn has_satellite(line: Examined, satellite: Int) -> Bool {
+  line.label is some(label) and label.satellite == satellite
+}
+
+// Whether they're in order, and only one that's inside another has the same number.
+spec fn are_numbered(lines: [Examined]) -> Bool {
+  every later in 0..lines.size {
+    every earlier in 0..later {
+      lines[earlier].found.line_number + Int(lines[later].outcome is not :inside)
+        <= lines[later].found.line_number
+    }
+  }
+}
+
+// Whether they have the found line once, and just the labels of the satellites that it names.
+spec fn cover(lines: [Examined], found: Found) -> Bool {
+  (any line in lines { line.found == found and line.outcome is not :inside })
+    and every satellite: Int {
+      names(found, satellite)
+        == any line in lines { line.found == found and has_satellite(line, satellite) }
+    }
+}
+
+spec fn stand_for(lines: [Examined], arrived: [Found]) -> Bool {
+  are_numbered(lines)
+    and (every line in lines { arrived.has(line.found) })
+    and every found in arrived { cover(lines, found) }
+}
+
+// Whether `after` is `before` and then the found line, followed by any that are inside it.
+spec fn adds(found: Found, before: [Examined], after: [Examined]) -> Bool {
+  before.size < after.size
+    and (every at in 0..before.size { identical(after[at], before[at]) })
+    and (every at in before.size..after.size {
+      after[at].found == found and (after[at].outcome is :inside) == (at > before.size)
+    })
+    and every satellite: Int {
+      names(found, satellite)
+        == any at in before.size..after.size { has_satellite(after[at], satellite) }
+    }
+}
+
+proof fn one_more_is_examined(before: [Examined], after: [Examined], arrived: [Found], done: Int) {
+  require email.are_in_order(arrived), 0 <= done < arrived.size
+  require stand_for(before, arrived[..done]), adds(arrived[done], before, after)
+  claim stand_for(after, arrived[..done + 1])
+
+  prove every line in before { line.found.line_number < arrived[done].line_number }
+  prove are_numbered(after)
+  prove after[before.size].found == arrived[done]
+  prove cover(after, arrived[done])
+  prove every found in arrived[..done] { cover(after, found) } by {
+    prove cover(before, found)
+    prove found != arrived[done]
+  }
+}
+
+spec fn are_mutual(lines: [Examined], partners: [Partner]) -> Bool {
+  partners.size == lines.size and every index, partner in partners {
+    if partner is :at(other) {
+      other < lines.size
+        and partners[other] is :at(back)
+        and back == index
+        and lines[other].label?.satellite == lines[index].label?.satellite
+        and lines[other].label?.kind != lines[index].label?.kind
+    }
+  }
+}
+
+// Whether this is a sound line 1 or line 2 whose partner is sound too.
+spec fn is_paired_as(kind: Kind, index: Int, lines: [Examined], partners: [Partner]) -> Bool {
+  0 <= index < min(lines.size, partners.size)
+    and lines[index].outcome is :sound(_)
+    and lines[index].label?.kind == kind
+    and partners[index] is :at(other)
+    and other < lines.size
+    and lines[other].outcome is :sound(_)
+}
+
+spec fn is_source_of(source: Source, values: Values, line: Examined) -> Bool {
+  line.outcome is :sound(restored)
+    and restored.values == values
+    and source.restored == restored.line
+    and source.line_number == line.found.line_number
+    and source.was_respaced == (source.restored[..] != line.found.text)
+}
+
+spec fn is_record_at(record: Record, index: Int, lines: [Examined], partners: [Partner]) -> Bool {
+  is_paired_as(:first, index, lines, partners)
+    and partners[index] is :at(other)
+    and is_source_of(record.first, :first(record.elements.first), lines[index])
+    and is_source_of(record.second, :second(record.elements.second), lines[other])
+}
+
+// A record's line 2 is used when its line 1 is.
+spec fn turn_of(index: Int, lines: [Examined], partners: [Partner]) -> Int {
+  if is_paired_as(:second, index, lines, partners) and partners[index] is :at(other) {
+    other
+  } else {
+    index
+  }
+}
+
+// Whether the reading has just the records and refusals of the first `done` lines.
+spec fn is_sorted_out(reading: Reading, lines: [Examined], partners: [Partner], done: Int) -> Bool {
+  (every record in reading.records {
+    any index in 0..done { is_record_at(record, index, lines, partners) }
+  })
+    and (every index in 0..done {
+      if is_paired_as(:first, index, lines, partners) {
+        any record in reading.records { is_record_at(record, index, lines, partners) }
+      }
+    })
+    and (every index, line in lines {
+      line.outcome is :inside
+        or reading.uses_of(line.found.line_number) == Int(turn_of(index, lines, partners) < done)
+    })
+    and every number: Size {
+      reading.uses_of(number) == 0 or any line in lines { line.found.line_number == number }
+    }
+}
+
+proof fn one_more_is_sorted_out(
+  before: Reading,
+  after: Reading,
+  lines: [Examined],
+  partners: [Partner],
+  index: Int,
+) {
+  require are_numbered(lines), are_mutual(lines, partners), 0 <= index < lines.size
+  require is_sorted_out(before, lines, partners, index)
+  require if is_paired_as(:first, index, lines, partners) {
+    after.records.last() is some(record)
+      and is_record_at(record, index, lines, partners)
+      and identical(after.records, before.records + [record])
+      and identical(after.refusals, before.refusals)
+  } else if lines[index].outcome is :inside or is_paired_as(:second, index, lines, partners) {
+    identical(after, before)
+  } else {
+    after.refusals.last() is some(refusal)
+      and refusal.line_number == lines[index].found.line_number
+      and identical(after.refusals, before.refusals + [refusal])
+      and identical(after.records, before.records)
+  }
+
+  claim is_sorted_out(after, lines, partners, index + 1)
+
+  prove every at, line in lines {
+    line.outcome is :inside
+      or after.uses_of(line.found.line_number)
+        == before.uses_of(line.found.line_number) + Int(turn_of(at, lines, partners) == index)
+  }
+}
+
+spec fn labels_of(lines: [Examined]) -> [Label?] { lines.map(line => line.label) }
+
+spec fn are_settled(lines: [Examined], partners: [Partner]) -> Bool {
+  partners.size == lines.size
+    and every index in 0..lines.size { pairing.is_settled(partners, labels_of(lines), index) }
+}
+
+proof fn source_is_faithful(
+  source: Source,
+  values: Values,
+  line: Examined,
+  message: [u8],
+  arrived: [Found],
+) {
+  require is_source_of(source, values, line), arrived.has(line.found)
+  require email.is_line_of(line.found.text, line.found.line_number, message)
+  claim is_faithful(source, values, message, arrived)
+
+  email.spaces_are_blanks(source.restored)
+  email.spaces_are_blanks(line.found.text)
+}
+
+proof fn reading_is_right(
+  reading: Reading,
+  lines: [Examined],
+  partners: [Partner],
+  message: [u8],
+  arrived: [Found],
+) {
+  require email.are_in_order(arrived), stand_for(lines, arrived), are_settled(lines, partners)
+  require every found in arrived { email.is_line_of(found.text, found.line_number, message) }
+  require is_sorted_out(reading, lines, partners, lines.size)
+  claim every record in reading.records { record.is_from(message, arrived) }
+  claim has_every_pair(reading.records, arrived)
+
+  prove every record in reading.records {
+    every index in 0..lines.size {
+      if is_record_at(record, index, lines, partners) { record.is_from(message, arrived) }
+    }
+  } by {
+    record_is_faithful(record, index, lines, partners, message, arrived)
+  }
+
+  prove every first in arrived {
+    every second in arrived {
+      if belong_together(first, second, arrived) {
+        any record in reading.records { record.is_on(first, second) }
+      }
+    }
+  } by {
+    pair_is_returned(first, second, reading.records, lines, partners, arrived)
+  }
+}
+
+proof fn record_is_faithful(
+  record: Record,
+  index: Int,
+  lines: [Examined],
+  partners: [Partner],
+  message: [u8],
+  arrived: [Found],
+) {
+  require stand_for(lines, arrived), are_settled(lines, partners)
+  require every found in arrived { email.is_line_of(found.text, found.line_number, message) }
+  require is_record_at(record, index, lines, partners)
+  claim record.is_from(message, arrived)
+
+  if partners[index] is :at(other) {
+    source_is_faithful(record.first, :first(record.elements.first), lines[index], message, arrived)
+    source_is_faithful(
+      record.second,
+      :second(record.elements.second),
+      lines[other],
+      message,
+      arrived,
+    )
+    prove pairing.is_settled(partners, labels_of(lines), index)
+    neighbors_stay_neighbors(
+      lines,
+      arrived,
+      min(index, other),
+      max(index, other),
+      record.elements.first.satellite,
+    )
+  }
+}
+
+// Two sound lines are neighbors among the examined lines just if they are in the message.
+proof fn neighbors_stay_neighbors(
+  lines: [Examined],
+  arrived: [Found],
+  earlier: Int,
+  later: Int,
+  satellite: Int,
+) {
+  require stand_for(lines, arrived), 0 <= earlier < lines.size, 0 <= later < lines.size
+  require lines[earlier].outcome is :sound(_), lines[later].outcome is :sound(_)
+  require has_satellite(lines[earlier], satellite), has_satellite(lines[later], satellite)
+  claim pairing.are_neighbors(labels_of(lines), earlier, later)
+    == are_neighbors(lines[earlier].found, lines[later].found, satellite, arrived)
+}
+
+proof fn pair_is_returned(
+  first: Found,
+  second: Found,
+  records: [Record],
+  lines: [Examined],
+  partners: [Partner],
+  arrived: [Found],
+) {
+  require stand_for(lines, arrived), are_settled(lines, partners), email.are_in_order(arrived)
+  require arrived.has(first), arrived.has(second), belong_together(first, second, arrived)
+  require every index in 0..lines.size {
+    if is_paired_as(:first, index, lines, partners) {
+      any record in records { is_record_at(record, index, lines, partners) }
+    }
+  }
+
+  claim any record in records { record.is_on(first, second) }
+
+  satellite = if restore.values_of(first.text) is some(values) {
+    label_of(values).satellite
+  } else {
+    0
+  }
+
+  prove cover(lines, first) and cover(lines, second)
+
+  one = lines.find_where(line => line.found == first) else 0
+  other = lines.find_where(line => line.found == second) else 0
+  prove lines[one].found == first and lines[other].found == second
+  prove lines[one].outcome is :sound(_) and lines[other].outcome is :sound(_)
+  prove has_satellite(lines[one], satellite) and has_satellite(lines[other], satellite)
+  prove every line in lines {
+    if has_satellite(line, satellite) { names(line.found, satellite) and line.outcome is :sound(_) }
+  }
+
+  neighbors_stay_neighbors(lines, arrived, one, other, satellite)
+  if every line in arrived { names(line, satellite) == (line == first or line == second) } {
+    prove pairing.are_alone(labels_of(lines), min(one, other), max(one, other))
+  } else {
+    turns_stay_turns(lines, arrived, satellite)
+  }
+
+  prove pairing.must_pair(labels_of(lines), min(one, other), max(one, other))
+  prove pairing.is_settled(partners, labels_of(lines), min(one, other))
+  prove is_paired_as(:first, one, lines, partners)
+}
+
+proof fn turns_stay_turns(lines: [Examined], arrived: [Found], satellite: Int) {
+  require stand_for(lines, arrived), takes_turns(satellite, arrived)
+  claim pairing.takes_turns(labels_of(lines), satellite)
+
+  prove every line in lines {
+    if has_satellite(line, satellite) { names(line.found, satellite) and line.outcome is :sound(_) }
+  }
+
+  prove every later in 0..lines.size {
+    every earlier in 0..lines.size {
+      if has_satellite(lines[earlier], satellite) and has_satellite(lines[later], satellite) {
+        pairing.are_neighbors(labels_of(lines), earlier, later)
+          == are_neighbors(lines[earlier].found, lines[later].found, satellite, arrived)
+      }
+    }
+  } by {
+    neighbors_stay_neighbors(lines, arrived, earlier, later, satellite)
+  }
+
+  prove every later in 0..lines.size {
+    if has_satellite(lines[later], satellite) {
+      pairing.is_kind(labels_of(lines), later, :second) == any earlier in 0..later {
+        pairing.are_neighbors(labels_of(lines), earlier, later)
+          and pairing.is_kind(labels_of(lines), earlier, :first)
+      }
+    }
+  } by {
+    prove arrived.has(lines[later].found)
+    prove pairing.is_kind(labels_of(lines), later, :second)
+      == is_sound_as(lines[later].found, :second)
+    if arrived.first_where(
+      each => are_neighbors(each, lines[later].found, satellite, arrived)
+        and is_sound_as(each, :first)
+    ) is some(found) {
+      prove cover(lines, found)
+      at = lines.find_where(line => line.found == found) else 0
+      prove lines[at].found == found and has_satellite(lines[at], satellite)
+      prove pairing.are_neighbors(labels_of(lines), at, later)
+        and pairing.is_kind(labels_of(lines), at, :first)
+    }
+  }
+}
