@@ -1,7 +1,10 @@
 // Picks the element lines out of an email's text.
 
-import ./columns
+part proofs/email
+
+import ./columns { Line }
 import ./labels
+import ./layouts
 import ./lines { lines_in }
 
 // A line that's meant as an element line, however damaged it is.
@@ -34,6 +37,28 @@ spec fn is_rest_of(text: [u8], line: [u8]) -> Bool {
   line.find_where(c => c is '0'..='9') is some(start) and visible(text) == visible(line[start..])
 }
 
+spec fn is_decimal_at(line: [u8], point: Int, places: Int) -> Bool {
+  0 <= point < line.size - places
+    and line.get(point) == '.'
+    and every at in point + 1..point + 1 + places { line[at] is '0'..='9' }
+}
+
+spec fn decimals_before(line: [u8], places: Int, end: Int) -> Int {
+  decreases end
+  claim result >= 0
+
+  if end <= 0 {
+    0
+  } else {
+    decimals_before(line, places, end - 1) + Int(is_decimal_at(line, end - 1, places))
+  }
+}
+
+pub spec fn shows_decimals(line: [u8]) -> Bool {
+  long = decimals_before(line, 8, line.size)
+  long >= 2 or (long >= 1 and decimals_before(line, 4, line.size) >= 5)
+}
+
 pub spec fn are_in_order(found: [Found]) -> Bool {
   every later in 0..found.size {
     every earlier in 0..later { found[earlier].line_number < found[later].line_number }
@@ -45,11 +70,22 @@ pub fn element_lines(message: [u8]) -> List<Found> {
 
   claim are_in_order(result)
   claim every each in result { is_line_of(each.text, each.line_number, message) }
+  claim every index, line in all {
+    if shows_decimals(line) {
+      any each in result { each.line_number == index + 1 }
+    }
+  }
 
   var found = List<Found>()
   for index, line in lines_in(message) {
     invariant 0 <= index <= all.size and _rest.remaining() == all[index..]
     invariant are_in_order(found)
+    invariant every done in 0..index {
+      if shows_decimals(all[done]) {
+        any each in found { each.line_number == done + 1 }
+      }
+    }
+
     invariant every each in found {
       each.line_number <= index and is_line_of(each.text, each.line_number, message)
     }
@@ -63,7 +99,13 @@ pub fn element_lines(message: [u8]) -> List<Found> {
 
 // Returns none if it isn't an element line.
 fn element_text(line: [u8]) -> List<u8>? {
-  claim if result is some(text) { is_rest_of(text, line) }
+  claim if result is some(text) { is_rest_of(text, line) } else { not shows_decimals(line) }
+
+  prove if shows_decimals(line) {
+    any c in line { c is '0'..='9' }
+  } by {
+    if every c in line { c is not '0'..='9' } { decimals_need_a_digit(line, 8, line.size) }
+  }
 
   start = try line.find_where(c => c.is_digit())
   plain = with_plain_spaces(line[start..])
@@ -120,8 +162,12 @@ fn has_decimals_of_a_line(line: [u8]) -> Bool {
 
 // Counts the points that have at least this many digits after them.
 fn decimals(line: [u8], places: u8) -> Int {
+  claim result == decimals_before(line, places, line.size)
+
   var count = 0
   for at, c in line {
+    invariant count == decimals_before(line, places, at)
+
     if c == '.' and line.skip(at + 1, digit) > at + places { count += 1 }
   }
 

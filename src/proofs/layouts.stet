@@ -193,3 +193,43 @@ proof fn stays_in_step(line: Line, filled: Int, text: [u8], used: Int) {
     if line[filled] == ' ' { gap_is_skipped(text, used + 1) }
   }
 }
+
+// Where a column's character is in a text that has the line's words.
+pub spec fn place_of(column: Int, line: Line, text: [u8]) -> Int {
+  decreases column
+  claim 0 <= result <= text.size
+
+  if not 0 < column <= 69 { return 0 }
+  used = place_of(column - 1, line, text)
+  if line[column - 1] == ' ' { text.skip(used, " ") } else { min(used + 1, text.size) }
+}
+
+pub proof fn places_are_in_order(line: Line, text: [u8], column: Int, later: Int) {
+  require 0 <= column <= later <= 69
+  claim place_of(column, line, text) <= place_of(later, line, text)
+}
+
+proof fn places_are_in_step(line: Line, text: [u8], column: Int) {
+  require could_have_been(line, text), 0 <= column <= 69
+  claim is_in_step(line, column, text, place_of(column, line, text))
+
+  if column > 0 {
+    places_are_in_step(line, text, column - 1)
+    stays_in_step(line, column - 1, text, place_of(column - 1, line, text))
+  }
+}
+
+pub proof fn word_is_kept(line: Line, text: [u8], start: Int, end: Int) {
+  require could_have_been(line, text), 0 <= start <= end <= 69
+  require every column in start..end { line[column] != ' ' }
+  claim place_of(end, line, text) == place_of(start, line, text) + end - start
+  claim every at in place_of(start, line, text)..place_of(end, line, text) {
+    text[at] == line[start + at - place_of(start, line, text)]
+  }
+
+  if end > start {
+    word_is_kept(line, text, start, end - 1)
+    places_are_in_step(line, text, end - 1)
+    stays_in_step(line, end - 1, text, place_of(end - 1, line, text))
+  }
+}
