@@ -60,7 +60,7 @@ fn designator(line: Line) -> Designator? {
   Designator {
     year: try year(line[9..11]),
     launch: try LaunchNumber.of(digits(line[11..14])),
-    piece: try Piece.of(Text.from_latin1(line[14..17].trim())),
+    piece: try Piece.of(try line[14..17].trim().utf8()),
   }
 }
 
@@ -82,7 +82,7 @@ fn angle(text: [u8]) -> Angle? {
 }
 
 // Reads a field such as "-11606-4", which means -0.11606 × 10^-4.
-fn scientific(text: [u8]) -> Scientific? {
+pub fn scientific(text: [u8]) -> Scientific? {
   require text.size == 8
 
   mantissa = try Mantissa.of(sign(text[0]) * digits(text[1..6]))
@@ -94,14 +94,23 @@ fn sign(c: u8) -> Int {
   if c == '-' { -1 } else { 1 }
 }
 
-// Returns the number that a field's digits spell, passing over its padding and its point. So a
-// blank field is zero, and a decimal is counted in units of its last place.
+// The number that a field's digits spell, passing over its padding and its point. So a blank field
+// is zero, and a decimal is counted in units of its last place.
+pub spec fn number_in(text: [u8]) -> Int {
+  last = text.last() else return 0
+  before = number_in(text[..text.size - 1])
+  if last is '0'..='9' { before * 10 + (last - '0') } else { before }
+}
+
 fn digits(text: [u8]) -> Int {
   require text.size <= 12
   claim 0 <= result < 1 << 48
+  claim result == number_in(text)
 
   var number = 0
-  for c in text {
+  for at, c in text {
+    invariant number == number_in(text[..at])
+
     if c is '0'..='9' { number = number * 10 + (c - '0') }
   }
 

@@ -84,6 +84,12 @@ pub data Scientific { mantissa: Mantissa, exponent: Exponent }
   where if mantissa == 0 { exponent == 0 } else { mantissa.abs() >= 10_000 or exponent == -14 }
 
 pub fn Scientific.normalized(mantissa: Mantissa, exponent: Exponent) -> Scientific {
+  claim if mantissa == 0 {
+    result.mantissa == 0
+  } else if mantissa.abs() >= 10_000 or exponent == -14 {
+    result.mantissa == mantissa and result.exponent == exponent
+  }
+
   if mantissa == 0 { return Scientific { mantissa: 0, exponent: 0 } }
 
   var digits: Mantissa = mantissa, power: Exponent = exponent

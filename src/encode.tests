@@ -23,7 +23,7 @@ type Parts = (elements.Mantissa, elements.Exponent)
 
 test "any line 1 reads back the same, even once it's collapsed" (
   base: FirstLine,
-  launch: (Year, elements.LaunchNumber, Letters)?,
+  launch: (elements.Year, elements.LaunchNumber, Letters)?,
   ddot: Parts,
   bstar: Parts,
 ) {

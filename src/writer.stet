@@ -6,6 +6,7 @@ import ./elements { Elements, Field, FirstLine, Scientific, SecondLine }
 import ./encode
 import ./epochs
 import ./omm { Given, NamedField, WriteError }
+import ./restore
 import ./rounding { Fitted, angle, is_exactly, scientific }
 
 // A field whose written value isn't the given one. It's wrapped if a whole turn was added or
@@ -35,6 +36,16 @@ pub fn write(fields: [NamedField]) -> Written fails WriteError {
     reports_all(result.changes.map(change => change.loss()), result.elements, omm.read(fields))
   }
 
+  // The text that's sent on is valid, and holds those very values.
+  claim if succeeds {
+    restore.is_sound(result.first)
+      and restore.is_sound(result.second)
+      and restore.values_in(result.first) == :first(result.elements.first)
+      and restore.values_in(result.second) == :second(result.elements.second)
+  }
+
+  claim if omm.read(fields) returns given { succeeds == can_be_held(given) }
+
   (orbit, losses) = fit(omm.read(fields))
   Written {
     first: encode.first_line(orbit.first),
@@ -54,6 +65,21 @@ type Loss { field: Field, was_rounded: Bool, was_wrapped: Bool }
 
 fn Change.loss(self) -> Loss {
   Loss { field: @field, was_rounded: @was_rounded, was_wrapped: @was_wrapped }
+}
+
+// Whether no value is out of range. Each rounding's own claim gives its range.
+spec fn can_be_held(given: Given) -> Bool {
+  epochs.nearest(given.epoch) is not none
+    and rounding.mean_motion_dot(given.mean_motion_dot) is not none
+    and scientific(given.mean_motion_ddot) is not none
+    and scientific(given.bstar) is not none
+    and rounding.inclination(given.inclination) is not none
+    and angle(given.ascending_node) is not none
+    and rounding.eccentricity(given.eccentricity) is not none
+    and angle(given.argument_of_perigee) is not none
+    and angle(given.mean_anomaly) is not none
+    and rounding.mean_motion(given.mean_motion) is not none
+    and given.revolution_number >= 0
 }
 
 // Every value is the given one, or the nearest that its columns hold.
@@ -109,6 +135,7 @@ spec fn reports_all(losses: [Loss], orbit: Elements, given: Given) -> Bool {
 }
 
 fn fit(given: Given) -> (Elements, List<Loss>) fails WriteError {
+  claim succeeds == can_be_held(given)
   claim if succeeds { is_nearest(result.0, given) }
   claim if succeeds { reports_all(result.1, result.0, given) }
 
