@@ -1,10 +1,15 @@
 // Rules that take several of the library's claims together.
 
 import ./src/columns { Line }
+import ./src/elements { Elements }
 import ./src/email
+import ./src/format
 import ./src/layouts
 import ./src/lines
+import ./src/omm { NamedField }
 import ./src/reader
+import ./src/restore
+import ./src/writer { Written }
 
 // An element line is in a record or a refusal, whatever its gaps and whatever is on either side.
 pub proof fn no_line_vanishes(
@@ -20,4 +25,67 @@ pub proof fn no_line_vanishes(
   claim if reader.read(message) returns reading { reading.uses_of(line_number) == 1 }
 
   email.a_line_shows_its_decimals(lines.list_of(message)[line_number - 1], at, text, original)
+}
+
+// Whatever is written is read back as one record, with the values that the writer reported. Like
+// the other claims it's about calls that return, and `read` itself restores both lines.
+pub proof fn written_lines_read_back(fields: [NamedField], written: Written, message: [u8]) {
+  require writer.write(fields) returns same and same == written
+  require message == written.first[..] + "\n" + written.second[..]
+  require restore.values_of(written.first) returns _, restore.values_of(written.second) returns _
+  claim if reader.read(message) returns reading { is_just(reading, written.elements) }
+
+  sound_lines_are_read(message, written.first, written.second, written.elements)
+}
+
+spec fn is_just(reading: reader.Reading, orbit: Elements) -> Bool {
+  reading.records.size == 1 and reading.records[0].elements == orbit and reading.refusals.size == 0
+}
+
+proof fn sound_lines_are_read(message: [u8], first: Line, second: Line, orbit: Elements) {
+  require message == first[..] + "\n" + second[..]
+  require restore.is_sound(first), restore.values_in(first) == :first(orbit.first)
+  require restore.is_sound(second), restore.values_in(second) == :second(orbit.second)
+  require restore.values_of(first) returns _, restore.values_of(second) returns _
+  claim if reader.read(message) returns reading { is_just(reading, orbit) }
+
+  layout_is_plain(first)
+  layout_is_plain(second)
+  lines.two_lines(first, second)
+  email.a_line_shows_its_decimals(first, 0, first, first)
+  email.a_line_shows_its_decimals(second, 0, second, second)
+  if reader.read(message) returns reading {
+    arrived = email.element_lines(message)
+    prove lines.list_of(message)[0] == first[..] and lines.list_of(message)[1] == second[..]
+    prove arrived.size >= 2
+    prove arrived[0].line_number == 1 and arrived[1].line_number == 2
+    prove if arrived.size > 2 { arrived[1].line_number < arrived[2].line_number <= 2 }
+    prove arrived.size == 2
+    prove arrived[0].text == first[..] and arrived[1].text == second[..]
+    prove restore.values_of(first) == :first(orbit.first)
+      and restore.values_of(second) == :second(orbit.second)
+    prove reader.belong_together(arrived[0], arrived[1], arrived)
+    prove any record in reading.records { record.is_on(arrived[0], arrived[1]) }
+    prove reading.uses_of(1) == 1 and reading.uses_of(2) == 1
+    prove every record in reading.records { record.is_from(message, arrived) }
+    prove every record in reading.records {
+      record.first.line_number == 1 and record.second.line_number == 2
+    }
+
+    prove reading.records.count(record => record.first.line_number == 1) == reading.records.size
+    prove reading.records.count(record => record.second.line_number == 2) == reading.records.size
+    prove reading.records.size == 1
+    prove reading.records[0].elements.first == orbit.first
+    prove reading.records[0].elements.second == orbit.second
+    if reading.refusals.first() is some(refusal) {
+      prove reading.refusals.count(each => each.line_number == refusal.line_number) > 0
+      prove reading.uses_of(refusal.line_number) > 0
+    }
+  }
+}
+
+proof fn layout_is_plain(line: Line) {
+  require format.is_layout(line)
+  claim every c in line { c is ' '..='~' }
+  claim line[..].find_where(c => c is '0'..='9') == 0 and line[..].trim_end() == line[..]
 }

@@ -37,6 +37,13 @@ spec fn is_rest_of(text: [u8], line: [u8]) -> Bool {
   line.find_where(c => c is '0'..='9') is some(start) and visible(text) == visible(line[start..])
 }
 
+// A line of plain ASCII keeps its gaps too.
+pub spec fn has_gaps_of(text: [u8], line: [u8]) -> Bool {
+  if every c in line { c is ' '..='~' } {
+    line.find_where(c => c is '0'..='9') is some(start) and text == line[start..].trim_end()
+  }
+}
+
 spec fn is_decimal_at(line: [u8], point: Int, places: Int) -> Bool {
   0 <= point < line.size - places
     and line.get(point) == '.'
@@ -70,6 +77,7 @@ pub fn element_lines(message: [u8]) -> List<Found> {
 
   claim are_in_order(result)
   claim every each in result { is_line_of(each.text, each.line_number, message) }
+  claim every each in result { has_gaps_of(each.text, all[each.line_number - 1]) }
   claim every index, line in all {
     if shows_decimals(line) {
       any each in result { each.line_number == index + 1 }
@@ -87,7 +95,9 @@ pub fn element_lines(message: [u8]) -> List<Found> {
     }
 
     invariant every each in found {
-      each.line_number <= index and is_line_of(each.text, each.line_number, message)
+      each.line_number <= index
+        and is_line_of(each.text, each.line_number, message)
+        and has_gaps_of(each.text, all[each.line_number - 1])
     }
 
     prove line == all[index]
@@ -99,7 +109,11 @@ pub fn element_lines(message: [u8]) -> List<Found> {
 
 // Returns none if it isn't an element line.
 fn element_text(line: [u8]) -> List<u8>? {
-  claim if result is some(text) { is_rest_of(text, line) } else { not shows_decimals(line) }
+  claim if result is some(text) {
+    is_rest_of(text, line) and has_gaps_of(text, line)
+  } else {
+    not shows_decimals(line)
+  }
 
   prove if shows_decimals(line) {
     any c in line { c is '0'..='9' }
@@ -119,11 +133,13 @@ fn element_text(line: [u8]) -> List<u8>? {
 // Mail programs keep columns by no-break spaces, in UTF-8 or Latin-1, and some put in tabs.
 fn with_plain_spaces(line: [u8]) -> List<u8> {
   claim visible(result) == visible(line)
+  claim if every c in line { c is ' '..='~' } { result == line }
 
   var plain = List<u8>()
   plain.reserve(line.size)
   for at, c in line {
     invariant visible(plain) == visible(line[..at])
+    invariant if every each in line { each is ' '..='~' } { plain == line[..at] }
 
     if c == 0xC2 and line.get(at + 1) == no_break_space { continue }
     plain.push(if c == no_break_space or c == '\t' { ' ' } else { c })

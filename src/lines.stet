@@ -20,6 +20,16 @@ spec fn split(text: [u8]) -> [[u8]] {
   [text[..end]] + split(text[end + if is_two_bytes { 2 } else { 1 }..])
 }
 
+pub proof fn two_lines(one: [u8], other: [u8]) {
+  require one.size > 0, other.size > 0, every c in one + other { c is ' '..='~' }
+  claim list_of(one + "\n" + other) == [one, other]
+
+  text = one + "\n" + other
+  prove text.find_where(c => c is '\r' | '\n') == one.size
+  prove text[..one.size] == one and text[one.size + 1..] == other
+  prove split(other) == [other]
+}
+
 // The lines that are still to come, without their endings.
 pub type Lines { rest: [u8] }
 

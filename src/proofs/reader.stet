@@ -284,8 +284,8 @@ proof fn pair_is_returned(
 
   prove cover(lines, first) and cover(lines, second)
 
-  one = lines.find_where(line => line.found == first) else 0
-  other = lines.find_where(line => line.found == second) else 0
+  one = index_of(first, lines, arrived)
+  other = index_of(second, lines, arrived)
   prove lines[one].found == first and lines[other].found == second
   prove lines[one].outcome is :sound(_) and lines[other].outcome is :sound(_)
   prove has_satellite(lines[one], satellite) and has_satellite(lines[other], satellite)
@@ -305,45 +305,70 @@ proof fn pair_is_returned(
   prove is_paired_as(:first, one, lines, partners)
 }
 
+spec fn follows_a_first(lines: [Examined], later: Int) -> Bool {
+  any earlier in 0..later {
+    pairing.are_neighbors(labels_of(lines), earlier, later)
+      and pairing.is_kind(labels_of(lines), earlier, :first)
+  }
+}
+
 proof fn turns_stay_turns(lines: [Examined], arrived: [Found], satellite: Int) {
   require stand_for(lines, arrived), takes_turns(satellite, arrived)
   claim pairing.takes_turns(labels_of(lines), satellite)
 
-  prove every line in lines {
-    if has_satellite(line, satellite) { names(line.found, satellite) and line.outcome is :sound(_) }
-  }
-
-  prove every later in 0..lines.size {
-    every earlier in 0..lines.size {
-      if has_satellite(lines[earlier], satellite) and has_satellite(lines[later], satellite) {
-        pairing.are_neighbors(labels_of(lines), earlier, later)
-          == are_neighbors(lines[earlier].found, lines[later].found, satellite, arrived)
-      }
-    }
-  } by {
-    neighbors_stay_neighbors(lines, arrived, earlier, later, satellite)
-  }
-
   prove every later in 0..lines.size {
     if has_satellite(lines[later], satellite) {
-      pairing.is_kind(labels_of(lines), later, :second) == any earlier in 0..later {
-        pairing.are_neighbors(labels_of(lines), earlier, later)
-          and pairing.is_kind(labels_of(lines), earlier, :first)
-      }
+      pairing.is_kind(labels_of(lines), later, :second) == follows_a_first(lines, later)
     }
   } by {
-    prove arrived.has(lines[later].found)
-    prove pairing.is_kind(labels_of(lines), later, :second)
-      == is_sound_as(lines[later].found, :second)
-    if arrived.first_where(
-      each => are_neighbors(each, lines[later].found, satellite, arrived)
-        and is_sound_as(each, :first)
-    ) is some(found) {
-      prove cover(lines, found)
-      at = lines.find_where(line => line.found == found) else 0
-      prove lines[at].found == found and has_satellite(lines[at], satellite)
-      prove pairing.are_neighbors(labels_of(lines), at, later)
-        and pairing.is_kind(labels_of(lines), at, :first)
+    line_takes_its_turn(lines, arrived, satellite, later)
+  }
+}
+
+proof fn line_takes_its_turn(lines: [Examined], arrived: [Found], satellite: Int, later: Int) {
+  require stand_for(lines, arrived), takes_turns(satellite, arrived)
+  require 0 <= later < lines.size, has_satellite(lines[later], satellite)
+  claim pairing.is_kind(labels_of(lines), later, :second) == follows_a_first(lines, later)
+
+  line = lines[later].found
+  prove every each in lines {
+    if has_satellite(each, satellite) { each.outcome is :sound(_) }
+  }
+
+  prove arrived.has(line) and names(line, satellite)
+  prove pairing.is_kind(labels_of(lines), later, :second) == is_sound_as(line, :second)
+  if arrived.first_where(
+    each => are_neighbors(each, line, satellite, arrived) and is_sound_as(each, :first)
+  ) is some(found) {
+    at = index_of(found, lines, arrived)
+    prove has_satellite(lines[at], satellite)
+    neighbors_stay_neighbors(lines, arrived, at, later, satellite)
+    prove pairing.are_neighbors(labels_of(lines), at, later)
+    prove pairing.is_kind(labels_of(lines), at, :first)
+    prove follows_a_first(lines, later)
+  } else {
+    prove not is_sound_as(line, :second)
+    prove every earlier in 0..later {
+      if pairing.are_neighbors(labels_of(lines), earlier, later) {
+        not pairing.is_kind(labels_of(lines), earlier, :first)
+      }
+    } by {
+      prove has_satellite(lines[earlier], satellite) and arrived.has(lines[earlier].found)
+      neighbors_stay_neighbors(lines, arrived, earlier, later, satellite)
     }
   }
+}
+
+// Where a sound line is among the examined ones.
+spec fn index_of(found: Found, lines: [Examined], arrived: [Found]) -> Int {
+  claim if stand_for(lines, arrived)
+      and arrived.has(found)
+      and restore.values_of(found.text) is some(values) {
+    0 <= result < lines.size
+      and lines[result].found == found
+      and lines[result].outcome is :sound(_)
+      and lines[result].label == label_of(values)
+  }
+
+  lines.find_where(line => line.found == found) else 0
 }
