@@ -91,4 +91,11 @@ A million collapsed records took about 4 seconds and 1.2 GB to read in one call,
   records, which are then collapsed, separated and read back.
 - The C++ header and caller.
 
-The format's checksum doesn't notice two swapped digits, a lost leading zero or a changed letter, so nor does the reader.
+## What the reader can't see
+- The format's checksum doesn't notice two swapped digits, a lost leading zero or a changed letter.
+- **A line that's cut short can pass as a whole one,** if it ends inside a number. Its last digit is then taken for the
+  checksum, which matches one time in ten. `2 25544 51.6416 247.4627 0006703 130.5360 325.0288 15.72125391 1501` was sent
+  with 1501 revolutions and the checksum 2, and is read as 150. The same goes for line 1's element set number.
+- A line 1 that's cut in the digits of a drag term can pass in that way too, and then **its B\* reads as zero.**
+- Only a line that has kept its columns and lost just its checksum is always refused. It needs two spaces in a row to
+  show that. Every other line that's cut short and accepted has `was_respaced` set.

@@ -59,6 +59,41 @@ test "a line without its checksum doesn't give up a digit for one" {
   }
 }
 
+// README.md gives this limit. Each is a sound line that a sender could have meant.
+test "a line that's cut short is only accepted as a smaller count, or with no drag terms" {
+  for digit in 0..10 {
+    for whole in [edited(iss_1, 32, "{digit}"), edited(edited(iss_2, 64, " 1501"), 16, "{digit}")] {
+      for text in [whole, collapsed(whole)] {
+        for size in 0..text.size {
+          match (restore(whole).values, values_of(text.first_bytes(size))) {
+            (_, none) => {}
+            (:second(sent), some(:second(found))) => expect found
+              == elements.SecondLine { ..sent, revolution_number: found.revolution_number }
+            (:first(sent), some(:first(found))) => {
+              expect found.bstar == sent.bstar or found.bstar.mantissa == 0
+              expect found == elements.FirstLine {
+                ..sent,
+                bstar: found.bstar,
+                element_set_number: found.element_set_number,
+              }
+            }
+            else => panic("a line keeps its kind")
+          }
+        }
+      }
+    }
+  }
+}
+
+test "a collapsed line that lost its checksum is accepted one time in ten" {
+  accepted = List.filled_by(10, digit => edited(iss_2, 64, " 150{digit}")).filter_map(line => {
+    text = collapsed(line)
+    values_of(text.first_bytes(text.size - 1))
+  })
+
+  expect accepted is [:second(elements.SecondLine { revolution_number: 150, .. })]
+}
+
 test "a line that collapsed by just one column is restored" {
   line = edited(edited(iss_2, 9, "151"), 64, "  123")
   expect collapsed(line).size == 68
