@@ -98,4 +98,4 @@ A million collapsed records took about 4 seconds and 1.2 GB to read in one call,
   with 1501 revolutions and the checksum 2, and is read as 150. The same goes for line 1's element set number.
 - A line 1 that's cut in the digits of a drag term can pass in that way too, and then **its B\* reads as zero.**
 - Only a line that has kept its columns and lost just its checksum is always refused. It needs two spaces in a row to
-  show that. Every other line that's cut short and accepted has `was_respaced` set.
+  show that. A line that's cut short and accepted has `was_respaced` set.

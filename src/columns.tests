@@ -5,6 +5,15 @@ test "published lines have the checksum that's computed" {
   expect checksum(line) == line[68]
 }
 
+test "a digit counts as itself, a minus sign as 1, and anything else as nothing" {
+  column = each(0, 67)
+  for c in 0..256 {
+    var line: Line = [' '; 69]
+    line[column] = u8(c)
+    expect checksum(line) == if c is 48..=57 { u8(c) } else if c == 45 { '1' } else { '0' }
+  }
+}
+
 test satellite_number {
   "5"      => 5
   "00005"  => 5

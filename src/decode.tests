@@ -37,6 +37,11 @@ test "blank fields are absent or zero" {
   expect first(samples.report_1).ephemeris_type == 0
 }
 
+test "each classification has its letter" {
+  expect ["U", "C", "S"].map(letter => first(edited(iss_1, 8, letter)).classification)
+    == [:unclassified, :classified, :secret]
+}
+
 test "two digits are a year from 1957 to 2056" {
   expect first(edited(iss_1, 19, "57")).epoch.year == 1957
   expect first(edited(iss_1, 19, "56")).epoch.year == 2056

@@ -17,6 +17,10 @@ test "no-break spaces and tabs are spaces" {
   expect element_lines(iss_1.bytes.replace(" ", space))[0].text == iss_1.bytes
 }
 
+test "only a no-break space loses its first byte" {
+  expect element_lines("{iss_1}°")[0].text == "{iss_1}°".bytes
+}
+
 test "a damaged line is still an element line" {
   text = each(
     "1 25544U",
@@ -26,6 +30,9 @@ test "a damaged line is still an element line" {
     iss_1.replace(" ", ""),
     iss_2 + " is the latest".repeat(9),
     "3{iss_1[1..]}",
+    "> 2 25544  51.64",
+    "WV-3: 1 25544U 98067A 08264.5178",
+    "125544U98067A08264.5178",
     "WV-3: {iss_1.replace("08264.", "08264,")}",
     "WV-3: {iss_2.first_bytes(40)}",
     "WV-3: {iss_2.replace(" ", "")}",

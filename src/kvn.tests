@@ -11,6 +11,11 @@ test "a lone carriage return ends a comment" {
   expect found.map(record => record.fields) == [[NamedField { name: "TIME_SYSTEM", value: "TAI" }]]
 }
 
+test "a header matches in any case, and only the whole word COMMENT begins a comment" {
+  expect records("COMMENTS = a\nccsds_omm_vers = 2.0").map(record => Int(record.line_number))
+    == [1, 2]
+}
+
 test "one record needs no header, and no text is no record" {
   expect records("\nEPOCH = x").map(record => Int(record.line_number)) == [2]
   expect records("").is_empty()

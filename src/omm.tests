@@ -12,6 +12,41 @@ test "an object may have no designator" {
   expect read(iss_fields([("OBJECT_ID", each("", "UNKNOWN"))])).designator is none
 }
 
+test "names match in any case" {
+  fields = iss_fields().map(named => NamedField { ..named, name: named.name.lower_ascii() })
+  expect read(fields) == read(iss_fields())
+}
+
+test "no value is made up, apart from the standard's defaults" {
+  field = each(Field.all)
+  fields = iss_fields().filter(named => named.name != field.key)
+  if field is :line_number | :checksum | :designator | :classification | :ephemeris_type {
+    expect read(fields) succeeds
+  } else {
+    expect read(fields) fails :missing(missing) and missing == field
+  }
+}
+
+test "a field takes only its own unit" {
+  units = [
+    ("INCLINATION", "deg"),
+    ("RA_OF_ASC_NODE", "deg"),
+    ("ARG_OF_PERICENTER", "deg"),
+    ("MEAN_ANOMALY", "deg"),
+    ("MEAN_MOTION", "rev/day"),
+    ("MEAN_MOTION_DOT", "rev/day**2"),
+    ("MEAN_MOTION_DDOT", "rev/day**3"),
+    ("BSTAR", "1/ER"),
+  ]
+
+  for (name, own) in units {
+    for (_, unit) in units {
+      expect refusal(name, "0.5 [{unit}]")
+        == if unit == own { "accepted" } else { "{name} is in the wrong unit" }
+    }
+  }
+}
+
 test "a record may repeat itself, and say what the lines assume" {
   fields = iss_fields([
     ("BSTAR", "-.11606E-4"),
@@ -51,6 +86,9 @@ test refusal {
   "OBJECT_ID", "1998-067ABCD"          => "OBJECT_ID is malformed"
   "OBJECT_ID", "98067A"                => "OBJECT_ID is malformed"
   "TIME_SYSTEM", "TAI"                 => "two lines can't say that TIME_SYSTEM is TAI"
+  "CENTER_NAME", "MOON"                => "two lines can't say that CENTER_NAME is MOON"
+  "MEAN_ELEMENT_THEORY", "SGP/SGP4"    => "accepted"
+  "MEAN_ELEMENT_THEORY", "SGP"         => "accepted"
   "REF_FRAME", "GCRF"                  => "two lines can't say that REF_FRAME is GCRF"
   "MEAN_ELEMENT_THEORY", "DSST"        => "two lines can't say that MEAN_ELEMENT_THEORY is DSST"
 }

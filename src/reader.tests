@@ -124,3 +124,36 @@ test "every element line is accounted for once" (lines: [(Sample, Damage)]) {
   for (first, second) in pairs(reading) { seen.extend([first, second]) }
   expect seen.sorted() == expected
 }
+
+type Mishap = intact | collapsed | labeled | joined_to_next | wrong_digit | cut_short
+type History = List<(Mishap, Mishap)> where it.size <= 8
+
+fn after(mishap: Mishap, line: Str) -> Text {
+  match mishap {
+    :intact => "{line}\n"
+    :collapsed => "{collapsed(line)}\r"
+    :labeled => "WV-3: {line}\r\n"
+    :joined_to_next => "{line} "
+    :wrong_digit => line.replace("08264", "08265").replace("51.6", "51.7") + "\n"
+    :cut_short => "{line.first_bytes(30)}\n"
+  }
+}
+
+test "no mix of mishaps splices two of a satellite's records" (history: History) {
+  var message = ""
+  for number, (one, other) in history {
+    message.add(after(one, edited(iss_1, 68, "{number}")))
+    message.add(after(other, edited(iss_2, 68, "{number}")))
+  }
+
+  reading = read(message + "Regards")
+  for record in reading.records {
+    Elements { first, second } = record.elements
+    expect first.element_set_number % 10 == second.revolution_number % 10
+  }
+
+  // A record that arrived whole is returned, whatever happened to the others.
+  whole = history.count(pair => pair.0 is :intact | :collapsed and pair.1 is :intact | :collapsed)
+  swallowed = history.count(pair => pair.1 == :joined_to_next)
+  expect whole - swallowed <= reading.records.size <= whole
+}

@@ -159,4 +159,10 @@ expect_same([report.split(" to ")[0] for report in log], reports)
 seconds = rng.sample(lines[1::2], len(lines) // 2)
 email = [rng.choice(["", "> ", "Next:\r\n"]) + " ".join(line.split()) for line in lines[::2] + seconds]
 expect_same(run("read", email, 0)[0], lines)
+
+# The whole catalog on one line, or behind labels, is refused and not passed over.
+refusal = "refused: an element line comes after other digits, and needs a line of its own"
+assert run("read", ["LANDSAT 8 " + " ".join(lines)], 1) == ([], [f"line 1: {refusal}"])
+output, log = run("read", ["WV-3: " + line for line in lines], 1)
+expect_same(output + log, [f"line {number + 1}: {refusal}" for number in range(len(lines))])
 print(f"{len(lines) // 2} of {COUNT} records were written and restored as expected.")

@@ -42,6 +42,9 @@ static void refusals_have_reasons() {
   EXPECT(reading->records.size == 0 && reading->refusals.size == 2);
   EXPECT(reading->refusals.data[0].problem.kind == orbitlines_Problem_partner_refused);
   EXPECT(orbitlines::describe(reading->refusals.data[1].problem) == "the checksum is wrong");
+
+  auto joined = orbitlines::read("LANDSAT 8 " + iss_1 + " " + iss_2);
+  EXPECT(joined->refusals.size == 1 && joined->refusals.data[0].problem.kind == orbitlines_Problem_shares_line);
   EXPECT(orbitlines::read({})->refusals.size == 0);
 }
 
