@@ -1,5 +1,6 @@
-// Rules that take several of the library's claims together.
+// Rules about the exports, which take several of the library's claims together.
 
+import ./orbitlines
 import ./src/columns { Line }
 import ./src/elements { Elements }
 import ./src/email
@@ -22,7 +23,7 @@ pub proof fn no_line_vanishes(
   require 1 <= line_number <= lines.list_of(message).size
   require appears_at(lines.list_of(message)[line_number - 1], text, at)
   require layouts.could_have_been(original, text)
-  claim if reader.read(message) returns reading { reading.uses_of(line_number) == 1 }
+  claim if orbitlines.read(message) returns reading { reading.uses_of(line_number) == 1 }
 
   email.a_line_shows_its_decimals(lines.list_of(message)[line_number - 1], at, text, original)
 }
@@ -30,10 +31,10 @@ pub proof fn no_line_vanishes(
 // Whatever is written is read back as one record, with the values that the writer reported. Like
 // the other claims it's about calls that return, and `read` itself restores both lines.
 pub proof fn written_lines_read_back(fields: [NamedField], written: Written, message: [u8]) {
-  require writer.write(fields) returns same and same == written
+  require orbitlines.write(fields) returns same and same == written
   require message == written.first[..] + "\n" + written.second[..]
   require restore.values_of(written.first) returns _, restore.values_of(written.second) returns _
-  claim if reader.read(message) returns reading { is_just(reading, written.elements) }
+  claim if orbitlines.read(message) returns reading { is_just(reading, written.elements) }
 
   sound_lines_are_read(message, written.first, written.second, written.elements)
 }
@@ -47,14 +48,14 @@ proof fn sound_lines_are_read(message: [u8], first: Line, second: Line, orbit: E
   require restore.is_sound(first), restore.values_in(first) == :first(orbit.first)
   require restore.is_sound(second), restore.values_in(second) == :second(orbit.second)
   require restore.values_of(first) returns _, restore.values_of(second) returns _
-  claim if reader.read(message) returns reading { is_just(reading, orbit) }
+  claim if orbitlines.read(message) returns reading { is_just(reading, orbit) }
 
   layout_is_plain(first)
   layout_is_plain(second)
   lines.two_lines(first, second)
   email.a_line_shows_its_decimals(first, 0, first, first)
   email.a_line_shows_its_decimals(second, 0, second, second)
-  if reader.read(message) returns reading {
+  if orbitlines.read(message) returns reading {
     arrived = email.element_lines(message)
     prove lines.list_of(message)[0] == first[..] and lines.list_of(message)[1] == second[..]
     prove arrived.size >= 2
@@ -72,9 +73,6 @@ proof fn sound_lines_are_read(message: [u8], first: Line, second: Line, orbit: E
       record.first.line_number == 1 and record.second.line_number == 2
     }
 
-    prove reading.records.count(record => record.first.line_number == 1) == reading.records.size
-    prove reading.records.count(record => record.second.line_number == 2) == reading.records.size
-    prove reading.records.size == 1
     prove reading.records[0].elements.first == orbit.first
     prove reading.records[0].elements.second == orbit.second
     if reading.refusals.first() is some(refusal) {

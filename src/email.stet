@@ -87,12 +87,6 @@ pub fn element_lines(message: [u8]) -> List<Found> {
   var found = List<Found>()
   for index, line in lines_in(message) {
     invariant 0 <= index <= all.size and _rest.remaining() == all[index..]
-    invariant are_in_order(found)
-    invariant every done in 0..index {
-      if shows_decimals(all[done]) {
-        any each in found { each.line_number == done + 1 }
-      }
-    }
 
     invariant every each in found {
       each.line_number <= index
@@ -100,7 +94,6 @@ pub fn element_lines(message: [u8]) -> List<Found> {
         and has_gaps_of(each.text, all[each.line_number - 1])
     }
 
-    prove line == all[index]
     if element_text(line) is some(text) { found.push(Found { line_number: index + 1, text }) }
   }
 
@@ -115,17 +108,10 @@ fn element_text(line: [u8]) -> List<u8>? {
     not shows_decimals(line)
   }
 
-  prove if shows_decimals(line) {
-    any c in line { c is '0'..='9' }
-  } by {
-    if every c in line { c is not '0'..='9' } { decimals_need_a_digit(line, 8, line.size) }
-  }
-
   start = try line.find_where(c => c.is_digit())
   plain = with_plain_spaces(line[start..])
   text = plain.trim_end()
   proof filter_none(plain[text.size..], c => c is not ' ' | '\t' | '\r' | '\n' | 0x0C | 0xC2 | 0xA0)
-  prove plain == text + plain[text.size..]
   follows_words = with_plain_spaces(line[..start]).any(c => c is not ' ' | '>')
   if is_element_line(text, follows_words) or has_decimals_of_a_line(line) { text } else { none }
 }
@@ -138,9 +124,6 @@ fn with_plain_spaces(line: [u8]) -> List<u8> {
   var plain = List<u8>()
   plain.reserve(line.size)
   for at, c in line {
-    invariant visible(plain) == visible(line[..at])
-    invariant if every each in line { each is ' '..='~' } { plain == line[..at] }
-
     if c == 0xC2 and line.get(at + 1) == no_break_space { continue }
     plain.push(if c == no_break_space or c == '\t' { ' ' } else { c })
   }
@@ -182,8 +165,6 @@ fn decimals(line: [u8], places: u8) -> Int {
 
   var count = 0
   for at, c in line {
-    invariant count == decimals_before(line, places, at)
-
     if c == '.' and line.skip(at + 1, digit) > at + places { count += 1 }
   }
 

@@ -129,7 +129,6 @@ pub fn candidates(text: [u8]) -> List<Line> fails Misfit {
   var drafts: List<Draft> = [Draft {}], longer = List<Draft>()
   var furthest = Misfit { field: :line_number, at: 0 }
   for index, slot in slots_for(text) {
-    invariant longer.size == 0
     invariant every each in drafts { each.is_from(text) and each.has_filled(text, index) }
     invariant every line: Line {
       if could_have_been(line, text) {
@@ -224,9 +223,8 @@ fn Draft.extended(self, shape: [u8], text: [u8]) -> Draft fails Stuck {
 
   var line = @line, used = @used
   for at, symbol in shape {
+    // The columns so far hold the text so far, and any line that fits them is still within reach.
     invariant holds_start_of(line, @filled + at, text, used)
-    invariant agree_before(@filled, line, @line)
-    invariant every done in 0..at { allows(shape[done], line[@filled + done]) }
     invariant every target: Line {
       if @begins(target, text) and has_shape_at(target, @filled, shape) {
         is_in_step(target, @filled + at, text, used) and agree_before(@filled + at, line, target)

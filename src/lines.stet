@@ -23,11 +23,6 @@ spec fn split(text: [u8]) -> [[u8]] {
 pub proof fn two_lines(one: [u8], other: [u8]) {
   require one.size > 0, other.size > 0, every c in one + other { c is ' '..='~' }
   claim list_of(one + "\n" + other) == [one, other]
-
-  text = one + "\n" + other
-  prove text.find_where(c => c is '\r' | '\n') == one.size
-  prove text[..one.size] == one and text[one.size + 1..] == other
-  prove split(other) == [other]
 }
 
 // The lines that are still to come, without their endings.

@@ -150,11 +150,6 @@ fn pair_up(members: [Size], labels: [Label?], edit found: List<Partner>) {
   if not kinds.has(:first) or not kinds.has(:second) { return }
 
   for done, index in members {
-    invariant found.size == labels.size
-    invariant every each in 0..labels.size {
-      names(labels, each, satellite) or found[each] == (old found)[each]
-    }
-
     invariant every each in members { found[each] is not :at(_) }
 
     found[index] = :unclear
@@ -162,14 +157,12 @@ fn pair_up(members: [Size], labels: [Label?], edit found: List<Partner>) {
 
   starts = pair_starts(kinds)
   for done, at in starts {
-    invariant found.size == labels.size
     invariant every each in 0..labels.size {
       names(labels, each, satellite) or found[each] == (old found)[each]
     }
 
     invariant are_paired(found, members, starts[..done])
 
-    prove not starts.has(at + 1) and (at == 0 or not starts.has(at - 1))
     found[members[at]] = :at(members[at + 1])
     found[members[at + 1]] = :at(members[at])
   }
@@ -189,7 +182,6 @@ fn pair_starts(kinds: [Kind]) -> List<Size> {
   var starts = List<Size>()
   var start: Size = 0
   for end in 1..kinds.size + 1 {
-    invariant every at in starts { is_fair_start(kinds, at) }
     invariant if alternate(kinds) {
       if end <= kinds.size {
         start == 0
@@ -204,7 +196,6 @@ fn pair_starts(kinds: [Kind]) -> List<Size> {
     may_be_backward = kinds[start] == :second and kinds[end - 1] == :first
     if not may_be_backward {
       for at in start..end - 1 {
-        invariant every each in starts { is_fair_start(kinds, each) }
         invariant every done in start..at { not is_lone_pair(kinds, done) or starts.has(done) }
 
         if is_lone_pair(kinds, at) { starts.push(at) }

@@ -157,8 +157,6 @@ fn examine_all(arrived: [Found]) -> List<Examined> {
 
   var lines = List<Examined>()
   for done, found in arrived {
-    invariant stand_for(lines, arrived[..done])
-
     spec before = lines
     examine(found, edit lines)
     proof one_more_is_examined(before, lines, arrived, done)
@@ -197,6 +195,7 @@ fn sort_out(lines: [Examined], partners: [Partner]) -> Reading {
 
   var reading = Reading { records: [], refusals: [] }
   for index, line in lines {
+    // Each line so far has been used once, but a record's line 2 waits for its line 1.
     invariant is_sorted_out(reading, lines, partners, index)
 
     spec before = reading

@@ -29,14 +29,7 @@ proof fn decimal_is_counted(
   layouts.word_is_kept(original, text, point, point + places + 1)
   layouts.word_is_kept(original, text, point, point + 1)
   layouts.places_are_in_order(original, text, from, point)
-  prove is_decimal_at(text, start, places)
   prove is_decimal_at(whole, at + start, places)
-  more_text_has_more_decimals(
-    whole,
-    places,
-    at + layouts.place_of(from, original, text),
-    at + start,
-  )
 }
 
 pub proof fn a_line_shows_its_decimals(whole: [u8], at: Int, text: [u8], original: Line) {
@@ -59,9 +52,4 @@ pub proof fn a_line_shows_its_decimals(whole: [u8], at: Int, text: [u8], origina
     more_text_has_more_decimals(whole, 4, at + layouts.place_of(55, original, text), whole.size)
     more_text_has_more_decimals(whole, 8, at + layouts.place_of(55, original, text), whole.size)
   }
-}
-
-proof fn decimals_need_a_digit(line: [u8], places: Int, end: Int) {
-  require places > 0, every c in line { c is not '0'..='9' }
-  claim decimals_before(line, places, end) == 0
 }

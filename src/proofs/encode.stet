@@ -45,7 +45,6 @@ proof fn is_spelled_well(units: Int, end: Int, point: Int, fill: u8) {
   if end > 0 {
     rest = if end - 1 == point { units } else { units / 10 }
     is_spelled_well(rest, end - 1, point, fill)
-    prove spelled(units, end, point, fill)[..end - 1] == spelled(rest, end - 1, point, fill)
   }
 }
 

@@ -136,16 +136,9 @@ proof fn holds_one_more(line: Line, filled: Int, text: [u8], used: Int, longer: 
   claim holds_start_of(longer, filled + 1, text, now)
 
   prove longer[..filled + 1] == line[..filled] + [longer[filled]]
-  prove text[..now] == text[..used] + text[used..now]
 
   if longer[filled] == ' ' { filter_none(text[used..now], c => c != ' ') }
   if longer[filled] == ' ' and now > used { gap_is_skipped(text, used + 1) }
-  prove every whole: Line {
-    if agree_before(filled + 1, longer, whole)
-        and squeezed(whole, filled + 1) == squeezed(text, now) {
-      agree_before(filled, line, whole) and squeezed(whole, filled) == squeezed(text, used)
-    }
-  }
 }
 
 // The search misses nothing, because some draft stays in step with each line that fits.
@@ -182,14 +175,6 @@ proof fn stays_in_step(line: Line, filled: Int, text: [u8], used: Int) {
   }
 
   if line[filled] != ' ' or line.get(filled - 1) != ' ' {
-    prove squeezed(line, filled) == [line[filled]] + squeezed(line, filled + 1)
-    prove squeezed(text, used).size > 0
-    prove used < text.size
-    prove squeezed(text, used) == [text[used]] + squeezed(text, used + 1)
-    prove squeezed(text, used)[0] == text[used]
-    prove text[used] == line[filled]
-    prove squeezed(text, used + 1) == squeezed(text, used)[1..]
-    prove squeezed(line, filled + 1) == squeezed(line, filled)[1..]
     if line[filled] == ' ' { gap_is_skipped(text, used + 1) }
   }
 }
@@ -230,6 +215,5 @@ pub proof fn word_is_kept(line: Line, text: [u8], start: Int, end: Int) {
   if end > start {
     word_is_kept(line, text, start, end - 1)
     places_are_in_step(line, text, end - 1)
-    stays_in_step(line, end - 1, text, place_of(end - 1, line, text))
   }
 }

@@ -26,39 +26,12 @@ proof fn neighbors_are_adjacent(members: [Size], labels: [Label?], satellite: In
   claim every other in 0..labels.size {
     are_neighbors(labels, other, members[at]) == is_place_in(members, at - 1, other)
   }
-
-  prove if at + 1 < members.size { are_neighbors(labels, members[at], members[at + 1]) }
-  prove if at > 0 { are_neighbors(labels, members[at - 1], members[at]) }
-}
-
-proof fn two_are_alone(members: [Size], labels: [Label?], satellite: Int, one: Int, other: Int) {
-  require is_group(members, labels, satellite), names(labels, one, satellite), one < other
-  claim are_alone(labels, one, other)
-    == (members.size == 2 and members[0] == one and members[1] == other)
-
-  prove members.has(one)
-
-  if members.size > 2 {
-    prove names(labels, members[0], satellite)
-      and names(labels, members[1], satellite)
-      and names(labels, members[2], satellite)
-    prove members[0] < members[1] < members[2]
-  }
 }
 
 proof fn group_takes_turns(members: [Size], labels: [Label?], satellite: Int, kinds: [Kind]) {
   require is_group(members, labels, satellite), members.size > 0, kinds.size == members.size
   require every at, index in members { is_kind(labels, index, kinds[at]) }
   claim if takes_turns(labels, satellite) { alternate(kinds) }
-
-  if takes_turns(labels, satellite) {
-    neighbors_are_adjacent(members, labels, satellite, 0)
-    prove kinds[0] == :first
-    prove every at in 1..kinds.size { kinds[at] != kinds[at - 1] } by {
-      neighbors_are_adjacent(members, labels, satellite, at)
-      prove are_neighbors(labels, members[at - 1], members[at])
-    }
-  }
 }
 
 spec fn satellite_of(members: [Size], labels: [Label?]) -> Int {
@@ -88,10 +61,6 @@ proof fn start_may_pair(members: [Size], labels: [Label?], satellite: Int, kinds
   require every place, index in members { is_kind(labels, index, kinds[place]) }
   require is_fair_start(kinds, at)
   claim may_pair(labels, members[at], members[at + 1])
-
-  neighbors_are_adjacent(members, labels, satellite, at)
-  neighbors_are_adjacent(members, labels, satellite, at + 1)
-  two_are_alone(members, labels, satellite, members[at], members[at + 1])
 }
 
 proof fn member_is_settled(
@@ -112,17 +81,9 @@ proof fn member_is_settled(
 
   neighbors_are_adjacent(members, labels, satellite, at)
   group_takes_turns(members, labels, satellite, kinds)
-  if at + 1 < members.size {
-    two_are_alone(members, labels, satellite, members[at], members[at + 1])
-  }
 
-  if any start in starts { start == at } {
-    start_may_pair(members, labels, satellite, kinds, at)
-    prove not any start in starts { start == at + 1 }
-    prove found[members[at + 1]] is :at(back) and back == members[at]
-  } else if any start in starts { start + 1 == at } {
+  if any start in starts { start + 1 == at } {
     start_may_pair(members, labels, satellite, kinds, at - 1)
-    prove found[members[at - 1]] is :at(back) and back == members[at]
   }
 }
 

@@ -50,13 +50,8 @@ proof fn one_more_is_examined(before: [Examined], after: [Examined], arrived: [F
   claim stand_for(after, arrived[..done + 1])
 
   prove every line in before { line.found.line_number < arrived[done].line_number }
-  prove are_numbered(after)
   prove after[before.size].found == arrived[done]
-  prove cover(after, arrived[done])
-  prove every found in arrived[..done] { cover(after, found) } by {
-    prove cover(before, found)
-    prove found != arrived[done]
-  }
+  prove every found in arrived[..done] { cover(after, found) }
 }
 
 spec fn are_mutual(lines: [Examined], partners: [Partner]) -> Bool {
@@ -174,7 +169,6 @@ proof fn source_is_faithful(
   require email.is_line_of(line.found.text, line.found.line_number, message)
   claim is_faithful(source, values, message, arrived)
 
-  email.spaces_are_blanks(source.restored)
   email.spaces_are_blanks(line.found.text)
 }
 
