@@ -5,7 +5,8 @@
 - **Are `MEAN_MOTION_DOT` and `MEAN_MOTION_DDOT` already divided by 2 and 6?** Taken as yes, as the public catalogs
   write them, so they go into the line unscaled. A supplier who sends the true derivatives has to be scaled first.
 - **May either drag term be blank?** Taken as yes, as in old bulletins. So a collapsed line that has just one of the two
-  is refused as ambiguous unless it's zero.
+  is refused as ambiguous unless it's zero. It's also why a line 1 that's cut short in a drag term can pass, with a B* of
+  zero (README.md). If no supplier leaves both blank, requiring B* would close that.
 
 ## Rules that must always hold
 1. **No digit is ever changed.** A restored line differs from the one that arrived only in its spacing.
@@ -21,10 +22,12 @@
 A line of an email or of KVN text ends with LF, CR LF or a lone CR.
 
 Reading
-- A gap may have had any width, but words are never split or joined. A line that was wrapped, or lost a gap, is refused.
+- A gap may have had any width, but words are never split or joined. A line that was wrapped, or lost a gap, is refused,
+  apart from the limit in README.md on lines that are cut short.
 - A line whose 69 columns are intact is taken as it stands, even if it would be ambiguous once collapsed.
 - Tabs and no-break spaces count as spaces. What comes before a line's first digit, such as `> ` or `TLE: `, is dropped.
 - No digit is dropped, so a line that comes after other digits is refused, as with `WV-3: ` or two lines joined.
+  One line of the message gets one refusal, however many element lines it holds.
 - A line is an element line if it has a line's long decimals anywhere in it. It's one too if it begins with 1 or 2, or has
   a line's first words further in, and has far more digits than a sentence. Other lines are passed over, and so are
   satellites' names.
@@ -39,8 +42,7 @@ Pairing
 - A satellite's only line 1 and only line 2 are paired at any distance, and in either order.
 - If it has more lines, a line 1 is paired with its next line only if that's a line 2, with no line 1 just before them
   and no line 2 just after. A run that goes 2 1 2 1 is refused, since its records may be backward.
-- A refused line keeps its place in that order if its satellite can be told, and so do lines that share a line. But if one record's line 2 and the next
-  one's line 1 are both gone, nothing shows it, and the two that are left are paired.
+- A refused line keeps its place in that order if its satellite can be told, and so does each line that's joined to it.
 - A record that's there twice is returned twice.
 
 Writing

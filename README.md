@@ -70,28 +70,51 @@ No field is a float. `named_fields` gives them all as exact text, and `epoch_tim
 A million collapsed records took about 4 seconds and 1.2 GB to read in one call, and 300,000 took 3 seconds to write.
 
 ## What's proved
-- Each line of a record is the element line that was found at its line number with nothing changed but spaces, and the
-  record's values are the ones read from that line. Its checksum matches.
-- A line is repaired only if all the layouts that were found for it, and that are in range, have the same values.
-- A record's two lines have the same satellite number.
+A line is *sound* if its characters are in columns that can hold them, its checksum matches and its values are in range.
+The columns are written out in src/format.stet, apart from the table that the search uses.
+
+Reading
+- A whole element line never vanishes, however wide its gaps are and whatever is before or after it on its line. Each line
+  that's found is in exactly one record or one refusal.
+- Each line of a record is the message's own line, from its first digit on, with nothing changed but blanks. It's sound,
+  and the record's values are the ones read from it.
+- The search finds every layout that has a line's words, and no other. So a line is repaired only if no other spacing
+  gives different values, and no word is split or joined.
+- A sound line is accepted if it's intact. It's also accepted if only its gaps changed and just one set of values fits,
+  unless it's 69 characters long, or 68 with two spaces in a row.
+- A record's lines are a line 1 and a line 2 of one satellite, and no other line that was seen to name it is between them.
+  Unless they're its only two, they're in that order, with no line 1 of it just before and no line 2 just after.
+- Two accepted lines are returned as a record if they're their satellite's only line 1 and line 2. So are all of a
+  satellite's pairs, if its lines are all accepted and go 1 2 1 2.
+
+Writing
+- Both written lines are sound, and hold exactly the values in `elements`. Given the two, `read` returns one record with
+  those values, and refuses nothing.
 - Each written value is the nearest that its columns hold, across 360°, the end of a year or a power of ten. The
-  revolution count is kept modulo 100,000. Rounding refuses a decimal or a time only if it, or what it rounds to, is
-  outside the field's range.
+  revolution count is kept modulo 100,000. Once its fields have been read, a record is refused only if a value, or what it
+  rounds to, is outside its field's range.
 - A field is in the list of changes exactly when its value isn't the one that was given.
-- No index, sum or range can fail. Five internal assumptions, such as that the fields add up to 69 columns, are checked
-  on every call instead. If one failed, or memory ran out, the call would throw `orbitlines::Stopped`.
+
+No index, sum or range can fail. Five internal assumptions, such as that the table's shapes add up to 69 columns, are
+checked at run time instead. If one failed, or memory ran out, the call would throw `orbitlines::Stopped`. The proofs are
+about the calls that return.
 
 ## What's only tested
-- Finding the element lines in a message, and that each ends up in one record or one refusal.
-- That the search finds every layout. It's compared with trying every width of every gap.
-- Reading values from their columns, and the checksum's formula.
-- Choosing partners among several records of one satellite.
-- Reading numbers and times from named fields (the proofs about writing start from what was read), putting values into
-  their columns, and the details of each change. The built caller is compared with an exact reference on 30,000
-  records, which are then collapsed, separated and read back.
+- Finding a damaged line, and passing over ordinary text. That tabs and no-break spaces become gaps.
+- Telling which satellites a refused line names, so that it keeps its place. Refusing a run that goes 2 1 2 1.
+- The reason for each refusal, and the order of the records and refusals.
+- That the columns' meanings and the checksum's formula are the format's. Reading and writing are proved to agree with
+  each other, and are tested on published lines.
+- That a written line is still read back once it's collapsed.
+- Splitting KVN text, reading numbers and times from named fields (the proofs about writing start from what was read),
+  `named_fields`, and the details of each change. The built caller is compared with an exact reference on 30,000 records,
+  which are then collapsed, separated and read back.
 - The C++ header and caller.
 
 ## What the reader can't see
+- It takes plain text. Decode a message first if it's in base64 or UTF-16, or its lines may be passed over.
+- If one record's line 2 and the same satellite's next line 1 are both lost, or too damaged to name it, the two lines that
+  are left are paired.
 - The format's checksum doesn't notice two swapped digits, a lost leading zero or a changed letter.
 - **A line that's cut short can pass as a whole one,** if it ends inside a number. Its last digit is then taken for the
   checksum, which matches one time in ten. `2 25544 51.6416 247.4627 0006703 130.5360 325.0288 15.72125391 1501` was sent
