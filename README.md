@@ -83,7 +83,8 @@ Reading
 - A sound line is accepted if it's intact. It's also accepted if only its gaps changed and just one set of values fits,
   unless it's 69 characters long, or 68 with two spaces in a row.
 - A record's lines are a line 1 and a line 2 of one satellite, and no other line that was seen to name it is between them.
-  Unless they're its only two, they're in that order, with no line 1 of it just before and no line 2 just after.
+  The step that chooses partners is also proved to pair them only in that order, with no line 1 of it just before and no
+  line 2 just after, unless they're its only two.
 - Two accepted lines are returned as a record if they're their satellite's only line 1 and line 2. So are all of a
   satellite's pairs, if its lines are all accepted and go 1 2 1 2.
 
