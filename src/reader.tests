@@ -55,6 +55,18 @@ test "nothing around a line or in its gaps makes it vanish" (before: Text, after
   expect not reading.refusals.is_empty()
 }
 
+test "a record that was wrapped behind a sentence is refused, and not passed over" {
+  reading = read("""
+    Here is the first line for Vanguard: 1 00005U 58002B 00179.78495062
+    .00000023 00000-0 28098-4 0 4753
+    And here is the second line that goes with the first: 2 00005 34.2682
+    348.7242 1859667 331.7664 19.3264 10.82419157413667
+    """)
+
+  expect reading.records.is_empty()
+  expect reading.refusals.size >= 2
+}
+
 test "neighbors that name different satellites aren't a pair" {
   reading = read("{iss_1}\n{vanguard_2}")
   expect reading.records.is_empty()
