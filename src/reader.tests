@@ -1,3 +1,5 @@
+import ./elements { FirstLine, SecondLine }
+import ./encode
 import ./samples {
   collapsed, edited, iss_1, iss_2, line_of, noaa_1, noaa_2, vanguard_1, vanguard_2,
 }
@@ -65,6 +67,26 @@ test "a record that was wrapped behind a sentence is refused, and not passed ove
 
   expect reading.records.is_empty()
   expect reading.refusals.size >= 2
+}
+
+// A sender's line as it may arrive: with a long or a short satellite number, and collapsed or not.
+fn forms_of(line: Line) -> List<Text> {
+  whole = Text.from_latin1(line)
+  short = edited(whole, 3, "   ")
+  [whole, collapsed(whole), short, collapsed(short)]
+}
+
+test "a line doesn't vanish, wherever it's wrapped" (first: FirstLine, second: SecondLine) {
+  for line in forms_of(encode.first_line(first)) + forms_of(encode.second_line(second)) {
+    for before in ["", "| ", "WV-3: ", "The new line is "] {
+      for wrap in ["\n", "\r\n> ", "=\r\n"] {
+        for at in 1..line.size {
+          message = concat([before, line.bytes[..at], wrap, line.bytes[at..]])
+          expect not read(message).refusals.is_empty()
+        }
+      }
+    }
+  }
 }
 
 test "neighbors that name different satellites aren't a pair" {
