@@ -29,8 +29,8 @@ Reading
 - No digit is dropped, so a line that comes after other digits is refused, as with `WV-3: ` or two lines joined.
   One line of the message gets one refusal, however many element lines it holds.
 - A line is an element line if it has a line's long decimals anywhere in it. It's one too if it begins with 1 or 2, or has
-  a line's first words further in, and has far more digits than a sentence. Other lines are passed over, and so are
-  satellites' names.
+  a line's first words further in, and has far more digits than a sentence. So is one that has a line's words up to its
+  first decimal, as the first half of a wrapped line does. Other lines are passed over, and so are satellites' names.
 - A line that's intact but for its checksum is refused, even if widening its last gap would make it pass.
 - The designator, the drag terms and the ephemeris type may be blank. The last three then read as zero.
 - Whole numbers may be padded with spaces or zeros, and an exponent's sign may be a space. Every decimal place has to be

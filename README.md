@@ -101,7 +101,8 @@ checked at run time instead. If one failed, or memory ran out, the call would th
 about the calls that return.
 
 ## What's only tested
-- Finding a damaged line, and passing over ordinary text. That tabs and no-break spaces become gaps.
+- Finding a damaged line, such as one that's wrapped once at any byte, and passing over ordinary text. That tabs and
+  no-break spaces become gaps.
 - Telling which satellites a refused line names, so that it keeps its place. Refusing a run that goes 2 1 2 1.
 - The reason for each refusal, and the order of the records and refusals.
 - That the columns' meanings and the checksum's formula are the format's. Reading and writing are proved to agree with
@@ -114,6 +115,7 @@ about the calls that return.
 
 ## What the reader can't see
 - It takes plain text. Decode a message first if it's in base64 or UTF-16, or its lines may be passed over.
+- A line that's wrapped more than once, as in a paragraph under 40 columns wide, may be passed over.
 - If one record's line 2 and the same satellite's next line 1 are both lost, or too damaged to name it, the two lines that
   are left are paired.
 - The format's checksum doesn't notice two swapped digits, a lost leading zero or a changed letter.

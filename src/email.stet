@@ -146,17 +146,19 @@ fn is_element_line(text: [u8], follows_words: Bool) -> Bool {
     is_long or (is_mostly_digits and text.get(1) == ' ')
   }
 
-  (begins_as_one and is_like_one) or (is_long and not labels.later(text).is_empty())
+  (begins_as_one and is_like_one)
+    or (is_long and not labels.later(text).is_empty())
+    or labels.has_opening(text)
 }
 
 // Every whole element line has more digits than this, and hardly any sentence does.
 const many_digits = 20
 
 // Line 1 has two numbers with eight places, and line 2 has four angles and one such number. Nothing
-// that's put around a line or in its gaps can hide those.
+// that's put around a line or in its gaps can hide those. A wrap may take line 2's first angle.
 fn has_decimals_of_a_line(line: [u8]) -> Bool {
   long = decimals(line, 8)
-  long >= 2 or (long == 1 and decimals(line, 4) >= 5)
+  long >= 2 or (long == 1 and decimals(line, 4) >= 4)
 }
 
 // Counts the points that have at least this many digits after them.

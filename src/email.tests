@@ -54,6 +54,9 @@ test "a sentence, a name or a date isn't an element line" {
     "Image at 09:30 on 2027-01-08 from 51.6416, -0.1234 to 51.7021, -0.1007",
     "We have 1 6U cubesat",
     "See page 1 25544",
+    "We have 1 6U cubesat of 10.5 kg",
+    "Use the line that begins 1 25544U 98067A.",
+    "Pass 2 12 45.5",
     "Received: from 192.0.2.17 by mail.example.com with ESMTP; Fri, 8 Jan 2027 09:30:00 +0000",
   )
   expect element_lines(text).is_empty()

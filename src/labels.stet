@@ -39,12 +39,43 @@ pub fn later(text: [u8]) -> List<Label> {
   found
 }
 
-// A line begins as "1 25544U" or "2 25544 51.6416" does. Its first digit may be stuck to what came
-// before, but then a short number isn't enough, since "91 12C" is a designator.
+// Returns whether the text has a line's words up to its first decimal, as the first half of a
+// wrapped line does. The decimal tells it from "1 6U cubesat", or a mention of "1 25544U".
+pub fn has_opening(text: [u8]) -> Bool {
+  words = text.words().list()
+  any at in 0..words.size - 2 {
+    begins_at(words, at) is some(label) and goes_on_as(label.kind, words[at + 2..])
+  }
+}
+
+// An epoch comes within five words, even after a designator such as "86 17 A" and a year such as
+// "86".
+fn goes_on_as(kind: Kind, words: [[u8]]) -> Bool {
+  require words.size > 0
+
+  match kind {
+    :first => words[0].first() is some('0'..='9')
+      and words.first_items(5).any(word => places_of(word) is not none)
+    :second => places_of(words[0]) is some(places) and places.size >= 4
+  }
+}
+
+// Returns what's after the point, if only digits are before it.
+fn places_of(word: [u8]) -> [u8]? {
+  (whole, places) = word.cut('.')
+  if whole.parse_digits(10) is none { none } else { places }
+}
+
 fn begins_later(words: [[u8]], at: Int) -> Label? {
   require 0 <= at < words.size
 
-  if at == 0 and words[0].size == 1 { return none }
+  if at == 0 and words[0].size == 1 { none } else { begins_at(words, at) }
+}
+
+// A line begins as "1 25544U" or "2 25544 51.6416" does. Its first digit may be stuck to what came
+// before, but then a short number isn't enough, since "91 12C" is a designator.
+fn begins_at(words: [[u8]], at: Int) -> Label? {
+  require 0 <= at < words.size
 
   kind = try kind_of(try words[at].last())
   next = try words.get(at + 1)
