@@ -136,6 +136,16 @@ test "two records of one satellite that are shuffled together are refused" {
   expect reading.refusals.map(refusal => refusal.problem) == List.filled(4, Problem.unclear_partner)
 }
 
+test "a history whose second lines lag behind isn't paired across its records" {
+  // A letter is a record, and its number goes in each line's last count.
+  lines = "1a 1b 2a 1c 2b 1d 2c 2d".words()
+    .map(word => edited(if word[0] == '1' { iss_1 } else { iss_2 }, 68, "{word[1] - 'a'}"))
+
+  reading = read(lines.join("\n"))
+  expect pairs(reading) == []
+  expect reading.refusals.map(refusal => refusal.problem) == List.filled(8, Problem.unclear_partner)
+}
+
 type Sample = Int where 0 <= it < 8
 type Damage = intact | collapsed | cut_short | prose
 
