@@ -49,6 +49,8 @@ pub spec fn may_pair(labels: [Label?], earlier: Int, later: Int) -> Bool {
   are_neighbors(labels, earlier, later)
     and labels[earlier]?.kind != labels[later]?.kind
     and (are_alone(labels, earlier, later) or has_no_rival(labels, earlier, later))
+    and labels[earlier] is some(label)
+    and keeps_rank(labels, earlier, label.satellite)
 }
 
 pub spec fn has_no_rival(labels: [Label?], earlier: Int, later: Int) -> Bool {
@@ -65,6 +67,25 @@ pub spec fn must_pair(labels: [Label?], earlier: Int, later: Int) -> Bool {
     and labels[later]?.kind != label.kind
     and (are_alone(labels, earlier, later)
       or (label.kind == :first and takes_turns(labels, label.satellite)))
+}
+
+// How many lines before `end` are of this kind and satellite.
+pub spec fn count_before(labels: [Label?], end: Int, kind: Kind, satellite: Int) -> Int {
+  decreases end
+
+  if end <= 0 { return 0 }
+  count_before(labels, end - 1, kind, satellite)
+    + Int(names(labels, end - 1, satellite) and is_kind(labels, end - 1, kind))
+}
+
+// If a satellite has as many of each line, nothing need be lost, and its nth line 1 belongs to its
+// nth line 2. So a pair has to have as many of each before it.
+pub spec fn keeps_rank(labels: [Label?], earlier: Int, satellite: Int) -> Bool {
+  is_even(labels, earlier, satellite) or not is_even(labels, labels.size, satellite)
+}
+
+pub spec fn is_even(labels: [Label?], end: Int, satellite: Int) -> Bool {
+  count_before(labels, end, :first, satellite) == count_before(labels, end, :second, satellite)
 }
 
 // Whether this line has a partner if it must, and only if it may, and is its partner's partner.

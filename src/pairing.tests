@@ -59,6 +59,18 @@ test "one kind of mishap, however often it happens, never mixes two records of a
   }
 }
 
+test "if no line is lost, no way of interleaving a satellite's lines mixes two records" {
+  for order in 0..1 << 12 {
+    kinds = List.filled_by(12, at => if (order >> at) % 2 == 0 { Kind.first } else { :second })
+    if kinds.count(kind => kind == :first) != 6 { continue }
+
+    records = List.filled_by(12, at => kinds[..at].count(kind => kind == kinds[at]))
+    for index, partner in partners(kinds.map(kind => some(Label { kind, satellite: 1 }))) {
+      if partner is :at(other) { expect records[other] == records[index] }
+    }
+  }
+}
+
 test "partners are mutual, and are a line 1 and a line 2 of one satellite" (lines: [(Kind, Bool)]) {
   labels = lines.map(line => Label { kind: line.0, satellite: if line.1 { 1 } else { 2 } })
   found = partners(labels.map(label => some(label)))

@@ -61,6 +61,49 @@ proof fn start_may_pair(members: [Size], labels: [Label?], satellite: Int, kinds
   require every place, index in members { is_kind(labels, index, kinds[place]) }
   require is_fair_start(kinds, at)
   claim may_pair(labels, members[at], members[at + 1])
+
+  counts_agree(members, labels, satellite, kinds, at, members[at])
+  counts_agree(members, labels, satellite, kinds, members.size, labels.size)
+}
+
+// The first `at` members are just those before `end`, so they have the same kinds.
+proof fn counts_agree(
+  members: [Size],
+  labels: [Label?],
+  satellite: Int,
+  kinds: [Kind],
+  at: Int,
+  end: Int,
+) {
+  require is_group(members, labels, satellite), kinds.size == members.size
+  require every place, index in members { is_kind(labels, index, kinds[place]) }
+  require 0 <= at <= members.size, 0 <= end <= labels.size
+  require every place, index in members { (place < at) == (index < end) }
+  decreases end
+  claim count_before(labels, end, :first, satellite) - count_before(labels, end, :second, satellite)
+    == surplus(kinds, at)
+
+  if end > 0 {
+    counts_agree(
+      members,
+      labels,
+      satellite,
+      kinds,
+      at - Int(names(labels, end - 1, satellite)),
+      end - 1,
+    )
+  }
+}
+
+// How many more of the first `end` lines are line 1s than line 2s.
+spec fn surplus(kinds: [Kind], end: Int) -> Int {
+  decreases end
+
+  if end <= 0 {
+    0
+  } else {
+    surplus(kinds, end - 1) + if kinds.get(end - 1) == :first { 1 } else { -1 }
+  }
 }
 
 proof fn member_is_settled(
@@ -94,6 +137,7 @@ spec fn alternate(kinds: [Kind]) -> Bool {
 spec fn is_fair_start(kinds: [Kind], at: Int) -> Bool {
   0 <= at < kinds.size - 1
     and kinds[at] != kinds[at + 1]
+    and (surplus(kinds, at) == 0 or surplus(kinds, kinds.size) != 0)
     and (kinds.size == 2
       or (kinds[at] == :first and kinds.get(at - 1) != :first and kinds.get(at + 2) != :second))
 }
