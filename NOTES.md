@@ -42,6 +42,8 @@ Pairing
 - A satellite's only line 1 and only line 2 are paired at any distance, and in either order.
 - If it has more lines, a line 1 is paired with its next line only if that's a line 2, with no line 1 just before them
   and no line 2 just after. A run that goes 2 1 2 1 is refused, since its records may be backward.
+- A pair is refused if its satellite has spare lines of one kind before it and spare lines of the other kind after it, as
+  in 1 1 2 1 2 1 2 2. One kind may be lagging. That's so even if the real cause is two lost lines.
 - A refused line keeps its place in that order if its satellite can be told, and so does each line that's joined to it.
 - A record that's there twice is returned twice.
 

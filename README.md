@@ -84,7 +84,8 @@ Reading
   unless it's 69 characters long, or 68 with two spaces in a row.
 - A record's lines are a line 1 and a line 2 of one satellite, and no other line that was seen to name it is between them.
   The step that chooses partners is also proved to pair them only in that order, with no line 1 of it just before and no
-  line 2 just after, unless they're its only two.
+  line 2 just after, unless they're its only two. If the satellite has as many of each line, that step only pairs its
+  nth line 1 with its nth line 2.
 - Two accepted lines are returned as a record if they're their satellite's only line 1 and line 2. So are all of a
   satellite's pairs, if its lines are all accepted and go 1 2 1 2.
 
@@ -103,7 +104,8 @@ about the calls that return.
 ## What's only tested
 - Finding a damaged line, such as one that's wrapped once at any byte, and passing over ordinary text. That tabs and
   no-break spaces become gaps.
-- Telling which satellites a refused line names, so that it keeps its place. Refusing a run that goes 2 1 2 1.
+- Telling which satellites a refused line names, so that it keeps its place. Refusing a run that goes 2 1 2 1, or whose
+  lines lag, when the satellite has more of one line than of the other.
 - The reason for each refusal, and the order of the records and refusals.
 - That the columns' meanings and the checksum's formula are the format's. Reading and writing are proved to agree with
   each other, and are tested on published lines.

@@ -200,6 +200,9 @@ fn pair_starts(kinds: [Kind]) -> List<Size> {
   // With nothing else to pair with, the order doesn't matter.
   if kinds.size == 2 and kinds[0] != kinds[1] { return [0] }
 
+  leads = leads_of(kinds)
+  proof turns_leave_no_surplus(kinds, kinds.size)
+
   var starts = List<Size>()
   var start: Size = 0
   for end in 1..kinds.size + 1 {
@@ -217,9 +220,11 @@ fn pair_starts(kinds: [Kind]) -> List<Size> {
     may_be_backward = kinds[start] == :second and kinds[end - 1] == :first
     if not may_be_backward {
       for at in start..end - 1 {
-        invariant every done in start..at { not is_lone_pair(kinds, done) or starts.has(done) }
+        invariant every done in start..at {
+          not is_lone_pair(kinds, done) or may_lag(leads, done) or starts.has(done)
+        }
 
-        if is_lone_pair(kinds, at) { starts.push(at) }
+        if is_lone_pair(kinds, at) and not may_lag(leads, at) { starts.push(at) }
       }
     }
 
@@ -235,4 +240,28 @@ fn is_lone_pair(kinds: [Kind], at: Size) -> Bool {
     and kinds.get(at + 1) == :second
     and kinds.get(at - 1) != :first
     and kinds.get(at + 2) != :second
+}
+
+// Returns how far the line 1s are ahead of the line 2s before each line, and after the last.
+fn leads_of(kinds: [Kind]) -> List<Int> {
+  claim result.size == kinds.size + 1 and every at, lead in result { lead == surplus(kinds, at) }
+
+  var leads: List<Int> = [0]
+  for at, kind in kinds {
+    invariant leads.size == at + 1
+    invariant every done, lead in leads { lead == surplus(kinds, done) and -done <= lead <= done }
+
+    leads.push(leads[at] + if kind == :first { 1 } else { -1 })
+  }
+
+  leads
+}
+
+// Spare lines before a pair may belong with spare lines of the other kind after it. Then one kind
+// lags behind, as in 1a 1b 2a 1c 2b 1d 2c 2d, and neighbors are of different records.
+fn may_lag(leads: [Int], at: Size) -> Bool {
+  proved require at < leads.size
+
+  (before, in_all) = (leads[at], leads[leads.size - 1])
+  if before > 0 { in_all < before } else { before < 0 and in_all > before }
 }

@@ -17,20 +17,23 @@ fn pair(text: Str) -> Text {
 }
 
 test pair {
-  ""                     => ""
-  "1a 2a 1b 2b"          => "1 0 3 2"
-  "1a 1b 2a 2b"          => "2 3 0 1"
-  "2a 1b 2b 1a"          => "3 2 1 0"
-  "1a 2b"                => "- -"
-  "1a 1a"                => "- -"
-  "1? 2?"                => "- -"
-  "1a 2a 1a 2a"          => "1 0 3 2"
-  "1a 1a 2a 2a"          => "? ? ? ?"
-  "2a 1a 2a 1a"          => "? ? ? ?"
-  "1a 2a 1a"             => "1 0 ?"
-  "2a 1a 2a"             => "? 2 1"
-  "1a 2a 1a 1a 2a 1a 2a" => "1 0 ? ? ? 6 5"
-  "1a 2a 2a 1a 2a"       => "? ? ? 4 3"
+  ""                           => ""
+  "1a 2a 1b 2b"                => "1 0 3 2"
+  "1a 1b 2a 2b"                => "2 3 0 1"
+  "2a 1b 2b 1a"                => "3 2 1 0"
+  "1a 2b"                      => "- -"
+  "1a 1a"                      => "- -"
+  "1? 2?"                      => "- -"
+  "1a 2a 1a 2a"                => "1 0 3 2"
+  "1a 1a 2a 2a"                => "? ? ? ?"
+  "2a 1a 2a 1a"                => "? ? ? ?"
+  "1a 2a 1a"                   => "1 0 ?"
+  "2a 1a 2a"                   => "? 2 1"
+  "1a 2a 1a 1a 2a 1a 2a"       => "1 0 ? ? ? 6 5"
+  "1a 2a 2a 1a 2a"             => "? ? ? 4 3"
+  "1a 1a 2a 2a 1a 2a"          => "? ? ? ? 5 4"
+  "1a 1a 2a 1a 2a 1a 1a 2a"    => "? ? ? 4 3 ? ? ?"
+  "1a 1a 2a 1a 2a 1a 2a 2a 2a" => "? ? ? ? ? ? ? ? ?"
 }
 
 type Fate = whole | backward | lost_first | lost_second

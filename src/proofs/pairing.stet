@@ -128,10 +128,22 @@ proof fn member_is_settled(
   if any start in starts { start + 1 == at } {
     start_may_pair(members, labels, satellite, kinds, at - 1)
   }
+
+  if any start in starts { start == at } { start_may_pair(members, labels, satellite, kinds, at) }
 }
 
 spec fn alternate(kinds: [Kind]) -> Bool {
   kinds.get(0) == :first and every at in 1..kinds.size { kinds[at] != kinds[at - 1] }
+}
+
+proof fn turns_leave_no_surplus(kinds: [Kind], end: Int) {
+  require 0 <= end <= kinds.size
+  decreases end
+  claim if alternate(kinds) {
+    every at in 0..end { surplus(kinds, at) == Int(kinds[at] == :second) }
+  }
+
+  if end > 0 { turns_leave_no_surplus(kinds, end - 1) }
 }
 
 spec fn is_fair_start(kinds: [Kind], at: Int) -> Bool {
