@@ -59,6 +59,15 @@ test "a line without its checksum doesn't give up a digit for one" {
   }
 }
 
+test "the start of a drag term isn't taken for the element set number" {
+  expect values_of(
+    each(
+      "1 00005U 58002B 00179.78495066 .00000023 00000-0 28098",
+      "1 00005U 58002B 00179.78495068 .00000023 000",
+    )
+  ) is none
+}
+
 // README.md gives this limit. Each is a sound line that a sender could have meant.
 test "a line that's cut short is only accepted as a smaller count, or with no drag terms" {
   for digit in 0..10 {
