@@ -1,3 +1,5 @@
+import ./elements { FirstLine, SecondLine }
+import ./encode
 import ./samples { collapsed, edited, iss_1, iss_2, line_of, noaa_1 }
 
 test "an intact line is taken as it stands" {
@@ -68,30 +70,40 @@ test "the start of a drag term isn't taken for the element set number" {
   ) is none
 }
 
-// README.md gives this limit. Each is a sound line that a sender could have meant.
-test "a line that's cut short is only accepted as a smaller count, or with no drag terms" {
-  for digit in 0..10 {
-    for whole in [edited(iss_1, 32, "{digit}"), edited(edited(iss_2, 64, " 1501"), 16, "{digit}")] {
-      for text in [whole, collapsed(whole)] {
-        for size in 0..text.size {
-          match (restore(whole).values, values_of(text.first_bytes(size))) {
-            (_, none) => {}
-            (:second(sent), some(:second(found))) => expect found
-              == elements.SecondLine { ..sent, revolution_number: found.revolution_number }
-            (:first(sent), some(:first(found))) => {
-              expect found.bstar == sent.bstar or found.bstar.mantissa == 0
-              expect found == elements.FirstLine {
-                ..sent,
-                bstar: found.bstar,
-                element_set_number: found.element_set_number,
-              }
-            }
-            else => panic("a line keeps its kind")
-          }
+// The same line with each of the ten checksums, so that one of them passes wherever it's cut.
+fn with_each_checksum(line: Str) -> List<Text> {
+  column = if line.starts_with("1") { 32 } else { 33 }
+  List.filled_by(10, digit => edited(line, column, "{digit}"))
+}
+
+// README.md gives this limit. What's left is a sound line that a sender could have meant.
+fn expect_only_the_count_to_suffer(line: Str) {
+  for whole in with_each_checksum(line) {
+    sent = restore(whole).values
+    for text in [whole, collapsed(whole)] {
+      for size in 0..text.size {
+        match (sent, values_of(text.first_bytes(size))) {
+          (_, none) => {}
+          (:first(meant), some(:first(found))) => expect found
+            == FirstLine { ..meant, element_set_number: found.element_set_number }
+          (:second(meant), some(:second(found))) => expect found
+            == SecondLine { ..meant, revolution_number: found.revolution_number }
+          else => panic("a line keeps its kind")
         }
       }
     }
   }
+}
+
+test "cutting a line short can't change its orbit" (first: FirstLine, second: SecondLine) {
+  expect_only_the_count_to_suffer(Text.from_latin1(encode.first_line(first)))
+  expect_only_the_count_to_suffer(Text.from_latin1(encode.second_line(second)))
+}
+
+test "cutting a line short can't change its orbit, however its last fields are written" {
+  drags = [" 00000-0", " 00000 0", " 11606-4", "-11606-4", " 11606 4", "        "]
+  expect_only_the_count_to_suffer(edited(iss_1, 45, "{each(drags)} {each(drags)} {each("0", " ")}"))
+  expect_only_the_count_to_suffer(edited(iss_2, 64, " 1501"))
 }
 
 test "a collapsed line that lost its checksum is accepted one time in ten" {
@@ -100,7 +112,7 @@ test "a collapsed line that lost its checksum is accepted one time in ten" {
     values_of(text.first_bytes(text.size - 1))
   })
 
-  expect accepted is [:second(elements.SecondLine { revolution_number: 150, .. })]
+  expect accepted is [:second(SecondLine { revolution_number: 150, .. })]
 }
 
 test "a line that collapsed by just one column is restored" {
