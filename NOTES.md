@@ -5,8 +5,7 @@
 - **Are `MEAN_MOTION_DOT` and `MEAN_MOTION_DDOT` already divided by 2 and 6?** Taken as yes, as the public catalogs
   write them, so they go into the line unscaled. A supplier who sends the true derivatives has to be scaled first.
 - **May either drag term be blank?** Taken as yes, as in old bulletins. So a collapsed line that has just one of the two
-  is refused as ambiguous unless it's zero. It's also why a line 1 that's cut short in a drag term can pass, with a B* of
-  zero (README.md). If no supplier leaves both blank, requiring B* would close that.
+  is refused as ambiguous unless it's zero.
 
 ## Rules that must always hold
 1. **No digit is ever changed.** A restored line differs from the one that arrived only in its spacing.
@@ -32,7 +31,8 @@ Reading
   a line's first words further in, and has far more digits than a sentence. So is one that has a line's words up to its
   first decimal, as the first half of a wrapped line does. Other lines are passed over, and so are satellites' names.
 - A line that's intact but for its checksum is refused, even if widening its last gap would make it pass.
-- The designator, the drag terms and the ephemeris type may be blank. The last three then read as zero.
+- The designator, the drag terms and the ephemeris type may be blank. The last three then read as zero. But a line that has
+  lost its spacing is refused if it lacks both a drag term and the ephemeris type, since it may have been cut short.
 - Whole numbers may be padded with spaces or zeros, and an exponent's sign may be a space. Every decimal place has to be
   there, including the eccentricity's leading zeros.
 - The classification is U, C or S. Satellite numbers go up to 339,999, in Alpha-5. Years are 1957 to 2056.

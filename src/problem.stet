@@ -20,6 +20,8 @@ pub type Problem =
   | partner_refused(Size)
   // It comes after other digits on its line, as of a name, a time or another element line.
   | shares_line
+  // Its spacing was lost, and its last number could as well be the start of a drag term.
+  | may_be_cut_short
 
 pub Problem is Shown {
   fn text(self) -> Text {
@@ -33,6 +35,7 @@ pub Problem is Shown {
       :unclear_partner => "it isn't clear which of its satellite's lines it goes with"
       :partner_refused(line_number) => "its partner on line {line_number} was refused"
       :shares_line => "an element line comes after other digits, and needs a line of its own"
+      :may_be_cut_short => "the line may have been cut short in a drag term"
     }
   }
 }

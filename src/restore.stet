@@ -35,6 +35,15 @@ spec fn is_respaced(text: [u8]) -> Bool {
   text.size != 69 and (text.size != 68 or not text.contains("  "))
 }
 
+// Whether a line 1 has a B* or an ephemeris type, whatever the widths of its gaps were.
+spec fn gets_past_its_drag(text: [u8]) -> Bool {
+  every line: Line {
+    if could_have_been(line, text) {
+      any at in 53..63 { line[at] != ' ' }
+    }
+  }
+}
+
 // No digit, or anything else but a space, was added, dropped, changed or moved past another. The
 // values are the line's, and it was only repaired if no other spacing gives different ones.
 pub spec fn Restored.is_from(self, text: [u8]) -> Bool {
@@ -61,7 +70,9 @@ pub fn restore(text: [u8]) -> Restored fails Problem {
 
   claim every line: Line {
     if is_sound(line) and is_respaced(text) and could_have_been(line, text) {
-      if values_in(line) is some(values) and has_no_other(text, values) {
+      if values_in(line) is some(values)
+          and has_no_other(text, values)
+          and gets_past_its_drag(text) {
         succeeds and result.values == values
       }
     }
@@ -75,8 +86,17 @@ pub fn restore(text: [u8]) -> Restored fails Problem {
   }
 
   if not lines.all(line => has_right_checksum(line)) { fail :bad_checksum }
-  only_reading(lines)
+  restored = only_reading(lines)
+  if restored.line[..] != text and lines.any(line => skips_to_its_count(line)) {
+    fail :may_be_cut_short
+  }
+
+  restored
 }
+
+// With no B* and no ephemeris type before it, the element set number may be the first digits of a
+// drag term. The checksum would pass one time in ten, and B* would read as zero.
+fn skips_to_its_count(line: Line) -> Bool { line[0] == '1' and format.are_blank(line, 53, 64) }
 
 // Spaces count for nothing in a checksum, so a text's layouts all pass or all fail.
 pub fn has_right_checksum(line: Line) -> Bool { columns.checksum(line) == line[columns.width - 1] }

@@ -62,12 +62,17 @@ test "a line without its checksum doesn't give up a digit for one" {
 }
 
 test "the start of a drag term isn't taken for the element set number" {
-  expect values_of(
-    each(
-      "1 00005U 58002B 00179.78495066 .00000023 00000-0 28098",
-      "1 00005U 58002B 00179.78495068 .00000023 000",
-    )
-  ) is none
+  text = each(
+    "1 00005U 58002B 00179.78495066 .00000023 00000-0 28098",
+    "1 00005U 58002B 00179.78495068 .00000023 000",
+  )
+  expect restore(text) fails :may_be_cut_short
+}
+
+test "a line with no drag terms is read if it's intact, or has an ephemeris type" {
+  line = edited(iss_1, 45, " ".repeat(17))
+  expect restore(collapsed(line)) == restore(line)
+  expect restore(edited(line, 63, " ")) succeeds
 }
 
 // The same line with each of the ten checksums, so that one of them passes wherever it's cut.
