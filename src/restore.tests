@@ -61,6 +61,10 @@ test "a line without its checksum doesn't give up a digit for one" {
   }
 }
 
+test "a line that kept its columns and lost two digits doesn't give up a third for its checksum" {
+  expect values_of("2 00005  34.2689 348.7242 1859667 331.7664  19.3264 10.82419157 150") is none
+}
+
 test "the start of a drag term isn't taken for the element set number" {
   text = each(
     "1 00005U 58002B 00179.78495066 .00000023 00000-0 28098",
