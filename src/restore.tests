@@ -115,6 +115,20 @@ test "cutting a line short can't change its orbit, however its last fields are w
   expect_only_the_count_to_suffer(edited(iss_2, 64, " 1501"))
 }
 
+test "a line that plainly kept its columns is refused, wherever it's cut" (
+  first: FirstLine,
+  second: SecondLine,
+) {
+  for line in [encode.first_line(first), encode.second_line(second)] {
+    for whole in with_each_checksum(Text.from_latin1(line)) {
+      for size in 0..whole.size {
+        text = whole.first_bytes(size).trim_end()
+        if text.contains("  ") { expect values_of(text) is none }
+      }
+    }
+  }
+}
+
 test "a collapsed line that lost its checksum is accepted one time in ten" {
   accepted = List.filled_by(10, digit => edited(iss_2, 64, " 150{digit}")).filter_map(line => {
     text = collapsed(line)
