@@ -30,7 +30,8 @@ Reading
 - A line is an element line if it has a line's long decimals anywhere in it. It's one too if it begins with 1 or 2, or has
   a line's first words further in, and has far more digits than a sentence. So is one that has a line's words up to its
   first decimal, as the first half of a wrapped line does. Other lines are passed over, and so are satellites' names.
-- A line that's intact but for its checksum is refused, even if widening its last gap would make it pass.
+- A line that has two spaces in a row and is in its columns, but stops short, is refused, even if widening its last gap
+  would make it pass.
 - The designator, the drag terms and the ephemeris type may be blank. The last three then read as zero. But a line that has
   lost its spacing is refused if it lacks both a drag term and the ephemeris type, since it may have been cut short.
 - Whole numbers may be padded with spaces or zeros, and an exponent's sign may be a space. Every decimal place has to be

@@ -81,7 +81,8 @@ Reading
 - The search finds every layout that has a line's words, and no other. So a line is repaired only if no other spacing
   gives different values, and no word is split or joined.
 - A sound line is accepted if it's intact. It's also accepted if only its gaps changed and just one set of values fits,
-  unless it's 69 characters long, or 68 with two spaces in a row, or lacks both a drag term and the ephemeris type.
+  unless it's 69 characters long, or is the start of a line in its columns and has two spaces in a row, or lacks
+  both a drag term and the ephemeris type.
 - A record's lines are a line 1 and a line 2 of one satellite, and no other line that was seen to name it is between them.
   The step that chooses partners is also proved to pair them only in that order, with no line 1 of it just before and no
   line 2 just after, unless they're its only two. If the satellite has as many of each line, that step only pairs its
@@ -106,7 +107,7 @@ about the calls that return.
   no-break spaces become gaps.
 - Telling which satellites a refused line names, so that it keeps its place. Refusing a run that goes 2 1 2 1, or whose
   lines lag, when the satellite has more of one line than of the other.
-- That cutting a line short changes none of its values but the last count (see below).
+- That cutting a line short changes none of its values but the last count, and when it's refused (see below).
 - The reason for each refusal, and the order of the records and refusals.
 - That the columns' meanings and the checksum's formula are the format's. Reading and writing are proved to agree with
   each other, and are tested on published lines.
@@ -122,8 +123,8 @@ about the calls that return.
 - If one record's line 2 and the same satellite's next line 1 are both lost, or too damaged to name it, the two lines that
   are left are paired.
 - The format's checksum doesn't notice two swapped digits, a lost leading zero or a changed letter.
-- **A line that's cut short can pass as a whole one,** if it ends inside a number. Its last digit is then taken for the
+- **A line that's cut short can pass as a whole one,** if it ends inside its last count. Its last digit is then taken for the
   checksum, which matches one time in ten. `2 25544 51.6416 247.4627 0006703 130.5360 325.0288 15.72125391 1501` was sent
   with 1501 revolutions and the checksum 2, and is read as 150. The same goes for line 1's element set number.
-- Only a line that has kept its columns and lost just its checksum is always refused. It needs two spaces in a row to
-  show that. A line that's cut short and accepted has `was_respaced` set.
+  No other value is affected, and the line has `was_respaced` set. A line that has kept its columns, and has two spaces in
+  a row to show it, is refused wherever it's cut.

@@ -7,7 +7,7 @@ pub type Problem =
   // No spacing fits. This is the field where the best attempt stopped.
   | malformed(Field)
   | bad_checksum
-  // The columns are intact, but stop just before the checksum.
+  // The columns are intact, but stop before the checksum.
   | no_checksum
   | out_of_range(Field)
   // More than one set of values fits. This has a line for each, for a person to choose from.

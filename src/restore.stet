@@ -30,9 +30,13 @@ pub spec fn is_sound(line: Line) -> Bool {
   format.is_layout(line) and has_right_checksum(line) and values_in(line) is not none
 }
 
-// Whether the text can't be a line in its columns, with or without the checksum.
+// Whether the text can't be a line in its columns, whole or cut short.
 spec fn is_respaced(text: [u8]) -> Bool {
-  text.size != 69 and (text.size != 68 or not text.contains("  "))
+  text.size > 69
+    or (text.size < 69
+      and (not text.contains("  ") or every line: Line {
+        if format.is_layout(line) { line[..text.size] != text }
+      }))
 }
 
 // Whether a line 1 has a B* or an ephemeris type, whatever the widths of its gaps were.
@@ -137,9 +141,11 @@ fn possible_lines(text: [u8]) -> List<Line> fails Problem {
 // Widening such a line's last gap would turn the last digit of a count into the checksum, which
 // passes one time in ten. A double space shows that the line isn't short from being collapsed.
 fn lacks_checksum(text: [u8]) -> Bool {
-  text.size == columns.width - 1
-    and text.contains("  ")
-    and layouts.is_in_place(concat([text, "0"]))
+  if text.size >= columns.width or not text.contains("  ") { return false }
+
+  var filled: Line = ['0'; 69]
+  filled[..text.size].copy_from(text)
+  layouts.is_in_place(filled)
 }
 
 // Layouts that differ only in how a field is padded count as one reading.
