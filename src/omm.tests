@@ -17,6 +17,12 @@ test "names match in any case" {
   expect read(fields) == read(iss_fields())
 }
 
+test "a name matches with blanks around it, as in the last column of a CSV file" {
+  (before, after) = each((" ", ""), ("", "\r"), ("\t", " "))
+  expect read(iss_fields([("{before}TIME_SYSTEM{after}", "TAI")])) fails :unsupported(_)
+  expect read(iss_fields([("{before}CLASSIFICATION_TYPE{after}", "S")])).classification == :secret
+}
+
 test "no value is made up, apart from the standard's defaults" {
   field = each(Field.all)
   fields = iss_fields().filter(named => named.name != field.key)
