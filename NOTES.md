@@ -56,7 +56,8 @@ Writing
   second. A drag term that's too small to hold rounds to zero.
 - `OBJECT_ID` may be absent or `UNKNOWN`. `CLASSIFICATION_TYPE` defaults to U and `EPHEMERIS_TYPE` to 0, as in the
   standard. The lines' other fields are required. A blank value is an absent one.
-- Names match in any case, and unknown ones are ignored. A field that's there twice has to have the same text.
+- Names match in any case and with blanks around them, and unknown ones are ignored.
+- A field that's there twice has to have the same text.
 - A record is refused if it names a center, frame, time system or theory other than Earth, TEME, UTC and SGP4 or SGP, or
   a unit other than the standard's.
 - `EPOCH` is a calendar or day-of-year date with a time to the second or finer, and may end in `Z` or `+00:00`.

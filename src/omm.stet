@@ -103,7 +103,7 @@ fn contradicts_the_lines(named: NamedField) -> Bool {
 }
 
 fn NamedField.gives(self, key: Str) -> Bool {
-  @name.equals_no_case_ascii(key) and not @value.is_blank()
+  @name.trim().equals_no_case_ascii(key) and not @value.is_blank()
 }
 
 fn has_word(words: [Text], word: Str) -> Bool { words.any(each => each.equals_no_case_ascii(word)) }
