@@ -15,4 +15,16 @@ cat dist/read.out dist/read.err | diff test/expected/read.txt -
 dist/orbit write < examples/record.kvn > dist/write.out 2> dist/write.err
 cat dist/write.out dist/write.err | diff test/expected/write.txt -
 
+# If the lines or the reports can't be written, the caller hasn't done its job.
+gives_up() {
+  status=0
+  dist/orbit "$1" < "$2" || status=$?
+  test "$status" = 2
+}
+
+gives_up read examples/email.txt >&- 2> /dev/null
+gives_up read examples/email.txt > /dev/null 2>&-
+gives_up write examples/record.kvn >&- 2> /dev/null
+gives_up write examples/record.kvn > /dev/null 2>&-
+
 python3 test/reference.py dist/orbit 30000
