@@ -60,7 +60,7 @@ int main(int argc, char **argv) try {
   }
 
   bool is_all_used = command == "read" ? read_email(standard_input()) : write_records(standard_input());
-  if (!std::cout.flush()) throw std::runtime_error("can't write the output");
+  if (!std::cout.flush() || !std::clog.flush()) throw std::runtime_error("can't write the output");
   return is_all_used ? 0 : 1;
 } catch (const std::exception &error) {
   std::clog << error.what() << '\n';
