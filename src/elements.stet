@@ -90,10 +90,18 @@ pub fn Scientific.normalized(mantissa: Mantissa, exponent: Exponent) -> Scientif
     result.mantissa == mantissa and result.exponent == exponent
   }
 
+  // Leading zeros are traded for a lower exponent, and the value stays the same.
+  claim if mantissa != 0 {
+    result.exponent <= exponent
+      and result.mantissa == mantissa * 10.power(exponent - result.exponent)
+  }
+
   if mantissa == 0 { return Scientific { mantissa: 0, exponent: 0 } }
 
   var digits: Mantissa = mantissa, power: Exponent = exponent
   while digits.abs() < 10_000 and power > -14 {
+    invariant power <= exponent and digits == mantissa * 10.power(exponent - power)
+
     digits *= 10
     power -= 1
   }
