@@ -1,6 +1,16 @@
 # Notes
 
 ## Open questions about the spec
+- **Should a pair reach across refused lines whose satellite can't be told?** Taken as yes. So if one record's line 2 and
+  the next record's line 1 both have `&nbsp;` for their gaps, or none at all, those two are refused and the two that are
+  left make a false orbit. Refusing every such pair would stop that, but stray text between a block of line 1s and a block
+  of line 2s would then cost all the records.
+- **Does any supplier send several records of one satellite with line 2 first?** Taken as no, so 2 1 2 is a record that
+  lost its line 1 and then a whole one. If they were written backward, that pair is false. The alternative is to refuse all
+  of a satellite's records unless its lines go exactly 1 2 1 2.
+- **May a line be repaired when it has plainly not been collapsed?** Taken as yes, since a gap may have had any width. So a
+  line in its columns that loses the zero of 207.4627 is respaced, and reads as 27.4627. Refusing every line that needs
+  repair and has two spaces in a row would stop that, but also lines whose gaps were widened.
 - **Which "newer named-field records"?** Taken to be the CCSDS Orbit Mean-Elements Message (OMM).
 - **Are `MEAN_MOTION_DOT` and `MEAN_MOTION_DDOT` already divided by 2 and 6?** Taken as yes, as the public catalogs
   write them, so they go into the line unscaled. A supplier who sends the true derivatives has to be scaled first.

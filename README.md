@@ -57,6 +57,7 @@ int main() {
 
 A result owns its memory, so keep it in a variable while you use its parts. `split_kvn` splits `NAME = value` text into
 records for `write`. From JSON, XML or CSV, pass each number's own text, since a double has been rounded already.
+Every name and value has to be UTF-8, even in a field that isn't used, or `write` throws `orbitlines::Stopped`.
 
 No field is a float. `named_fields` gives them all as exact text, and `epoch_time` gives microseconds since 1970.
 
@@ -68,6 +69,7 @@ No field is a float. `named_fields` gives them all as exact text, and `epoch_tim
 | B*, the second derivative | `mantissa` × 10^`exponent` |
 
 A million collapsed records took about 4 seconds and 1.2 GB to read in one call, and 300,000 took 3 seconds to write.
+Text that's made to be costly takes about 90 times its size in memory, so limit the size of mail from strangers.
 
 ## What's proved
 A line is *sound* if its characters are in columns that can hold them, its checksum matches and its values are in range.
@@ -118,13 +120,16 @@ about the calls that return.
 - The C++ header and caller.
 
 ## What the reader can't see
-- It takes plain text. Decode a message first if it's in base64 or UTF-16, or its lines may be passed over.
+- It takes plain text. Decode a message first if it's in base64, quoted-printable, HTML or UTF-16, or its lines may be
+  refused or passed over.
 - A line that's wrapped more than once, as in a paragraph under 40 columns wide, may be passed over.
 - If one record's line 2 and the same satellite's next line 1 are both lost, or too damaged to name it, the two lines that
-  are left are paired.
-- The format's checksum doesn't notice two swapped digits, a lost leading zero or a changed letter.
-- **A line that's cut short can pass as a whole one,** if it ends inside its last count. Its last digit is then taken for the
-  checksum, which matches one time in ten. `2 25544 51.6416 247.4627 0006703 130.5360 325.0288 15.72125391 1501` was sent
-  with 1501 revolutions and the checksum 2, and is read as 150. The same goes for line 1's element set number.
-  No other value is affected, and the line has `was_respaced` set. A line that has kept its columns, and has two spaces in
-  a row to show it, is refused wherever it's cut.
+  are left are paired. A line doesn't name its satellite if the gaps around the number are gone, or are `&nbsp;`.
+- If a satellite's lines are backward or lag, and one is lost as well, two of different records may be paired.
+- The format's checksum doesn't notice two swapped digits, a changed letter, or a zero that's lost or added in a count or
+  before a point.
+- **A line that's cut short can pass as a whole one,** if it ends inside its last count. Its last digit is then taken for
+  the checksum, which matches one time in ten. `2 25544 51.6416 247.4627 0006703 130.5360 325.0288 15.72125391 1501` was
+  sent with 1501 revolutions and the checksum 2, and is read as 150. The same goes for line 1's element set number. No other
+  value is affected, and the line has `was_respaced` set. A line that has kept its columns, and has two spaces in a row to
+  show it, is refused wherever it's cut.
