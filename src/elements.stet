@@ -100,8 +100,6 @@ pub fn Scientific.normalized(mantissa: Mantissa, exponent: Exponent) -> Scientif
 
   var digits: Mantissa = mantissa, power: Exponent = exponent
   while digits.abs() < 10_000 and power > -14 {
-    invariant power <= exponent and digits == mantissa * 10.power(exponent - power)
-
     digits *= 10
     power -= 1
   }

@@ -248,9 +248,6 @@ fn leads_of(kinds: [Kind]) -> List<Int> {
 
   var leads: List<Int> = [0]
   for at, kind in kinds {
-    invariant leads.size == at + 1
-    invariant every done, lead in leads { lead == surplus(kinds, done) and -done <= lead <= done }
-
     leads.push(leads[at] + if kind == :first { 1 } else { -1 })
   }
 

@@ -122,6 +122,7 @@ proof fn member_is_settled(
     are_paired(found, members, starts)
   claim is_settled(found, labels, members[at])
 
+  // A line's only possible partners are the members on either side of it.
   neighbors_are_adjacent(members, labels, satellite, at)
   group_takes_turns(members, labels, satellite, kinds)
 
