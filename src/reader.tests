@@ -201,3 +201,79 @@ test "no mix of mishaps splices two of a satellite's records" (history: History)
   swallowed = history.count(pair => pair.1 == :joined_to_next)
   expect whole - swallowed <= reading.records.size <= whole
 }
+
+// A and B are two days' records of one satellite. C and D are two other satellites.
+const a1 = "1 40115U 14048A   27007.18833796  .00001204  00000-0  15213-3 0  9991"
+const a2 = "2 40115  97.8571  84.2210 0001712 101.3342 258.8061 14.85712345672108"
+const b1 = "1 40115U 14048A   27008.67060301  .00001177  00000-0  14877-3 0  9994"
+const b2 = "2 40115  97.8570  85.6814 0001698  96.7015 143.4410 14.85716012672325"
+const c1 = "1 35946U 09055A   27008.38337847  .00000288  00000-0  71240-4 0  9992"
+const c2 = "2 35946  98.4702  83.9177 0002104 170.1203 190.0034 14.37921230905110"
+const d1 = "1 33331U 08042A   27008.49161111  .00000551  00000-0  10932-3 0  9997"
+const d2 = "2 33331  98.1188  82.4409 0009315 222.9071 137.1410 14.64811907978033"
+
+fn as_html(line: Str) -> Text { line.replace(" ", "&nbsp;") }
+fn without_gaps(line: Str) -> Text { line.replace(" ", "") }
+fn without_first_gap(line: Str) -> Text { line[..1] + line[2..] }
+
+fn with_bad_checksum(line: Str) -> Text {
+  line[..68] + if line[68] == '0' { "1" } else { "0" }
+}
+
+fn read_lines(lines: [Text]) -> Reading { read(lines.join("\n")) }
+fn unclear(line_number: Size) -> Refusal { Refusal { line_number, problem: :unclear_partner } }
+
+fn refused_lines(reading: Reading) -> List<Int> {
+  reading.refusals.map(each => Int(each.line_number))
+}
+
+// The refusal that a damaged line gets for its own fault, whatever is around it.
+fn damaged(line_number: Size, line: Str) -> Refusal {
+  Refusal { line_number, problem: read(line).refusals[0].problem }
+}
+
+test "a record isn't made across a line 2 and a line 1 that can't be read" {
+  (one, other) = each(
+    (as_html(a2), as_html(b1)),
+    (without_gaps(a2), without_gaps(b1)),
+    (without_first_gap(a2), without_first_gap(b1)),
+  )
+
+  reading = read_lines([a1, one, other, b2])
+  expect pairs(reading) == []
+  expect reading.refusals == [unclear(1), damaged(2, one), damaged(3, other), unclear(4)]
+}
+
+test "a record isn't made across one line that hides both" {
+  both = as_html("{a2} {b1}")
+  reading = read_lines([a1, both, b2])
+  expect pairs(reading) == []
+  expect reading.refusals == [unclear(1), damaged(2, both), unclear(3)]
+}
+
+test "a line 2 isn't paired with a later line 1 if their own partners may be hidden" {
+  reading = read_lines([as_html(a1), a2, b1, as_html(b2)])
+  expect pairs(reading) == []
+  expect reading.refusals
+    == [damaged(1, as_html(a1)), unclear(2), unclear(3), damaged(4, as_html(b2))]
+}
+
+test "a line 1 that's sent afterward is paired" {
+  reading = read_lines([a2, "Here is the line that was missing.", a1])
+  expect pairs(reading) == [(3, 1)] and reading.refusals.is_empty()
+}
+
+test "a pair reaches across strays that hold two long decimals" {
+  reading = read_lines([a1, as_html(c1), "2 1400 1530", a2, c2])
+  expect pairs(reading) == [(1, 4)] and refused_lines(reading) == [2, 3, 5]
+}
+
+test "a refused line isn't a stray if its satellite has a sound line" {
+  reading = read_lines([a1, with_bad_checksum(c1), with_bad_checksum(d1), a2, c2, d2])
+  expect pairs(reading) == [(1, 4)] and refused_lines(reading) == [2, 3, 5, 6]
+}
+
+test "strays around a record don't take it with them" {
+  reading = read_lines([as_html(a1), as_html(a2), b1, b2, as_html(c1), as_html(c2)])
+  expect pairs(reading) == [(3, 4)] and refused_lines(reading) == [1, 2, 5, 6]
+}
