@@ -277,3 +277,45 @@ test "strays around a record don't take it with them" {
   reading = read_lines([as_html(a1), as_html(a2), b1, b2, as_html(c1), as_html(c2)])
   expect pairs(reading) == [(3, 4)] and refused_lines(reading) == [1, 2, 5, 6]
 }
+
+type Gaps = intact | html | gone | first_gone
+data Arrival { gaps: Gaps, is_labeled: Bool = false, is_joined_to_next: Bool = false }
+
+fn Arrival.of(self, line: Str) -> Text {
+  text: Text = match @gaps {
+    :intact => line
+    :html => as_html(line)
+    :gone => without_gaps(line)
+    :first_gone => without_first_gap(line)
+  }
+
+  label = if @is_labeled { "WV-3: " } else { "" }
+  label + text + if @is_joined_to_next { "&nbsp;" } else { "\n" }
+}
+
+// Sends one satellite's records in order, with each one's number in its lines' last counts.
+fn expect_no_splice(arrivals: [Arrival]) {
+  var message = ""
+  for at, arrival in arrivals {
+    message.add(arrival.of(edited(if at % 2 == 0 { a1 } else { a2 }, 68, "{at / 2}")))
+  }
+
+  for record in read(message).records {
+    Elements { first, second } = record.elements
+    expect first.element_set_number % 10 == second.revolution_number % 10
+  }
+}
+
+test "whatever happens to the gaps of three records, none of them are spliced" {
+  for choices in 0..4.pow(6) {
+    expect_no_splice(List.filled_by(6, at => Arrival { gaps: Gaps.all[choices / 4.pow(at) % 4] }))
+  }
+}
+
+// A line that has no mishap arrives as it was sent.
+type Mishaps = List<(Arrival?, Arrival?)> where it.size <= 8
+
+test "lines that no longer name their satellite never splice its records" (records: Mishaps) {
+  lines = records.flat_map(((first, second)) => [first, second])
+  expect_no_splice(lines.map(mishap => mishap else Arrival { gaps: :intact }))
+}
