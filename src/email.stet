@@ -13,6 +13,8 @@ pub data Found {
   line_number: Size,
   // From its first digit, with plain spaces inside and none after.
   text: List<u8>,
+  // As it is in the message.
+  whole: [u8],
 }
 
 const no_break_space: u8 = 0xA0
@@ -61,8 +63,11 @@ spec fn decimals_before(line: [u8], places: Int, end: Int) -> Int {
   }
 }
 
+// A long decimal is a point with at least eight digits straight after it.
+pub spec fn long_decimals_in(line: [u8]) -> Int { decimals_before(line, 8, line.size) }
+
 pub spec fn shows_decimals(line: [u8]) -> Bool {
-  long = decimals_before(line, 8, line.size)
+  long = long_decimals_in(line)
   long >= 2 or (long >= 1 and decimals_before(line, 4, line.size) >= 5)
 }
 
@@ -78,6 +83,7 @@ pub fn element_lines(message: [u8]) -> List<Found> {
   claim are_in_order(result)
   claim every each in result { is_line_of(each.text, each.line_number, message) }
   claim every each in result { has_gaps_of(each.text, all[each.line_number - 1]) }
+  claim every each in result { each.whole == all[each.line_number - 1] }
   claim every index, line in all {
     if shows_decimals(line) {
       any each in result { each.line_number == index + 1 }
@@ -92,9 +98,12 @@ pub fn element_lines(message: [u8]) -> List<Found> {
       each.line_number <= index
         and is_line_of(each.text, each.line_number, message)
         and has_gaps_of(each.text, all[each.line_number - 1])
+        and each.whole == all[each.line_number - 1]
     }
 
-    if element_text(line) is some(text) { found.push(Found { line_number: index + 1, text }) }
+    if element_text(line) is some(text) {
+      found.push(Found { line_number: index + 1, text, whole: line })
+    }
   }
 
   found
@@ -161,8 +170,15 @@ fn has_decimals_of_a_line(line: [u8]) -> Bool {
   long >= 2 or (long == 1 and decimals(line, 4) >= 4)
 }
 
+// It takes the whole line, since a point may be just before the first digit.
+pub fn Found.long_decimals(self) -> Size {
+  claim result == long_decimals_in(@whole)
+
+  decimals(@whole, 8)
+}
+
 // Counts the points that have at least this many digits after them.
-fn decimals(line: [u8], places: u8) -> Int {
+fn decimals(line: [u8], places: u8) -> Size {
   claim result == decimals_before(line, places, line.size)
 
   var count = 0

@@ -2,8 +2,10 @@ import ./samples { iss_1, iss_2 }
 
 test "element lines are found among other text" {
   message = "Hello,\r\n2 more passes on Friday.\r\nISS (ZARYA)\r\n{iss_1}\r\n\r\n1\r\n{iss_2}"
-  expect element_lines(message)
-    == [Found { line_number: 4, text: iss_1.bytes }, Found { line_number: 7, text: iss_2.bytes }]
+  expect element_lines(message) == [
+    Found { line_number: 4, text: iss_1.bytes, whole: iss_1.bytes },
+    Found { line_number: 7, text: iss_2.bytes, whole: iss_2.bytes },
+  ]
 }
 
 test "quote marks, labels, margins and a byte order mark are dropped" {
@@ -19,6 +21,12 @@ test "no-break spaces and tabs are spaces" {
 
 test "only a no-break space loses its first byte" {
   expect element_lines("{iss_1}°")[0].text == "{iss_1}°".bytes
+}
+
+test "a long decimal has eight digits or more, and may come before the line's first digit" {
+  (before, count) =
+    each((".1234567 ", 1), (".12345678 ", 2), (".1234567890123456 ", 2), (". 12345678 ", 1))
+  expect element_lines(before + iss_2)[0].long_decimals() == count
 }
 
 test "a damaged line is still an element line" {
