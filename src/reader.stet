@@ -50,6 +50,7 @@ pub spec fn Record.is_from(self, message: [u8], arrived: [Found]) -> Bool {
   is_faithful(@first, :first(@elements.first), message, arrived)
     and is_faithful(@second, :second(@elements.second), message, arrived)
     and reaches_across_none(self, arrived)
+    and not is_in_doubt(@first.line_number, @second.line_number, arrived)
 }
 
 // How many times a line is used, in records and refusals together.
@@ -69,6 +70,27 @@ pub spec fn names(line: Found, satellite: Int) -> Bool {
 
   (labels.leading(line.text) is some(label) and label.satellite == satellite)
     or any each in labels.later(line.text) { each.satellite == satellite }
+}
+
+// Whether the line is refused, and names no satellite that has a sound line.
+pub spec fn is_stray(line: Found, arrived: [Found]) -> Bool {
+  restore.values_of(line.text) is none and every other in arrived {
+    if restore.values_of(other.text) is some(values) { not names(line, label_of(values).satellite) }
+  }
+}
+
+spec fn stray_decimals_in(line: Found, arrived: [Found]) -> Int {
+  if is_stray(line, arrived) { email.long_decimals_in(line.whole) } else { 0 }
+}
+
+// Whether strays could hide the real partners of the line 1 and the line 2 with these numbers.
+// Those would be between the two, or anywhere if the line 2 comes first.
+pub spec fn is_in_doubt(first: Int, second: Int, arrived: [Found]) -> Bool {
+  3 <= arrived.sum(line => if second < first or first < line.line_number < second {
+    stray_decimals_in(line, arrived)
+  } else {
+    0
+  })
 }
 
 // Whether both name the satellite, and no line between them does.
