@@ -4,7 +4,7 @@ part proofs/reader
 
 import ./columns { Line, without_spaces }
 import ./decode { Values }
-import ./elements { Elements }
+import ./elements { Elements, SatelliteNumber }
 import ./email { Found }
 import ./labels { Kind, Label }
 import ./layouts
@@ -128,7 +128,8 @@ pub spec fn belong_together(first: Found, second: Found, arrived: [Found]) -> Bo
 pub spec fn has_every_pair(records: [Record], arrived: [Found]) -> Bool {
   every first in arrived {
     every second in arrived {
-      if belong_together(first, second, arrived) {
+      if belong_together(first, second, arrived)
+          and not is_in_doubt(first.line_number, second.line_number, arrived) {
         any record in records { record.is_on(first, second) }
       }
     }
@@ -153,7 +154,8 @@ pub fn read(message: [u8]) -> Reading {
 
   found = email.element_lines(message)
   lines = examine_all(found)
-  partners = pairing.partners(lines.map(line => line.label))
+  proposed = pairing.partners(lines.map(line => line.label))
+  partners = without_doubtful_pairs(proposed, lines)
   reading = sort_out(lines, partners)
   proof reading_is_right(reading, lines, partners, message, arrived)
   reading
@@ -208,6 +210,67 @@ fn label_of(values: Values) -> Label {
     :first(line) => Label { kind: :first, satellite: line.satellite }
     :second(line) => Label { kind: :second, satellite: line.satellite }
   }
+}
+
+// Line 1 has two, and line 2 has one.
+const long_decimals_of_a_record = 3
+
+// Pairing can't place a stray, so it may have joined one record's line to another's. This comes
+// after it, so that neither line gets another partner instead.
+fn without_doubtful_pairs(partners: [Partner], lines: [Examined]) -> List<Partner> {
+  proved require are_mutual(lines, partners)
+
+  totals = stray_totals(lines)
+  List.filled_by(lines.size, index => match partners[index] {
+    :at(other) if is_doubtful(index, other, lines, totals) => Partner.unclear
+    else => partners[index]
+  })
+}
+
+fn is_doubtful(one: Size, other: Size, lines: [Examined], totals: [Size]) -> Bool {
+  proved require one < lines.size and other < lines.size and totals.size == lines.size + 1
+
+  // These would make no record anyway, and keep the reasons that they have.
+  if lines[one].outcome is not :sound(_) or lines[other].outcome is not :sound(_) { return false }
+
+  (first, second) = if lines[one].label?.kind == :first { (one, other) } else { (other, one) }
+  hidden = if first < second { totals[second] - totals[first] } else { totals[lines.size] }
+  hidden >= long_decimals_of_a_record
+}
+
+// Returns how many long decimals the strays hold before each line, and after the last. With these,
+// a pair takes the same time to judge however far apart its lines are.
+fn stray_totals(lines: [Examined]) -> List<Size> {
+  claim result.size == lines.size + 1
+
+  placed = placed_lines(lines)
+  var totals: List<Size> = [0]
+  for at, line in lines {
+    is_a_stray = line.outcome is :refused(_) and not placed.has(line.found.line_number)
+    count = if is_a_stray { line.found.long_decimals() } else { 0 }
+    totals.push(Size.of(totals[at] + count) else panic("they're all in one message"))
+  }
+
+  totals
+}
+
+// Returns the numbers of the refused lines that name a satellite that has a sound line.
+fn placed_lines(lines: [Examined]) -> Set<Size> {
+  var satellites = Set<SatelliteNumber>()
+  for line in lines {
+    if line.outcome is :sound(_) and line.label is some(label) { satellites.add(label.satellite) }
+  }
+
+  var placed = Set<Size>()
+  for line in lines {
+    if line.outcome is not :sound(_)
+        and line.label is some(label)
+        and satellites.has(label.satellite) {
+      placed.add(line.found.line_number)
+    }
+  }
+
+  placed
 }
 
 // Puts each line in a record or a refusal.

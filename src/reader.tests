@@ -319,3 +319,112 @@ test "lines that no longer name their satellite never splice its records" (recor
   lines = records.flat_map(((first, second)) => [first, second])
   expect_no_splice(lines.map(mishap => mishap else Arrival { gaps: :intact }))
 }
+
+test "a stray's long decimal counts even if its point comes before the first digit" {
+  wrapped = "{b1[34..]} {c2}"
+  expect pairs(read_lines([a1, as_html(a2), wrapped, b2])) == []
+  expect pairs(read_lines([a1, as_html(a2), wrapped[1..], b2])) == [(1, 4)]
+}
+
+test "a refused line is a stray only if none of its satellites has a sound line" {
+  joined = each("{c1} {d1}", "{d1} {c1}", "WV-3: {d1} {d2} {c1}")
+  expect pairs(read_lines([a1, joined, a2])) == []
+  expect pairs(read_lines([a1, joined, a2, c2])) == [(1, 3)]
+}
+
+test "a stray counts once, however many labels it has" {
+  expect pairs(read_lines([a1, "{c2} {d2}", a2])) == [(1, 3)]
+}
+
+test "a sound line isn't a stray, even if it has no partner" {
+  expect pairs(read_lines([a1, c1, d1, a2])) == [(1, 4)]
+}
+
+test "a line whose partner is refused keeps that reason across strays" {
+  reading = read_lines([a1, as_html(c1), as_html(c2), with_bad_checksum(a2)])
+  expect reading.refusals[0] == Refusal { line_number: 1, problem: :partner_refused(4) }
+}
+
+test "the lines of a pair in doubt aren't given other partners" {
+  reading = read_lines([a1, a2, a1, as_html("{a2} {b1}"), b2, b1, b2])
+  expect pairs(reading) == [(1, 2), (6, 7)] and refused_lines(reading) == [3, 4, 5]
+}
+
+type Satellite = a | c | d
+type Harm = bad_checksum | html
+data Sent { satellite: Satellite, kind: Kind, harm: Harm? }
+
+fn Sent.line(self) -> Text {
+  (first, second) = match @satellite {
+    :a => (a1, a2)
+    :c => (c1, c2)
+    :d => (d1, d2)
+  }
+
+  line = if @kind == :first { first } else { second }
+  match @harm {
+    none => line
+    some(:bad_checksum) => with_bad_checksum(line)
+    some(:html) => as_html(line)
+  }
+}
+
+// A slow model of the rule on strays. It knows them from how they were made, and starts from what's
+// read when they're left out.
+fn expect_rule_on_strays(sent: [Sent]) {
+  are_strays = sent.map(
+    line => line.harm == :html
+      or not sent.any(other => other.satellite == line.satellite and other.harm is none)
+  )
+  plain =
+    read_lines(List.filled_by(sent.size, at => if are_strays[at] { "" } else { sent[at].line() }))
+
+  var expected = Reading { records: [], refusals: plain.refusals }
+  for at, line in sent {
+    if are_strays[at] { expected.refusals.push(damaged(at + 1, line.line())) }
+  }
+
+  for record in plain.records {
+    (first, second) = (record.first.line_number, record.second.line_number)
+    var held = 0
+    for at, line in sent {
+      if are_strays[at] and (second < first or first < at + 1 < second) {
+        held += if line.kind == :first { 2 } else { 1 }
+      }
+    }
+
+    if held < 3 {
+      expected.records.push(record)
+    } else {
+      expected.refusals.extend([unclear(first), unclear(second)])
+    }
+  }
+
+  expected.refusals.sort_by(refusal => refusal.line_number)
+  expect read_lines(sent.map(line => line.line())) == expected
+}
+
+test "strays change nothing but the pairs that they put in doubt" (sent: [Sent]) {
+  expect_rule_on_strays(sent)
+}
+
+test "a pair is judged by the rule, wherever it lies among any three other lines" {
+  others = Kind.all.flat_map(
+    kind => [none, some(Harm.bad_checksum), some(Harm.html)].map(harm => Sent {
+      satellite: :c,
+      kind,
+      harm,
+    })
+  )
+
+  for choices in 0..6.pow(3) {
+    for first in 0..4 {
+      for second in 0..5 {
+        var sent = List.filled_by(3, at => others[choices / 6.pow(at) % 6])
+        sent.insert(first, Sent { satellite: :a, kind: :first, harm: none })
+        sent.insert(second, Sent { satellite: :a, kind: :second, harm: none })
+        expect_rule_on_strays(sent)
+      }
+    }
+  }
+}
