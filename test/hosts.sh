@@ -28,3 +28,4 @@ gives_up write examples/record.kvn >&- 2> /dev/null
 gives_up write examples/record.kvn > /dev/null 2>&-
 
 python3 test/reference.py dist/orbit 30000
+python3 test/strays.py dist/orbit 300000
