@@ -217,8 +217,11 @@ const long_decimals_of_a_record = 3
 
 // Pairing can't place a stray, so it may have joined one record's line to another's. This comes
 // after it, so that neither line gets another partner instead.
-fn without_doubtful_pairs(partners: [Partner], lines: [Examined]) -> List<Partner> {
+fn without_doubtful_pairs(take partners: List<Partner>, lines: [Examined]) -> List<Partner> {
   proved require are_mutual(lines, partners)
+
+  // Most mail has no refused line, and needn't pay for the search for strays.
+  if lines.all(line => line.outcome is :sound(_)) { return partners }
 
   totals = stray_totals(lines)
   List.filled_by(lines.size, index => match partners[index] {
