@@ -1,6 +1,6 @@
 // Reads all the records in a message.
 
-part proofs/reader
+part proofs/reader, proofs/strays
 
 import ./columns { Line, without_spaces }
 import ./decode { Values }
@@ -83,14 +83,19 @@ spec fn stray_decimals_in(line: Found, arrived: [Found]) -> Int {
   if is_stray(line, arrived) { email.long_decimals_in(line.whole) } else { 0 }
 }
 
-// Whether strays could hide the real partners of the line 1 and the line 2 with these numbers.
-// Those would be between the two, or anywhere if the line 2 comes first.
-pub spec fn is_in_doubt(first: Int, second: Int, arrived: [Found]) -> Bool {
-  3 <= arrived.sum(line => if second < first or first < line.line_number < second {
+// The real partners of the line 1 and the line 2 with these numbers would be between the two, or
+// anywhere if the line 2 comes first.
+spec fn counted_in(line: Found, first: Int, second: Int, arrived: [Found]) -> Int {
+  if second < first or first < line.line_number < second {
     stray_decimals_in(line, arrived)
   } else {
     0
-  })
+  }
+}
+
+// Whether strays could hide those partners.
+pub spec fn is_in_doubt(first: Int, second: Int, arrived: [Found]) -> Bool {
+  arrived.sum(line => counted_in(line, first, second, arrived)) >= 3
 }
 
 // Whether both name the satellite, and no line between them does.
@@ -154,10 +159,11 @@ pub fn read(message: [u8]) -> Reading {
 
   found = email.element_lines(message)
   lines = examine_all(found)
-  proposed = pairing.partners(lines.map(line => line.label))
-  partners = without_doubtful_pairs(proposed, lines)
+  var partners = pairing.partners(lines.map(line => line.label))
+  spec proposed = partners
+  partners = without_doubtful_pairs(partners, lines)
   reading = sort_out(lines, partners)
-  proof reading_is_right(reading, lines, partners, message, arrived)
+  proof reading_is_right(reading, lines, proposed, partners, message, arrived)
   reading
 }
 
@@ -219,6 +225,9 @@ const long_decimals_of_a_record = 3
 // after it, so that neither line gets another partner instead.
 fn without_doubtful_pairs(take partners: List<Partner>, lines: [Examined]) -> List<Partner> {
   proved require are_mutual(lines, partners)
+  claim are_kept(result, old partners, lines) and are_mutual(lines, result)
+
+  proof sound_lines_hold_none(lines.size, lines)
 
   // Most mail has no refused line, and needn't pay for the search for strays.
   if lines.all(line => line.outcome is :sound(_)) { return partners }
@@ -232,6 +241,7 @@ fn without_doubtful_pairs(take partners: List<Partner>, lines: [Examined]) -> Li
 
 fn is_doubtful(one: Size, other: Size, lines: [Examined], totals: [Size]) -> Bool {
   proved require one < lines.size and other < lines.size and totals.size == lines.size + 1
+  claim if are_totals(totals, lines) { result == is_withdrawn(one, other, lines) }
 
   // These would make no record anyway, and keep the reasons that they have.
   if lines[one].outcome is not :sound(_) or lines[other].outcome is not :sound(_) { return false }
@@ -244,7 +254,7 @@ fn is_doubtful(one: Size, other: Size, lines: [Examined], totals: [Size]) -> Boo
 // Returns how many long decimals the strays hold before each line, and after the last. With these,
 // a pair takes the same time to judge however far apart its lines are.
 fn stray_totals(lines: [Examined]) -> List<Size> {
-  claim result.size == lines.size + 1
+  claim result.size == lines.size + 1 and are_totals(result, lines)
 
   placed = placed_lines(lines)
   var totals: List<Size> = [0]
@@ -259,13 +269,25 @@ fn stray_totals(lines: [Examined]) -> List<Size> {
 
 // Returns the numbers of the refused lines that name a satellite that has a sound line.
 fn placed_lines(lines: [Examined]) -> Set<Size> {
+  claim every number: Size { result.has(number) == is_placed(number, lines) }
+
   var satellites = Set<SatelliteNumber>()
-  for line in lines {
+  for done, line in lines {
+    invariant every each: SatelliteNumber {
+      satellites.has(each) == has_sound_line(each, lines[..done])
+    }
+
     if line.outcome is :sound(_) and line.label is some(label) { satellites.add(label.satellite) }
   }
 
   var placed = Set<Size>()
-  for line in lines {
+  for done, line in lines {
+    invariant every number: Size {
+      placed.has(number) == any each in lines[..done] {
+        each.found.line_number == number and is_placed_by(each, lines)
+      }
+    }
+
     if line.outcome is not :sound(_)
         and line.label is some(label)
         and satellites.has(label.satellite) {

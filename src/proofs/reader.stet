@@ -175,11 +175,13 @@ proof fn source_is_faithful(
 proof fn reading_is_right(
   reading: Reading,
   lines: [Examined],
+  proposed: [Partner],
   partners: [Partner],
   message: [u8],
   arrived: [Found],
 ) {
-  require email.are_in_order(arrived), stand_for(lines, arrived), are_settled(lines, partners)
+  require email.are_in_order(arrived), stand_for(lines, arrived)
+  require are_settled(lines, proposed), are_kept(partners, proposed, lines)
   require every found in arrived { email.is_line_of(found.text, found.line_number, message) }
   require is_sorted_out(reading, lines, partners, lines.size)
   claim every record in reading.records { record.is_from(message, arrived) }
@@ -190,17 +192,18 @@ proof fn reading_is_right(
       if is_record_at(record, index, lines, partners) { record.is_from(message, arrived) }
     }
   } by {
-    record_is_faithful(record, index, lines, partners, message, arrived)
+    record_is_faithful(record, index, lines, proposed, partners, message, arrived)
   }
 
   prove every first in arrived {
     every second in arrived {
-      if belong_together(first, second, arrived) {
+      if belong_together(first, second, arrived)
+          and not is_in_doubt(first.line_number, second.line_number, arrived) {
         any record in reading.records { record.is_on(first, second) }
       }
     }
   } by {
-    pair_is_returned(first, second, reading.records, lines, partners, arrived)
+    pair_is_returned(first, second, reading.records, lines, proposed, partners, arrived)
   }
 }
 
@@ -208,11 +211,13 @@ proof fn record_is_faithful(
   record: Record,
   index: Int,
   lines: [Examined],
+  proposed: [Partner],
   partners: [Partner],
   message: [u8],
   arrived: [Found],
 ) {
-  require stand_for(lines, arrived), are_settled(lines, partners)
+  require email.are_in_order(arrived), stand_for(lines, arrived)
+  require are_settled(lines, proposed), are_kept(partners, proposed, lines)
   require every found in arrived { email.is_line_of(found.text, found.line_number, message) }
   require is_record_at(record, index, lines, partners)
   claim record.is_from(message, arrived)
@@ -226,7 +231,8 @@ proof fn record_is_faithful(
       message,
       arrived,
     )
-    prove pairing.is_settled(partners, labels_of(lines), index)
+    prove pairing.is_settled(proposed, labels_of(lines), index)
+    doubts_agree(index, other, lines, arrived)
     neighbors_stay_neighbors(
       lines,
       arrived,
@@ -257,10 +263,13 @@ proof fn pair_is_returned(
   second: Found,
   records: [Record],
   lines: [Examined],
+  proposed: [Partner],
   partners: [Partner],
   arrived: [Found],
 ) {
-  require stand_for(lines, arrived), are_settled(lines, partners), email.are_in_order(arrived)
+  require email.are_in_order(arrived), stand_for(lines, arrived)
+  require are_settled(lines, proposed), are_kept(partners, proposed, lines)
+  require not is_in_doubt(first.line_number, second.line_number, arrived)
   require arrived.has(first), arrived.has(second), belong_together(first, second, arrived)
   require every index in 0..lines.size {
     if is_paired_as(:first, index, lines, partners) {
@@ -295,7 +304,9 @@ proof fn pair_is_returned(
   }
 
   prove pairing.must_pair(labels_of(lines), min(one, other), max(one, other))
-  prove pairing.is_settled(partners, labels_of(lines), min(one, other))
+  prove pairing.is_settled(proposed, labels_of(lines), min(one, other))
+  prove is_paired_as(:first, one, lines, proposed)
+  doubts_agree(one, other, lines, arrived)
   prove is_paired_as(:first, one, lines, partners)
 }
 

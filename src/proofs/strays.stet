@@ -1,0 +1,191 @@
+// Why the running totals over the examined lines tell just which pairs are in doubt.
+
+part of reader
+
+spec fn has_sound_line(satellite: Int, lines: [Examined]) -> Bool {
+  any line in lines { line.outcome is :sound(_) and has_satellite(line, satellite) }
+}
+
+spec fn is_placed_by(line: Examined, lines: [Examined]) -> Bool {
+  line.outcome is not :sound(_)
+    and line.label is some(label)
+    and has_sound_line(label.satellite, lines)
+}
+
+spec fn is_placed(line_number: Int, lines: [Examined]) -> Bool {
+  any line in lines {
+    line.found.line_number == line_number and is_placed_by(line, lines)
+  }
+}
+
+spec fn held_by(line: Examined, lines: [Examined]) -> Int {
+  if line.outcome is :refused(_) and not is_placed(line.found.line_number, lines) {
+    email.long_decimals_in(line.found.whole)
+  } else {
+    0
+  }
+}
+
+// How many long decimals the strays hold before `end`, among the examined lines.
+spec fn held_before(end: Int, lines: [Examined]) -> Int {
+  decreases end
+
+  if 0 < end <= lines.size {
+    held_before(end - 1, lines) + held_by(lines[end - 1], lines)
+  } else {
+    0
+  }
+}
+
+// The same among the lines that arrived, where none is inside another.
+spec fn arrived_before(done: Int, arrived: [Found]) -> Int {
+  decreases done
+
+  if 0 < done <= arrived.size {
+    arrived_before(done - 1, arrived) + stray_decimals_in(arrived[done - 1], arrived)
+  } else {
+    0
+  }
+}
+
+spec fn are_totals(totals: [Size], lines: [Examined]) -> Bool {
+  every at, total in totals { total == held_before(at, lines) }
+}
+
+spec fn held_for(first: Int, second: Int, lines: [Examined]) -> Int {
+  if first < second {
+    held_before(second, lines) - held_before(first, lines)
+  } else {
+    held_before(lines.size, lines)
+  }
+}
+
+spec fn is_withdrawn(one: Int, other: Int, lines: [Examined]) -> Bool {
+  0 <= one < lines.size
+    and 0 <= other < lines.size
+    and lines[one].outcome is :sound(_)
+    and lines[other].outcome is :sound(_)
+    and 3
+      <= if lines[one].label?.kind == :first {
+        held_for(one, other, lines)
+      } else {
+        held_for(other, one, lines)
+      }
+}
+
+// Whether these are the proposed partners, without just the pairs that are withdrawn.
+spec fn are_kept(partners: [Partner], proposed: [Partner], lines: [Examined]) -> Bool {
+  partners.size == proposed.size and every index, partner in proposed {
+    if partner is :at(other) and is_withdrawn(index, other, lines) {
+      partners[index] == :unclear
+    } else {
+      partners[index] == partner
+    }
+  }
+}
+
+proof fn sound_lines_hold_none(end: Int, lines: [Examined]) {
+  decreases end
+  claim if every line in lines { line.outcome is :sound(_) } {
+    every at in 0..end + 1 { held_before(at, lines) == 0 }
+  }
+
+  if end > 0 { sound_lines_hold_none(end - 1, lines) }
+}
+
+proof fn strays_are_found(line: Examined, lines: [Examined], arrived: [Found]) {
+  require email.are_in_order(arrived), stand_for(lines, arrived)
+  require any each in lines { identical(each, line) }
+  require line.outcome is not :inside
+  claim held_by(line, lines) == stray_decimals_in(line.found, arrived)
+
+  prove arrived.has(line.found) and cover(lines, line.found)
+  prove every each in lines {
+    if each.found.line_number == line.found.line_number { each.found == line.found }
+  }
+
+  if line.outcome is :refused(_) {
+    if arrived.first_where(
+      other => restore.values_of(other.text) is some(values)
+        and names(line.found, label_of(values).satellite)
+    ) is some(other) {
+      at = index_of(other, lines, arrived)
+      prove lines[at].label is some(label)
+        and has_sound_line(label.satellite, lines)
+        and names(line.found, label.satellite)
+      prove is_placed(line.found.line_number, lines)
+    } else {
+      prove is_stray(line.found, arrived)
+      prove every each in lines {
+        if each.outcome is :sound(_) and each.label is some(label) {
+          not names(line.found, label.satellite)
+        }
+      }
+
+      prove not is_placed(line.found.line_number, lines)
+    }
+  }
+}
+
+// Whether the first `end` examined lines stand for the first `done` that arrived.
+spec fn are_level(end: Int, done: Int, lines: [Examined], arrived: [Found]) -> Bool {
+  0 <= end <= lines.size and 0 <= done <= arrived.size and every at, line in lines {
+    every place, found in arrived {
+      if line.outcome is not :inside and line.found == found { (at < end) == (place < done) }
+    }
+  }
+}
+
+proof fn totals_agree(end: Int, done: Int, lines: [Examined], arrived: [Found]) {
+  require email.are_in_order(arrived), stand_for(lines, arrived)
+  require are_level(end, done, lines, arrived)
+  decreases end
+  claim held_before(end, lines) == arrived_before(done, arrived)
+
+  if done > 0 { prove cover(lines, arrived[done - 1]) }
+  if end == 0 {
+    prove done == 0
+  } else if lines[end - 1].outcome is :inside {
+    totals_agree(end - 1, done, lines, arrived)
+  } else {
+    prove arrived.has(lines[end - 1].found)
+    prove done > 0 and lines[end - 1].found == arrived[done - 1]
+    strays_are_found(lines[end - 1], lines, arrived)
+    totals_agree(end - 1, done - 1, lines, arrived)
+  }
+}
+
+proof fn counted_is_a_difference(first: Int, second: Int, done: Int, arrived: [Found]) {
+  require email.are_in_order(arrived), 0 <= done <= arrived.size
+  require 0 <= first < arrived.size, 0 <= second < arrived.size, first != second
+  require not is_stray(arrived[first], arrived)
+  decreases done
+  claim arrived[..done].sum(
+    line => counted_in(line, arrived[first].line_number, arrived[second].line_number, arrived)
+  )
+    == if first < second {
+      arrived_before(min(done, second), arrived) - arrived_before(min(done, first), arrived)
+    } else {
+      arrived_before(done, arrived)
+    }
+
+  if done > 0 { counted_is_a_difference(first, second, done - 1, arrived) }
+}
+
+proof fn doubts_agree(first: Int, second: Int, lines: [Examined], arrived: [Found]) {
+  require email.are_in_order(arrived), stand_for(lines, arrived)
+  require 0 <= first < lines.size, 0 <= second < lines.size, first != second
+  require lines[first].outcome is :sound(_), lines[second].outcome is :sound(_)
+  claim (held_for(first, second, lines) >= 3)
+    == is_in_doubt(lines[first].found.line_number, lines[second].found.line_number, arrived)
+
+  prove arrived.has(lines[first].found) and arrived.has(lines[second].found)
+
+  one = arrived.find(lines[first].found) else 0
+  other = arrived.find(lines[second].found) else 0
+  prove (first < second) == (one < other) and one != other
+  totals_agree(first, one, lines, arrived)
+  totals_agree(second, other, lines, arrived)
+  totals_agree(lines.size, arrived.size, lines, arrived)
+  counted_is_a_difference(one, other, arrived.size, arrived)
+}
