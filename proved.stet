@@ -3,7 +3,7 @@
 import ./orbitlines
 import ./src/columns { Line }
 import ./src/elements { Elements }
-import ./src/email
+import ./src/email { Found }
 import ./src/format
 import ./src/layouts
 import ./src/lines
@@ -26,6 +26,71 @@ pub proof fn no_line_vanishes(
   claim if orbitlines.read(message) returns reading { reading.uses_of(line_number) == 1 }
 
   email.a_line_shows_its_decimals(lines.list_of(message)[line_number - 1], at, text, original)
+}
+
+// No record is made across strays that have a whole line 1 and a whole line 2 in them, whatever
+// their gaps and whatever is on either side. If its line 2 comes first, they may be anywhere.
+pub proof fn no_record_spans_hidden_lines(message: [u8], one: Found, other: Found) {
+  spec arrived = email.element_lines(message)
+
+  require one != other, arrived.has(one), arrived.has(other)
+  require reader.is_stray(one, arrived), reader.is_stray(other, arrived)
+  require hides(one, '1'), hides(other, '2')
+
+  claim if orbitlines.read(message) returns reading {
+    every record in reading.records {
+      (first, second) = (record.first.line_number, record.second.line_number)
+      first < second
+        and not (first < one.line_number < second and first < other.line_number < second)
+    }
+  }
+
+  hidden_line_shows(one)
+  hidden_line_shows(other)
+  reader.two_strays_put_in_doubt(one, other, arrived)
+}
+
+spec fn hides(line: Found, line_digit: u8) -> Bool {
+  any original: Line {
+    any text: [u8] {
+      any at: Int {
+        original[0] == line_digit
+          and layouts.could_have_been(original, text)
+          and appears_at(line.whole, text, at)
+      }
+    }
+  }
+}
+
+proof fn hidden_line_shows(line: Found) {
+  claim if hides(line, '1') { email.long_decimals_in(line.whole) >= 2 }
+  claim if hides(line, '2') { email.long_decimals_in(line.whole) >= 1 }
+
+  prove every original: Line {
+    every text: [u8] {
+      every at: Int {
+        if layouts.could_have_been(original, text) and appears_at(line.whole, text, at) {
+          email.long_decimals_in(line.whole) >= if original[0] == '1' { 2 } else { 1 }
+        }
+      }
+    }
+  } by {
+    email.a_line_shows_its_decimals(line.whole, at, text, original)
+  }
+}
+
+// Strays never cost a line 1 that has its line 2 on the next line.
+pub proof fn adjacent_lines_are_returned(message: [u8], at: Int) {
+  spec arrived = email.element_lines(message)
+
+  require 0 <= at < arrived.size - 1, arrived[at + 1].line_number == arrived[at].line_number + 1
+  require reader.belong_together(arrived[at], arrived[at + 1], arrived)
+
+  claim if orbitlines.read(message) returns reading {
+    any record in reading.records { record.is_on(arrived[at], arrived[at + 1]) }
+  }
+
+  reader.next_line_is_not_in_doubt(arrived[at].line_number, arrived[at + 1].line_number, arrived)
 }
 
 // Whatever is written is read back as one record, with the values that the writer reported. Like
@@ -66,6 +131,7 @@ proof fn sound_lines_are_read(message: [u8], first: Line, second: Line, orbit: E
     prove restore.values_of(first) == :first(orbit.first)
       and restore.values_of(second) == :second(orbit.second)
     prove reader.belong_together(arrived[0], arrived[1], arrived)
+    reader.next_line_is_not_in_doubt(arrived[0].line_number, arrived[1].line_number, arrived)
     prove any record in reading.records { record.is_on(arrived[0], arrived[1]) }
     prove reading.uses_of(1) == 1 and reading.uses_of(2) == 1
     prove every record in reading.records { record.is_from(message, arrived) }

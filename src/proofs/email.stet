@@ -35,6 +35,7 @@ proof fn decimal_is_counted(
 pub proof fn a_line_shows_its_decimals(whole: [u8], at: Int, text: [u8], original: Line) {
   require appears_at(whole, text, at), layouts.could_have_been(original, text)
   claim shows_decimals(whole)
+  claim long_decimals_in(whole) >= if original[0] == '1' { 2 } else { 1 }
 
   if original[0] == '1' {
     decimal_is_counted(whole, at, text, original, 0, 23, 8)

@@ -189,3 +189,28 @@ proof fn doubts_agree(first: Int, second: Int, lines: [Examined], arrived: [Foun
   totals_agree(lines.size, arrived.size, lines, arrived)
   counted_is_a_difference(one, other, arrived.size, arrived)
 }
+
+pub proof fn next_line_is_not_in_doubt(first: Int, second: Int, arrived: [Found]) {
+  require second == first + 1
+  claim not is_in_doubt(first, second, arrived)
+}
+
+pub proof fn two_strays_put_in_doubt(one: Found, other: Found, arrived: [Found]) {
+  require one != other, arrived.has(one), arrived.has(other)
+  require is_stray(one, arrived), is_stray(other, arrived)
+  require email.long_decimals_in(one.whole) >= 2, email.long_decimals_in(other.whole) >= 1
+  claim every first: Int {
+    every second: Int {
+      if second < first
+          or (first < one.line_number < second and first < other.line_number < second) {
+        is_in_doubt(first, second, arrived)
+      }
+    }
+  } by {
+    at = arrived.find(one) else 0
+    sum_without(arrived, at, line => counted_in(line, first, second, arrived))
+    rest = arrived.without(at)
+    prove rest.has(other)
+    sum_without(rest, rest.find(other) else 0, line => counted_in(line, first, second, arrived))
+  }
+}
