@@ -1,10 +1,10 @@
 # Notes
 
 ## Open questions about the spec
-- **Should a pair reach across refused lines whose satellite can't be told?** Taken as yes. So if one record's line 2 and
-  the next record's line 1 both have `&nbsp;` for their gaps, or none at all, those two are refused and the two that are
-  left make a false orbit. Refusing every such pair would stop that, but stray text between a block of line 1s and a block
-  of line 2s would then cost all the records.
+- **Should a line that only seems to name another satellite count as a stray?** Taken as no, as the rule on strays is
+  worded. `140115U 14048A ...` has lost its first gap, and seems to name 14048. If that satellite has a sound line in the
+  message too, the line isn't counted, and a false orbit can still be paired across it. The alternative is to let a
+  line name a satellite only if its first word is just `1` or `2`.
 - **Does any supplier send several records of one satellite with line 2 first?** Taken as no, so 2 1 2 is a record that
   lost its line 1 and then a whole one. If they were written backward, that pair is false. The alternative is to refuse all
   of a satellite's records unless its lines go exactly 1 2 1 2.
@@ -20,12 +20,14 @@
 ## Rules that must always hold
 1. **No digit is ever changed.** A restored line differs from the one that arrived only in its spacing.
 2. **Spacing is never guessed.** A line is repaired only when exactly one set of field values fits it.
-3. **An orbit is never made of two satellites' lines,** or of lines that could as well belong to another record.
+3. **An orbit is never made of two satellites' lines,** or of lines that could as well belong to another record. No
+   record is made across strays that could hide a line 2 and a line 1 (see Pairing).
 4. **No element line vanishes.** Each is either in one record or refused with a reason.
 5. **Rounding carries.** A written value is the nearest that the layout holds: 359.99996° is 0°, and the last instant of
    a year is day 1 of the next. What can't be held is refused.
 6. **Every rounded field is reported,** and no field that was written exactly is.
 7. **Written lines are valid,** and read back as the values that the writer said it wrote.
+8. **Strays never affect a line 1 that has its line 2 on the next line.**
 
 ## Other rules
 A line of an email or of KVN text ends with LF, CR LF or a lone CR.
@@ -56,6 +58,11 @@ Pairing
 - A pair is refused if its satellite has spare lines of one kind before it and spare lines of the other kind after it, as
   in 1 1 2 1 2 1 2 2. One kind may be lagging. That's so even if the real cause is two lost lines.
 - A refused line keeps its place in that order if its satellite can be told, and so does each line that's joined to it.
+- A *stray* is a refused line that names no satellite with a sound line in the message. A line that's accepted in itself is
+  sound, partner or not. A *long decimal* is a point with at least eight digits straight after it, anywhere on the line.
+- A pair is refused if the strays between its lines hold three or more long decimals in all. If its line 2 comes first,
+  the whole message's strays count. Both lines then have an unclear partner, and neither is paired with another.
+- That only applies to two lines that would be a record. A line whose partner was refused keeps that reason.
 - A record that's there twice is returned twice.
 
 Writing

@@ -71,6 +71,16 @@ No field is a float. `named_fields` gives them all as exact text, and `epoch_tim
 A million collapsed records took about 4 seconds and 1.2 GB to read in one call, and 300,000 took 3 seconds to write.
 Text that's made to be costly takes about 90 times its size in memory, so limit the size of mail from strangers.
 
+## Lines that hide their satellite
+A *stray* is a refused line that names no satellite with an accepted line in the message, as when its gaps are gone or are
+`&nbsp;`. A *long decimal* is a point with at least eight digits straight after it. Line 1 has two and line 2 has one, so
+strays that hold three could be hiding one of each. A pair is *in doubt* if the strays between its lines hold three or
+more. If its line 2 comes first, the whole message's strays count. Both lines are then refused, as having an unclear partner.
+
+The cost is that good pairs that reach across such strays are refused too. One unreadable record between a block of line 1s
+and a block of line 2s costs every pair in them. A line 1 with its line 2 on the next line is never in doubt. The rule's
+limits are under "What the reader can't see".
+
 ## What's proved
 A line is *sound* if its characters are in columns that can hold them, its checksum matches and its values are in range.
 The columns are written out in src/format.stet, apart from the table that the search uses.
@@ -89,8 +99,11 @@ Reading
   The step that chooses partners is also proved to pair them only in that order, with no line 1 of it just before and no
   line 2 just after, unless they're its only two. If the satellite has as many of each line, that step only pairs its
   nth line 1 with its nth line 2.
-- Two accepted lines are returned as a record if they're their satellite's only line 1 and line 2. So are all of a
-  satellite's pairs, if its lines are all accepted and go 1 2 1 2.
+- No record is a pair that's in doubt. So none reaches across a stray that has a whole line 1 in it and another that has a
+  whole line 2, however wide their gaps are. Telling which satellites a refused line names is only tested.
+- Unless they're in doubt, two accepted lines are returned as a record if they're their satellite's only line 1 and line 2.
+  So are a satellite's pairs, if its lines are all accepted and go 1 2 1 2. A line 1 with its line 2 on the next line is
+  never in doubt.
 
 Writing
 - Both written lines are sound, and hold exactly the values in `elements`. Given the two, `read` returns one record with
@@ -100,7 +113,7 @@ Writing
   rounds to, is outside its field's range.
 - A field is in the list of changes exactly when its value isn't the one that was given.
 
-No index, sum or range can fail. Five internal assumptions, such as that the table's shapes add up to 69 columns, are
+No index, sum or range can fail. Six internal assumptions, such as that the table's shapes add up to 69 columns, are
 checked at run time instead. If one failed, or memory ran out, the call would throw `orbitlines::Stopped`. The proofs are
 about the calls that return.
 
@@ -109,6 +122,8 @@ about the calls that return.
   no-break spaces become gaps.
 - Telling which satellites a refused line names, so that it keeps its place. Refusing a run that goes 2 1 2 1, or whose
   lines lag, when the satellite has more of one line than of the other.
+- That lines whose gaps are gone or are `&nbsp;` never splice a satellite's records, and that strays change no record or
+  refusal but those of the pairs in doubt. That 300,000 separated records are read among strays within a time limit.
 - That cutting a line short changes none of its values but the last count, and when it's refused (see below).
 - The reason for each refusal, and the order of the records and refusals.
 - That the columns' meanings and the checksum's formula are the format's. Reading and writing are proved to agree with
@@ -123,8 +138,10 @@ about the calls that return.
 - It takes plain text. Decode a message first if it's in base64, quoted-printable, HTML or UTF-16, or its lines may be
   refused or passed over.
 - A line that's wrapped more than once, as in a paragraph under 40 columns wide, may be passed over.
-- If one record's line 2 and the same satellite's next line 1 are both lost, or too damaged to name it, the two lines that
-  are left are paired. A line doesn't name its satellite if the gaps around the number are gone, or are `&nbsp;`.
+- Lines that are lost outright or passed over can't be counted as strays, and nor can decimals that were cut off or
+  broken. So if that happens to one record's line 2 or the same satellite's next line 1, and neither names it, the two
+  lines that are left may be paired. The same goes for a damaged line that seems to name another satellite with an accepted
+  line, as `140115U 14048A ...` names 14048.
 - If a satellite's lines are backward or lag, and one is lost as well, two of different records may be paired.
 - The format's checksum doesn't notice two swapped digits, a changed letter, or a zero that's lost or added in a count or
   before a point.
