@@ -5,17 +5,6 @@
   worded. `140115U 14048A ...` has lost its first gap, and seems to name 14048. If that satellite has a sound line in the
   message too, the line isn't counted, and a false orbit can still be paired across it. The alternative is to let a
   line name a satellite only if its first word is just `1` or `2`.
-- **Does any supplier send several records of one satellite with line 2 first?** Taken as no, so 2 1 2 is a record that
-  lost its line 1 and then a whole one. If they were written backward, that pair is false. The alternative is to refuse all
-  of a satellite's records unless its lines go exactly 1 2 1 2.
-- **May a line be repaired when it has plainly not been collapsed?** Taken as yes, since a gap may have had any width. So a
-  line in its columns that loses the zero of 207.4627 is respaced, and reads as 27.4627. Refusing every line that needs
-  repair and has two spaces in a row would stop that, but also lines whose gaps were widened.
-- **Which "newer named-field records"?** Taken to be the CCSDS Orbit Mean-Elements Message (OMM).
-- **Are `MEAN_MOTION_DOT` and `MEAN_MOTION_DDOT` already divided by 2 and 6?** Taken as yes, as the public catalogs
-  write them, so they go into the line unscaled. A supplier who sends the true derivatives has to be scaled first.
-- **May either drag term be blank?** Taken as yes, as in old bulletins. So a collapsed line that has just one of the two
-  is refused as ambiguous unless it's zero.
 
 ## Rules that must always hold
 1. **No digit is ever changed.** A restored line differs from the one that arrived only in its spacing.
@@ -35,6 +24,7 @@ A line of an email or of KVN text ends with LF, CR LF or a lone CR.
 Reading
 - A gap may have had any width, but words are never split or joined. A line that was wrapped, or lost a gap, is refused,
   apart from the limit in README.md on lines that are cut short.
+- So a line may be repaired although it wasn't collapsed.
 - A line whose 69 columns are intact is taken as it stands, even if it would be ambiguous once collapsed.
 - Tabs and no-break spaces count as spaces. What comes before a line's first digit, such as `> ` or `TLE: `, is dropped.
 - No digit is dropped, so a line that comes after other digits is refused, as with `WV-3: ` or two lines joined.
@@ -46,6 +36,7 @@ Reading
   would make it pass.
 - The designator, the drag terms and the ephemeris type may be blank. The last three then read as zero. But a line that has
   lost its spacing is refused if it lacks both a drag term and the ephemeris type, since it may have been cut short.
+- Either drag term may be blank, so a collapsed line that has just one of the two is refused as ambiguous unless it's zero.
 - Whole numbers may be padded with spaces or zeros, and an exponent's sign may be a space. Every decimal place has to be
   there, including the eccentricity's leading zeros.
 - The classification is U, C or S. Satellite numbers go up to 339,999, in Alpha-5. Years are 1957 to 2056.
@@ -55,6 +46,7 @@ Pairing
 - A satellite's only line 1 and only line 2 are paired at any distance, and in either order.
 - If it has more lines, a line 1 is paired with its next line only if that's a line 2, with no line 1 just before them
   and no line 2 just after. A run that goes 2 1 2 1 is refused, since its records may be backward.
+- No supplier sends several records with line 2 first. So 2 1 2 is a record that lost its line 1, and then a whole one.
 - A pair is refused if its satellite has spare lines of one kind before it and spare lines of the other kind after it, as
   in 1 1 2 1 2 1 2 2. One kind may be lagging. That's so even if the real cause is two lost lines.
 - A refused line keeps its place in that order if its satellite can be told, and so does each line that's joined to it.
@@ -66,6 +58,8 @@ Pairing
 - A record that's there twice is returned twice.
 
 Writing
+- A named-field record is a CCSDS Orbit Mean-Elements Message (OMM).
+- `MEAN_MOTION_DOT` and `MEAN_MOTION_DDOT` are written unscaled, as they're already divided by 2 and 6.
 - A tie rounds away from zero, and a time's tie rounds to the later epoch.
 - The three angles other than inclination may be from -360 to 360, and are written from 0 to 359.9999. The revolution
   count rolls over at 100,000. Both are reported as wrapped.

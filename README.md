@@ -58,6 +58,7 @@ int main() {
 A result owns its memory, so keep it in a variable while you use its parts. `split_kvn` splits `NAME = value` text into
 records for `write`. From JSON, XML or CSV, pass each number's own text, since a double has been rounded already.
 Every name and value has to be UTF-8, even in a field that isn't used, or `write` throws `orbitlines::Stopped`.
+`MEAN_MOTION_DOT` and `MEAN_MOTION_DDOT` are written unscaled, so divide true derivatives by 2 and 6 first.
 
 No field is a float. `named_fields` gives them all as exact text, and `epoch_time` gives microseconds since 1970.
 
@@ -142,9 +143,13 @@ about the calls that return.
   broken. So if that happens to one record's line 2 or the same satellite's next line 1, and neither names it, the two
   lines that are left may be paired. The same goes for a damaged line that seems to name another satellite with an accepted
   line, as `140115U 14048A ...` names 14048.
-- If a satellite's lines are backward or lag, and one is lost as well, two of different records may be paired.
+- Several records of one satellite are taken to have line 1 first. If they're backward or lag, and a line is lost as well,
+  two lines of different records may be paired.
+- Either drag term may be blank, so a collapsed line that has just one is refused as ambiguous, unless it's zero. A respaced
+  line that lacks both a drag term and the ephemeris type is refused too, since it may have been cut short.
 - The format's checksum doesn't notice two swapped digits, a changed letter, or a zero that's lost or added in a count or
-  before a point.
+  before a point. A gap may have had any width, so even a line in its columns that loses the zero of 207.4627 is respaced,
+  and reads as 27.4627.
 - **A line that's cut short can pass as a whole one,** if it ends inside its last count. Its last digit is then taken for
   the checksum, which matches one time in ten. `2 25544 51.6416 247.4627 0006703 130.5360 325.0288 15.72125391 1501` was
   sent with 1501 revolutions and the checksum 2, and is read as 150. The same goes for line 1's element set number. No other
