@@ -209,8 +209,5 @@ pub proof fn two_strays_put_in_doubt(one: Found, other: Found, arrived: [Found])
   } by {
     at = arrived.find(one) else 0
     sum_without(arrived, at, line => counted_in(line, first, second, arrived))
-    rest = arrived.without(at)
-    prove rest.has(other)
-    sum_without(rest, rest.find(other) else 0, line => counted_in(line, first, second, arrived))
   }
 }
