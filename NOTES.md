@@ -24,7 +24,7 @@ A line of an email or of KVN text ends with LF, CR LF or a lone CR.
 Reading
 - A gap may have had any width, but words are never split or joined. A line that was wrapped, or lost a gap, is refused,
   apart from the limit in README.md on lines that are cut short.
-- So a line may be repaired although it wasn't collapsed.
+- A line may be repaired although it wasn't collapsed, since a gap may have had any width.
 - A line whose 69 columns are intact is taken as it stands, even if it would be ambiguous once collapsed.
 - Tabs and no-break spaces count as spaces. What comes before a line's first digit, such as `> ` or `TLE: `, is dropped.
 - No digit is dropped, so a line that comes after other digits is refused, as with `WV-3: ` or two lines joined.
