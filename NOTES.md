@@ -1,12 +1,11 @@
 # Notes
 
 ## Open questions about the spec
-- **Should a line that only seems to name another satellite count as a stray?** Taken as no, as the rule on strays is
-  worded. `140115U 14048A ...` has lost its first gap, and seems to name 14048. If that satellite has a sound line in the
-  message too, the line isn't counted, and a false orbit can still be paired across it. The alternative is to let a
-  line name a satellite only if its first word is just `1` or `2`.
+None.
 
 ## Rules that must always hold
+When unwrapping, a piece takes the place of a line of the message in these rules.
+
 1. **No digit is ever changed.** A restored line differs from the one that arrived only in its spacing.
 2. **Spacing is never guessed.** A line is repaired only when exactly one set of field values fits it.
 3. **An orbit is never made of two satellites' lines,** or of lines that could as well belong to another record. No
@@ -17,9 +16,14 @@
 6. **Every rounded field is reported,** and no field that was written exactly is.
 7. **Written lines are valid,** and read back as the values that the writer said it wrote.
 8. **Strays never affect a line 1 that has its line 2 on the next line.**
+9. **Each line of a record is consecutive words of the message,** from its first digit on, with only spacing and quote
+   marks changed. No word is used twice.
+10. **When unwrapping, every long decimal is in exactly one record or one refusal.**
+11. **When unwrapping, pairs that were written and sent in order come back with the same values,** whichever of their
+    gaps become line breaks and whichever line breaks become gaps.
 
 ## Other rules
-A line of an email or of KVN text ends with LF, CR LF or a lone CR.
+A line of an email or of KVN text ends with LF, CR LF or a lone CR. A byte order mark isn't part of the first line.
 
 Reading
 - A gap may have had any width, but words are never split or joined. A line that was wrapped, or lost a gap, is refused,
@@ -42,6 +46,22 @@ Reading
 - The classification is U, C or S. Satellite numbers go up to 339,999, in Alpha-5. Years are 1957 to 2056.
 - The epoch's day has to exist in its year. An angle may be 360.0000, and a mean motion can't be zero.
 
+Unwrapping
+- It's an option. It cuts the message into *pieces*, and the rules on reading and pairing then apply to those as lines.
+- Words are separated by spaces, tabs, no-break spaces and line breaks, and are never split or joined. Any `>` marks and
+  blanks that begin a message line are dropped.
+- A *run* is a series of consecutive words, the first being `1` or `2`, that some spacing fits to an element line's
+  columns, whatever its checksum and ranges. It may cross line breaks, but never a line with no words.
+- Each run is a piece, unless it shares a word with another run, even one that begins at the same word. Then neither is.
+- On each message line, each unbroken stretch of the remaining words is a piece too, called a *leftover*.
+- A piece on one message line keeps its gaps. A run over several is read as if each gap were one space, and counts as
+  respaced.
+- A leftover that has a long decimal is never passed over. If it would have been, it's refused because no spacing fits.
+- A respaced piece that would be sound is refused if the next piece is a single word of digits that would still fit the
+  columns when joined to its last word. That's so even if lines with no words come between them.
+- Each refusal, and each line of a record, has its piece's starting line, its first byte on that line and its ending line,
+  all counted from 1. A refused partner is named by its starting line. Without the option, the place is the whole line.
+
 Pairing
 - A satellite's only line 1 and only line 2 are paired at any distance, and in either order.
 - If it has more lines, a line 1 is paired with its next line only if that's a line 2, with no line 1 just before them
@@ -52,6 +72,7 @@ Pairing
 - A refused line keeps its place in that order if its satellite can be told, and so does each line that's joined to it.
 - A *stray* is a refused line that names no satellite with a sound line in the message. A line that's accepted in itself is
   sound, partner or not. A *long decimal* is a point with at least eight digits straight after it, anywhere on the line.
+- A line that only seems to name a satellite with a sound line, as `140115U 14048A ...` does 14048, isn't a stray.
 - A pair is refused if the strays between its lines hold three or more long decimals in all. If its line 2 comes first,
   the whole message's strays count. Both lines then have an unclear partner, and neither is paired with another.
 - That only applies to two lines that would be a record. A line whose partner was refused keeps that reason.
