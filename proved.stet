@@ -8,6 +8,7 @@ import ./src/format
 import ./src/layouts
 import ./src/lines
 import ./src/omm { NamedField }
+import ./src/places { position }
 import ./src/reader
 import ./src/restore
 import ./src/writer { Written }
@@ -23,7 +24,9 @@ pub proof fn no_line_vanishes(
   require 1 <= line_number <= lines.list_of(message).size
   require appears_at(lines.list_of(message)[line_number - 1], text, at)
   require layouts.could_have_been(original, text)
-  claim if orbitlines.read(message) returns reading { reading.uses_of(line_number) == 1 }
+  claim if orbitlines.read(message) returns reading {
+    reading.uses_of(position(line_number, 1)) == 1
+  }
 
   email.a_line_shows_its_decimals(lines.list_of(message)[line_number - 1], at, text, original)
 }
@@ -41,7 +44,8 @@ pub proof fn no_record_spans_hidden_lines(message: [u8], one: Found, other: Foun
     every record in reading.records {
       (first, second) = (record.first.line_number, record.second.line_number)
       first < second
-        and not (first < one.line_number < second and first < other.line_number < second)
+        and not (first < one.place.line_number < second
+          and first < other.place.line_number < second)
     }
   }
 
@@ -83,14 +87,15 @@ proof fn hidden_line_shows(line: Found) {
 pub proof fn adjacent_lines_are_returned(message: [u8], at: Int) {
   spec arrived = email.element_lines(message)
 
-  require 0 <= at < arrived.size - 1, arrived[at + 1].line_number == arrived[at].line_number + 1
+  require 0 <= at < arrived.size - 1,
+    arrived[at + 1].place.line_number == arrived[at].place.line_number + 1
   require reader.belong_together(arrived[at], arrived[at + 1], arrived)
 
   claim if orbitlines.read(message) returns reading {
     any record in reading.records { record.is_on(arrived[at], arrived[at + 1]) }
   }
 
-  reader.next_line_is_not_in_doubt(arrived[at].line_number, arrived[at + 1].line_number, arrived)
+  reader.next_line_is_not_in_doubt(arrived[at].place.line_number, arrived)
 }
 
 // Whatever is written is read back as one record, with the values that the writer reported. Like
@@ -124,17 +129,20 @@ proof fn sound_lines_are_read(message: [u8], first: Line, second: Line, orbit: E
     arrived = email.element_lines(message)
     prove lines.list_of(message)[0] == first[..] and lines.list_of(message)[1] == second[..]
     prove arrived.size >= 2
-    prove arrived[0].line_number == 1 and arrived[1].line_number == 2
-    prove if arrived.size > 2 { arrived[1].line_number < arrived[2].line_number <= 2 }
+    prove arrived[0].place.line_number == 1 and arrived[1].place.line_number == 2
+    prove if arrived.size > 2 {
+      arrived[1].place.line_number < arrived[2].place.line_number <= 2
+    }
+
     prove arrived.size == 2
     prove arrived[0].text == first[..] and arrived[1].text == second[..]
     prove restore.values_of(first) == :first(orbit.first)
       and restore.values_of(second) == :second(orbit.second)
     prove reader.belong_together(arrived[0], arrived[1], arrived)
-    reader.next_line_is_not_in_doubt(arrived[0].line_number, arrived[1].line_number, arrived)
+    reader.next_line_is_not_in_doubt(1, arrived)
     prove any record in reading.records { record.is_on(arrived[0], arrived[1]) }
-    prove reading.uses_of(1) == 1 and reading.uses_of(2) == 1
-    prove every record in reading.records { record.is_from(message, arrived) }
+    prove reading.uses_of(position(1, 1)) == 1 and reading.uses_of(position(2, 1)) == 1
+    prove every record in reading.records { record.is_from(arrived) }
     prove every record in reading.records {
       record.first.line_number == 1 and record.second.line_number == 2
     }
@@ -142,8 +150,8 @@ proof fn sound_lines_are_read(message: [u8], first: Line, second: Line, orbit: E
     prove reading.records[0].elements.first == orbit.first
     prove reading.records[0].elements.second == orbit.second
     if reading.refusals.first() is some(refusal) {
-      prove reading.refusals.count(each => each.line_number == refusal.line_number) > 0
-      prove reading.uses_of(refusal.line_number) > 0
+      prove reading.refusals.count(each => each.position() == refusal.position()) > 0
+      prove reading.uses_of(refusal.position()) > 0
     }
   }
 }

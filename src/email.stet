@@ -6,16 +6,18 @@ import ./columns { Line }
 import ./labels
 import ./layouts
 import ./lines { lines_in }
+import ./places { Place }
 
 // A line that's meant as an element line, however damaged it is.
 pub data Found {
-  // Counted from 1.
-  line_number: Size,
+  place: Place,
   // From its first digit, with plain spaces inside and none after.
   text: List<u8>,
   // As it is in the message.
   whole: [u8],
 }
+
+pub spec fn Found.position(self) -> Int { @place.position() }
 
 const no_break_space: u8 = 0xA0
 const digit = ascii_set("0123456789")
@@ -73,7 +75,7 @@ pub spec fn shows_decimals(line: [u8]) -> Bool {
 
 pub spec fn are_in_order(found: [Found]) -> Bool {
   every later in 0..found.size {
-    every earlier in 0..later { found[earlier].line_number < found[later].line_number }
+    every earlier in 0..later { found[earlier].position() < found[later].position() }
   }
 }
 
@@ -81,12 +83,13 @@ pub fn element_lines(message: [u8]) -> List<Found> {
   spec all = lines.list_of(message)
 
   claim are_in_order(result)
-  claim every each in result { is_line_of(each.text, each.line_number, message) }
-  claim every each in result { has_gaps_of(each.text, all[each.line_number - 1]) }
-  claim every each in result { each.whole == all[each.line_number - 1] }
+  claim every each in result { each.place == places.whole_line(each.place.line_number) }
+  claim every each in result { is_line_of(each.text, each.place.line_number, message) }
+  claim every each in result { has_gaps_of(each.text, all[each.place.line_number - 1]) }
+  claim every each in result { each.whole == all[each.place.line_number - 1] }
   claim every index, line in all {
     if shows_decimals(line) {
-      any each in result { each.line_number == index + 1 }
+      any each in result { each.place.line_number == index + 1 }
     }
   }
 
@@ -95,14 +98,15 @@ pub fn element_lines(message: [u8]) -> List<Found> {
     invariant 0 <= index <= all.size and _rest.remaining() == all[index..]
 
     invariant every each in found {
-      each.line_number <= index
-        and is_line_of(each.text, each.line_number, message)
-        and has_gaps_of(each.text, all[each.line_number - 1])
-        and each.whole == all[each.line_number - 1]
+      each.place.line_number <= index
+        and each.place == places.whole_line(each.place.line_number)
+        and is_line_of(each.text, each.place.line_number, message)
+        and has_gaps_of(each.text, all[each.place.line_number - 1])
+        and each.whole == all[each.place.line_number - 1]
     }
 
     if element_text(line) is some(text) {
-      found.push(Found { line_number: index + 1, text, whole: line })
+      found.push(Found { place: places.whole_line(index + 1), text, whole: line })
     }
   }
 

@@ -3,8 +3,8 @@ import ./samples { iss_1, iss_2 }
 test "element lines are found among other text" {
   message = "Hello,\r\n2 more passes on Friday.\r\nISS (ZARYA)\r\n{iss_1}\r\n\r\n1\r\n{iss_2}"
   expect element_lines(message) == [
-    Found { line_number: 4, text: iss_1.bytes, whole: iss_1.bytes },
-    Found { line_number: 7, text: iss_2.bytes, whole: iss_2.bytes },
+    Found { place: places.whole_line(4), text: iss_1.bytes, whole: iss_1.bytes },
+    Found { place: places.whole_line(7), text: iss_2.bytes, whole: iss_2.bytes },
   ]
 }
 

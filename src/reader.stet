@@ -9,27 +9,44 @@ import ./email { Found }
 import ./labels { Kind, Label }
 import ./layouts
 import ./pairing { Partner }
+import ./places { Place }
 import ./problem { Problem }
 import ./restore { Restored }
 
-// Where one of a record's lines came from. Lines are counted from 1.
-pub data Source { line_number: Size, restored: Line, was_respaced: Bool }
+// Where one of a record's lines came from: the message line where it starts, its first byte on that
+// line, and the message line where it ends. All three are counted from 1.
+pub data Source {
+  line_number: Size,
+  restored: Line,
+  was_respaced: Bool,
+  first_byte: Size,
+  last_line_number: Size,
+}
 
 pub data Record { elements: Elements, first: Source, second: Source }
-pub data Refusal { line_number: Size, problem: Problem }
+
+// Its place is given as a source's is.
+pub data Refusal { line_number: Size, problem: Problem, first_byte: Size, last_line_number: Size }
 
 // Each element line is in one record or one refusal. Both lists are in the order of the message,
 // where a record counts as being at its line 1.
 pub data Reading { records: List<Record>, refusals: List<Refusal> }
 
-// The source is the message's line with nothing but its blanks changed. It's sound and holds these
-// values, and if it was respaced then no other spacing gives different ones.
-spec fn is_faithful(source: Source, values: Values, message: [u8], arrived: [Found]) -> Bool {
-  email.is_line_of(source.restored, source.line_number, message)
-    and restore.is_sound(source.restored)
+pub spec fn Source.place(self) -> Place {
+  Place { line_number: @line_number, first_byte: @first_byte, last_line_number: @last_line_number }
+}
+
+pub spec fn Source.position(self) -> Int { places.position(@line_number, @first_byte) }
+pub spec fn Refusal.position(self) -> Int { places.position(@line_number, @first_byte) }
+
+// The source is a line that arrived, with nothing but its blanks changed. It's sound and holds
+// these values, and if it was respaced then no other spacing gives different ones.
+spec fn is_faithful(source: Source, values: Values, arrived: [Found]) -> Bool {
+  restore.is_sound(source.restored)
     and restore.values_in(source.restored) == values
     and any line in arrived {
-      line.line_number == source.line_number
+      line.place == source.place()
+        and email.visible(source.restored) == email.visible(line.text)
         and layouts.could_have_been(source.restored, line.text)
         and source.was_respaced == (source.restored[..] != line.text)
         and (not source.was_respaced or restore.has_no_other(line.text, values))
@@ -38,26 +55,26 @@ spec fn is_faithful(source: Source, values: Values, message: [u8], arrived: [Fou
 
 // No line between the record's two names its satellite, even one that's refused.
 spec fn reaches_across_none(record: Record, arrived: [Found]) -> Bool {
-  (one, other) = (record.first.line_number, record.second.line_number)
+  (one, other) = (record.first.position(), record.second.position())
   every line in arrived {
-    if min(one, other) < line.line_number < max(one, other) {
+    if min(one, other) < line.position() < max(one, other) {
       not names(line, record.elements.first.satellite)
     }
   }
 }
 
-pub spec fn Record.is_from(self, message: [u8], arrived: [Found]) -> Bool {
-  is_faithful(@first, :first(@elements.first), message, arrived)
-    and is_faithful(@second, :second(@elements.second), message, arrived)
+pub spec fn Record.is_from(self, arrived: [Found]) -> Bool {
+  is_faithful(@first, :first(@elements.first), arrived)
+    and is_faithful(@second, :second(@elements.second), arrived)
     and reaches_across_none(self, arrived)
-    and not is_in_doubt(@first.line_number, @second.line_number, arrived)
+    and not is_in_doubt(@first.position(), @second.position(), arrived)
 }
 
-// How many times a line is used, in records and refusals together.
-pub spec fn Reading.uses_of(self, line_number: Int) -> Int {
-  @records.count(record => record.first.line_number == line_number)
-    + @records.count(record => record.second.line_number == line_number)
-    + @refusals.count(refusal => refusal.line_number == line_number)
+// How many times the line at this position is used, in records and refusals together.
+pub spec fn Reading.uses_of(self, position: Int) -> Int {
+  @records.count(record => record.first.position() == position)
+    + @records.count(record => record.second.position() == position)
+    + @refusals.count(refusal => refusal.position() == position)
 }
 
 pub spec fn is_sound_as(line: Found, kind: Kind) -> Bool {
@@ -83,10 +100,10 @@ spec fn stray_decimals_in(line: Found, arrived: [Found]) -> Int {
   if is_stray(line, arrived) { email.long_decimals_in(line.whole) } else { 0 }
 }
 
-// The real partners of the line 1 and the line 2 with these numbers would be between the two, or
+// The real partners of the line 1 and the line 2 at these positions would be between the two, or
 // anywhere if the line 2 comes first.
 spec fn counted_in(line: Found, first: Int, second: Int, arrived: [Found]) -> Int {
-  if second < first or first < line.line_number < second {
+  if second < first or first < line.position() < second {
     stray_decimals_in(line, arrived)
   } else {
     0
@@ -100,11 +117,11 @@ pub spec fn is_in_doubt(first: Int, second: Int, arrived: [Found]) -> Bool {
 
 // Whether both name the satellite, and no line between them does.
 pub spec fn are_neighbors(earlier: Found, later: Found, satellite: Int, arrived: [Found]) -> Bool {
-  earlier.line_number < later.line_number
+  earlier.position() < later.position()
     and names(earlier, satellite)
     and names(later, satellite)
     and every line in arrived {
-      not (earlier.line_number < line.line_number < later.line_number and names(line, satellite))
+      not (earlier.position() < line.position() < later.position() and names(line, satellite))
     }
 }
 
@@ -134,7 +151,7 @@ pub spec fn has_every_pair(records: [Record], arrived: [Found]) -> Bool {
   every first in arrived {
     every second in arrived {
       if belong_together(first, second, arrived)
-          and not is_in_doubt(first.line_number, second.line_number, arrived) {
+          and not is_in_doubt(first.position(), second.position(), arrived) {
         any record in records { record.is_on(first, second) }
       }
     }
@@ -142,28 +159,44 @@ pub spec fn has_every_pair(records: [Record], arrived: [Found]) -> Bool {
 }
 
 pub spec fn Record.is_on(self, first: Found, second: Found) -> Bool {
-  @first.line_number == first.line_number and @second.line_number == second.line_number
+  @first.position() == first.position() and @second.position() == second.position()
+}
+
+// Each element line is used exactly once, and no other line is.
+pub spec fn Reading.uses_each_of(self, arrived: [Found]) -> Bool {
+  every position: Int {
+    @uses_of(position) == Int(any line in arrived { line.position() == position })
+  }
+}
+
+pub spec fn Reading.is_of(self, arrived: [Found]) -> Bool {
+  (every record in @records { record.is_from(arrived) })
+    and @uses_each_of(arrived)
+    and has_every_pair(@records, arrived)
 }
 
 pub fn read(message: [u8]) -> Reading {
   spec arrived = email.element_lines(message)
 
-  claim every record in result.records { record.is_from(message, arrived) }
-
-  // Each element line is used exactly once, and no other line is.
-  claim every number: Size {
-    result.uses_of(number) == Int(any line in arrived { line.line_number == number })
+  claim result.is_of(arrived)
+  claim every record in result.records {
+    email.is_line_of(record.first.restored, record.first.line_number, message)
+      and email.is_line_of(record.second.restored, record.second.line_number, message)
   }
 
-  claim has_every_pair(result.records, arrived)
+  reading_of(email.element_lines(message))
+}
 
-  found = email.element_lines(message)
-  lines = examine_all(found)
+fn reading_of(arrived: [Found]) -> Reading {
+  proved require email.are_in_order(arrived)
+  claim result.is_of(arrived)
+
+  lines = examine_all(arrived)
   var partners = pairing.partners(lines.map(line => line.label))
   spec proposed = partners
   partners = without_doubtful_pairs(partners, lines)
   reading = sort_out(lines, partners)
-  proof reading_is_right(reading, lines, proposed, partners, message, arrived)
+  proof reading_is_right(reading, lines, proposed, partners, arrived)
   reading
 }
 
@@ -259,7 +292,7 @@ fn stray_totals(lines: [Examined]) -> List<Size> {
   placed = placed_lines(lines)
   var totals: List<Size> = [0]
   for at, line in lines {
-    is_a_stray = line.outcome is :refused(_) and not placed.has(line.found.line_number)
+    is_a_stray = line.outcome is :refused(_) and not placed.has(line.found.place.start())
     count = if is_a_stray { line.found.long_decimals() } else { 0 }
     totals.push(Size.of(totals[at] + count) else panic("they're all in one message"))
   }
@@ -267,9 +300,11 @@ fn stray_totals(lines: [Examined]) -> List<Size> {
   totals
 }
 
-// Returns the numbers of the refused lines that name a satellite that has a sound line.
-fn placed_lines(lines: [Examined]) -> Set<Size> {
-  claim every number: Size { result.has(number) == is_placed(number, lines) }
+// Returns the starts of the refused lines that name a satellite that has a sound line.
+fn placed_lines(lines: [Examined]) -> Set<(Size, Size)> {
+  claim every place: Place {
+    result.has(place.start()) == is_placed(place.position(), lines)
+  }
 
   var satellites = Set<SatelliteNumber>()
   for done, line in lines {
@@ -280,18 +315,18 @@ fn placed_lines(lines: [Examined]) -> Set<Size> {
     if line.outcome is :sound(_) and line.label is some(label) { satellites.add(label.satellite) }
   }
 
-  var placed = Set<Size>()
+  var placed = Set<(Size, Size)>()
   for done, line in lines {
-    invariant every number: Size {
-      placed.has(number) == any each in lines[..done] {
-        each.found.line_number == number and is_placed_by(each, lines)
+    invariant every place: Place {
+      placed.has(place.start()) == any each in lines[..done] {
+        each.found.position() == place.position() and is_placed_by(each, lines)
       }
     }
 
     if line.outcome is not :sound(_)
         and line.label is some(label)
         and satellites.has(label.satellite) {
-      placed.add(line.found.line_number)
+      placed.add(line.found.place.start())
     }
   }
 
@@ -310,7 +345,7 @@ fn sort_out(lines: [Examined], partners: [Partner]) -> Reading {
 
     spec before = reading
     if refusal_reason(line, partners[index], lines) is some(problem) {
-      reading.refusals.push(Refusal { line_number: line.found.line_number, problem })
+      reading.refusals.push(refusal_at(line.found.place, problem))
     } else if partners[index] is :at(other) and record_of(line, lines[other]) is some(record) {
       reading.records.push(record)
     }
@@ -332,7 +367,7 @@ fn refusal_reason(line: Examined, partner: Partner, lines: [Examined]) -> Proble
     :missing => :no_partner
     :unclear => :unclear_partner
     :at(other) if lines[other].outcome is not :sound(_) =>
-      :partner_refused(lines[other].found.line_number)
+      :partner_refused(lines[other].found.place.line_number)
     :at(_) => none
   }
 }
@@ -354,5 +389,12 @@ fn record_of(first: Examined, second: Examined) -> Record? {
 }
 
 fn source(found: Found, restored: Line) -> Source {
-  Source { line_number: found.line_number, restored, was_respaced: found.text != restored[..] }
+  Place { line_number, first_byte, last_line_number } = found.place
+  was_respaced = found.text != restored[..]
+  Source { line_number, restored, was_respaced, first_byte, last_line_number }
+}
+
+fn refusal_at(place: Place, take problem: Problem) -> Refusal {
+  Place { line_number, first_byte, last_line_number } = place
+  Refusal { line_number, problem, first_byte, last_line_number }
 }

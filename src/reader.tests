@@ -12,6 +12,15 @@ fn reasons(reading: Reading) -> List<Text> {
   reading.refusals.map(refusal => "{refusal.line_number}: {refusal.problem}")
 }
 
+fn on_line(line_number: Size, text: Str, was_respaced: Bool) -> Source {
+  restored = line_of(text)
+  Source { line_number, restored, was_respaced, first_byte: 1, last_line_number: line_number }
+}
+
+fn refused(line_number: Size, take problem: Problem) -> Refusal {
+  Refusal { line_number, problem, first_byte: 1, last_line_number: line_number }
+}
+
 test "an email's separated and collapsed lines become records" {
   reading = read("""
     Here are today's orbits.
@@ -27,8 +36,8 @@ test "an email's separated and collapsed lines become records" {
   expect reading.refusals.is_empty()
 
   iss = reading.records[0]
-  expect iss.first == Source { line_number: 2, restored: line_of(iss_1), was_respaced: true }
-  expect iss.second == Source { line_number: 7, restored: line_of(iss_2), was_respaced: false }
+  expect iss.first == on_line(2, iss_1, was_respaced: true)
+  expect iss.second == on_line(7, iss_2, was_respaced: false)
   expect iss.elements.first.epoch.day == 264.51782528
   expect iss.elements.second.inclination == 51.6416
 }
@@ -42,13 +51,12 @@ test "a named record is read however its lines end" {
 test "a record behind other digits is refused, and not passed over" {
   before = each("WV-3: ", "WV-2: ", "09:30 ", "09:30,", "Line 1: ", "7")
   expect read("{before}{iss_1}\n{before}{collapsed(iss_2)}").refusals
-    == [1, 2].map(n => Refusal { line_number: n, problem: :shares_line })
+    == [1, 2].map(n => refused(n, :shares_line))
 }
 
 test "a record that's joined on one line is refused" {
   text = [each("LANDSAT 8", "ISS", ""), iss_1, iss_2].join(each(" ", "", "<br>", `","`))
-  expect read(text)
-    == Reading { records: [], refusals: [Refusal { line_number: 1, problem: :shares_line }] }
+  expect read(text) == Reading { records: [], refusals: [refused(1, :shares_line)] }
 }
 
 test "nothing around a line or in its gaps makes it vanish" (before: Text, after: Text) {
@@ -92,7 +100,7 @@ test "a line doesn't vanish, wherever it's wrapped" (first: FirstLine, second: S
 test "neighbors that name different satellites aren't a pair" {
   reading = read("{iss_1}\n{vanguard_2}")
   expect reading.records.is_empty()
-  expect reading.refusals == [1, 2].map(n => Refusal { line_number: n, problem: :no_partner })
+  expect reading.refusals == [1, 2].map(n => refused(n, :no_partner))
 }
 
 test "a satellite is the same however its number is padded" {
@@ -128,7 +136,7 @@ test "lines that share a line keep their places too" {
 test "a joined record doesn't take its satellite's other records with it" {
   reading = read([iss_1, iss_2, "LANDSAT 8 {iss_1} {iss_2}", iss_1, iss_2].join("\n"))
   expect pairs(reading) == [(1, 2), (4, 5)]
-  expect reading.refusals == [Refusal { line_number: 3, problem: :shares_line }]
+  expect reading.refusals == [refused(3, :shares_line)]
 }
 
 test "two records of one satellite that are shuffled together are refused" {
@@ -221,7 +229,7 @@ fn with_bad_checksum(line: Str) -> Text {
 }
 
 fn read_lines(lines: [Text]) -> Reading { read(lines.join("\n")) }
-fn unclear(line_number: Size) -> Refusal { Refusal { line_number, problem: :unclear_partner } }
+fn unclear(line_number: Size) -> Refusal { refused(line_number, :unclear_partner) }
 
 fn refused_lines(reading: Reading) -> List<Int> {
   reading.refusals.map(each => Int(each.line_number))
@@ -229,7 +237,7 @@ fn refused_lines(reading: Reading) -> List<Int> {
 
 // The refusal that a damaged line gets for its own fault, whatever is around it.
 fn damaged(line_number: Size, line: Str) -> Refusal {
-  Refusal { line_number, problem: read(line).refusals[0].problem }
+  refused(line_number, read(line).refusals[0].problem)
 }
 
 test "a record isn't made across a line 2 and a line 1 that can't be read" {
@@ -342,7 +350,7 @@ test "a sound line isn't a stray, even if it has no partner" {
 
 test "a line whose partner is refused keeps that reason across strays" {
   reading = read_lines([a1, as_html(c1), as_html(c2), with_bad_checksum(a2)])
-  expect reading.refusals[0] == Refusal { line_number: 1, problem: :partner_refused(4) }
+  expect reading.refusals[0] == refused(1, :partner_refused(4))
 }
 
 test "the lines of a pair in doubt aren't given other partners" {

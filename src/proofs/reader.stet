@@ -6,12 +6,12 @@ spec fn has_satellite(line: Examined, satellite: Int) -> Bool {
   line.label is some(label) and label.satellite == satellite
 }
 
-// Whether they're in order, and only one that's inside another has the same number.
+// Whether they're in order, and only one that's inside another has the same position.
 spec fn are_numbered(lines: [Examined]) -> Bool {
   every later in 0..lines.size {
     every earlier in 0..later {
-      lines[earlier].found.line_number + Int(lines[later].outcome is not :inside)
-        <= lines[later].found.line_number
+      lines[earlier].found.position() + Int(lines[later].outcome is not :inside)
+        <= lines[later].found.position()
     }
   }
 }
@@ -49,7 +49,7 @@ proof fn one_more_is_examined(before: [Examined], after: [Examined], arrived: [F
   require stand_for(before, arrived[..done]), adds(arrived[done], before, after)
   claim stand_for(after, arrived[..done + 1])
 
-  prove every line in before { line.found.line_number < arrived[done].line_number }
+  prove every line in before { line.found.position() < arrived[done].position() }
   prove after[before.size].found == arrived[done]
   prove every found in arrived[..done] { cover(after, found) }
 }
@@ -80,7 +80,7 @@ spec fn is_source_of(source: Source, values: Values, line: Examined) -> Bool {
   line.outcome is :sound(restored)
     and restored.values == values
     and source.restored == restored.line
-    and source.line_number == line.found.line_number
+    and source.place() == line.found.place
     and source.was_respaced == (source.restored[..] != line.found.text)
 }
 
@@ -112,10 +112,10 @@ spec fn is_sorted_out(reading: Reading, lines: [Examined], partners: [Partner], 
     })
     and (every index, line in lines {
       line.outcome is :inside
-        or reading.uses_of(line.found.line_number) == Int(turn_of(index, lines, partners) < done)
+        or reading.uses_of(line.found.position()) == Int(turn_of(index, lines, partners) < done)
     })
-    and every number: Size {
-      reading.uses_of(number) == 0 or any line in lines { line.found.line_number == number }
+    and every position: Int {
+      reading.uses_of(position) == 0 or any line in lines { line.found.position() == position }
     }
 }
 
@@ -137,7 +137,7 @@ proof fn one_more_is_sorted_out(
     identical(after, before)
   } else {
     after.refusals.last() is some(refusal)
-      and refusal.line_number == lines[index].found.line_number
+      and refusal.position() == lines[index].found.position()
       and identical(after.refusals, before.refusals + [refusal])
       and identical(after.records, before.records)
   }
@@ -146,8 +146,8 @@ proof fn one_more_is_sorted_out(
 
   prove every at, line in lines {
     line.outcome is :inside
-      or after.uses_of(line.found.line_number)
-        == before.uses_of(line.found.line_number) + Int(turn_of(at, lines, partners) == index)
+      or after.uses_of(line.found.position())
+        == before.uses_of(line.found.position()) + Int(turn_of(at, lines, partners) == index)
   }
 }
 
@@ -158,16 +158,9 @@ spec fn are_settled(lines: [Examined], partners: [Partner]) -> Bool {
     and every index in 0..lines.size { pairing.is_settled(partners, labels_of(lines), index) }
 }
 
-proof fn source_is_faithful(
-  source: Source,
-  values: Values,
-  line: Examined,
-  message: [u8],
-  arrived: [Found],
-) {
+proof fn source_is_faithful(source: Source, values: Values, line: Examined, arrived: [Found]) {
   require is_source_of(source, values, line), arrived.has(line.found)
-  require email.is_line_of(line.found.text, line.found.line_number, message)
-  claim is_faithful(source, values, message, arrived)
+  claim is_faithful(source, values, arrived)
 
   email.spaces_are_blanks(line.found.text)
 }
@@ -177,28 +170,26 @@ proof fn reading_is_right(
   lines: [Examined],
   proposed: [Partner],
   partners: [Partner],
-  message: [u8],
   arrived: [Found],
 ) {
   require email.are_in_order(arrived), stand_for(lines, arrived)
   require are_settled(lines, proposed), are_kept(partners, proposed, lines)
-  require every found in arrived { email.is_line_of(found.text, found.line_number, message) }
   require is_sorted_out(reading, lines, partners, lines.size)
-  claim every record in reading.records { record.is_from(message, arrived) }
+  claim every record in reading.records { record.is_from(arrived) }
   claim has_every_pair(reading.records, arrived)
 
   prove every record in reading.records {
     every index in 0..lines.size {
-      if is_record_at(record, index, lines, partners) { record.is_from(message, arrived) }
+      if is_record_at(record, index, lines, partners) { record.is_from(arrived) }
     }
   } by {
-    record_is_faithful(record, index, lines, proposed, partners, message, arrived)
+    record_is_faithful(record, index, lines, proposed, partners, arrived)
   }
 
   prove every first in arrived {
     every second in arrived {
       if belong_together(first, second, arrived)
-          and not is_in_doubt(first.line_number, second.line_number, arrived) {
+          and not is_in_doubt(first.position(), second.position(), arrived) {
         any record in reading.records { record.is_on(first, second) }
       }
     }
@@ -213,24 +204,16 @@ proof fn record_is_faithful(
   lines: [Examined],
   proposed: [Partner],
   partners: [Partner],
-  message: [u8],
   arrived: [Found],
 ) {
   require email.are_in_order(arrived), stand_for(lines, arrived)
   require are_settled(lines, proposed), are_kept(partners, proposed, lines)
-  require every found in arrived { email.is_line_of(found.text, found.line_number, message) }
   require is_record_at(record, index, lines, partners)
-  claim record.is_from(message, arrived)
+  claim record.is_from(arrived)
 
   if partners[index] is :at(other) {
-    source_is_faithful(record.first, :first(record.elements.first), lines[index], message, arrived)
-    source_is_faithful(
-      record.second,
-      :second(record.elements.second),
-      lines[other],
-      message,
-      arrived,
-    )
+    source_is_faithful(record.first, :first(record.elements.first), lines[index], arrived)
+    source_is_faithful(record.second, :second(record.elements.second), lines[other], arrived)
     prove pairing.is_settled(proposed, labels_of(lines), index)
     doubts_agree(index, other, lines, arrived)
     neighbors_stay_neighbors(
@@ -269,7 +252,7 @@ proof fn pair_is_returned(
 ) {
   require email.are_in_order(arrived), stand_for(lines, arrived)
   require are_settled(lines, proposed), are_kept(partners, proposed, lines)
-  require not is_in_doubt(first.line_number, second.line_number, arrived)
+  require not is_in_doubt(first.position(), second.position(), arrived)
   require arrived.has(first), arrived.has(second), belong_together(first, second, arrived)
   require every index in 0..lines.size {
     if is_paired_as(:first, index, lines, partners) {

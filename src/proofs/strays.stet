@@ -12,14 +12,14 @@ spec fn is_placed_by(line: Examined, lines: [Examined]) -> Bool {
     and has_sound_line(label.satellite, lines)
 }
 
-spec fn is_placed(line_number: Int, lines: [Examined]) -> Bool {
+spec fn is_placed(position: Int, lines: [Examined]) -> Bool {
   any line in lines {
-    line.found.line_number == line_number and is_placed_by(line, lines)
+    line.found.position() == position and is_placed_by(line, lines)
   }
 }
 
 spec fn held_by(line: Examined, lines: [Examined]) -> Int {
-  if line.outcome is :refused(_) and not is_placed(line.found.line_number, lines) {
+  if line.outcome is :refused(_) and not is_placed(line.found.position(), lines) {
     email.long_decimals_in(line.found.whole)
   } else {
     0
@@ -101,7 +101,7 @@ proof fn strays_are_found(line: Examined, lines: [Examined], arrived: [Found]) {
 
   prove arrived.has(line.found) and cover(lines, line.found)
   prove every each in lines {
-    if each.found.line_number == line.found.line_number { each.found == line.found }
+    if each.found.position() == line.found.position() { each.found == line.found }
   }
 
   if line.outcome is :refused(_) {
@@ -113,7 +113,7 @@ proof fn strays_are_found(line: Examined, lines: [Examined], arrived: [Found]) {
       prove lines[at].label is some(label)
         and has_sound_line(label.satellite, lines)
         and names(line.found, label.satellite)
-      prove is_placed(line.found.line_number, lines)
+      prove is_placed(line.found.position(), lines)
     } else {
       prove is_stray(line.found, arrived)
       prove every each in lines {
@@ -122,7 +122,7 @@ proof fn strays_are_found(line: Examined, lines: [Examined], arrived: [Found]) {
         }
       }
 
-      prove not is_placed(line.found.line_number, lines)
+      prove not is_placed(line.found.position(), lines)
     }
   }
 }
@@ -161,7 +161,7 @@ proof fn counted_is_a_difference(first: Int, second: Int, done: Int, arrived: [F
   require not is_stray(arrived[first], arrived)
   decreases done
   claim arrived[..done].sum(
-    line => counted_in(line, arrived[first].line_number, arrived[second].line_number, arrived)
+    line => counted_in(line, arrived[first].position(), arrived[second].position(), arrived)
   )
     == if first < second {
       arrived_before(min(done, second), arrived) - arrived_before(min(done, first), arrived)
@@ -177,7 +177,7 @@ proof fn doubts_agree(first: Int, second: Int, lines: [Examined], arrived: [Foun
   require 0 <= first < lines.size, 0 <= second < lines.size, first != second
   require lines[first].outcome is :sound(_), lines[second].outcome is :sound(_)
   claim (held_for(first, second, lines) >= 3)
-    == is_in_doubt(lines[first].found.line_number, lines[second].found.line_number, arrived)
+    == is_in_doubt(lines[first].found.position(), lines[second].found.position(), arrived)
 
   prove arrived.has(lines[first].found) and arrived.has(lines[second].found)
 
@@ -190,9 +190,13 @@ proof fn doubts_agree(first: Int, second: Int, lines: [Examined], arrived: [Foun
   counted_is_a_difference(one, other, arrived.size, arrived)
 }
 
-pub proof fn next_line_is_not_in_doubt(first: Int, second: Int, arrived: [Found]) {
-  require second == first + 1
-  claim not is_in_doubt(first, second, arrived)
+pub proof fn next_line_is_not_in_doubt(line_number: Int, arrived: [Found]) {
+  require every line in arrived { line.place.first_byte == 1 }
+  claim not is_in_doubt(
+    places.position(line_number, 1),
+    places.position(line_number + 1, 1),
+    arrived,
+  )
 }
 
 pub proof fn two_strays_put_in_doubt(one: Found, other: Found, arrived: [Found]) {
@@ -201,8 +205,7 @@ pub proof fn two_strays_put_in_doubt(one: Found, other: Found, arrived: [Found])
   require email.long_decimals_in(one.whole) >= 2, email.long_decimals_in(other.whole) >= 1
   claim every first: Int {
     every second: Int {
-      if second < first
-          or (first < one.line_number < second and first < other.line_number < second) {
+      if second < first or (first < one.position() < second and first < other.position() < second) {
         is_in_doubt(first, second, arrived)
       }
     }
