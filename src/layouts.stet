@@ -119,6 +119,46 @@ pub fn candidates(text: [u8]) -> List<Line> fails Misfit {
     (succeeds and result.has(line)) == could_have_been(line, text)
   }
 
+  var furthest = Misfit { field: :line_number, at: 0 }
+  drafts = finished_drafts(text, edit furthest)
+  var lines = List<Line>()
+  for done, draft in drafts {
+    invariant every each in drafts[..done] { each.used != text.size or lines.has(each.line) }
+    invariant every line in lines { could_have_been(line, text) }
+
+    if draft.filled != columns.width { slots_are_wrong() }
+    if draft.used == text.size {
+      proof slots_are_the_format(draft.line)
+      prove squeezed(draft.line, 0) == squeezed(text, 0)
+      prove fills(draft.line, 0, slots_for(text), 0)
+      lines.push(draft.line)
+    } else {
+      furthest.note(:checksum, draft.used)
+    }
+  }
+
+  if lines.is_empty() { fail furthest }
+  lines
+}
+
+// Returns where in the text a layout could end, if the rest were left out. An end may be given more
+// than once.
+pub fn possible_ends(text: [u8]) -> List<Size> {
+  var furthest = Misfit { field: :line_number, at: 0 }
+  finished_drafts(text, edit furthest).map(draft => draft.used)
+}
+
+// Fills every slot from the start of the text, in each way that it can be done.
+fn finished_drafts(text: [u8], edit furthest: Misfit) -> List<Draft> {
+  spec slots = slots_for(text)
+
+  claim every each in result { each.is_from(text) and each.has_filled(text, slots.size) }
+  claim every line: Line {
+    if could_have_been(line, text) {
+      any each in result { each.leads_to(line, text, slots.size) }
+    }
+  }
+
   prove every line: Line {
     if could_have_been(line, text) { Draft {}.leads_to(line, text, 0) }
   } by {
@@ -127,7 +167,6 @@ pub fn candidates(text: [u8]) -> List<Line> fails Misfit {
   }
 
   var drafts: List<Draft> = [Draft {}], longer = List<Draft>()
-  var furthest = Misfit { field: :line_number, at: 0 }
   for index, slot in slots_for(text) {
     invariant every each in drafts { each.is_from(text) and each.has_filled(text, index) }
     invariant every line: Line {
@@ -171,24 +210,7 @@ pub fn candidates(text: [u8]) -> List<Line> fails Misfit {
     longer.clear()
   }
 
-  var lines = List<Line>()
-  for done, draft in drafts {
-    invariant every each in drafts[..done] { each.used != text.size or lines.has(each.line) }
-    invariant every line in lines { could_have_been(line, text) }
-
-    if draft.filled != columns.width { slots_are_wrong() }
-    if draft.used == text.size {
-      proof slots_are_the_format(draft.line)
-      prove squeezed(draft.line, 0) == squeezed(text, 0)
-      prove fills(draft.line, 0, slots_for(text), 0)
-      lines.push(draft.line)
-    } else {
-      furthest.note(:checksum, draft.used)
-    }
-  }
-
-  if lines.is_empty() { fail furthest }
-  lines
+  drafts
 }
 
 fn slots_are_wrong() -> never { panic("a line's slots add up to its width") }

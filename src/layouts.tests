@@ -119,15 +119,35 @@ fn plain_layouts(start: Str, words: [Str], spare: Int) -> List<Text> {
   found
 }
 
-test "the search finds just what trying every gap finds" (choices: [u8; 9], is_second: Bool) {
-  set_time_limit(120s)
+// A line that has the chosen form of each field.
+fn line_with(choices: [u8; 9], is_second: Bool) -> Text {
   var line: Text = if is_second { iss_2 } else { iss_1 }
   for at, (column, parts) in if is_second { second_forms } else { first_forms } {
     line = edited(line, column, parts[Int(choices[at]) % parts.size])
   }
 
+  line
+}
+
+test "the search finds just what trying every gap finds" (choices: [u8; 9], is_second: Bool) {
+  set_time_limit(120s)
+  line = line_with(choices, is_second)
   text = collapsed(line)
   words = text.words().list()
   expect layouts_of(text).has(line)
   expect layouts_of(text).sorted() == plain_layouts(words[0], words[1..], 69 - text.size).sorted()
+}
+
+test "a layout can end just where the text up to there has one" (
+  choices: [u8; 9],
+  is_second: Bool,
+) {
+  line = line_with(choices, is_second)
+  text = collapsed(line) + each("", "7", " 2 25544", " thanks")
+  ends = possible_ends(text)
+  expect ends.has(collapsed(line).size)
+  for end in 0..=text.size {
+    found = candidates(text.bytes[..end]) catch _ { [] }
+    expect ends.has(end) == (found.size > 0)
+  }
 }
