@@ -8,6 +8,8 @@ pub fn whole_line(line_number: Size) -> Place {
   Place { line_number, first_byte: 1, last_line_number: line_number }
 }
 
+pub fn Place.is_wrapped(self) -> Bool { @last_line_number != @line_number }
+
 // Tells places apart, and puts them in order, by where they start.
 pub fn Place.start(self) -> (Size, Size) { (@line_number, @first_byte) }
 
