@@ -15,6 +15,10 @@ import ./src/writer { Change, Written }
 // needn't be UTF-8. Lines that don't look like element lines are passed over.
 export fn read(message: [u8]) -> Reading { reader.read(message) }
 
+// Reads as `read` does, but first finds the element lines among the message's words, so that they
+// may have been wrapped, reflowed, joined or labeled.
+export fn read_unwrapped(message: [u8]) -> Reading { reader.read_unwrapped(message) }
+
 // Writes the fields of a CCSDS OMM record as two lines, and lists each value that had to change.
 export fn write(fields: [NamedField]) -> Written fails WriteError { writer.write(fields) }
 

@@ -7,14 +7,17 @@ import ./labels
 import ./layouts
 import ./lines { lines_in }
 import ./places { Place }
+import ./problem { Problem }
 
 // A line that's meant as an element line, however damaged it is.
 pub data Found {
   place: Place,
   // From its first digit, with plain spaces inside and none after.
   text: List<u8>,
-  // As it is in the message.
+  // The message's line, or the piece, as it stands.
   whole: [u8],
+  // Why unwrapping refuses it, whatever its text holds.
+  problem: Problem? = none,
 }
 
 pub spec fn Found.position(self) -> Int { @place.position() }
@@ -37,7 +40,7 @@ pub spec fn is_line_of(text: [u8], line_number: Int, message: [u8]) -> Bool {
   1 <= line_number <= all.size and is_rest_of(text, all[line_number - 1])
 }
 
-spec fn is_rest_of(text: [u8], line: [u8]) -> Bool {
+pub spec fn is_rest_of(text: [u8], line: [u8]) -> Bool {
   line.find_where(c => c is '0'..='9') is some(start) and visible(text) == visible(line[start..])
 }
 
@@ -86,7 +89,10 @@ pub fn element_lines(message: [u8]) -> List<Found> {
   claim every each in result { each.place == places.whole_line(each.place.line_number) }
   claim every each in result { is_line_of(each.text, each.place.line_number, message) }
   claim every each in result { has_gaps_of(each.text, all[each.place.line_number - 1]) }
-  claim every each in result { each.whole == all[each.place.line_number - 1] }
+  claim every each in result {
+    each.whole == all[each.place.line_number - 1] and each.problem is none
+  }
+
   claim every index, line in all {
     if shows_decimals(line) {
       any each in result { each.place.line_number == index + 1 }
@@ -103,6 +109,7 @@ pub fn element_lines(message: [u8]) -> List<Found> {
         and is_line_of(each.text, each.place.line_number, message)
         and has_gaps_of(each.text, all[each.place.line_number - 1])
         and each.whole == all[each.place.line_number - 1]
+        and each.problem is none
     }
 
     if element_text(line) is some(text) {
@@ -114,7 +121,7 @@ pub fn element_lines(message: [u8]) -> List<Found> {
 }
 
 // Returns none if it isn't an element line.
-fn element_text(line: [u8]) -> List<u8>? {
+pub fn element_text(line: [u8]) -> List<u8>? {
   claim if result is some(text) {
     is_rest_of(text, line) and has_gaps_of(text, line)
   } else {
@@ -122,11 +129,21 @@ fn element_text(line: [u8]) -> List<u8>? {
   }
 
   start = try line.find_where(c => c.is_digit())
-  plain = with_plain_spaces(line[start..])
-  text = plain.trim_end()
-  proof filter_none(plain[text.size..], c => c is not ' ' | '\t' | '\r' | '\n' | 0x0C | 0xC2 | 0xA0)
+  text = from_first_digit(line)
   follows_words = with_plain_spaces(line[..start]).any(c => c is not ' ' | '>')
   if is_element_line(text, follows_words) or has_decimals_of_a_line(line) { text } else { none }
+}
+
+// Returns the line from its first digit on, with plain spaces inside and none after.
+pub fn from_first_digit(line: [u8]) -> List<u8> {
+  claim if line.any(c => c is '0'..='9') { is_rest_of(result, line) and has_gaps_of(result, line) }
+
+  start = line.find_where(c => c.is_digit()) else line.size
+  var plain = with_plain_spaces(line[start..])
+  size = plain.trim_end().size
+  proof filter_none(plain[size..], c => c is not ' ' | '\t' | '\r' | '\n' | 0x0C | 0xC2 | 0xA0)
+  plain.truncate(size)
+  plain
 }
 
 // Mail programs keep columns by no-break spaces, in UTF-8 or Latin-1, and some put in tabs.
@@ -172,6 +189,12 @@ const many_digits = 20
 fn has_decimals_of_a_line(line: [u8]) -> Bool {
   long = decimals(line, 8)
   long >= 2 or (long == 1 and decimals(line, 4) >= 4)
+}
+
+pub fn has_long_decimal(line: [u8]) -> Bool {
+  claim result == (long_decimals_in(line) > 0)
+
+  decimals(line, 8) > 0
 }
 
 // It takes the whole line, since a point may be just before the first digit.

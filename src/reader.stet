@@ -9,9 +9,12 @@ import ./email { Found }
 import ./labels { Kind, Label }
 import ./layouts
 import ./pairing { Partner }
+import ./pieces
 import ./places { Place }
 import ./problem { Problem }
 import ./restore { Restored }
+import ./unwrap
+import ./words
 
 // Where one of a record's lines came from: the message line where it starts, its first byte on that
 // line, and the message line where it ends. All three are counted from 1.
@@ -40,7 +43,7 @@ pub spec fn Source.position(self) -> Int { places.position(@line_number, @first_
 pub spec fn Refusal.position(self) -> Int { places.position(@line_number, @first_byte) }
 
 // The source is a line that arrived, with nothing but its blanks changed. It's sound and holds
-// these values, and if it was respaced then no other spacing gives different ones.
+// these values, and if its text was changed then no other spacing gives different ones.
 spec fn is_faithful(source: Source, values: Values, arrived: [Found]) -> Bool {
   restore.is_sound(source.restored)
     and restore.values_in(source.restored) == values
@@ -48,8 +51,8 @@ spec fn is_faithful(source: Source, values: Values, arrived: [Found]) -> Bool {
       line.place == source.place()
         and email.visible(source.restored) == email.visible(line.text)
         and layouts.could_have_been(source.restored, line.text)
-        and source.was_respaced == (source.restored[..] != line.text)
-        and (not source.was_respaced or restore.has_no_other(line.text, values))
+        and source.was_respaced == (line.place.is_wrapped() or source.restored[..] != line.text)
+        and (source.restored[..] == line.text or restore.has_no_other(line.text, values))
     }
 }
 
@@ -77,13 +80,18 @@ pub spec fn Reading.uses_of(self, position: Int) -> Int {
     + @refusals.count(refusal => refusal.position() == position)
 }
 
+// What a line says. It's none if the line is refused.
+pub spec fn values_of(line: Found) -> Values? {
+  if line.problem is none { restore.values_of(line.text) } else { none }
+}
+
 pub spec fn is_sound_as(line: Found, kind: Kind) -> Bool {
-  restore.values_of(line.text) is some(values) and label_of(values).kind == kind
+  values_of(line) is some(values) and label_of(values).kind == kind
 }
 
 // Whether the line is this satellite's, or is refused and seems to hold one of its lines.
 pub spec fn names(line: Found, satellite: Int) -> Bool {
-  if restore.values_of(line.text) is some(values) { return label_of(values).satellite == satellite }
+  if values_of(line) is some(values) { return label_of(values).satellite == satellite }
 
   (labels.leading(line.text) is some(label) and label.satellite == satellite)
     or any each in labels.later(line.text) { each.satellite == satellite }
@@ -91,8 +99,8 @@ pub spec fn names(line: Found, satellite: Int) -> Bool {
 
 // Whether the line is refused, and names no satellite that has a sound line.
 pub spec fn is_stray(line: Found, arrived: [Found]) -> Bool {
-  restore.values_of(line.text) is none and every other in arrived {
-    if restore.values_of(other.text) is some(values) { not names(line, label_of(values).satellite) }
+  values_of(line) is none and every other in arrived {
+    if values_of(other) is some(values) { not names(line, label_of(values).satellite) }
   }
 }
 
@@ -129,7 +137,7 @@ pub spec fn are_neighbors(earlier: Found, later: Found, satellite: Int, arrived:
 pub spec fn takes_turns(satellite: Int, arrived: [Found]) -> Bool {
   every line in arrived {
     if names(line, satellite) {
-      restore.values_of(line.text) is not none
+      values_of(line) is not none
         and is_sound_as(line, :second) == any earlier in arrived {
           are_neighbors(earlier, line, satellite, arrived) and is_sound_as(earlier, :first)
         }
@@ -140,7 +148,7 @@ pub spec fn takes_turns(satellite: Int, arrived: [Found]) -> Bool {
 // Whether they're a sound line 1 and line 2 that are their satellite's only lines, or that are next
 // to each other among lines that take turns.
 pub spec fn belong_together(first: Found, second: Found, arrived: [Found]) -> Bool {
-  some(:first(values)) = restore.values_of(first.text) else return false
+  some(:first(values)) = values_of(first) else return false
   satellite = values.satellite
   is_sound_as(second, :second)
     and ((every line in arrived { names(line, satellite) == (line == first or line == second) })
@@ -187,6 +195,13 @@ pub fn read(message: [u8]) -> Reading {
   reading_of(email.element_lines(message))
 }
 
+// Reads the message's pieces in place of its lines.
+pub fn read_unwrapped(message: [u8]) -> Reading {
+  all = words.words_in(message)
+  cut = pieces.pieces_in(all)
+  reading_of(unwrap.element_pieces(cut))
+}
+
 fn reading_of(arrived: [Found]) -> Reading {
   proved require email.are_in_order(arrived)
   claim result.is_of(arrived)
@@ -208,10 +223,10 @@ type Outcome =
 
 type Examined { found: read Found, label: Label?, outcome: Outcome }
   claim match @outcome {
-    :sound(restored) => restore.values_of(@found.text) == restored.values
+    :sound(restored) => values_of(@found) == restored.values
       and restored.is_from(@found.text)
       and @label == label_of(restored.values)
-    else => restore.values_of(@found.text) is none
+    else => values_of(@found) is none
   }
 
 fn examine_all(arrived: [Found]) -> List<Examined> {
@@ -233,15 +248,21 @@ fn examine(found: Found, edit lines: List<Examined>) {
 
   claim adds(found, old lines, lines)
 
-  restored = restore.restore(found.text) catch problem {
+  restored = accepted(found) catch problem {
     inside = labels.later(found.text)
-    reason: Problem = if inside.is_empty() { problem } else { :shares_line }
+    keeps_reason = inside.is_empty() or found.problem is not none
+    reason: Problem = if keeps_reason { problem } else { :shares_line }
     lines.push(Examined { found, label: labels.leading(found.text), outcome: :refused(reason) })
     lines.append(inside.map(label => Examined { found, label, outcome: :inside }))
     return
   }
 
   lines.push(Examined { found, label: label_of(restored.values), outcome: :sound(restored) })
+}
+
+fn accepted(found: Found) -> Restored fails Problem {
+  if found.problem is some(problem) { fail problem }
+  restore.restore(found.text)
 }
 
 fn label_of(values: Values) -> Label {
@@ -390,7 +411,7 @@ fn record_of(first: Examined, second: Examined) -> Record? {
 
 fn source(found: Found, restored: Line) -> Source {
   Place { line_number, first_byte, last_line_number } = found.place
-  was_respaced = found.text != restored[..]
+  was_respaced = found.place.is_wrapped() or found.text != restored[..]
   Source { line_number, restored, was_respaced, first_byte, last_line_number }
 }
 

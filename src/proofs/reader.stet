@@ -81,7 +81,8 @@ spec fn is_source_of(source: Source, values: Values, line: Examined) -> Bool {
     and restored.values == values
     and source.restored == restored.line
     and source.place() == line.found.place
-    and source.was_respaced == (source.restored[..] != line.found.text)
+    and source.was_respaced
+      == (line.found.place.is_wrapped() or source.restored[..] != line.found.text)
 }
 
 spec fn is_record_at(record: Record, index: Int, lines: [Examined], partners: [Partner]) -> Bool {
@@ -262,11 +263,7 @@ proof fn pair_is_returned(
 
   claim any record in records { record.is_on(first, second) }
 
-  satellite = if restore.values_of(first.text) is some(values) {
-    label_of(values).satellite
-  } else {
-    0
-  }
+  satellite = if values_of(first) is some(values) { label_of(values).satellite } else { 0 }
 
   prove cover(lines, first) and cover(lines, second)
 
@@ -349,9 +346,7 @@ proof fn line_takes_its_turn(lines: [Examined], arrived: [Found], satellite: Int
 
 // Where a sound line is among the examined ones.
 spec fn index_of(found: Found, lines: [Examined], arrived: [Found]) -> Int {
-  claim if stand_for(lines, arrived)
-      and arrived.has(found)
-      and restore.values_of(found.text) is some(values) {
+  claim if stand_for(lines, arrived) and arrived.has(found) and values_of(found) is some(values) {
     0 <= result < lines.size
       and lines[result].found == found
       and lines[result].outcome is :sound(_)

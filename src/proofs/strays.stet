@@ -106,8 +106,7 @@ proof fn strays_are_found(line: Examined, lines: [Examined], arrived: [Found]) {
 
   if line.outcome is :refused(_) {
     if arrived.first_where(
-      other => restore.values_of(other.text) is some(values)
-        and names(line.found, label_of(values).satellite)
+      other => values_of(other) is some(values) and names(line.found, label_of(values).satellite)
     ) is some(other) {
       at = index_of(other, lines, arrived)
       prove lines[at].label is some(label)

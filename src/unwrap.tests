@@ -1,0 +1,120 @@
+import ./reader { Reading, Source, read_unwrapped }
+import ./samples { a1, a2, b1, b2, c1, c2, collapsed, edited }
+
+// A starting line, a byte and an ending line.
+type At = (Int, Int, Int)
+
+fn sources(reading: Reading) -> List<Source> {
+  reading.records.flat_map(record => [record.first, record.second])
+}
+
+fn restored(reading: Reading) -> List<Text> {
+  sources(reading).map(source => Text.from_latin1(source.restored))
+}
+
+fn places(reading: Reading) -> List<At> {
+  sources(reading)
+    .map(source => (Int(source.line_number), Int(source.first_byte), Int(source.last_line_number)))
+}
+
+fn refusals(reading: Reading) -> List<(At, Problem)> {
+  reading.refusals.map(refusal => {
+    at = (Int(refusal.line_number), Int(refusal.first_byte), Int(refusal.last_line_number))
+    (at, refusal.problem)
+  })
+}
+
+fn read_lines(lines: [Text]) -> Reading { read_unwrapped(lines.join("\n")) }
+fn as_html(line: Str) -> Text { line.replace(" ", "&nbsp;") }
+
+test "a record that was quoted and wrapped is restored, but only with the option" {
+  message = """
+    > > 1 40115U 14048A   27007.18833796  .00001204  00000-0  15213-3 0
+    > > 9991
+    > > 2 40115  97.8571  84.2210 0001712 101.3342 258.8061
+    14.85712345672108
+    """
+
+  reading = read_unwrapped(message)
+  expect restored(reading) == [a1, a2] and places(reading) == [(1, 5, 2), (3, 5, 4)]
+  expect sources(reading).all(source => source.was_respaced) and reading.refusals.is_empty()
+  expect reader.read(message).records.is_empty()
+}
+
+test "records that are joined on one line are read from among their names and labels" {
+  reading = read_unwrapped("WV-3 {a1} {a2} Line 1: {c1} Line 2: {c2}")
+  expect restored(reading) == [a1, a2, c1, c2] and reading.refusals.is_empty()
+  expect places(reading) == [(1, 6, 1), (1, 76, 1), (1, 154, 1), (1, 232, 1)]
+  expect not sources(reading).any(source => source.was_respaced)
+}
+
+test "records are read with one word to a line" {
+  reading = read_unwrapped(collapsed("{a1} {a2} {b1} {b2}").replace(" ", "\n"))
+  expect restored(reading) == [a1, a2, b1, b2] and reading.refusals.is_empty()
+  expect places(reading) == [(1, 1, 9), (10, 1, 17), (18, 1, 26), (27, 1, 34)]
+}
+
+test "a wrapped line gets one refusal, and so does a long decimal in a sentence" {
+  reading = read_lines([a1[..54], a1[54..68] + "0", a2, "Its mean motion was 14.85712345 before."])
+  expect reading.records.is_empty()
+  expect refusals(reading) == [
+    ((1, 1, 2), :bad_checksum),
+    ((3, 1, 3), :partner_refused(1)),
+    ((4, 1, 4), :malformed(:satellite)),
+  ]
+}
+
+test "a line that lost its last words doesn't take them from the next" {
+  reading = read_lines(["1 40115U 14048A 27007.18833796 .00001204 00000-0 15213-3", a2, c1, c2])
+  expect restored(reading) == [c1, c2] and places(reading) == [(3, 1, 3), (4, 1, 4)]
+  expect refusals(reading)
+    == [((1, 1, 1), :malformed(:ephemeris_type)), ((2, 1, 2), :partner_refused(1))]
+}
+
+test "a line isn't put together across a line with no words" {
+  reading = read_lines(["> {a1[..52]}", ">", "> 15213-3 0  9991", "> {a2}"])
+  expect reading.records.is_empty()
+  expect refusals(reading) == [((1, 3, 1), :malformed(:bstar)), ((4, 3, 4), :partner_refused(1))]
+}
+
+test "a record isn't made across a stray on its own message line" {
+  reading = read_unwrapped([a1, as_html(a2), as_html(b1), b2].join(" "))
+  expect reading.records.is_empty()
+  expect refusals(reading) == [
+    ((1, 1, 1), :unclear_partner),
+    ((1, 71, 1), :malformed(:satellite)),
+    ((1, 326, 1), :unclear_partner),
+  ]
+}
+
+test "a stray is still one if another piece of its line names a satellite with a sound line" {
+  reading = read_unwrapped([a1, as_html(a2), as_html(b1), c1[..68] + "0", b2, c2].join(" "))
+  expect reading.records.is_empty() and reading.refusals.size == 5
+}
+
+test "a wrapped line counts as respaced, even if all its gaps were one space" {
+  reading = read_lines([samples.iss_1, "2 25544", edited(samples.iss_2, 9, "151")[8..]])
+  expect sources(reading).map(source => source.was_respaced) == [false, true]
+}
+
+test "a leftover is read as a line would be" {
+  reading = read_lines(["TLE:{a1}", "| {a2}", "2 25544  51.64", "2 more to come"])
+  expect restored(reading) == [a1, a2] and places(reading) == [(1, 1, 1), (2, 3, 2)]
+  expect refusals(reading) == [((3, 1, 3), :malformed(:inclination))]
+}
+
+test "no spacing fits a leftover that would be passed over, whatever else is wrong with it" {
+  // On a line that's found, these would share a line, and end before the checksum.
+  text = each("See 3 or 1 5U at 4.85712345", "TLE: 1     5U      A   27007.18833796")
+  expect reader.read(text).refusals.is_empty()
+  expect refusals(read_unwrapped(text)) is [((1, 1, 1), :malformed(_))]
+}
+
+test "such a leftover keeps its place if it names a satellite, and is a stray if it doesn't" {
+  expect refusals(read_lines([a1, "Try 2 40115 at 4.85712345", a2]))[0]
+    == ((1, 1, 1), :unclear_partner)
+
+  stray = "It was 4.85712345"
+  expect read_lines([a1, stray, stray, a2]).records.size == 1
+  expect read_lines([a1, stray, stray, stray, a2]).records.is_empty()
+}
