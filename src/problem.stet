@@ -16,12 +16,14 @@ pub type Problem =
   | no_partner
   // The line is sound, but the order of its satellite's lines doesn't show which is its partner.
   | unclear_partner
-  // The line is sound, but its partner, which has this line number, was refused.
+  // The line is sound, but its partner, which starts on this line, was refused.
   | partner_refused(Size)
   // It comes after other digits on its line, as of a name, a time or another element line.
   | shares_line
   // Its spacing was lost, and its last number could as well be the start of a drag term.
   | may_be_cut_short
+  // It was respaced while unwrapping, and the digits that follow it could be the rest of its count.
+  | count_may_be_cut_short
 
 pub Problem is Shown {
   fn text(self) -> Text {
@@ -36,6 +38,7 @@ pub Problem is Shown {
       :partner_refused(line_number) => "its partner on line {line_number} was refused"
       :shares_line => "an element line comes after other digits, and needs a line of its own"
       :may_be_cut_short => "the line may have been cut short in a drag term"
+      :count_may_be_cut_short => "the line may have been cut short in its last count"
     }
   }
 }

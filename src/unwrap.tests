@@ -118,3 +118,45 @@ test "such a leftover keeps its place if it names a satellite, and is a stray if
   expect read_lines([a1, stray, stray, a2]).records.size == 1
   expect read_lines([a1, stray, stray, stray, a2]).records.is_empty()
 }
+
+// This was sent with 6727 revolutions and the checksum 4, but 7 is the checksum of what's left.
+const broken = "2 40115 97.8571 84.2210 0001712 101.3342 258.8061 14.85712345 6727"
+
+fn revolutions(reading: Reading) -> List<Int> {
+  reading.records.map(record => Int(record.elements.second.revolution_number))
+}
+
+test "a line is refused if the digits after it could be the rest of its count" {
+  message = "{a1}\n{broken}{each("\n", "\n> ", "\n\n", " ")}4{each("", "\nRegards", " {c1} {c2}")}"
+  expect refusals(read_unwrapped(message))
+    == [((1, 1, 1), :partner_refused(2)), ((2, 1, 2), :count_may_be_cut_short)]
+  expect not revolutions(read_unwrapped(message)).has(672)
+}
+
+test "such a break gives a wrong count without the option" {
+  expect revolutions(reader.read("{a1}\n{broken}\n4")) == [672]
+}
+
+test "a line stands if what follows isn't a single word of digits that would fit" {
+  reading = read_lines([a1, broken + "4", each("0 SKYSAT 4", "0", "")])
+  expect revolutions(reading) == [6727] and reading.refusals.is_empty()
+  expect revolutions(read_lines([a1, broken, each("4 5", "4.", "45")])) == [672]
+}
+
+test "digits after a line only count against it if it's respaced" {
+  expect read_lines([samples.iss_1, "7", samples.iss_2]).records.size == 1
+
+  first = each(collapsed(samples.iss_1), "TLE:{collapsed(samples.iss_1)}")
+  expect refusals(read_lines([first, "7", samples.iss_2]))
+    == [((1, 1, 1), :count_may_be_cut_short), ((3, 1, 3), :partner_refused(1))]
+}
+
+test "a line that's refused anyway keeps its reason, whatever digits follow" {
+  expect refusals(read_lines([broken[..broken.size - 1] + "8", "4"]))
+    == [((1, 1, 1), :bad_checksum)]
+}
+
+test "a line that may be cut short isn't sound, so it can be a stray" {
+  expect read_lines([c1, broken, "4", as_html(b1), c2]).records.is_empty()
+  expect read_lines([c1, broken, "4", as_html(b1), c2, a1]).records.size == 1
+}
