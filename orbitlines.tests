@@ -35,3 +35,11 @@ test "no byte in place of one of a record's can make the record vanish, or chang
     }
   }
 }
+
+test "the example email gives the same when it's unwrapped" {
+  (plain, unwrapped) = (read(email), read_unwrapped(email))
+  expect unwrapped.records.map(found => found.elements)
+    == plain.records.map(found => found.elements)
+  expect unwrapped.refusals.map(refusal => (refusal.line_number, refusal.problem))
+    == plain.refusals.map(refusal => (refusal.line_number, refusal.problem))
+}

@@ -1,3 +1,5 @@
+import ./elements { Elements, FirstLine, SecondLine }
+import ./encode
 import ./reader { Reading, Source, read_unwrapped }
 import ./samples { a1, a2, b1, b2, c1, c2, collapsed, edited }
 
@@ -159,4 +161,95 @@ test "a line that's refused anyway keeps its reason, whatever digits follow" {
 test "a line that may be cut short isn't sound, so it can be a stray" {
   expect read_lines([c1, broken, "4", as_html(b1), c2]).records.is_empty()
   expect read_lines([c1, broken, "4", as_html(b1), c2, a1]).records.size == 1
+}
+
+// Returns the written lines as one text, where each gap or line ending is a line break if its bit
+// is set. A gap that isn't keeps its width.
+fn reflowed(orbits: [Elements], breaks: u64) -> Text {
+  var text = "", bits = breaks
+  for orbit in orbits {
+    for line in [encode.first_line(orbit.first), encode.second_line(orbit.second)] {
+      var gap = " "
+      for c in line {
+        if c == ' ' {
+          gap.add(" ")
+          continue
+        }
+
+        if not gap.is_empty() {
+          text.add(if bits % 2 == 1 { "\n" } else { gap })
+          bits = bits.rotate_right(1)
+          gap.clear()
+        }
+
+        text.push_char(Char(c))
+      }
+    }
+  }
+
+  text
+}
+
+fn expect_read_back(orbits: [Elements], breaks: u64) {
+  reading = read_unwrapped(reflowed(orbits, breaks))
+  expect reading.records.map(record => record.elements) == orbits
+  expect reading.refusals.is_empty()
+}
+
+type Halves = List<(FirstLine, SecondLine)> where it.size <= 6
+
+test "written pairs come back, whichever gaps and line breaks change places" (
+  halves: Halves,
+  breaks: u64,
+) {
+  orbits = halves.map(((first, second)) => Elements {
+    first,
+    second: SecondLine { ..second, satellite: first.satellite },
+  })
+
+  for pattern in [breaks, ~breaks, breaks *% 0x9E37_79B9_7F4A_7C15, 0, u64.max_value()] {
+    expect_read_back(orbits, pattern)
+  }
+}
+
+test "a written pair comes back with every choice of breaks in either line" {
+  // An ephemeris type of 1 or 2 is a word that could begin a run, and a short count could go on.
+  first = edited(edited(a1, 63, each("0    9", "1    1", "2 9999")), 10, each("14048A", "      "))
+  orbit = reader.read("{first}\n{edited(a2, 64, "    2")}").records[0].elements
+  for pattern in 0..1024 {
+    for shift in [0, 9] { expect_read_back([orbit, orbit], u64(pattern << shift)) }
+  }
+}
+
+data Arrival { is_html: Bool, is_wrapped: Bool, is_labeled: Bool, is_joined_to_next: Bool }
+type History = List<(Arrival, Arrival)> where it.size <= 8
+
+fn Arrival.of(self, line: Str) -> Text {
+  text: Text = if @is_html {
+    as_html(line)
+  } else if @is_wrapped {
+    "{line[..43]}\n> {line[43..]}"
+  } else {
+    line
+  }
+
+  (if @is_labeled { "WV-3: " } else { "" }) + text + if @is_joined_to_next { " " } else { "\n" }
+}
+
+test "no mix of wraps, joins and lost gaps splices two of a satellite's records" (
+  history: History,
+) {
+  // Each record has its number in its lines' last counts.
+  var message = ""
+  for number, (one, other) in history {
+    message.add(one.of(edited(a1, 68, "{number}")) + other.of(edited(a2, 68, "{number}")))
+  }
+
+  reading = read_unwrapped(message)
+  for record in reading.records {
+    Elements { first, second } = record.elements
+    expect first.element_set_number % 10 == second.revolution_number % 10
+  }
+
+  if not message.contains("&nbsp;") { expect reading.records.size == history.size }
 }
