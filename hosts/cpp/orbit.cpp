@@ -8,17 +8,24 @@
 using orbitlines::items;
 using orbitlines::view;
 
-static bool read_email(std::string_view message) {
-  auto reading = orbitlines::read(message);
+// Begins a report on a source or a refusal.
+template <class Placed>
+static std::ostream &report_on(const Placed &piece) {
+  if (piece.last_line_number == piece.line_number) return std::clog << "line " << piece.line_number;
+  return std::clog << "lines " << piece.line_number << '-' << piece.last_line_number;
+}
+
+static bool read_email(std::string_view message, bool unwraps) {
+  auto reading = unwraps ? orbitlines::read_unwrapped(message) : orbitlines::read(message);
   for (const auto &record : items(reading->records)) {
     for (const auto &source : {record.first, record.second}) {
       std::cout << view(source.restored) << '\n';
-      if (source.was_respaced) std::clog << "line " << source.line_number << ": spacing restored\n";
+      if (source.was_respaced) report_on(source) << ": spacing restored\n";
     }
   }
 
   for (const auto &refusal : items(reading->refusals)) {
-    std::clog << "line " << refusal.line_number << ": refused: " << orbitlines::describe(refusal.problem) << '\n';
+    report_on(refusal) << ": refused: " << orbitlines::describe(refusal.problem) << '\n';
     if (refusal.problem.kind == orbitlines_Problem_ambiguous) {
       for (const auto &line : items(refusal.problem.ambiguous)) std::clog << "  " << view(line) << '\n';
     }
@@ -54,12 +61,13 @@ static std::string standard_input() {
 
 int main(int argc, char **argv) try {
   std::ios::sync_with_stdio(false);
-  std::string_view command = argc == 2 ? argv[1] : "";
+  bool unwraps = argc == 3 && std::string_view(argv[1]) == "read" && std::string_view(argv[2]) == "--unwrap";
+  std::string_view command = argc == 2 || unwraps ? argv[1] : "";
   if (command != "read" && command != "write") {
-    throw std::runtime_error("usage: orbit read < EMAIL, or orbit write < KVN");
+    throw std::runtime_error("usage: orbit read [--unwrap] < EMAIL, or orbit write < KVN");
   }
 
-  bool is_all_used = command == "read" ? read_email(standard_input()) : write_records(standard_input());
+  bool is_all_used = command == "read" ? read_email(standard_input(), unwraps) : write_records(standard_input());
   if (!std::cout.flush() || !std::clog.flush()) throw std::runtime_error("can't write the output");
   return is_all_used ? 0 : 1;
 } catch (const std::exception &error) {

@@ -83,6 +83,11 @@ inline Owned<orbitlines_Reading> read(std::string_view message) {
   return Owned<orbitlines_Reading>(orbitlines_try_read, bytes(message));
 }
 
+// Also finds lines that were wrapped, reflowed, joined or labeled.
+inline Owned<orbitlines_Reading> read_unwrapped(std::string_view message) {
+  return Owned<orbitlines_Reading>(orbitlines_try_read_unwrapped, bytes(message));
+}
+
 inline std::string describe(const orbitlines_Problem &problem) {
   return std::string(view(*Owned<orbitlines_Text>(orbitlines_try_describe_problem, &problem)));
 }

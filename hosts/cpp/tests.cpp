@@ -48,6 +48,21 @@ static void refusals_have_reasons() {
   EXPECT(orbitlines::read({})->refusals.size == 0);
 }
 
+static void unwrapped_pieces_have_places() {
+  auto reading = orbitlines::read_unwrapped(
+      "> ISS " + iss_1.substr(0, 43) + "\n> " + iss_1.substr(43) + " " + iss_2 + " was 15.72125391");
+  EXPECT(reading->records.size == 1 && reading->refusals.size == 1);
+
+  const auto &[elements, first, second] = reading->records.data[0];
+  EXPECT(view(first.restored) == iss_1 && first.was_respaced && !second.was_respaced);
+  EXPECT(first.line_number == 1 && first.first_byte == 7 && first.last_line_number == 2);
+  EXPECT(second.line_number == 2 && second.first_byte == 30 && second.last_line_number == 2);
+
+  const auto &refusal = reading->refusals.data[0];
+  EXPECT(refusal.line_number == 2 && refusal.first_byte == 100 && refusal.last_line_number == 2);
+  EXPECT(orbitlines::read_unwrapped({})->refusals.size == 0);
+}
+
 static orbitlines::Fields iss_fields() {
   auto reading = orbitlines::read(iss_1 + "\n" + iss_2);
   auto named = orbitlines::named_fields(reading->records.data[0].elements);
@@ -105,6 +120,7 @@ static void run_all() {
   rounding_carries_and_is_reported();
   fields_arrive_as_exact_integers();
   refusals_have_reasons();
+  unwrapped_pieces_have_places();
 }
 
 int main() {
