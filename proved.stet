@@ -52,6 +52,19 @@ pub proof fn no_record_spans_hidden_lines(message: [u8], one: Found, other: Foun
   hidden_line_shows(one)
   hidden_line_shows(other)
   reader.two_strays_put_in_doubt(one, other, arrived)
+  prove one.place.first_byte == 1 and other.place.first_byte == 1
+  if orbitlines.read(message) returns reading {
+    prove every record in reading.records { record.first.line_number != record.second.line_number }
+    prove every record in reading.records {
+      record.first.first_byte == 1 and record.second.first_byte == 1
+    }
+
+    prove every record in reading.records {
+      not reader.is_in_doubt(record.first.position(), record.second.position(), arrived)
+    }
+
+    prove every record in reading.records { record.first.position() < record.second.position() }
+  }
 }
 
 spec fn hides(line: Found, line_digit: u8) -> Bool {
@@ -144,14 +157,21 @@ proof fn sound_lines_are_read(message: [u8], first: Line, second: Line, orbit: E
     prove reading.uses_of(position(1, 1)) == 1 and reading.uses_of(position(2, 1)) == 1
     prove every record in reading.records { record.is_from(arrived) }
     prove every record in reading.records {
-      record.first.line_number == 1 and record.second.line_number == 2
+      record.first.position() == position(1, 1) and record.second.position() == position(2, 1)
     }
+
+    prove reading.records.count(record => record.first.position() == position(1, 1))
+      == reading.records.size
+    prove reading.records.size == 1
 
     prove reading.records[0].elements.first == orbit.first
     prove reading.records[0].elements.second == orbit.second
     if reading.refusals.first() is some(refusal) {
       prove reading.refusals.count(each => each.position() == refusal.position()) > 0
       prove reading.uses_of(refusal.position()) > 0
+      prove any line in arrived { line.place == refusal.place() }
+      prove refusal.position() == position(1, 1) or refusal.position() == position(2, 1)
+      prove reading.uses_of(refusal.position()) > 1
     }
   }
 }

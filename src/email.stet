@@ -193,6 +193,7 @@ fn has_decimals_of_a_line(line: [u8]) -> Bool {
 
 pub fn has_long_decimal(line: [u8]) -> Bool {
   claim result == (long_decimals_in(line) > 0)
+  claim if result { line.any(c => c is '0'..='9') }
 
   decimals(line, 8) > 0
 }

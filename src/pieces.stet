@@ -3,7 +3,7 @@
 import ./columns
 import ./layouts
 import ./places { Place }
-import ./words { Word }
+import ./words { Word, are_in_order }
 
 // The words from `start` up to `end`, by their indexes.
 pub data Span { start: Size, end: Size } where start < end
@@ -11,10 +11,60 @@ pub data Span { start: Size, end: Size } where start < end
 // A run or a leftover. Its text keeps its gaps if it's on one line, and has single spaces if not.
 pub data Piece { span: Span, place: Place, text: List<u8> }
 
+spec fn with_single_spaces(words: [Word]) -> [u8] {
+  decreases words.size
+
+  last = words.last() else return []
+  if words.size == 1 { return last.text() }
+  with_single_spaces(words[..words.size - 1]) + " " + last.text()
+}
+
+// Whether it has its words' place, and is those words with their own gaps or with single spaces.
+pub spec fn Piece.is_made_of(self, words: [Word]) -> Bool {
+  if @span.end > words.size { return false }
+
+  (first, last) = (words[@span.start], words[@span.end - 1])
+  @place.line_number == first.line_number
+    and @place.first_byte == first.start + 1
+    and @place.last_line_number == last.line_number
+    and if first.line_number == last.line_number {
+      first.line.slice(first.start, last.end) is some(stretch) and @text == stretch
+    } else {
+      @text == with_single_spaces(words[@span.start..@span.end])
+    }
+}
+
+pub spec fn Piece.has_word(self, index: Int) -> Bool { @span.start <= index < @span.end }
+
+// Whether each of the first `done` words is in just one piece, and the pieces are in their order.
+pub spec fn share_out(pieces: [Piece], words: [Word], done: Int) -> Bool {
+  (every piece in pieces { piece.span.end <= done and piece.is_made_of(words) })
+    and (every later in 0..pieces.size {
+      every earlier in 0..later { pieces[earlier].span.end <= pieces[later].span.start }
+    })
+    and every index in 0..done {
+      any piece in pieces { piece.has_word(index) }
+    }
+}
+
+pub spec fn have_order(pieces: [Piece]) -> Bool {
+  every later in 0..pieces.size {
+    every earlier in 0..later {
+      pieces[earlier].place.position() < pieces[later].place.position()
+    }
+  }
+}
+
 pub fn pieces_in(words: [Word]) -> List<Piece> {
+  proved require are_in_order(words)
+  claim share_out(result, words, words.size) and have_order(result)
+
   runs = lone_runs(runs_in(words))
   var pieces = List<Piece>(), done: Size = 0
-  for run in runs {
+  for at, run in runs {
+    invariant done <= words.size and share_out(pieces, words, done)
+    invariant every later in runs[at..] { done <= later.start }
+
     add_leftovers(words, done, run.start, edit pieces)
     pieces.push(piece_of(run, words))
     done = run.end
@@ -26,6 +76,8 @@ pub fn pieces_in(words: [Word]) -> List<Piece> {
 
 // Returns every run, in the order of their first words. One word may begin several.
 fn runs_in(words: [Word]) -> List<Span> {
+  claim every run in result { run.end <= words.size }
+
   var runs = List<Span>()
   for start, first in words {
     if first.text() is not ['1' | '2'] { continue }
@@ -34,6 +86,8 @@ fn runs_in(words: [Word]) -> List<Span> {
     ends = layouts.possible_ends(joined(near))
     var size = 0
     for at, word in near {
+      invariant size <= at * (columns.width + 1)
+
       size += word.text().size + Int(at > 0)
       if ends.any(end => end == size) { runs.push(Span { start, end: start + at + 1 }) }
     }
@@ -44,6 +98,9 @@ fn runs_in(words: [Word]) -> List<Span> {
 
 // Returns the first words, as far as a run could go: to a line with no words, or a line's width.
 fn within_reach(words: [Word]) -> [Word] {
+  claim result.size <= words.size
+  claim every word in result { word.text().size <= columns.width }
+
   var size = 0
   for at, word in words {
     size += word.text().size + Int(at > 0)
@@ -56,8 +113,15 @@ fn within_reach(words: [Word]) -> [Word] {
 
 // Returns the runs that share no word with another.
 fn lone_runs(runs: [Span]) -> List<Span> {
+  claim every run in result { runs.has(run) }
+  claim every later in 0..result.size {
+    every earlier in 0..later { result[earlier].end <= result[later].start }
+  }
+
   var lone = List<Span>(), reach: Size = 0
   for at, run in runs {
+    invariant every each in lone { each.end <= reach }
+
     meets_next = runs.get(at + 1) is some(next) and next.start < run.end
     if reach <= run.start and not meets_next { lone.push(run) }
     reach = max(reach, run.end)
@@ -68,8 +132,14 @@ fn lone_runs(runs: [Span]) -> List<Span> {
 
 // Makes a piece of each line's words from `start` up to `end`.
 fn add_leftovers(words: [Word], start: Size, end: Size, edit pieces: List<Piece>) {
+  proved require are_in_order(words) and start <= end <= words.size
+  proved require share_out(pieces, words, start)
+  claim share_out(pieces, words, end)
+
   var first = start
   for at in start..end {
+    invariant first <= at and (at < end or first == end) and share_out(pieces, words, first)
+
     if at + 1 == end or words[at + 1].line_number != words[at].line_number {
       pieces.push(piece_of(Span { start: first, end: at + 1 }, words))
       first = at + 1
@@ -78,6 +148,9 @@ fn add_leftovers(words: [Word], start: Size, end: Size, edit pieces: List<Piece>
 }
 
 fn piece_of(span: Span, words: [Word]) -> Piece {
+  proved require are_in_order(words) and span.end <= words.size
+  claim result.span == span and result.is_made_of(words)
+
   (first, last) = (words[span.start], words[span.end - 1])
   place = Place {
     line_number: first.line_number,
@@ -95,9 +168,13 @@ fn piece_of(span: Span, words: [Word]) -> Piece {
 }
 
 fn joined(words: [Word]) -> List<u8> {
+  claim result == with_single_spaces(words)
+
   var text = List<u8>()
   text.reserve(columns.width)
   for at, word in words {
+    invariant text == with_single_spaces(words[..at])
+
     if at > 0 { text.push(' ') }
     text.extend(word.text())
   }

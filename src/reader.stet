@@ -39,6 +39,10 @@ pub spec fn Source.place(self) -> Place {
   Place { line_number: @line_number, first_byte: @first_byte, last_line_number: @last_line_number }
 }
 
+pub spec fn Refusal.place(self) -> Place {
+  Place { line_number: @line_number, first_byte: @first_byte, last_line_number: @last_line_number }
+}
+
 pub spec fn Source.position(self) -> Int { places.position(@line_number, @first_byte) }
 pub spec fn Refusal.position(self) -> Int { places.position(@line_number, @first_byte) }
 
@@ -179,8 +183,17 @@ pub spec fn Reading.uses_each_of(self, arrived: [Found]) -> Bool {
 
 pub spec fn Reading.is_of(self, arrived: [Found]) -> Bool {
   (every record in @records { record.is_from(arrived) })
+    and (every refusal in @refusals {
+      any line in arrived { line.place == refusal.place() }
+    })
     and @uses_each_of(arrived)
     and has_every_pair(@records, arrived)
+}
+
+// The source is one of the message's lines, with nothing but its blanks changed.
+spec fn is_whole_line(source: Source, message: [u8]) -> Bool {
+  source.place() == places.whole_line(source.line_number)
+    and email.is_line_of(source.restored, source.line_number, message)
 }
 
 pub fn read(message: [u8]) -> Reading {
@@ -188,8 +201,7 @@ pub fn read(message: [u8]) -> Reading {
 
   claim result.is_of(arrived)
   claim every record in result.records {
-    email.is_line_of(record.first.restored, record.first.line_number, message)
-      and email.is_line_of(record.second.restored, record.second.line_number, message)
+    is_whole_line(record.first, message) and is_whole_line(record.second, message)
   }
 
   reading_of(email.element_lines(message))
@@ -197,6 +209,8 @@ pub fn read(message: [u8]) -> Reading {
 
 // Reads the message's pieces in place of its lines.
 pub fn read_unwrapped(message: [u8]) -> Reading {
+  claim result.is_of(unwrap.element_pieces(pieces.pieces_in(words.words_in(message))))
+
   all = words.words_in(message)
   cut = pieces.pieces_in(all)
   reading_of(unwrap.element_pieces(cut))

@@ -2,14 +2,45 @@
 
 import ./email { Found }
 import ./layouts
-import ./pieces { Piece }
+import ./pieces { Piece, have_order }
 import ./places { Place }
 import ./problem { Problem }
 import ./restore
 
+// Whether it has the piece's place, and all that the piece says from its first digit on.
+pub spec fn stands_for(line: Found, piece: Piece) -> Bool {
+  line.place == piece.place
+    and line.whole == piece.text
+    and email.is_rest_of(line.text, piece.text)
+    and email.has_gaps_of(line.text, piece.text)
+}
+
 pub fn element_pieces(pieces: [Piece]) -> List<Found> {
+  proved require have_order(pieces)
+  claim email.are_in_order(result)
+  claim every line in result {
+    any piece in pieces { stands_for(line, piece) }
+  }
+
+  claim every piece in pieces {
+    if email.long_decimals_in(piece.text) > 0 {
+      any line in result { stands_for(line, piece) }
+    }
+  }
+
   var found = List<Found>()
   for at, piece in pieces {
+    invariant email.are_in_order(found)
+    invariant every line in found {
+      any done in pieces[..at] { stands_for(line, done) }
+    }
+
+    invariant every done in pieces[..at] {
+      if email.long_decimals_in(done.text) > 0 {
+        any line in found { stands_for(line, done) }
+      }
+    }
+
     if element_piece(piece, pieces.get(at + 1)) is some(line) { found.push(line) }
   }
 
@@ -19,6 +50,12 @@ pub fn element_pieces(pieces: [Piece]) -> List<Found> {
 // Returns none if the piece is passed over.
 fn element_piece(piece: Piece, next: Piece?) -> Found? {
   from piece
+
+  claim if result is some(line) {
+    stands_for(line, piece)
+  } else {
+    email.long_decimals_in(piece.text) == 0
+  }
 
   if email.element_text(piece.text) is some(text) {
     is_cut = next is some(following) and may_go_on(text, piece.place, following.text)

@@ -106,6 +106,9 @@ spec fn is_sorted_out(reading: Reading, lines: [Examined], partners: [Partner], 
   (every record in reading.records {
     any index in 0..done { is_record_at(record, index, lines, partners) }
   })
+    and (every refusal in reading.refusals {
+      any line in lines { line.found.place == refusal.place() }
+    })
     and (every index in 0..done {
       if is_paired_as(:first, index, lines, partners) {
         any record in reading.records { is_record_at(record, index, lines, partners) }
@@ -138,7 +141,7 @@ proof fn one_more_is_sorted_out(
     identical(after, before)
   } else {
     after.refusals.last() is some(refusal)
-      and refusal.position() == lines[index].found.position()
+      and refusal.place() == lines[index].found.place
       and identical(after.refusals, before.refusals + [refusal])
       and identical(after.records, before.records)
   }
