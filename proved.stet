@@ -8,9 +8,12 @@ import ./src/format
 import ./src/layouts
 import ./src/lines
 import ./src/omm { NamedField }
+import ./src/pieces { Piece }
 import ./src/places { position }
-import ./src/reader
+import ./src/reader { Source }
 import ./src/restore
+import ./src/unwrap
+import ./src/words { Word }
 import ./src/writer { Written }
 
 // An element line is in a record or a refusal, whatever its gaps and whatever is on either side.
@@ -109,6 +112,79 @@ pub proof fn adjacent_lines_are_returned(message: [u8], at: Int) {
   }
 
   reader.next_line_is_not_in_doubt(arrived[at].place.line_number, arrived)
+}
+
+// When unwrapping, each line of a record is consecutive words of the message, from its first digit
+// on, with only blanks and quote marks changed. No word is in two pieces, and no piece is used
+// twice.
+pub proof fn unwrapped_lines_are_the_messages_words(message: [u8]) {
+  spec all = words.words_in(message)
+  spec cut = pieces.pieces_in(all)
+
+  claim if orbitlines.read_unwrapped(message) returns reading {
+    words.are_words_of(all, lines.list_of(message))
+      and pieces.share_out(cut, all, all.size)
+      and (every record in reading.records {
+        is_a_piece(record.first, cut) and is_a_piece(record.second, cut)
+      })
+      and every at: Int { reading.uses_of(at) <= 1 }
+  }
+
+  if orbitlines.read_unwrapped(message) returns reading {
+    arrived = unwrap.element_pieces(cut)
+    prove reading.is_of(arrived)
+    prove every record in reading.records { record.is_from(arrived) }
+    prove every at: Int { reading.uses_of(at) <= 1 }
+  }
+}
+
+spec fn is_a_piece(source: Source, cut: [Piece]) -> Bool {
+  any piece in cut {
+    source.place() == piece.place and email.is_rest_of(source.restored, piece.text)
+  }
+}
+
+// When unwrapping, each long decimal is in just one piece, and that's in one record or one refusal.
+pub proof fn no_long_decimal_vanishes(message: [u8], line_number: Size, point: Int) {
+  spec all = words.words_in(message)
+  spec cut = pieces.pieces_in(all)
+
+  require 1 <= line_number <= lines.list_of(message).size
+  require email.is_decimal_at(lines.list_of(message)[line_number - 1], point, 8)
+
+  claim if orbitlines.read_unwrapped(message) returns reading {
+    any piece in cut {
+      holds_decimal(piece, all, line_number, point)
+        and (every other in cut {
+          not holds_decimal(other, all, line_number, point) or other == piece
+        })
+        and reading.uses_of(piece.place.position()) == 1
+    }
+  }
+
+  line = lines.list_of(message)[line_number - 1]
+  prove every at in point..point + 9 { words.is_in_word(line, at) }
+  prove any word in all { word.holds(line_number, point) }
+  index = all.find_where(word => word.holds(line_number, point)) else 0
+  prove all[index].holds(line_number, point + 8)
+  prove every at, word in all { not word.holds(line_number, point) or at == index }
+  prove any piece in cut { piece.has_word(index) }
+  if cut.first_where(each => each.has_word(index)) is some(piece) {
+    pieces.piece_keeps_a_decimal(piece, all, index, point - all[index].start)
+    prove holds_decimal(piece, all, line_number, point)
+    prove every other in cut {
+      not holds_decimal(other, all, line_number, point) or other == piece
+    }
+
+    prove any found in unwrap.element_pieces(cut) { found.place == piece.place }
+  }
+}
+
+// Whether one of the piece's words has the point and the eight digits after it.
+spec fn holds_decimal(piece: Piece, all: [Word], line_number: Int, point: Int) -> Bool {
+  any index, word in all {
+    piece.has_word(index) and word.holds(line_number, point) and word.holds(line_number, point + 8)
+  }
 }
 
 // Whatever is written is read back as one record, with the values that the writer reported. Like

@@ -51,7 +51,7 @@ pub spec fn has_gaps_of(text: [u8], line: [u8]) -> Bool {
   }
 }
 
-spec fn is_decimal_at(line: [u8], point: Int, places: Int) -> Bool {
+pub spec fn is_decimal_at(line: [u8], point: Int, places: Int) -> Bool {
   0 <= point < line.size - places
     and line.get(point) == '.'
     and every at in point + 1..point + 1 + places { line[at] is '0'..='9' }

@@ -1,6 +1,9 @@
 // Cuts a message's words into the pieces that are read as lines when unwrapping.
 
+part proofs/pieces
+
 import ./columns
+import ./email
 import ./layouts
 import ./places { Place }
 import ./words { Word, are_in_order }
