@@ -7,6 +7,7 @@ import random
 import re
 import subprocess
 import sys
+import textwrap
 from fractions import Fraction
 
 PROGRAM, COUNT = sys.argv[1], int(sys.argv[2])
@@ -128,7 +129,7 @@ def write(record):
 
 
 def run(command, lines, status):
-    done = subprocess.run([PROGRAM, command], input="\n".join(lines), capture_output=True, text=True)
+    done = subprocess.run([PROGRAM, *command.split()], input="\n".join(lines), capture_output=True, text=True)
     assert done.returncode == status, done.stderr[-500:]
     return done.stdout.splitlines(), done.stderr.splitlines()
 
@@ -165,4 +166,13 @@ refusal = "refused: an element line comes after other digits, and needs a line o
 assert run("read", ["LANDSAT 8 " + " ".join(lines)], 1) == ([], [f"line 1: {refusal}"])
 output, log = run("read", ["WV-3: " + line for line in lines], 1)
 expect_same(output + log, [f"line {number + 1}: {refusal}" for number in range(len(lines))])
+
+# With the option it all comes back, as it does once it's quoted and wrapped, or reflowed.
+for email in (
+    ["LANDSAT 8 " + " ".join(lines)],
+    [f"Line {line[0]}: {line}" for line in lines],
+    [part for line in lines for part in textwrap.wrap("> > " + line, 72, break_on_hyphens=False)],
+    textwrap.wrap(" ".join(lines), 50, initial_indent="> ", subsequent_indent="> ", break_on_hyphens=False),
+):
+    expect_same(run("read --unwrap", email, 0)[0], lines)
 print(f"{len(lines) // 2} of {COUNT} records were written and restored as expected.")
