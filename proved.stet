@@ -58,9 +58,6 @@ pub proof fn no_record_spans_hidden_lines(message: [u8], one: Found, other: Foun
   prove one.place.first_byte == 1 and other.place.first_byte == 1
   if orbitlines.read(message) returns reading {
     prove every record in reading.records { record.first.line_number != record.second.line_number }
-    prove every record in reading.records {
-      record.first.first_byte == 1 and record.second.first_byte == 1
-    }
 
     prove every record in reading.records {
       not reader.is_in_doubt(record.first.position(), record.second.position(), arrived)
@@ -133,8 +130,6 @@ pub proof fn unwrapped_lines_are_the_messages_words(message: [u8]) {
   if orbitlines.read_unwrapped(message) returns reading {
     arrived = unwrap.element_pieces(cut)
     prove reading.is_of(arrived)
-    prove every record in reading.records { record.is_from(arrived) }
-    prove every at: Int { reading.uses_of(at) <= 1 }
   }
 }
 
@@ -162,13 +157,7 @@ pub proof fn no_long_decimal_vanishes(message: [u8], line_number: Size, point: I
     }
   }
 
-  line = lines.list_of(message)[line_number - 1]
-  prove every at in point..point + 9 { words.is_in_word(line, at) }
-  prove any word in all { word.holds(line_number, point) }
   index = all.find_where(word => word.holds(line_number, point)) else 0
-  prove all[index].holds(line_number, point + 8)
-  prove every at, word in all { not word.holds(line_number, point) or at == index }
-  prove any piece in cut { piece.has_word(index) }
   if cut.first_where(each => each.has_word(index)) is some(piece) {
     pieces.piece_keeps_a_decimal(piece, all, index, point - all[index].start)
     prove holds_decimal(piece, all, line_number, point)
@@ -246,8 +235,6 @@ proof fn sound_lines_are_read(message: [u8], first: Line, second: Line, orbit: E
       prove reading.refusals.count(each => each.position() == refusal.position()) > 0
       prove reading.uses_of(refusal.position()) > 0
       prove any line in arrived { line.place == refusal.place() }
-      prove refusal.position() == position(1, 1) or refusal.position() == position(2, 1)
-      prove reading.uses_of(refusal.position()) > 1
     }
   }
 }

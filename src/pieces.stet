@@ -64,9 +64,9 @@ pub fn pieces_in(words: [Word]) -> List<Piece> {
 
   runs = lone_runs(runs_in(words))
   var pieces = List<Piece>(), done: Size = 0
-  for at, run in runs {
+  for run in runs {
+    // Each word before `done` is in just one piece, and no later word is in any.
     invariant done <= words.size and share_out(pieces, words, done)
-    invariant every later in runs[at..] { done <= later.start }
 
     add_leftovers(words, done, run.start, edit pieces)
     pieces.push(piece_of(run, words))
@@ -176,8 +176,6 @@ fn joined(words: [Word]) -> List<u8> {
   var text = List<u8>()
   text.reserve(columns.width)
   for at, word in words {
-    invariant text == with_single_spaces(words[..at])
-
     if at > 0 { text.push(' ') }
     text.extend(word.text())
   }

@@ -30,15 +30,8 @@ pub fn element_pieces(pieces: [Piece]) -> List<Found> {
 
   var found = List<Found>()
   for at, piece in pieces {
-    invariant email.are_in_order(found)
     invariant every line in found {
       any done in pieces[..at] { stands_for(line, done) }
-    }
-
-    invariant every done in pieces[..at] {
-      if email.long_decimals_in(done.text) > 0 {
-        any line in found { stands_for(line, done) }
-      }
     }
 
     if element_piece(piece, pieces.get(at + 1)) is some(line) { found.push(line) }

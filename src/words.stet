@@ -82,15 +82,10 @@ fn add_words(line: [u8], line_number: Size, edit words: List<Word>) {
   claim adds(old words, words, line, line_number, line.size)
 
   var at: Size = 0
-  while at < line.size and (line[at] == '>' or is_blank_at(line, at)) {
-    invariant every done in 0..at { line[done] == '>' or is_gap(line, done) }
-
-    at += 1
-  }
+  while at < line.size and (line[at] == '>' or is_blank_at(line, at)) { at += 1 }
 
   while at < line.size {
     invariant at <= line.size and adds(old words, words, line, line_number, at)
-    invariant at == line.size or (is_in_word(line, at) and not is_in_word(line, at - 1))
     invariant at == line.size
       or every word in words { word.line_number < line_number or word.end < at }
 
@@ -102,12 +97,7 @@ fn add_words(line: [u8], line_number: Size, edit words: List<Word>) {
     }
 
     words.push(Word { line_number, line, start, end: at })
-    spec end = at
-    while at < line.size and is_blank_at(line, at) {
-      invariant end <= at <= line.size and every done in end..at { is_gap(line, done) }
-
-      at += 1
-    }
+    while at < line.size and is_blank_at(line, at) { at += 1 }
   }
 }
 

@@ -58,8 +58,4 @@ pub proof fn a_line_shows_its_decimals(whole: [u8], at: Int, text: [u8], origina
 pub proof fn decimal_in_a_part_is_counted(whole: [u8], at: Int, part: [u8], point: Int) {
   require appears_at(whole, part, at), is_decimal_at(part, point, 8)
   claim long_decimals_in(whole) > 0
-
-  prove is_decimal_at(whole, at + point, 8)
-
-  more_text_has_more_decimals(whole, 8, at + point + 1, whole.size)
 }

@@ -11,10 +11,7 @@ proof fn joining_keeps_a_word(words: [Word], index: Int) {
   decreases words.size
   claim appears_at(with_single_spaces(words), words[index].text(), offset_of(index, words))
 
-  if index < words.size - 1 {
-    joining_keeps_a_word(words[..words.size - 1], index)
-    prove words[..words.size - 1][..index] == words[..index]
-  }
+  if index < words.size - 1 { joining_keeps_a_word(words[..words.size - 1], index) }
 }
 
 pub proof fn piece_keeps_a_decimal(piece: Piece, words: [Word], index: Int, point: Int) {
@@ -22,6 +19,7 @@ pub proof fn piece_keeps_a_decimal(piece: Piece, words: [Word], index: Int, poin
   require email.is_decimal_at(words[index].text(), point, 8)
   claim email.long_decimals_in(piece.text) > 0
 
+  // Either way the word is in the piece's text, whole, at an offset that can be named.
   (first, word) = (words[piece.span.start], words[index])
   if piece.place.is_wrapped() {
     own = words[piece.span.start..piece.span.end]
@@ -33,9 +31,6 @@ pub proof fn piece_keeps_a_decimal(piece: Piece, words: [Word], index: Int, poin
       point,
     )
   } else {
-    prove word.line == first.line
-      and first.start <= word.start
-      and word.end <= words[piece.span.end - 1].end
     email.decimal_in_a_part_is_counted(piece.text, word.start - first.start, word.text(), point)
   }
 }
