@@ -16,8 +16,8 @@ pub data Found {
   text: List<u8>,
   // The message's line, or the piece, as it stands.
   whole: [u8],
-  // Why unwrapping refuses it, whatever its text holds.
-  problem: Problem? = none,
+  // Why unwrapping refuses it, whatever its text holds. Few lines have one, so it's boxed.
+  problem: Box<Problem>? = none,
 }
 
 pub spec fn Found.position(self) -> Int { @place.position() }

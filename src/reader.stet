@@ -275,7 +275,7 @@ fn examine(found: Found, edit lines: List<Examined>) {
 }
 
 fn accepted(found: Found) -> Restored fails Problem {
-  if found.problem is some(problem) { fail problem }
+  if found.problem is some(boxed) { fail boxed.value }
   restore.restore(found.text)
 }
 

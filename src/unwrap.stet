@@ -52,7 +52,7 @@ fn element_piece(piece: Piece, next: Piece?) -> Found? {
 
   if email.element_text(piece.text) is some(text) {
     is_cut = next is some(following) and may_go_on(text, piece.place, following.text)
-    problem: Problem? = if is_cut { :count_may_be_cut_short } else { none }
+    problem: Box<Problem>? = if is_cut { Box.of(Problem.count_may_be_cut_short) } else { none }
     return Found { place: piece.place, text, whole: piece.text, problem }
   }
 
@@ -60,7 +60,7 @@ fn element_piece(piece: Piece, next: Piece?) -> Found? {
   if not email.has_long_decimal(piece.text) { return none }
 
   text = email.from_first_digit(piece.text)
-  Found { place: piece.place, problem: misfit_of(text), text, whole: piece.text }
+  Found { place: piece.place, problem: Box.of(misfit_of(text)), text, whole: piece.text }
 }
 
 // Returns whether a sound, respaced line could have been broken inside its last word. The last
