@@ -4,7 +4,8 @@
 None.
 
 ## Rules that must always hold
-When unwrapping, a piece takes the place of a line of the message in these rules.
+When unwrapping, a piece takes the place of a line of the message in these rules. So in rule 8 the next line is the next piece,
+and strays that share a message line with a record's lines do count, as rule 3 needs.
 
 1. **No digit is ever changed.** A restored line differs from the one that arrived only in its spacing.
 2. **Spacing is never guessed.** A line is repaired only when exactly one set of field values fits it.
@@ -26,13 +27,13 @@ When unwrapping, a piece takes the place of a line of the message in these rules
 A line of an email or of KVN text ends with LF, CR LF or a lone CR. A byte order mark isn't part of the first line.
 
 Reading
-- A gap may have had any width, but words are never split or joined. A line that was wrapped, or lost a gap, is refused,
-  apart from the limit in README.md on lines that are cut short.
+- A gap may have had any width, but words are never split or joined. A line that lost a gap is refused, and so is
+  one that was wrapped and isn't unwrapped, apart from the limit in README.md on lines that are cut short.
 - A line may be repaired although it wasn't collapsed, since a gap may have had any width.
 - A line whose 69 columns are intact is taken as it stands, even if it would be ambiguous once collapsed.
 - Tabs and no-break spaces count as spaces. What comes before a line's first digit, such as `> ` or `TLE: `, is dropped.
-- No digit is dropped, so a line that comes after other digits is refused, as with `WV-3: ` or two lines joined.
-  One line of the message gets one refusal, however many element lines it holds.
+- No digit is dropped, so a line that comes after other digits is refused, as with `WV-3: ` or two lines joined, unless
+  unwrapping makes it a piece. One line of the message, or one piece, gets one refusal, however many element lines it holds.
 - A line is an element line if it has a line's long decimals anywhere in it. It's one too if it begins with 1 or 2, or has
   a line's first words further in, and has far more digits than a sentence. So is one that has a line's words up to its
   first decimal, as the first half of a wrapped line does. Other lines are passed over, and so are satellites' names.

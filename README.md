@@ -1,7 +1,8 @@
 # Orbit Element Lines
 A library for C++ that reads and writes two-line satellite orbit records (TLEs).
 - **Reading** finds the lines in an email, restores collapsed spacing, checks ranges and checksums, pairs the lines and
-  returns exact decimal fields. A line that it can't be sure of is refused, with a reason.
+  returns exact decimal fields. A line that it can't be sure of is refused, with a reason. As an option, it unwraps mail
+  whose line breaks have moved.
 - **Writing** turns a named-field record (a CCSDS OMM) into two lines, and reports each value that had to be rounded.
 
 It touches no files and keeps no state. Storage and orbit prediction stay with the caller.
@@ -12,6 +13,7 @@ You need Stet, make and a C++17 compiler.
     stet release orbitlines.stet --lib c -o dist/c
     make
     dist/orbit read < examples/email.txt
+    dist/orbit read --unwrap < examples/email.txt
     dist/orbit write < examples/record.kvn
 
 The last command prints the lines, and reports on standard error:
@@ -69,8 +71,33 @@ No field is a float. `named_fields` gives them all as exact text, and `epoch_tim
 | Mean motion, its first derivative, the epoch's day | the value × 10^8 |
 | B*, the second derivative | `mantissa` × 10^`exponent` |
 
-A million collapsed records took about 4 seconds and 1.2 GB to read in one call, and 300,000 took 3 seconds to write.
-Text that's made to be costly takes about 90 times its size in memory, so limit the size of mail from strangers.
+A million collapsed records took about 4 seconds and 1.3 GB to read in one call, and 300,000 took 3 seconds to write.
+Unwrapping 300,000 records took about a second and 0.5 GB, whether they were on one line or had one word to a line. Text
+that's made to be costly takes about 100 times its size in memory, or 120 if it's unwrapped, so limit the size of mail
+from strangers.
+
+## Unwrapping
+Unwrap mail whose line breaks may have moved: it was quoted and wrapped, reflowed as a paragraph or joined on one line, or
+its lines have labels such as `Line 1:`. Call `orbitlines::read_unwrapped` in place of `read`, or run `orbit read --unwrap`.
+Leave it off if each element line has a line of its own. It usually takes two or three times as long, refuses any
+sentence that has a long decimal, and can't know that the words it puts together were sent together.
+
+It cuts the message into *pieces*, and reads those in place of lines. A piece is either a *run* of words that fits an element
+line's columns, across line breaks and `>` marks, or a stretch of the words that are left over on one line. NOTES.md has the
+rules. Each refusal, and each line of a record, says where its piece was, by `line_number`, `first_byte` and
+`last_line_number`. All three count from 1, and a byte order mark isn't counted. Without the option they give the whole line.
+The caller reports a piece over several lines as `lines 3-4:`.
+
+Its limits:
+- **Broken words aren't rejoined.** A line that's broken inside a word is refused, apart from the limit below on lines that
+  are cut short. A break in the last count is caught if the rest of it is a piece by itself, but not if other leftover
+  words follow on its line. The cost is that a good respaced line is refused if a lone number that would fit comes next.
+- **Encodings aren't decoded.** `&nbsp;`, `=20` and `<br>` are parts of words.
+- **If words are lost, the ones on either side may pass as a line,** even if they're of different lines. Only the checksum
+  and the ranges then stand in the way, and a checksum matches one time in ten.
+- No run crosses a line with no words, or a quote mark that isn't a `>` at the start of a line.
+- Runs that share a word aren't used. So a line 1 that has a space for a drag term's exponent sign isn't unwrapped, since its
+  first words fit the columns too. It's read as it would be without the option.
 
 ## Lines that hide their satellite
 A *stray* is a refused line that names no satellite with an accepted line in the message, as when its gaps are gone or are
@@ -79,14 +106,14 @@ strays that hold three could be hiding one of each. A pair is *in doubt* if the 
 more. If its line 2 comes first, the whole message's strays count. Both lines are then refused, as having an unclear partner.
 
 The cost is that good pairs that reach across such strays are refused too. One unreadable record between a block of line 1s
-and a block of line 2s costs every pair in them. A line 1 with its line 2 on the next line is never in doubt. The rule's
-limits are under "What the reader can't see".
+and a block of line 2s costs every pair in them. A line 1 with its line 2 on the next line is never in doubt, though
+when unwrapping that means the next piece. The rule's limits are under "What the reader can't see".
 
 ## What's proved
 A line is *sound* if its characters are in columns that can hold them, its checksum matches and its values are in range.
 The columns are written out in src/format.stet, apart from the table that the search uses.
 
-Reading
+Reading without the option
 - A whole element line never vanishes, however wide its gaps are and whatever is before or after it on its line. Each line
   that's found is in exactly one record or one refusal.
 - Each line of a record is the message's own line, from its first digit on, with nothing changed but blanks. It's sound,
@@ -106,6 +133,16 @@ Reading
   So are a satellite's pairs, if its lines are all accepted and go 1 2 1 2. A line 1 with its line 2 on the next line is
   never in doubt.
 
+Unwrapping
+- The words are just the message's, in order, without the quote marks that begin its lines. Each is in exactly one piece.
+  A piece is consecutive words, with their own gaps or single spaces, and has their place.
+- Each line of a record is one piece, from its first digit on, with nothing changed but blanks, and has that piece's place.
+  No piece is used twice, so no word is.
+- Every long decimal is in exactly one piece, and that piece is in exactly one record or one refusal.
+- The rest holds of pieces as it does of lines: a record's lines are sound, its spacing wasn't guessed, and no record is a
+  pair that's in doubt or reaches across a piece that was seen to name its satellite. Pieces that were accepted are returned
+  as a record in the same cases. Where the pieces are cut, and which ones unwrapping refuses, is only tested.
+
 Writing
 - Both written lines are sound, and hold exactly the values in `elements`. Given the two, `read` returns one record with
   those values, and refuses nothing.
@@ -114,7 +151,7 @@ Writing
   rounds to, is outside its field's range.
 - A field is in the list of changes exactly when its value isn't the one that was given.
 
-No index, sum or range can fail. Six internal assumptions, such as that the table's shapes add up to 69 columns, are
+No index, sum or range can fail. Seven internal assumptions, such as that the table's shapes add up to 69 columns, are
 checked at run time instead. If one failed, or memory ran out, the call would throw `orbitlines::Stopped`. The proofs are
 about the calls that return.
 
@@ -126,6 +163,10 @@ about the calls that return.
 - That lines whose gaps are gone or are `&nbsp;` never splice a satellite's records, and that strays change no record or
   refusal but those of the pairs in doubt. That 300,000 separated records are read among strays within a time limit.
 - That cutting a line short changes none of its values but the last count, and when it's refused (see below).
+- That the pieces are the runs and leftovers of the rules, which is checked against a slow model. That a piece is refused
+  when its last count may go on, and the reason that's given for a leftover's long decimal.
+- That unwrapping gives written pairs back, whichever gaps and line breaks change places, and that it splices no records.
+  That 300,000 records are unwrapped within a time limit, on one line or with one word to a line.
 - The reason for each refusal, and the order of the records and refusals.
 - That the columns' meanings and the checksum's formula are the format's. Reading and writing are proved to agree with
   each other, and are tested on published lines.
@@ -138,7 +179,7 @@ about the calls that return.
 ## What the reader can't see
 - It takes plain text. Decode a message first if it's in base64, quoted-printable, HTML or UTF-16, or its lines may be
   refused or passed over.
-- A line that's wrapped more than once, as in a paragraph under 40 columns wide, may be passed over.
+- Without unwrapping, a line that's wrapped more than once, as in a paragraph under 40 columns wide, may be passed over.
 - Lines that are lost outright or passed over can't be counted as strays, and nor can decimals that were cut off or
   broken. So if that happens to one record's line 2 or the same satellite's next line 1, and neither names it, the two
   lines that are left may be paired. The same goes for a damaged line that seems to name another satellite with an accepted
