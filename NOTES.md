@@ -1,7 +1,11 @@
 # Notes
 
 ## Open questions about the spec
-None.
+- **Should a remark be ignored if it holds another element line,** as in `LINE1<br>LINE2` or `"LINE1","LINE2"`? The ticket on
+  remarks says to ignore it, digits and all. But that line would vanish (rule 4), and its partner could be paired with another
+  record's line (rule 3). So for now there's no remark, and the whole line is refused as before.
+- **Should a piece's remark be ignored if it has a long decimal,** as in `LINE2; was 14.85712345`? That would break rule 10, so
+  for now that piece is refused as before. Without unwrapping, the remark is ignored.
 
 ## Rules that must always hold
 When unwrapping, a piece takes the place of a line of the message in these rules. So in rule 8 the next line is the next piece,
@@ -17,11 +21,13 @@ and strays that share a message line with a record's lines do count, as rule 3 n
 6. **Every rounded field is reported,** and no field that was written exactly is.
 7. **Written lines are valid,** and read back as the values that the writer said it wrote.
 8. **Strays never affect a line 1 that has its line 2 on the next line.**
-9. **Each line of a record is consecutive words of the message,** from its first digit on, with only spacing and quote
-   marks changed. No word is used twice.
+9. **Each line of a record is consecutive words of the message,** from its first digit up to any remark, with only
+   spacing and quote marks changed. No word is used twice.
 10. **When unwrapping, every long decimal is in exactly one record or one refusal.**
 11. **When unwrapping, pairs that were written and sent in order come back with the same values,** whichever of their
     gaps become line breaks and whichever line breaks become gaps.
+12. **A line that's in a record has the values that it would have without its remark.**
+13. **The rules on remarks change nothing in a message that has no marks.**
 
 ## Other rules
 A line of an email or of KVN text ends with LF, CR LF or a lone CR. A byte order mark isn't part of the first line.
@@ -32,8 +38,8 @@ Reading
 - A line may be repaired although it wasn't collapsed, since a gap may have had any width.
 - A line whose 69 columns are intact is taken as it stands, even if it would be ambiguous once collapsed.
 - Tabs and no-break spaces count as spaces. What comes before a line's first digit, such as `> ` or `TLE: `, is dropped.
-- No digit is dropped, so a line that comes after other digits is refused, as with `WV-3: ` or two lines joined, unless
-  unwrapping makes it a piece. One line of the message, or one piece, gets one refusal, however many element lines it holds.
+- No digit is dropped but a remark's, so a line that comes after other digits is refused, as with `WV-3: ` or two lines joined,
+  unless unwrapping makes it a piece. One line of the message, or one piece, gets one refusal, however many element lines it holds.
 - A line is an element line if it has a line's long decimals anywhere in it. It's one too if it begins with 1 or 2, or has
   a line's first words further in, and has far more digits than a sentence. So is one that has a line's words up to its
   first decimal, as the first half of a wrapped line does. Other lines are passed over, and so are satellites' names.
@@ -47,6 +53,16 @@ Reading
 - The classification is U, C or S. Satellite numbers go up to 339,999, in Alpha-5. Years are 1957 to 2056.
 - The epoch's day has to exist in its year. An angle may be 360.0000, and a mean motion can't be zero.
 
+Remarks
+- The *marks* are `` " ' ` , ; * | < ( # ``. The first one after a line's first digit begins a *remark* if some spacing fits the
+  text from that digit up to it to an element line's columns, whatever its checksum and ranges. No later mark is tried.
+- A remark runs to the end of the line. It's ignored, digits and all, and so are the blanks before it. The line is repaired,
+  checked and paired as if it ended there, and losing a remark isn't respacing.
+- There's no remark if it would hold an element line. It does if it has a line's long decimals, or if it names a satellite as a
+  line's first words do and would be an element line by itself. A date and a time, or a mention of `1 25544U`, isn't one.
+- A piece may have a remark as a line may, but not one with a long decimal. What follows a run is another piece, and not
+  the run's remark.
+
 Unwrapping
 - It's an option. It cuts the message into *pieces*, and the rules on reading and pairing then apply to those as lines.
 - Words are separated by spaces, tabs, no-break spaces and line breaks, and are never split or joined. Any `>` marks and
@@ -59,7 +75,7 @@ Unwrapping
   respaced.
 - A leftover that has a long decimal is never passed over. If it would have been, it's refused because no spacing fits.
 - A respaced piece that would be sound is refused if the next piece is a single word of digits that would still fit the
-  columns when joined to its last word. That's so even if lines with no words come between them.
+  columns when joined to its last word. That's so even if lines with no words come between them, but not if it has a remark.
 - Each refusal, and each line of a record, has its piece's starting line, its first byte on that line and its ending line,
   all counted from 1. A refused partner is named by its starting line. Without the option, the place is the whole line.
 
@@ -72,7 +88,8 @@ Pairing
   in 1 1 2 1 2 1 2 2. One kind may be lagging. That's so even if the real cause is two lost lines.
 - A refused line keeps its place in that order if its satellite can be told, and so does each line that's joined to it.
 - A *stray* is a refused line that names no satellite with a sound line in the message. A line that's accepted in itself is
-  sound, partner or not. A *long decimal* is a point with at least eight digits straight after it, anywhere on the line.
+  sound, partner or not. A *long decimal* is a point with at least eight digits straight after it, anywhere on the line
+  but in its remark.
 - A line that only seems to name a satellite with a sound line, as `140115U 14048A ...` does 14048, isn't a stray.
 - A pair is refused if the strays between its lines hold three or more long decimals in all. If its line 2 comes first,
   the whole message's strays count. Both lines then have an unclear partner, and neither is paired with another.
