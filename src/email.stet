@@ -8,13 +8,14 @@ import ./layouts
 import ./lines { lines_in }
 import ./places { Place }
 import ./problem { Problem }
+import ./remarks
 
 // A line that's meant as an element line, however damaged it is.
 pub data Found {
   place: Place,
-  // From its first digit, with plain spaces inside and none after.
+  // From its first digit up to any remark, with plain spaces inside and none after.
   text: List<u8>,
-  // The message's line, or the piece, as it stands.
+  // The message's line, or the piece, as it stands up to any remark.
   whole: [u8],
   // Why unwrapping refuses it, whatever its text holds. Few lines have one, so it's boxed.
   problem: Box<Problem>? = none,
@@ -113,11 +114,24 @@ pub fn element_lines(message: [u8]) -> List<Found> {
     }
 
     if element_text(line) is some(text) {
-      found.push(Found { place: places.whole_line(index + 1), text, whole: line })
+      place = places.whole_line(index + 1)
+      found.push(match remarks.start_in(line) {
+        some(remark) => found_before(remark, line, place)
+        none => Found { place, text, whole: line }
+      })
     }
   }
 
   found
+}
+
+// Takes the line as if it ended where its remark begins.
+pub fn found_before(remark: Size, line: [u8], place: Place) -> Found {
+  from line
+
+  proved require remark <= line.size
+
+  Found { place, text: from_first_digit(line[..remark]), whole: line[..remark] }
 }
 
 // Returns none if it isn't an element line.
@@ -132,6 +146,15 @@ pub fn element_text(line: [u8]) -> List<u8>? {
   text = from_first_digit(line)
   follows_words = with_plain_spaces(line[..start]).any(c => c is not ' ' | '>')
   if is_element_line(text, follows_words) or has_decimals_of_a_line(line) { text } else { none }
+}
+
+// Returns whether what comes after one element line holds another, however damaged. Many digits
+// that begin with 1 or 2 aren't enough here, since a date and a time would then cost a record.
+pub fn holds_element_line(rest: [u8]) -> Bool {
+  if has_decimals_of_a_line(rest) { return true }
+
+  text = element_text(rest) else return false
+  labels.leading(text) is not none or not labels.later(text).is_empty()
 }
 
 // Returns the line from its first digit on, with plain spaces inside and none after.

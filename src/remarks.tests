@@ -1,0 +1,116 @@
+import ./elements { FirstLine, SecondLine }
+import ./encode
+import ./problem { Problem }
+import ./reader { Reading, Source, read }
+import ./samples { a1, a2, b1, b2, c1, c2, collapsed, edited }
+
+fn read_lines(lines: [Text]) -> Reading { read(lines.join("\n")) }
+fn as_html(line: Str) -> Text { line.replace(" ", "&nbsp;") }
+
+// Each line of a record, and whether it was respaced.
+fn restored(reading: Reading) -> List<(Text, Bool)> {
+  reading.records
+    .flat_map(record => [record.first, record.second])
+    .map(source => (Text.from_latin1(source.restored), source.was_respaced))
+}
+
+fn refusals(reading: Reading) -> List<(Int, Problem)> {
+  reading.refusals.map(refusal => (Int(refusal.line_number), refusal.problem))
+}
+
+test "lines in quotes or in a table are read, and aren't respaced" {
+  reading = read(each("\"{a1}\",\n\"{a2}\"", "| {a1} | new |\n| {a2} | new |"))
+  expect restored(reading) == [(a1, false), (a2, false)] and reading.refusals.is_empty()
+}
+
+test "collapsed lines with remarks are restored" {
+  reading = read("""
+    > 1 40115U 14048A 27007.18833796 .00001204 00000-0 15213-3 0 9991<br>
+    > 2 40115 97.8571 84.2210 0001712 101.3342 258.8061 14.85712345672108 (updated 09:30, pass 12)
+    """)
+
+  expect restored(reading) == [(a1, true), (a2, true)] and reading.refusals.is_empty()
+}
+
+test "a line with a remark still has its checksum checked" {
+  reading = read("*{a1[..68]}0*\n*{a2}*")
+  expect reading.records.is_empty()
+  expect refusals(reading) == [(1, :bad_checksum), (2, :partner_refused(1))]
+}
+
+test "a line that ends before its checksum doesn't get one from its remark" {
+  reading =
+    read("{a1}\n2 40115  97.8571  84.2210 0001712 101.3342 258.8061 14.85712345 6727 # checked")
+  expect reading.records.is_empty()
+  expect refusals(reading) == [(1, :partner_refused(2)), (2, :no_checksum)]
+}
+
+test "there's no remark after text that doesn't fit, or without a mark" {
+  reading = read("{a1}\n{a2.replace("97.8571", "97,8571")}\n{c1}!\n{c2}")
+  expect reading.records.is_empty()
+  expect refusals(reading) == [
+    (1, :partner_refused(2)),
+    (2, :malformed(:inclination)),
+    (3, :malformed(:checksum)),
+    (4, :partner_refused(3)),
+  ]
+}
+
+test "just ten bytes are marks" {
+  marked = List.filled_by(256, at => u8(at)).filter(c => start_in(concat([a1, [c]])) is not none)
+  expect marked == "\"#'(*,;<`|".bytes
+}
+
+test "a remark begins at the first mark after the first digit, and after any blanks" {
+  line = "(*{a1}{each("", "  ", "\t", " \u{A0}")}"
+  expect start_in("{line}*) # new") == line.size
+  expect read("{line}*) # new\n{a2}") == read("{a1}\n{a2}")
+}
+
+test "a remark is ignored, digits and all" {
+  remark = each(
+    ",4",
+    "# was 14.85712345",
+    "(replaces 1 40115U 14048A)",
+    "| 2 14:00 15:30 |",
+    "| 2027-01-08 09:30:00.123456 | pass 12 | 51.6416 |",
+    "; {"1234567890".repeat(9)}",
+  )
+
+  expect read_lines([a1 + remark, a2 + remark]) == read_lines([a1, a2])
+}
+
+test "a refused line's remark names no satellite, and adds no long decimal to a stray's" {
+  bad = c1[..68] + "0"
+  reading = read_lines([a1, bad + each(" # see 1 40115U", " # was 14.85712345"), a2])
+  expect reading == read_lines([a1, bad, a2]) and reading.records.size == 1
+}
+
+test "an element line doesn't vanish into a remark" {
+  hidden = each(a2, collapsed(b1), as_html(a2), b1.replace(" ", ""), a2[..20], b1[..30])
+  reading = read_lines([c1, c2 + each("<br>", "\",\"", " | ", " # and 3 more: ") + hidden])
+  expect reading.records.is_empty()
+  expect refusals(reading) is [(1, :partner_refused(2)), (2, :shares_line | :malformed(:checksum))]
+}
+
+test "two records aren't spliced across the lines in a remark" {
+  hidden = "{a2}<br>{b1}"
+  expect read_lines(["{a1}<br>{each(hidden, as_html(hidden))}", b2]).records.is_empty()
+  expect read_lines([a1, "{c1}<br>{each(hidden, as_html(hidden))}", b2]).records.is_empty()
+}
+
+test "a line that begins in a remark doesn't vanish, wherever it's wrapped" (
+  first: FirstLine,
+  second: SecondLine,
+) {
+  for written in [encode.first_line(first), encode.second_line(second)] {
+    whole = Text.from_latin1(written)
+    for line in [whole, collapsed(edited(whole, 3, "   "))] {
+      for before in ["<br>", " | WV-3: "] {
+        for at in 1..line.size {
+          expect not read_lines([c1, c2 + before + line[..at], line[at..]]).refusals.is_empty()
+        }
+      }
+    }
+  }
+}
