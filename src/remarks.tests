@@ -1,11 +1,18 @@
 import ./elements { FirstLine, SecondLine }
 import ./encode
 import ./problem { Problem }
-import ./reader { Reading, Source, read }
+import ./reader { Reading, read, read_unwrapped }
 import ./samples { a1, a2, b1, b2, c1, c2, collapsed, edited }
 
 fn read_lines(lines: [Text]) -> Reading { read(lines.join("\n")) }
 fn as_html(line: Str) -> Text { line.replace(" ", "&nbsp;") }
+
+// Reads the message, and expects the same records and reasons if it's unwrapped.
+fn read_both_ways(message: Str) -> Reading {
+  (plain, unwrapped) = (read(message), read_unwrapped(message))
+  expect restored(unwrapped) == restored(plain) and refusals(unwrapped) == refusals(plain)
+  plain
+}
 
 // Each line of a record, and whether it was respaced.
 fn restored(reading: Reading) -> List<(Text, Bool)> {
@@ -19,12 +26,12 @@ fn refusals(reading: Reading) -> List<(Int, Problem)> {
 }
 
 test "lines in quotes or in a table are read, and aren't respaced" {
-  reading = read(each("\"{a1}\",\n\"{a2}\"", "| {a1} | new |\n| {a2} | new |"))
+  reading = read_both_ways(each("\"{a1}\",\n\"{a2}\"", "| {a1} | new |\n| {a2} | new |"))
   expect restored(reading) == [(a1, false), (a2, false)] and reading.refusals.is_empty()
 }
 
 test "collapsed lines with remarks are restored" {
-  reading = read("""
+  reading = read_both_ways("""
     > 1 40115U 14048A 27007.18833796 .00001204 00000-0 15213-3 0 9991<br>
     > 2 40115 97.8571 84.2210 0001712 101.3342 258.8061 14.85712345672108 (updated 09:30, pass 12)
     """)
@@ -33,20 +40,21 @@ test "collapsed lines with remarks are restored" {
 }
 
 test "a line with a remark still has its checksum checked" {
-  reading = read("*{a1[..68]}0*\n*{a2}*")
+  reading = read_both_ways("*{a1[..68]}0*\n*{a2}*")
   expect reading.records.is_empty()
   expect refusals(reading) == [(1, :bad_checksum), (2, :partner_refused(1))]
 }
 
 test "a line that ends before its checksum doesn't get one from its remark" {
-  reading =
-    read("{a1}\n2 40115  97.8571  84.2210 0001712 101.3342 258.8061 14.85712345 6727 # checked")
+  reading = read_both_ways(
+    "{a1}\n2 40115  97.8571  84.2210 0001712 101.3342 258.8061 14.85712345 6727 # checked"
+  )
   expect reading.records.is_empty()
   expect refusals(reading) == [(1, :partner_refused(2)), (2, :no_checksum)]
 }
 
 test "there's no remark after text that doesn't fit, or without a mark" {
-  reading = read("{a1}\n{a2.replace("97.8571", "97,8571")}\n{c1}!\n{c2}")
+  reading = read_both_ways("{a1}\n{a2.replace("97.8571", "97,8571")}\n{c1}!\n{c2}")
   expect reading.records.is_empty()
   expect refusals(reading) == [
     (1, :partner_refused(2)),

@@ -5,6 +5,7 @@ import ./layouts
 import ./pieces { Piece, have_order }
 import ./places { Place }
 import ./problem { Problem }
+import ./remarks
 import ./restore
 
 // Whether it has the piece's place, and all that the piece says from its first digit on.
@@ -51,6 +52,11 @@ fn element_piece(piece: Piece, next: Piece?) -> Found? {
   }
 
   if email.element_text(piece.text) is some(text) {
+    // The mark has closed its count, so no digits that follow can be the rest of it.
+    if remark_start(piece) is some(remark) {
+      return email.found_before(remark, piece.text, piece.place)
+    }
+
     is_cut = next is some(following) and may_go_on(text, piece.place, following.text)
     problem: Box<Problem>? = if is_cut { Box.of(Problem.count_may_be_cut_short) } else { none }
     return Found { place: piece.place, text, whole: piece.text, problem }
@@ -61,6 +67,12 @@ fn element_piece(piece: Piece, next: Piece?) -> Found? {
 
   text = email.from_first_digit(piece.text)
   Found { place: piece.place, problem: Box.of(misfit_of(text)), text, whole: piece.text }
+}
+
+// A piece has a remark as a line does, but no long decimal may be dropped with it.
+fn remark_start(piece: Piece) -> Size? {
+  remark = try remarks.start_in(piece.text)
+  if email.has_long_decimal(piece.text[remark..]) { none } else { remark }
 }
 
 // Returns whether a sound, respaced line could have been broken inside its last word. The last

@@ -163,6 +163,43 @@ test "a line that may be cut short isn't sound, so it can be a stray" {
   expect read_lines([c1, broken, "4", as_html(b1), c2, a1]).records.size == 1
 }
 
+test "a line that has a remark stands, whatever digits follow" {
+  reading = read_lines([a1, broken + ";", "4"])
+  expect revolutions(reading) == [672] and reading.refusals.is_empty()
+  expect sources(reading).map(source => source.was_respaced) == [false, true]
+}
+
+test "a wrapped line isn't put together if a mark is stuck to its last word" {
+  reading = read_lines([a1[..53], "{a1[53..]}<br>", "{a2}<br>"])
+  expect reading.records.is_empty()
+  expect refusals(reading) == [((1, 1, 1), :malformed(:bstar)), ((3, 1, 3), :partner_refused(1))]
+  expect restored(read_lines([a1[..53], "{a1[53..]} <br>", "{a2}<br>"])) == [a1, a2]
+}
+
+test "a piece's remark ends where the next piece begins" {
+  reading = read_unwrapped("{a1}, {a2} \"{c1}\" (new) {c2}")
+  expect restored(reading) == [a1, a2, c1, c2] and reading.refusals.is_empty()
+  expect places(reading) == [(1, 1, 1), (1, 72, 1), (1, 142, 1), (1, 220, 1)]
+}
+
+test "a long decimal doesn't vanish into a piece's remark" {
+  reading = read_lines([a1, "{a2}; was 14.85712345"])
+  expect reading.records.is_empty()
+  expect refusals(reading) == [((1, 1, 1), :partner_refused(2)), ((2, 1, 2), :malformed(:checksum))]
+  expect restored(read_lines([a1, "{a2}; was 14.8571234"])) == [a1, a2]
+}
+
+test "what follows a run is a piece of its own, even if it begins with a mark" {
+  reading = read_lines([a1, "{a2} # was 14.85712345"])
+  expect restored(reading) == [a1, a2]
+  expect refusals(reading) == [((2, 71, 2), :malformed(:satellite))]
+}
+
+test "an element line doesn't vanish into a piece's remark" {
+  reading = read_lines(["{a1}<br>{each(a2, a2[..20])}", b2])
+  expect reading.records.is_empty() and refusals(reading)[0] == ((1, 1, 1), :shares_line)
+}
+
 // Returns the written lines as one text, where each gap or line ending is a line break if its bit
 // is set. A gap that isn't keeps its width.
 fn reflowed(orbits: [Elements], breaks: u64) -> Text {
