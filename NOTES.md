@@ -58,8 +58,8 @@ Remarks
   text from that digit up to it to an element line's columns, whatever its checksum and ranges. No later mark is tried.
 - A remark runs to the end of the line. It's ignored, digits and all, and so are the blanks before it. The line is repaired,
   checked and paired as if it ended there, and losing a remark isn't respacing.
-- There's no remark if it would hold an element line. It does if it has a line's long decimals, or if it names a satellite as a
-  line's first words do and would be an element line by itself. A date and a time, or a mention of `1 25544U`, isn't one.
+- There's no remark if it would hold an element line. It does if it has a line's long decimals, or if it has a line's first words
+  and would be an element line by itself. A date and a time, a row of figures or a mention of `1 25544U` isn't one.
 - A piece may have a remark as a line may, but not one with a long decimal. What follows a run is another piece, and not
   the run's remark.
 

@@ -151,10 +151,8 @@ pub fn element_text(line: [u8]) -> List<u8>? {
 // Returns whether what comes after one element line holds another, however damaged. Many digits
 // that begin with 1 or 2 aren't enough here, since a date and a time would then cost a record.
 pub fn holds_element_line(rest: [u8]) -> Bool {
-  if has_decimals_of_a_line(rest) { return true }
-
-  text = element_text(rest) else return false
-  labels.leading(text) is not none or not labels.later(text).is_empty()
+  has_decimals_of_a_line(rest)
+    or (element_text(rest) is some(text) and labels.has_first_words(text))
 }
 
 // Returns the line from its first digit on, with plain spaces inside and none after.

@@ -39,6 +39,12 @@ pub fn later(text: [u8]) -> List<Label> {
   found
 }
 
+// Returns whether an element line begins anywhere in the text. `leading` is less strict.
+pub fn has_first_words(text: [u8]) -> Bool {
+  words = text.words().list()
+  any at in 0..words.size { begins_at(words, at) is not none }
+}
+
 // Returns whether the text has a line's words up to its first decimal, as the first half of a
 // wrapped line does. The decimal tells it from "1 6U cubesat", or a mention of "1 25544U".
 pub fn has_opening(text: [u8]) -> Bool {

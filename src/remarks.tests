@@ -83,6 +83,8 @@ test "a remark is ignored, digits and all" {
     "| 2 14:00 15:30 |",
     "| 2027-01-08 09:30:00.123456 | pass 12 | 51.6416 |",
     "; {"1234567890".repeat(9)}",
+    ",1 2 3.4".repeat(9),
+    "# 12345 67890 12345 67890 1.5",
   )
 
   expect read_lines([a1 + remark, a2 + remark]) == read_lines([a1, a2])
@@ -95,7 +97,15 @@ test "a refused line's remark names no satellite, and adds no long decimal to a 
 }
 
 test "an element line doesn't vanish into a remark" {
-  hidden = each(a2, collapsed(b1), as_html(a2), b1.replace(" ", ""), a2[..20], b1[..30])
+  hidden = each(
+    a2,
+    collapsed(b1),
+    as_html(a2),
+    b1.replace(" ", ""),
+    a2[..20],
+    b1[..30],
+    b1.replace("27008.", "27008,"),
+  )
   reading = read_lines([c1, c2 + each("<br>", "\",\"", " | ", " # and 3 more: ") + hidden])
   expect reading.records.is_empty()
   expect refusals(reading) is [(1, :partner_refused(2)), (2, :shares_line | :malformed(:checksum))]
@@ -119,6 +129,51 @@ test "a line that begins in a remark doesn't vanish, wherever it's wrapped" (
           expect not read_lines([c1, c2 + before + line[..at], line[at..]]).refusals.is_empty()
         }
       }
+    }
+  }
+}
+
+type Damage = intact | collapsed | bad_checksum | out_of_range | no_checksum
+type Sample = Int where 0 <= it < 6
+type Mark = Int where 0 <= it < 10
+data Sent { sample: Sample, damage: Damage, remark: (Mark, Text)? }
+type Mail = List<Sent> where it.size <= 8
+
+// Some spacing fits each of these.
+fn Sent.line(self) -> Text {
+  line = [a1, a2, b1, b2, c1, c2][@sample]
+  match @damage {
+    :intact => line
+    :collapsed => collapsed(line)
+    :bad_checksum => line[..68] + if line[68] == '0' { "1" } else { "0" }
+    :out_of_range => edited(line, if line[0] == '1' { 21 } else { 9 }, "999")
+    :no_checksum => if line[0] == '1' { line[..68] } else { "{line[..63]} 6727" }
+  }
+}
+
+// With no point, it can't hold an element line or a long decimal. With no line break, it's all on
+// its line.
+fn Sent.after(self) -> Text {
+  (mark, text) = @remark else return ""
+  rest = text.replace(".", ":").replace("\n", " ").replace("\r", " ")
+  "{Char("\"'`,;*|<(#"[mark])}{rest}"
+}
+
+test "a message is read as it would be without its remarks" (mail: Mail) {
+  bare = mail.map(sent => sent.line()).join("\n")
+  marked = mail.map(sent => sent.line() + sent.after()).join("\n")
+  expect read(marked) == read(bare)
+  expect read_unwrapped(marked) == read_unwrapped(bare)
+}
+
+test "a mark at any byte of a line is ignored with the rest just if what's before it fits" {
+  line = each(samples.published)
+  for text in [line, collapsed(line)] {
+    for at in 1..=text.size {
+      (start, marked) = (text[..at].trim_end(), "{text[..at]}*{text[at..]}")
+      fits = (layouts.candidates(start).size > 0) catch _ { false }
+      expect start_in(marked) == if fits { some(at) } else { none }
+      if fits { expect read(marked) == read(start) }
     }
   }
 }

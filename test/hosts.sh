@@ -30,3 +30,4 @@ gives_up write examples/record.kvn > /dev/null 2>&-
 python3 test/reference.py dist/orbit 30000
 python3 test/strays.py dist/orbit 300000
 python3 test/unwrap.py dist/orbit 300000
+python3 test/remarks.py dist/orbit 300000
