@@ -2,6 +2,7 @@
 
 import ./orbitlines
 import ./src/columns { Line }
+import ./src/decode { Values }
 import ./src/elements { Elements }
 import ./src/email { Found }
 import ./src/format
@@ -11,6 +12,7 @@ import ./src/omm { NamedField }
 import ./src/pieces { Piece }
 import ./src/places { position }
 import ./src/reader { Source }
+import ./src/remarks
 import ./src/restore
 import ./src/unwrap
 import ./src/words { Word }
@@ -32,6 +34,66 @@ pub proof fn no_line_vanishes(
   }
 
   email.a_line_shows_its_decimals(lines.list_of(message)[line_number - 1], at, text, original)
+}
+
+// Nor does any part of it go with a remark, as it would if two lines were joined by `<br>`.
+pub proof fn no_remark_hides_a_line(line: [u8], at: Int, text: [u8], original: Line) {
+  require line.size <= Size.max_items()
+  require appears_at(line, text, at), layouts.could_have_been(original, text)
+  claim appears_at(remarks.without_remark(line), text, at)
+
+  if remarks.start_in(line) is some(mark) {
+    layout_is_plain(original)
+    if at >= mark {
+      email.a_line_shows_its_decimals(line[mark..], at - mark, text, original)
+    } else if mark < at + text.size {
+      layouts.text_has_no_other_character(original, text, mark - at)
+    }
+  }
+}
+
+// A line that's in a record has the values that are read from its text without its remark.
+pub proof fn remarks_change_no_value(message: [u8]) {
+  spec all = lines.list_of(message)
+
+  claim if orbitlines.read(message) returns reading {
+    every record in reading.records {
+      says(remarks.without_remark(all[record.first.line_number - 1]), :first(record.elements.first))
+        and says(
+          remarks.without_remark(all[record.second.line_number - 1]),
+          :second(record.elements.second),
+        )
+    }
+  }
+}
+
+spec fn says(line: [u8], values: Values) -> Bool {
+  restore.values_of(email.from_first_digit(line)) == values
+}
+
+// So does a piece.
+pub proof fn remarks_change_no_value_of_a_piece(message: [u8]) {
+  spec cut = pieces.pieces_in(words.words_in(message))
+
+  claim if orbitlines.read_unwrapped(message) returns reading {
+    every record in reading.records {
+      (any piece in cut {
+        piece.place == record.first.place()
+          and says(unwrap.without_remark(piece), :first(record.elements.first))
+      })
+        and any piece in cut {
+          piece.place == record.second.place()
+            and says(unwrap.without_remark(piece), :second(record.elements.second))
+        }
+    }
+  }
+}
+
+// A line or a piece with no marks loses nothing, so the other claims are about all of it.
+pub proof fn only_a_mark_begins_a_remark(piece: Piece) {
+  require every c in piece.text { not remarks.is_mark(c) }
+  claim remarks.without_remark(piece.text) == piece.text
+    and unwrap.without_remark(piece) == piece.text
 }
 
 // No record is made across strays that have a whole line 1 and a whole line 2 in them, whatever
@@ -112,8 +174,8 @@ pub proof fn adjacent_lines_are_returned(message: [u8], at: Int) {
 }
 
 // When unwrapping, each line of a record is consecutive words of the message, from its first digit
-// on, with only blanks and quote marks changed. No word is in two pieces, and no piece is used
-// twice.
+// up to any remark, with only blanks and quote marks changed. No word is in two pieces, and no
+// piece is used twice.
 pub proof fn unwrapped_lines_are_the_messages_words(message: [u8]) {
   spec all = words.words_in(message)
   spec cut = pieces.pieces_in(all)
@@ -135,11 +197,13 @@ pub proof fn unwrapped_lines_are_the_messages_words(message: [u8]) {
 
 spec fn is_a_piece(source: Source, cut: [Piece]) -> Bool {
   any piece in cut {
-    source.place() == piece.place and email.is_rest_of(source.restored, piece.text)
+    source.place() == piece.place
+      and email.is_rest_of(source.restored, unwrap.without_remark(piece))
   }
 }
 
 // When unwrapping, each long decimal is in just one piece, and that's in one record or one refusal.
+// It's never in the piece's remark.
 pub proof fn no_long_decimal_vanishes(message: [u8], line_number: Size, point: Int) {
   spec all = words.words_in(message)
   spec cut = pieces.pieces_in(all)
@@ -154,6 +218,8 @@ pub proof fn no_long_decimal_vanishes(message: [u8], line_number: Size, point: I
           not holds_decimal(other, all, line_number, point) or other == piece
         })
         and reading.uses_of(piece.place.position()) == 1
+        and email.long_decimals_in(unwrap.without_remark(piece))
+          == email.long_decimals_in(piece.text)
     }
   }
 
@@ -166,7 +232,16 @@ pub proof fn no_long_decimal_vanishes(message: [u8], line_number: Size, point: I
     }
 
     prove any found in unwrap.element_pieces(cut) { found.place == piece.place }
+    prove email.long_decimals_in(unwrap.without_remark(piece)) == email.long_decimals_in(piece.text)
+    if orbitlines.read_unwrapped(message) returns reading {
+      found_is_used_once(piece, reading, unwrap.element_pieces(cut))
+    }
   }
+}
+
+proof fn found_is_used_once(piece: Piece, reading: reader.Reading, arrived: [Found]) {
+  require reading.uses_each_of(arrived), any found in arrived { found.place == piece.place }
+  claim reading.uses_of(piece.place.position()) == 1
 }
 
 // Whether one of the piece's words has the point and the eight digits after it.
@@ -241,6 +316,6 @@ proof fn sound_lines_are_read(message: [u8], first: Line, second: Line, orbit: E
 
 proof fn layout_is_plain(line: Line) {
   require format.is_layout(line)
-  claim every c in line { c is ' '..='~' }
+  claim every c in line { c is ' '..='~' and not remarks.is_mark(c) }
   claim line[..].find_where(c => c is '0'..='9') == 0 and line[..].trim_end() == line[..]
 }

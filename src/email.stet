@@ -8,7 +8,7 @@ import ./layouts
 import ./lines { lines_in }
 import ./places { Place }
 import ./problem { Problem }
-import ./remarks
+import ./remarks { without_remark }
 
 // A line that's meant as an element line, however damaged it is.
 pub data Found {
@@ -35,10 +35,11 @@ pub proof fn spaces_are_blanks(text: [u8]) {
   claim visible(columns.without_spaces(text)) == visible(text)
 }
 
-// Whether the text is all that this line of the message says, from its first digit on.
+// Whether the text is all that this line of the message says, from its first digit up to any
+// remark.
 pub spec fn is_line_of(text: [u8], line_number: Int, message: [u8]) -> Bool {
   all = lines.list_of(message)
-  1 <= line_number <= all.size and is_rest_of(text, all[line_number - 1])
+  1 <= line_number <= all.size and is_rest_of(text, without_remark(all[line_number - 1]))
 }
 
 pub spec fn is_rest_of(text: [u8], line: [u8]) -> Bool {
@@ -89,9 +90,12 @@ pub fn element_lines(message: [u8]) -> List<Found> {
   claim are_in_order(result)
   claim every each in result { each.place == places.whole_line(each.place.line_number) }
   claim every each in result { is_line_of(each.text, each.place.line_number, message) }
-  claim every each in result { has_gaps_of(each.text, all[each.place.line_number - 1]) }
   claim every each in result {
-    each.whole == all[each.place.line_number - 1] and each.problem is none
+    has_gaps_of(each.text, each.whole) and each.text == from_first_digit(each.whole)
+  }
+
+  claim every each in result {
+    each.whole == without_remark(all[each.place.line_number - 1]) and each.problem is none
   }
 
   claim every index, line in all {
@@ -108,8 +112,9 @@ pub fn element_lines(message: [u8]) -> List<Found> {
       each.place.line_number <= index
         and each.place == places.whole_line(each.place.line_number)
         and is_line_of(each.text, each.place.line_number, message)
-        and has_gaps_of(each.text, all[each.place.line_number - 1])
-        and each.whole == all[each.place.line_number - 1]
+        and has_gaps_of(each.text, each.whole)
+        and each.text == from_first_digit(each.whole)
+        and each.whole == without_remark(all[each.place.line_number - 1])
         and each.problem is none
     }
 
@@ -137,7 +142,7 @@ pub fn found_before(remark: Size, line: [u8], place: Place) -> Found {
 // Returns none if it isn't an element line.
 pub fn element_text(line: [u8]) -> List<u8>? {
   claim if result is some(text) {
-    is_rest_of(text, line) and has_gaps_of(text, line)
+    is_rest_of(text, line) and has_gaps_of(text, line) and text == from_first_digit(line)
   } else {
     not shows_decimals(line)
   }
@@ -151,6 +156,8 @@ pub fn element_text(line: [u8]) -> List<u8>? {
 // Returns whether what comes after one element line holds another, however damaged. Many digits
 // that begin with 1 or 2 aren't enough here, since a date and a time would then cost a record.
 pub fn holds_element_line(rest: [u8]) -> Bool {
+  claim if shows_decimals(rest) { result }
+
   has_decimals_of_a_line(rest)
     or (element_text(rest) is some(text) and labels.has_first_words(text))
 }

@@ -5,14 +5,14 @@ const endings = ascii_set("\r\n")
 
 // A text's lines, for claims.
 pub spec fn list_of(text: [u8]) -> [[u8]] {
-  claim result.size <= text.size
+  claim result.size <= text.size and every line in result { line.size <= text.size }
 
   split(if text.starts_with([0xEF, 0xBB, 0xBF]) { text[3..] } else { text })
 }
 
 spec fn split(text: [u8]) -> [[u8]] {
   decreases text.size
-  claim result.size <= text.size
+  claim result.size <= text.size and every line in result { line.size <= text.size }
 
   if text.size == 0 { return [] }
   end = text.find_where(c => c is '\r' | '\n') else return [text]

@@ -53,6 +53,7 @@ spec fn is_faithful(source: Source, values: Values, arrived: [Found]) -> Bool {
     and restore.values_in(source.restored) == values
     and any line in arrived {
       line.place == source.place()
+        and values_of(line) == values
         and email.visible(source.restored) == email.visible(line.text)
         and layouts.could_have_been(source.restored, line.text)
         and source.was_respaced == (line.place.is_wrapped() or source.restored[..] != line.text)
@@ -190,7 +191,7 @@ pub spec fn Reading.is_of(self, arrived: [Found]) -> Bool {
     and has_every_pair(@records, arrived)
 }
 
-// The source is one of the message's lines, with nothing but its blanks changed.
+// The source is one of the message's lines up to any remark, with nothing but its blanks changed.
 spec fn is_whole_line(source: Source, message: [u8]) -> Bool {
   source.place() == places.whole_line(source.line_number)
     and email.is_line_of(source.restored, source.line_number, message)

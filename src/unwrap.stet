@@ -8,12 +8,20 @@ import ./problem { Problem }
 import ./remarks
 import ./restore
 
-// Whether it has the piece's place, and all that the piece says from its first digit on.
+pub spec fn without_remark(piece: Piece) -> [u8] {
+  piece.text[..remark_start(piece) else piece.text.size]
+}
+
+// Whether it has the piece's place, all its long decimals, and all that it says from its first
+// digit up to any remark.
 pub spec fn stands_for(line: Found, piece: Piece) -> Bool {
   line.place == piece.place
-    and line.whole == piece.text
-    and email.is_rest_of(line.text, piece.text)
-    and email.has_gaps_of(line.text, piece.text)
+    and (line.whole == without_remark(piece)
+      or (line.whole == piece.text and line.problem is not none))
+    and email.long_decimals_in(line.whole) == email.long_decimals_in(piece.text)
+    and email.is_rest_of(line.text, line.whole)
+    and email.has_gaps_of(line.text, line.whole)
+    and line.text == email.from_first_digit(line.whole)
 }
 
 pub fn element_pieces(pieces: [Piece]) -> List<Found> {
@@ -71,7 +79,13 @@ fn element_piece(piece: Piece, next: Piece?) -> Found? {
 
 // A piece has a remark as a line does, but no long decimal may be dropped with it.
 fn remark_start(piece: Piece) -> Size? {
+  claim if result is some(remark) {
+    remarks.start_in(piece.text) == remark
+      and email.long_decimals_in(piece.text[..remark]) == email.long_decimals_in(piece.text)
+  }
+
   remark = try remarks.start_in(piece.text)
+  proof email.decimals_are_on_either_side(piece.text, remark, piece.text.size)
   if email.has_long_decimal(piece.text[remark..]) { none } else { remark }
 }
 

@@ -59,3 +59,13 @@ pub proof fn decimal_in_a_part_is_counted(whole: [u8], at: Int, part: [u8], poin
   require appears_at(whole, part, at), is_decimal_at(part, point, 8)
   claim long_decimals_in(whole) > 0
 }
+
+// Cutting a line cuts no long decimal in two, unless it's just before a digit.
+pub proof fn decimals_are_on_either_side(line: [u8], cut: Int, end: Int) {
+  require 0 <= cut < line.size, line[cut] is not '0'..='9', 0 <= end <= line.size
+  decreases end
+  claim decimals_before(line, 8, end)
+    == decimals_before(line[..cut], 8, min(end, cut)) + decimals_before(line[cut..], 8, end - cut)
+
+  if end > 0 { decimals_are_on_either_side(line, cut, end - 1) }
+}

@@ -217,3 +217,19 @@ pub proof fn word_is_kept(line: Line, text: [u8], start: Int, end: Int) {
     places_are_in_step(line, text, end - 1)
   }
 }
+
+proof fn squeezing_keeps_characters(text: [u8], from: Int, c: u8) {
+  require 0 <= from <= text.size, c != ' '
+  decreases text.size - from
+  claim squeezed(text, from).has(c) == any at in from..text.size { text[at] == c }
+
+  if from < text.size { squeezing_keeps_characters(text, from + 1, c) }
+}
+
+pub proof fn text_has_no_other_character(line: Line, text: [u8], at: Int) {
+  require could_have_been(line, text), 0 <= at < text.size, text[at] != ' '
+  claim line[..].has(text[at])
+
+  squeezing_keeps_characters(text, 0, text[at])
+  squeezing_keeps_characters(line, 0, text[at])
+}
