@@ -10,7 +10,7 @@ import ./src/layouts
 import ./src/lines
 import ./src/omm { NamedField }
 import ./src/pieces { Piece }
-import ./src/places { position }
+import ./src/places { Place, position }
 import ./src/reader { Source }
 import ./src/remarks
 import ./src/restore
@@ -186,7 +186,7 @@ pub proof fn unwrapped_lines_are_the_messages_words(message: [u8]) {
       and (every record in reading.records {
         is_a_piece(record.first, cut) and is_a_piece(record.second, cut)
       })
-      and every at: Int { reading.uses_of(at) <= 1 }
+      and every place: Place { reading.uses_of(place.position()) <= 1 }
   }
 
   if orbitlines.read_unwrapped(message) returns reading {

@@ -13,7 +13,8 @@ pub fn Place.is_wrapped(self) -> Bool { @last_line_number != @line_number }
 // Tells places apart, and puts them in order, by where they start.
 pub fn Place.start(self) -> (Size, Size) { (@line_number, @first_byte) }
 
-// The same as one number, for claims. No line has as many bytes as the factor.
+// The same as one number, for claims. No line has as many bytes as the factor. It outgrows
+// the 64 bits that `every position: Int` covers, so claims go by `every place: Place`.
 pub spec fn position(line_number: Int, first_byte: Int) -> Int {
   line_number * (1 << 57) + first_byte
 }

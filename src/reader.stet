@@ -177,8 +177,8 @@ pub spec fn Record.is_on(self, first: Found, second: Found) -> Bool {
 
 // Each element line is used exactly once, and no other line is.
 pub spec fn Reading.uses_each_of(self, arrived: [Found]) -> Bool {
-  every position: Int {
-    @uses_of(position) == Int(any line in arrived { line.position() == position })
+  every place: Place {
+    @uses_of(place.position()) == Int(any line in arrived { line.position() == place.position() })
   }
 }
 

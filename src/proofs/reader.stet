@@ -118,8 +118,9 @@ spec fn is_sorted_out(reading: Reading, lines: [Examined], partners: [Partner], 
       line.outcome is :inside
         or reading.uses_of(line.found.position()) == Int(turn_of(index, lines, partners) < done)
     })
-    and every position: Int {
-      reading.uses_of(position) == 0 or any line in lines { line.found.position() == position }
+    and every place: Place {
+      reading.uses_of(place.position()) == 0
+        or any line in lines { line.found.position() == place.position() }
     }
 }
 

@@ -202,14 +202,19 @@ pub proof fn two_strays_put_in_doubt(one: Found, other: Found, arrived: [Found])
   require one != other, arrived.has(one), arrived.has(other)
   require is_stray(one, arrived), is_stray(other, arrived)
   require email.long_decimals_in(one.whole) >= 2, email.long_decimals_in(other.whole) >= 1
-  claim every first: Int {
-    every second: Int {
+  claim every first_place: Place {
+    every second_place: Place {
+      (first, second) = (first_place.position(), second_place.position())
       if second < first or (first < one.position() < second and first < other.position() < second) {
         is_in_doubt(first, second, arrived)
       }
     }
   } by {
     at = arrived.find(one) else 0
-    sum_without(arrived, at, line => counted_in(line, first, second, arrived))
+    sum_without(
+      arrived,
+      at,
+      line => counted_in(line, first_place.position(), second_place.position(), arrived),
+    )
   }
 }
