@@ -43,6 +43,7 @@ pub proof fn no_remark_hides_a_line(line: [u8], at: Int, text: [u8], original: L
   claim appears_at(remarks.without_remark(line), text, at)
 
   if remarks.start_in(line) is some(mark) {
+    // The text can't be after the mark, or its decimals would show. Nor can it have the mark in it.
     layout_is_plain(original)
     if at >= mark {
       email.a_line_shows_its_decimals(line[mark..], at - mark, text, original)
@@ -231,8 +232,6 @@ pub proof fn no_long_decimal_vanishes(message: [u8], line_number: Size, point: I
       not holds_decimal(other, all, line_number, point) or other == piece
     }
 
-    prove any found in unwrap.element_pieces(cut) { found.place == piece.place }
-    prove email.long_decimals_in(unwrap.without_remark(piece)) == email.long_decimals_in(piece.text)
     if orbitlines.read_unwrapped(message) returns reading {
       found_is_used_once(piece, reading, unwrap.element_pieces(cut))
     }
@@ -293,6 +292,8 @@ proof fn sound_lines_are_read(message: [u8], first: Line, second: Line, orbit: E
       and restore.values_of(second) == :second(orbit.second)
     prove reader.belong_together(arrived[0], arrived[1], arrived)
     reader.next_line_is_not_in_doubt(1, arrived)
+    prove not reader.is_in_doubt(arrived[0].position(), arrived[1].position(), arrived)
+    prove reader.has_every_pair(reading.records, arrived)
     prove any record in reading.records { record.is_on(arrived[0], arrived[1]) }
     prove reading.uses_of(position(1, 1)) == 1 and reading.uses_of(position(2, 1)) == 1
     prove every record in reading.records { record.is_from(arrived) }

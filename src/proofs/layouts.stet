@@ -230,6 +230,7 @@ pub proof fn text_has_no_other_character(line: Line, text: [u8], at: Int) {
   require could_have_been(line, text), 0 <= at < text.size, text[at] != ' '
   claim line[..].has(text[at])
 
+  // The two are the same once they're squeezed.
   squeezing_keeps_characters(text, 0, text[at])
   squeezing_keeps_characters(line, 0, text[at])
 }
