@@ -1,8 +1,8 @@
 # Orbit Element Lines
 A library for C++ that reads and writes two-line satellite orbit records (TLEs).
 - **Reading** finds the lines in an email, restores collapsed spacing, checks ranges and checksums, pairs the lines and
-  returns exact decimal fields. A line that it can't be sure of is refused, with a reason. As an option, it unwraps mail
-  whose line breaks have moved.
+  returns exact decimal fields. It ignores a remark after a line. A line that it can't be sure of is refused, with a reason.
+  As an option, it unwraps mail whose line breaks have moved.
 - **Writing** turns a named-field record (a CCSDS OMM) into two lines, and reports each value that had to be rounded.
 
 It touches no files and keeps no state. Storage and orbit prediction stay with the caller.
@@ -76,6 +76,24 @@ Unwrapping 300,000 records took about a second and 0.5 GB, whether they were on 
 that's made to be costly takes about 100 times its size in memory, or 120 if it's unwrapped, so limit the size of mail
 from strangers.
 
+## Remarks
+What comes before a line's first digit is dropped, and so is a *remark* after the line. That needs no option. These ten
+characters are *marks*:
+
+    " ' ` , ; * | < ( #
+
+The first mark after a line's first digit begins a remark, if some spacing fits the text between them to an element line's
+columns. The line is then repaired, checked and paired as if it ended there, and that doesn't count as respacing. So lines may
+be in bold, in quotes or in a table, or end in `<br>` or `(updated 09:30)`. If the text doesn't fit, the whole line is judged.
+
+The limits:
+- **A remark can't hold another element line,** which would be lost. `LINE1<br>LINE2` is refused whole. So is a line whose
+  remark looks like one, as it does if it has two numbers with eight places, or words such as `2 25544 51.6416`.
+- **A wrapped line isn't put together if a mark is stuck to its last word,** as in `9991<br>`, even with unwrapping.
+- When unwrapping, a piece's remark can't have a number with eight places, and the piece is refused if it does. If a blank
+  comes before the mark, the remark is usually a piece by itself, and then only that is refused.
+- A mark inside a line's last count cuts the line short (see "What the reader can't see").
+
 ## Unwrapping
 Unwrap mail whose line breaks may have moved: it was quoted and wrapped, reflowed as a paragraph or joined on one line, or
 its lines have labels such as `Line 1:`. Call `orbitlines::read_unwrapped` in place of `read`, or run `orbit read --unwrap`.
@@ -91,8 +109,9 @@ The caller reports a piece over several lines as `lines 3-4:`.
 Its limits:
 - **Broken words aren't rejoined.** A line that's broken inside a word is refused, apart from the limit below on lines that
   are cut short. A break in the last count is caught if the rest of it is a piece by itself, but not if other leftover
-  words follow on its line. The cost is that a good respaced line is refused if a lone number that would fit comes next.
-- **Encodings aren't decoded.** `&nbsp;`, `=20` and `<br>` are parts of words.
+  words follow on its line. The cost is that a good respaced line is refused if a lone number that would fit comes next,
+  unless it has a remark.
+- **Encodings aren't decoded.** `&nbsp;`, `=20` and `<br>` are parts of words, though `<br>` may begin a piece's remark.
 - **If words are lost, the ones on either side may pass as a line,** even if they're of different lines. Only the checksum
   and the ranges then stand in the way, and a checksum matches one time in ten.
 - No run crosses a line with no words, or a quote mark that isn't a `>` at the start of a line.
@@ -104,6 +123,7 @@ A *stray* is a refused line that names no satellite with an accepted line in the
 `&nbsp;`. A *long decimal* is a point with at least eight digits straight after it. Line 1 has two and line 2 has one, so
 strays that hold three could be hiding one of each. A pair is *in doubt* if the strays between its lines hold three or
 more. If its line 2 comes first, the whole message's strays count. Both lines are then refused, as having an unclear partner.
+What's in a stray's remark doesn't count.
 
 The cost is that good pairs that reach across such strays are refused too. One unreadable record between a block of line 1s
 and a block of line 2s costs every pair in them. A line 1 with its line 2 on the next line is never in doubt, though
@@ -116,8 +136,8 @@ The columns are written out in src/format.stet, apart from the table that the se
 Reading without the option
 - A whole element line never vanishes, however wide its gaps are and whatever is before or after it on its line. Each line
   that's found is in exactly one record or one refusal.
-- Each line of a record is the message's own line, from its first digit on, with nothing changed but blanks. It's sound,
-  and the record's values are the ones read from it.
+- Each line of a record is the message's own line, from its first digit up to any remark, with nothing changed but blanks.
+  It's sound, and the record's values are the ones read from it.
 - The search finds every layout that has a line's words, and no other. So a line is repaired only if no other spacing
   gives different values, and no word is split or joined.
 - A sound line is accepted if it's intact. It's also accepted if only its gaps changed and just one set of values fits,
@@ -136,12 +156,19 @@ Reading without the option
 Unwrapping
 - The words are just the message's, in order, without the quote marks that begin its lines. Each is in exactly one piece.
   A piece is consecutive words, with their own gaps or single spaces, and has their place.
-- Each line of a record is one piece, from its first digit on, with nothing changed but blanks, and has that piece's place.
-  No piece is used twice, so no word is.
-- Every long decimal is in exactly one piece, and that piece is in exactly one record or one refusal.
+- Each line of a record is one piece, from its first digit up to any remark, with nothing changed but blanks, and has that
+  piece's place. No piece is used twice, so no word is.
+- Every long decimal is in exactly one piece, outside its remark, and that piece is in exactly one record or one refusal.
 - The rest holds of pieces as it does of lines: a record's lines are sound, its spacing wasn't guessed, and no record is a
   pair that's in doubt or reaches across a piece that was seen to name its satellite. Pieces that were accepted are returned
   as a record in the same cases. Where the pieces are cut, and which ones unwrapping refuses, is only tested.
+
+Remarks
+- A remark only begins at the first mark after a line's first digit, and only if some spacing fits the text between them. So a
+  line or a piece with no marks has none. Without unwrapping, one always begins there unless it's taken to hold an element line.
+- No part of a whole element line is ever in a remark, however wide its gaps are. Telling a damaged one from other text is
+  only tested.
+- A line or a piece that's in a record has the values that are read from its text without its remark.
 
 Writing
 - Both written lines are sound, and hold exactly the values in `elements`. Given the two, `read` returns one record with
@@ -167,6 +194,9 @@ about the calls that return.
   when its last count may go on, and the reason that's given for a leftover's long decimal.
 - That unwrapping gives written pairs back, whichever gaps and line breaks change places, and that it splices no records.
   That 300,000 records are unwrapped within a time limit, on one line or with one word to a line.
+- That a remark with words, dates or figures is ignored, and changes no record or refusal. That a piece's remark is ignored, and
+  closes its count. That a line which begins in a remark and is wrapped once doesn't vanish. That 300,000 records with remarks
+  are read within a time limit.
 - The reason for each refusal, and the order of the records and refusals.
 - That the columns' meanings and the checksum's formula are the format's. Reading and writing are proved to agree with
   each other, and are tested on published lines.
@@ -180,6 +210,7 @@ about the calls that return.
 - It takes plain text. Decode a message first if it's in base64, quoted-printable, HTML or UTF-16, or its lines may be
   refused or passed over.
 - Without unwrapping, a line that's wrapped more than once, as in a paragraph under 40 columns wide, may be passed over.
+- Part of a line in a remark is ignored with it, unless it has a line's long decimals, or its words up to its first decimal.
 - Lines that are lost outright or passed over can't be counted as strays, and nor can decimals that were cut off or
   broken. So if that happens to one record's line 2 or the same satellite's next line 1, and neither names it, the two
   lines that are left may be paired. The same goes for a damaged line that seems to name another satellite with an accepted
@@ -191,8 +222,9 @@ about the calls that return.
 - The format's checksum doesn't notice two swapped digits, a changed letter, or a zero that's lost or added in a count or
   before a point. A gap may have had any width, so even a line in its columns that loses the zero of 207.4627 is respaced,
   and reads as 27.4627.
-- **A line that's cut short can pass as a whole one,** if it ends inside its last count. Its last digit is then taken for
-  the checksum, which matches one time in ten. `2 25544 51.6416 247.4627 0006703 130.5360 325.0288 15.72125391 1501` was
+- **A line that's cut short can pass as a whole one,** if it ends inside its last count or has a mark there. Its last digit is
+  then taken for the checksum, which matches one time in ten.
+  `2 25544 51.6416 247.4627 0006703 130.5360 325.0288 15.72125391 1501` was
   sent with 1501 revolutions and the checksum 2, and is read as 150. The same goes for line 1's element set number. No other
   value is affected, and the line has `was_respaced` set. A line that has kept its columns, and has two spaces in a row to
   show it, is refused wherever it's cut.
