@@ -27,7 +27,10 @@ gives_up read examples/email.txt > /dev/null 2>&-
 gives_up write examples/record.kvn >&- 2> /dev/null
 gives_up write examples/record.kvn > /dev/null 2>&-
 
+# This runs beside the others, to keep the script under a minute.
+python3 test/remarks.py dist/orbit 300000 &
+remarks=$!
 python3 test/reference.py dist/orbit 30000
 python3 test/strays.py dist/orbit 300000
 python3 test/unwrap.py dist/orbit 300000
-python3 test/remarks.py dist/orbit 300000
+wait "$remarks"
