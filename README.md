@@ -131,27 +131,33 @@ when unwrapping that means the next piece. The rule's limits are under "What the
 
 ## What's proved
 A line is *sound* if its characters are in columns that can hold them, its checksum matches and its values are in range.
-The columns are written out in src/format.stet, apart from the table that the search uses.
+It's *whole* if it has all its words, on one line of the message, with spaces between them, however many.
+
+Two jobs that these rules rest on are only tested:
+- **Knowing the format:** its columns, what they mean, their ranges and the checksum's formula. The search for layouts is
+  proved against the columns in src/format.stet.
+- **Telling which other text is a damaged element line, and which satellites it names.** The rules on pairs take that as
+  given. So if a row of a table is mistaken for a satellite's line, it can cost a good record or change which lines are paired.
 
 Reading without the option
-- A whole element line never vanishes, however wide its gaps are and whatever is before or after it on its line. Each line
-  that's found is in exactly one record or one refusal.
+- A whole element line never vanishes, whatever is before or after it on its line. Each line that's found is in exactly one
+  record or one refusal.
 - Each line of a record is the message's own line, from its first digit up to any remark, with nothing changed but blanks.
   It's sound, and the record's values are the ones read from it.
 - The search finds every layout that has a line's words, and no other. So a line is repaired only if no other spacing
-  gives different values, and no word is split or joined.
-- A sound line is accepted if it's intact. It's also accepted if only its gaps changed and just one set of values fits,
-  unless it's 69 characters long, or is the start of a line in its columns and has two spaces in a row, or lacks
-  both a drag term and the ephemeris type.
-- A record's lines are a line 1 and a line 2 of one satellite, and no other line that was seen to name it is between them.
-  The step that chooses partners is also proved to pair them only in that order, with no line 1 of it just before and no
-  line 2 just after, unless they're its only two. If the satellite has as many of each line, that step only pairs its
-  nth line 1 with its nth line 2.
+  gives different values that are in range, and no word is split or joined.
+- A message's line is accepted if, from its first digit up to any remark, it's a sound line in its columns.
+- It's also accepted if only that line's gaps changed and just one set of values fits. This leaves out a text that's still
+  69 characters long, one that has two spaces in a row and could be a line in its columns that was cut short, and a line 1
+  that lacks both a drag term and the ephemeris type.
+- A record's lines are a line 1 and a line 2 of one satellite, and no line between them names that satellite.
+- If more than two lines name a satellite, the step that chooses partners only pairs a line 1 with a line 2 that follows it.
+  The satellite's line before the two isn't a line 1, and its line after them isn't a line 2. If it has as many of each,
+  its nth line 1 is only paired with its nth line 2.
 - No record is a pair that's in doubt. So none reaches across a stray that has a whole line 1 in it and another that has a
-  whole line 2, however wide their gaps are. Telling which satellites a refused line names is only tested.
-- Unless they're in doubt, two accepted lines are returned as a record if they're their satellite's only line 1 and line 2.
-  So are a satellite's pairs, if its lines are all accepted and go 1 2 1 2. A line 1 with its line 2 on the next line is
-  never in doubt.
+  whole line 2. A line 1 with its line 2 on the next line is never in doubt.
+- Unless they're in doubt, an accepted line 1 and line 2 are returned as a record if no other line names their satellite, not
+  even a refused one. So are a satellite's pairs, if all the lines that name it are accepted and go 1 2 1 2.
 
 Unwrapping
 - The words are just the message's, in order, without the quote marks that begin its lines. Each is in exactly one piece.
@@ -159,23 +165,25 @@ Unwrapping
 - Each line of a record is one piece, from its first digit up to any remark, with nothing changed but blanks, and has that
   piece's place. No piece is used twice, so no word is.
 - Every long decimal is in exactly one piece, outside its remark, and that piece is in exactly one record or one refusal.
-- The rest holds of pieces as it does of lines: a record's lines are sound, its spacing wasn't guessed, and no record is a
-  pair that's in doubt or reaches across a piece that was seen to name its satellite. Pieces that were accepted are returned
-  as a record in the same cases. Where the pieces are cut, and which ones unwrapping refuses, is only tested.
+- As without the option, a record's lines are sound and their spacing wasn't guessed. No record is a pair that's in doubt, or
+  reaches across a piece that names its satellite. Accepted pieces are returned as a record in the same cases as lines.
+- It isn't proved that a good line is accepted. Where the pieces are cut, and which ones unwrapping refuses, is only tested.
 
 Remarks
 - A remark only begins at the first mark after a line's first digit, and only if some spacing fits the text between them. So a
-  line or a piece with no marks has none. Without unwrapping, one always begins there unless it's taken to hold an element line.
-- No part of a whole element line is ever in a remark, however wide its gaps are. Telling a damaged one from other text is
-  only tested.
+  line or a piece with no marks has none.
+- No part of a whole element line is ever in a remark. Part of a damaged or wrapped one can be.
 - A line or a piece that's in a record has the values that are read from its text without its remark.
+- It isn't proved that any remark is ignored. That depends on telling it from a damaged element line, which is only tested.
 
 Writing
+- These rules start from the values that were read from the named fields. Finding each field, and reading its number or
+  time, is only tested.
 - Both written lines are sound, and hold exactly the values in `elements`. Given the two, `read` returns one record with
   those values, and refuses nothing.
 - Each written value is the nearest that its columns hold, across 360°, the end of a year or a power of ten. The
-  revolution count is kept modulo 100,000. Once its fields have been read, a record is refused only if a value, or what it
-  rounds to, is outside its field's range.
+  revolution count is kept modulo 100,000.
+- A record whose fields could be read is refused only if a value, or what it rounds to, is outside its field's range.
 - A field is in the list of changes exactly when its value isn't the one that was given.
 
 No index, sum or range can fail. Seven internal assumptions, such as that the table's shapes add up to 69 columns, are
@@ -201,9 +209,8 @@ about the calls that return.
 - That the columns' meanings and the checksum's formula are the format's. Reading and writing are proved to agree with
   each other, and are tested on published lines.
 - That a written line is still read back once it's collapsed.
-- Splitting KVN text, reading numbers and times from named fields (the proofs about writing start from what was read),
-  `named_fields`, and the details of each change. The built caller is compared with an exact reference on 30,000 records,
-  which are then collapsed, separated and read back.
+- Splitting KVN text, reading numbers and times from named fields, `named_fields`, and the details of each change. The built
+  caller is compared with an exact reference on 30,000 records, which are then collapsed, separated and read back.
 - The C++ header and caller.
 
 ## What the reader can't see
