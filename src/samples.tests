@@ -28,6 +28,10 @@ pub const c2 = "2 35946  98.4702  83.9177 0002104 170.1203 190.0034 14.379212309
 pub const d1 = "1 33331U 08042A   27008.49161111  .00000551  00000-0  10932-3 0  9997"
 pub const d2 = "2 33331  98.1188  82.4409 0009315 222.9071 137.1410 14.64811907978033"
 
+// Another record of A's satellite, which differs from A only in its day and its node.
+pub const later_1 = "1 40115U 14048A   27008.18833796  .00001204  00000-0  15213-3 0  9992"
+pub const later_2 = "2 40115  97.8571  85.2210 0001712 101.3342 258.8061 14.85712345672109"
+
 pub fn line_of(text: Str) -> Line {
   require text.size == 69
 
