@@ -1,5 +1,7 @@
 import ./answers { answer_to }
-import ./samples { a1, a2, later_1, later_2 }
+import ./elements { FirstLine, SecondLine }
+import ./encode
+import ./samples { a1, a2, collapsed, edited, later_1, later_2 }
 
 // The middle two are the lines that keep the first and the last apart.
 fn two_records(form: Str) -> List<Text> {
@@ -22,4 +24,51 @@ test "lines with decimal commas keep their places behind a label or in markup" {
 test "lines with decimal commas keep their places behind other digits" {
   answer = answer_to(two_records("WV-3: …"), unwraps: each(false, true))
   expect answer.pairs == [] and answer.refused_lines() == [1, 2, 3, 4]
+}
+
+// A point becomes a comma if its bit is set.
+fn with_commas(line: Str, choice: Int) -> Text {
+  var text = "", bits = choice
+  for c in line.chars {
+    text.push_char(if c == '.' and bits % 2 == 1 { ',' } else { c })
+    if c == '.' { bits /= 2 }
+  }
+
+  text
+}
+
+// The partner is sound, so it only lacks a partner if the line has lost its place.
+fn expect_place_kept(partner: Text, before: Str, line: Str, after: Str) {
+  for choice in 1..1 << line.count(".") {
+    for unwraps in [false, true] {
+      answer = answer_to([partner, before + with_commas(line, choice) + after], unwraps)
+      expect answer.pairs == [] and answer.refused_lines().has(2)
+      expect answer.refusals[0] is (1, :partner_refused(2) | :unclear_partner)
+    }
+  }
+}
+
+fn on_one_line(text: Str) -> Text { text.replace("\n", " ").replace("\r", " ") }
+
+test "a whole line keeps its place, whichever points are commas and whatever is around it" (
+  first: FirstLine,
+  second: SecondLine,
+  before: Text,
+  after: Text,
+) {
+  one = Text.from_latin1(encode.first_line(first))
+  other = Text.from_latin1(encode.second_line(SecondLine { ..second, satellite: first.satellite }))
+  for (line, partner) in [(one, other), (other, one)] {
+    for text in [line, collapsed(line)] {
+      expect_place_kept(partner, on_one_line(before), text, on_one_line(after))
+    }
+  }
+}
+
+test "a whole line keeps its place behind digits, whatever its gaps and its satellite's padding" {
+  padding = each("401", "   ")
+  (one, other) = (edited(a1, 3, padding), edited(a2, 3, padding))
+  (line, partner) = each((one, other), (other, one))
+  before = each("Line 1: ", "Line 2: ", "<h3>", "WV-2:", "1", "2027-01-09 ", "09:30,", "09:30")
+  expect_place_kept(partner, before, line.replace(" ", each(" ", "\t", "\u{A0}")), each("", "7"))
 }
