@@ -15,7 +15,8 @@ and strays that share a message line with a record's lines do count, as rule 3 n
 2. **Spacing is never guessed.** A line is repaired only when exactly one set of field values fits it.
 3. **An orbit is never made of two satellites' lines,** or of lines that could as well belong to another record. No
    record is made across strays that could hide a line 2 and a line 1 (see Pairing).
-4. **No element line vanishes.** Each is either in one record or refused with a reason.
+4. **No element line vanishes.** Each is either in one record or refused with a reason. Outside a remark, that goes for a
+   whole line that has commas in place of its points too.
 5. **Rounding carries.** A written value is the nearest that the layout holds: 359.99996° is 0°, and the last instant of
    a year is day 1 of the next. What can't be held is refused.
 6. **Every rounded field is reported,** and no field that was written exactly is.
@@ -43,6 +44,8 @@ Reading
 - A line is an element line if it has a line's long decimals anywhere in it. It's one too if it begins with 1 or 2, or has
   a line's first words further in, and has far more digits than a sentence. So is one that has a line's words up to its
   first decimal, as the first half of a wrapped line does. Other lines are passed over, and so are satellites' names.
+- A line that's whole but for commas in place of some or all of its points is refused, and names its satellite, whatever is
+  around it. In a remark, commas never count as points.
 - A line that has two spaces in a row and is in its columns, but stops short, is refused, even if widening its last gap
   would make it pass.
 - The designator, the drag terms and the ephemeris type may be blank. The last three then read as zero. But a line that has

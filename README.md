@@ -193,6 +193,7 @@ about the calls that return.
 ## What's only tested
 - Finding a damaged line, such as one that's wrapped once at any byte, and passing over ordinary text. That tabs and
   no-break spaces become gaps.
+- That a line which is whole but for decimal commas is refused and keeps its place, whatever is around it.
 - Telling which satellites a refused line names, so that it keeps its place. Refusing a run that goes 2 1 2 1, or whose
   lines lag, when the satellite has more of one line than of the other.
 - That lines whose gaps are gone or are `&nbsp;` never splice a satellite's records, and that strays change no record or
@@ -218,6 +219,8 @@ about the calls that return.
   refused or passed over.
 - Without unwrapping, a line that's wrapped more than once, as in a paragraph under 40 columns wide, may be passed over.
 - Part of a line in a remark is ignored with it, unless it has a line's long decimals, or its words up to its first decimal.
+- A line with decimal commas is only sure to be found if it's otherwise whole, and isn't in a remark. One that's wrapped, or
+  whose gaps are gone or are `&nbsp;`, may be passed over, and its commas make no long decimals.
 - Lines that are lost outright or passed over can't be counted as strays, and nor can decimals that were cut off or
   broken. So if that happens to one record's line 2 or the same satellite's next line 1, and neither names it, the two
   lines that are left may be paired. The same goes for a damaged line that seems to name another satellite with an accepted

@@ -72,3 +72,20 @@ test "a whole line keeps its place behind digits, whatever its gaps and its sate
   before = each("Line 1: ", "Line 2: ", "<h3>", "WV-2:", "1", "2027-01-09 ", "09:30,", "09:30")
   expect_place_kept(partner, before, line.replace(" ", each(" ", "\t", "\u{A0}")), each("", "7"))
 }
+
+test "no other line begins inside a line with commas" {
+  line = edited(a1, 10, "91 12C  ").replace(".", ",")
+  expect answer_to(["TLE: {line}"], unwraps: false).refusals == [(1, :malformed(:epoch))]
+}
+
+test "other text with commas is passed over, and so is a remark" {
+  text = each(
+    "Scenes: 7,20270109,20270110,20270111",
+    "Pass 2 40115 bei 39,73915000 104,98470000 um 10:32:11",
+    "Orbit 7, pass 2 40115 Denver, 2027-01-09 10:32:11 10:41:05 67.3",
+  )
+  unwraps = each(false, true)
+  alone = answer_to([a1, a2], unwraps)
+  expect answer_to([a1, a2, text], unwraps) == alone
+  expect answer_to([a1, "{a2}<br>{later_1.replace(".", ",")}"], unwraps) == alone
+}

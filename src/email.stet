@@ -3,6 +3,7 @@
 part proofs/email
 
 import ./columns { Line }
+import ./commas
 import ./labels
 import ./layouts
 import ./lines { lines_in }
@@ -149,8 +150,11 @@ pub fn element_text(line: [u8]) -> List<u8>? {
 
   start = try line.find_where(c => c.is_digit())
   text = from_first_digit(line)
-  follows_words = with_plain_spaces(line[..start]).any(c => c is not ' ' | '>')
-  if is_element_line(text, follows_words) or has_decimals_of_a_line(line) { text } else { none }
+  if is_element_line(text, line[..start]) or has_decimals_of_a_line(line) or commas.has_line(text) {
+    text
+  } else {
+    none
+  }
 }
 
 // Returns whether what comes after one element line holds another, however damaged. Many digits
@@ -158,8 +162,11 @@ pub fn element_text(line: [u8]) -> List<u8>? {
 pub fn holds_element_line(rest: [u8]) -> Bool {
   claim if shows_decimals(rest) { result }
 
-  has_decimals_of_a_line(rest)
-    or (element_text(rest) is some(text) and labels.has_first_words(text))
+  if has_decimals_of_a_line(rest) { return true }
+
+  start = rest.find_where(c => c.is_digit()) else return false
+  text = from_first_digit(rest)
+  is_element_line(text, rest[..start]) and labels.has_first_words(text)
 }
 
 // Returns the line from its first digit on, with plain spaces inside and none after.
@@ -191,7 +198,8 @@ fn with_plain_spaces(line: [u8]) -> List<u8> {
 
 // Tells an element line from a sentence such as "2 more passes on Friday". It leans toward element
 // lines, since a sentence that's taken for one is only refused, but a line that's missed is lost.
-fn is_element_line(text: [u8], follows_words: Bool) -> Bool {
+fn is_element_line(text: [u8], before: [u8]) -> Bool {
+  follows_words = with_plain_spaces(before).any(c => c is not ' ' | '>')
   digits = text.count(c => c.is_digit())
   is_mostly_digits = digits > text.count(c => c.is_letter())
   is_long = digits >= many_digits and text.has('.')

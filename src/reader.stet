@@ -3,6 +3,7 @@
 part proofs/reader, proofs/strays
 
 import ./columns { Line, without_spaces }
+import ./commas
 import ./decode { Values }
 import ./elements { Elements, SatelliteNumber }
 import ./email { Found }
@@ -98,8 +99,9 @@ pub spec fn is_sound_as(line: Found, kind: Kind) -> Bool {
 pub spec fn names(line: Found, satellite: Int) -> Bool {
   if values_of(line) is some(values) { return label_of(values).satellite == satellite }
 
-  (labels.leading(line.text) is some(label) and label.satellite == satellite)
-    or any each in labels.later(line.text) { each.satellite == satellite }
+  text = commas.mended(line.text)
+  (labels.leading(text) is some(label) and label.satellite == satellite)
+    or any each in labels.later(text) { each.satellite == satellite }
 }
 
 // Whether the line is refused, and names no satellite that has a sound line.
@@ -264,10 +266,11 @@ fn examine(found: Found, edit lines: List<Examined>) {
   claim adds(found, old lines, lines)
 
   restored = accepted(found) catch problem {
-    inside = labels.later(found.text)
+    text = commas.mended(found.text)
+    inside = labels.later(text)
     keeps_reason = inside.is_empty() or found.problem is not none
     reason: Problem = if keeps_reason { problem } else { :shares_line }
-    lines.push(Examined { found, label: labels.leading(found.text), outcome: :refused(reason) })
+    lines.push(Examined { found, label: labels.leading(text), outcome: :refused(reason) })
     lines.append(inside.map(label => Examined { found, label, outcome: :inside }))
     return
   }
