@@ -1,11 +1,7 @@
 # Notes
 
 ## Open questions about the spec
-- **Should a remark be ignored if it holds another element line,** as in `LINE1<br>LINE2` or `"LINE1","LINE2"`? The ticket on
-  remarks says to ignore it, digits and all. But that line would vanish (rule 4), and its partner could be paired with another
-  record's line (rule 3). So for now there's no remark, and the whole line is refused as before.
-- **Should a piece's remark be ignored if it has a long decimal,** as in `LINE2; was 14.85712345`? That would break rule 10, so
-  for now that piece is refused as before. Without unwrapping, the remark is ignored.
+None.
 
 ## Rules that must always hold
 When unwrapping, a piece takes the place of a line of the message in these rules. So in rule 8 the next line is the next piece,
