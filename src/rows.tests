@@ -2,7 +2,7 @@
 
 import ./answers { answer_to }
 import ./problem { Problem }
-import ./samples { a1, a2, later_1, later_2 }
+import ./samples { a1, a2, c1, c2, later_1, later_2 }
 
 const pass = "2027-01-09 40115 10:32:11 10:41:05 67.3"
 
@@ -22,4 +22,86 @@ test "a list of passes undoes no refusal" {
   answer = answer_to([a2, a1, later_2, later_1, pass], unwraps: each(false, true))
   expect answer.pairs == []
   expect answer.refusals.first_items(4) == [1, 2, 3, 4].map(n => (n, Problem.unclear_partner))
+}
+
+type Day = Int where 1 <= it <= 31
+type Hour = Int where 0 <= it < 24
+type Second = Int where 0 <= it < 60
+data Stamp { day: Day, hour: Hour, second: Second }
+
+fn Stamp.forms(self) -> List<Text> {
+  day = @day.zero_pad(2)
+  time = "{@hour.zero_pad(2)}:30:{@second.zero_pad(2)}"
+  [
+    "2027-01-{day}",
+    "2027/01/{day}",
+    "{day}.01.2022",
+    "1/{@day}/22",
+    "{day}-Jan-2022",
+    "202701{day}",
+    time,
+    "{@hour}:{@second.zero_pad(2)}",
+    "[{time}]",
+    "2027-01-{day} {time}",
+    "Generated 2027-01-{day}T{time}.122",
+    "{@day} Jan 2027 {time}",
+    "Jan {@day} {time}",
+  ]
+}
+
+const cells = [
+  "40115 10:32:11 10:41:05 67.3",
+  "40115 67.3 10:32:11 10:41:05 orbit 67210",
+  "40115 39.7392 -104.9903",
+  "40115 14.85712345 rev/day",
+  "40115U 67.3 10:32:11 10:41:05",
+  "2 40115 67.3 10:32:11 10:41:05",
+]
+
+// What happens to the other lines if this text is put among them.
+fn around(text: Str, at: Size, lines: [Text], unwraps: Bool) -> answers.Answer {
+  var message = copy lines
+  message.insert(at, text)
+  var answer = answer_to(message, unwraps)
+  answer.refusals.retain(refusal => refusal.0 != at + 1)
+  answer
+}
+
+type Sample = Int where 0 <= it < 6
+type Mail = List<Sample> where it.size <= 5
+
+test "a row changes no record and no other refusal" (mail: Mail, stamp: Stamp, place: Size) {
+  lines: List<Text> = mail.map(sample => [a1, a2, later_1, later_2, c1, c2][sample])
+  at = place % (lines.size + 1)
+  for unwraps in [false, true] {
+    without = around("", at, lines, unwraps)
+    for start in stamp.forms() {
+      for rest in cells {
+        expect around("{start} {rest}", at, lines, unwraps) == without
+      }
+    }
+  }
+}
+
+test "a row is a remark like any other, whatever digit its time ends in" {
+  time = "2027-01-09 10:32:1{each(0..10)}"
+  row = "{time} {each(cells.filter(rest => not rest.contains("14.85712345")))}"
+  expect answer_to([a1, "{a2} # {row}"], unwraps: each(false, true)).pairs == [(1, 2)]
+}
+
+test "a line behind a date or a time keeps its place, even if it's damaged" (stamp: Stamp) {
+  for start in stamp.forms() {
+    for (line, partner) in [(a1, a2), (a2, a1)] {
+      for text in [
+        line,
+        " {line}",
+        " {line[..30]}",
+        ",{line[..30]}",
+        " {line.replace("7.", ".")}",
+      ] {
+        expect answer_to([partner, start + text], unwraps: false).refusals
+          == [(1, :partner_refused(2)), (2, :shares_line)]
+      }
+    }
+  }
 }
