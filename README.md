@@ -193,6 +193,7 @@ about the calls that return.
 ## What's only tested
 - Finding a damaged line, such as one that's wrapped once at any byte, and passing over ordinary text. That tabs and
   no-break spaces become gaps.
+- That a row which begins with a date or a time changes no other line's answer.
 - That a line which is whole but for decimal commas is refused and keeps its place, whatever is around it.
 - Telling which satellites a refused line names, so that it keeps its place. Refusing a run that goes 2 1 2 1, or whose
   lines lag, when the satellite has more of one line than of the other.
@@ -225,6 +226,10 @@ about the calls that return.
   broken. So if that happens to one record's line 2 or the same satellite's next line 1, and neither names it, the two
   lines that are left may be paired. The same goes for a damaged line that seems to name another satellite with an accepted
   line, as `140115U 14048A ...` names 14048.
+- Telling a row of a table from a damaged line is a guess. A row that begins with a date or a time in figures names no
+  satellite, but one that begins `1 40115` or `2 40115` does, and so may one that begins with some other number, or has
+  words such as `2 40115 97.8571`. It can then cost a record, or change which lines are paired. A row's long decimals count as
+  any stray's do. A line behind a date or a time is taken for a row if it has lost both its first decimal and a long one.
 - Several records of one satellite are taken to have line 1 first. If they're backward or lag, and a line is lost as well,
   two lines of different records may be paired.
 - Either drag term may be blank, so a collapsed line that has just one is refused as ambiguous, unless it's zero. A respaced

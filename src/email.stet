@@ -222,7 +222,7 @@ const many_digits = 20
 
 // Line 1 has two numbers with eight places, and line 2 has four angles and one such number. Nothing
 // that's put around a line or in its gaps can hide those. A wrap may take line 2's first angle.
-fn has_decimals_of_a_line(line: [u8]) -> Bool {
+pub fn has_decimals_of_a_line(line: [u8]) -> Bool {
   long = decimals(line, 8)
   long >= 2 or (long == 1 and decimals(line, 4) >= 4)
 }

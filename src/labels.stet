@@ -2,6 +2,7 @@
 
 import ./columns
 import ./elements { SatelliteNumber }
+import ./email
 
 pub type Kind = first | second
 
@@ -23,6 +24,9 @@ pub fn leading(text: [u8]) -> Label? {
     return none
   }
 
+  // The first digit of "2027-01-09 40115" is a date's.
+  if words[0].size > 1 and is_dated(words) { return none }
+
   kind = try kind_of(try text.first())
   number = if kind == :first { without_classification(words[1]) else words[1] } else { words[1] }
   Label { kind, satellite: try columns.satellite_number(number) }
@@ -36,22 +40,45 @@ pub fn later(text: [u8]) -> List<Label> {
     if begins_later(words, at) is some(label) { found.push(label) }
   }
 
-  found
+  if not found.is_empty() and is_row(text, words) { [] } else { found }
+}
+
+// Tells a row of a table, such as "2027-01-09 10:32:12 40115 67.3", from an element line that
+// comes after a date or a time.
+fn is_row(text: [u8], words: [[u8]]) -> Bool {
+  is_dated(words) and not email.has_decimals_of_a_line(text) and not any at, word in words {
+    opens_at(words, at) and word.get(word.size - 2) is not some('0'..='9')
+  }
+}
+
+// The time in "9 Jan 2027 10:32" is its fourth word.
+fn is_dated(words: [[u8]]) -> Bool { words.first_items(4).any(is_date_or_time) }
+
+// Such a word begins as 2027-01-09, 1/9/27, 10:32, 09.01.2027 or 20270109 does.
+fn is_date_or_time(word: [u8]) -> Bool {
+  digits = word.find_where(c => not c.is_digit()) else word.size
+  goes_on =
+    word[digits..] is ['-' | '/' | ':', _, ..] or word.first_items(8).count(c => c == '.') > 1
+  digits >= 8 or (1 <= digits <= 4 and goes_on)
 }
 
 // Returns whether an element line begins anywhere in the text. `leading` is less strict.
 pub fn has_first_words(text: [u8]) -> Bool {
   words = text.words().list()
-  any at in 0..words.size { begins_at(words, at) is not none }
+  (words.first() is some([_]) and begins_at(words, 0) is not none) or not later(text).is_empty()
 }
 
 // Returns whether the text has a line's words up to its first decimal, as the first half of a
 // wrapped line does. The decimal tells it from "1 6U cubesat", or a mention of "1 25544U".
 pub fn has_opening(text: [u8]) -> Bool {
   words = text.words().list()
-  any at in 0..words.size - 2 {
-    begins_at(words, at) is some(label) and goes_on_as(label.kind, words[at + 2..])
-  }
+  any at in 0..words.size { opens_at(words, at) }
+}
+
+fn opens_at(words: [[u8]], at: Size) -> Bool {
+  at < words.size - 2
+    and begins_at(words, at) is some(label)
+    and goes_on_as(label.kind, words[at + 2..])
 }
 
 // An epoch comes within five words, even after a designator such as "86 17 A" and a year such as
