@@ -12,6 +12,8 @@ pub data NotAField { line_number: Size }
 
 // Each CCSDS_OMM_VERS begins a record. The first record may do without it.
 pub fn records(text: [u8]) -> List<NamedRecord> fails NotAField {
+  claim if succeeds { are_delimited(result) }
+
   var found = List<NamedRecord>()
   for index, line in lines_in(text) {
     content = line.trim()
@@ -19,15 +21,25 @@ pub fn records(text: [u8]) -> List<NamedRecord> fails NotAField {
 
     line_number = index + 1
     field = field_of(content) else fail NotAField { line_number }
-    if found.is_empty() or field.name.equals_no_case_ascii("CCSDS_OMM_VERS") {
-      found.push(NamedRecord { line_number, fields: [] })
-    }
+    if found.is_empty() or is_header(field) { found.push(NamedRecord { line_number, fields: [] }) }
 
     found[found.size - 1].fields.push(field)
   }
 
   found
 }
+
+// Whether it's clear where each record begins: there's only one, or each has a header first. No
+// header is anywhere else.
+spec fn are_delimited(found: [NamedRecord]) -> Bool {
+  every record in found {
+    record.fields.size > 0
+      and (found.size == 1 or is_header(record.fields[0]))
+      and every at in 1..record.fields.size { not is_header(record.fields[at]) }
+  }
+}
+
+fn is_header(field: NamedField) -> Bool { field.name.equals_no_case_ascii("CCSDS_OMM_VERS") }
 
 fn field_of(line: [u8]) -> NamedField? {
   (before, after) = line.cut('=')

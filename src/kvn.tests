@@ -1,3 +1,4 @@
+import random
 import ./writer { Written }
 
 test "records are split, and comments are passed over" {
@@ -72,4 +73,20 @@ test "a text is refused if a field comes before its first header" {
   })
 
   expect records(lines.join("\n")) fails NotAField { line_number: 1 }
+}
+
+test "whatever order the records' fields share, they're all written as sent or all refused" (
+  seed: u64,
+) {
+  lines = [1, 2, 3].flat_map(number => {
+    var own = lines_of_record(number), rng = random.new(seed)
+    rng.shuffle(edit own)
+    own
+  })
+
+  if lines[0].starts_with("CCSDS_OMM_VERS") {
+    expect written(lines) == [1, 2, 3].flat_map(number => written(lines_of_record(number)))
+  } else {
+    expect records(lines.join("\n")) fails NotAField { line_number: 1 }
+  }
 }
