@@ -115,3 +115,5 @@ Writing
   a unit other than the standard's.
 - `EPOCH` is a calendar or day-of-year date with a time to the second or finer, and may end in `Z` or `+00:00`.
 - One line that isn't a field, a comment or blank makes `split_kvn` refuse the whole text.
+- So does a field that comes before the text's first `CCSDS_OMM_VERS`, and the first field's line is given. A text that has no
+  `CCSDS_OMM_VERS` is one record.

@@ -62,6 +62,10 @@ records for `write`. From JSON, XML or CSV, pass each number's own text, since a
 Every name and value has to be UTF-8, even in a field that isn't used, or `write` throws `orbitlines::Stopped`.
 `MEAN_MOTION_DOT` and `MEAN_MOTION_DDOT` are written unscaled, so divide true derivatives by 2 and 6 first.
 
+Each `CCSDS_OMM_VERS` begins a record, and a text that has none is one record. `split_kvn` refuses the whole text if a field
+comes before the first one, or a line isn't a field. It can't see that a *later* record has fields before its own, as when a
+sorted file is appended to a good one. Those go to the record before, which is only refused if it has other values for them.
+
 No field is a float. `named_fields` gives them all as exact text, and `epoch_time` gives microseconds since 1970.
 
 | Field | In C++ |
@@ -179,6 +183,8 @@ Remarks
 Writing
 - These rules start from the values that were read from the named fields. Finding each field, and reading its number or
   time, is only tested.
+- If a text is split into several records, each begins with its only `CCSDS_OMM_VERS`. That a good text is split, and that
+  each field is in its record, is only tested.
 - Both written lines are sound, and hold exactly the values in `elements`. Given the two, `read` returns one record with
   those values, and refuses nothing.
 - Each written value is the nearest that its columns hold, across 360°, the end of a year or a power of ten. The

@@ -5,7 +5,7 @@ must only panic explicitly
 
 import ./src/elements { Elements, Epoch }
 import ./src/epochs
-import ./src/kvn { NamedRecord, NotAField }
+import ./src/kvn { NamedRecord, SplitError }
 import ./src/omm { NamedField, WriteError }
 import ./src/problem { Problem }
 import ./src/reader { Reading }
@@ -23,7 +23,7 @@ export fn read_unwrapped(message: [u8]) -> Reading { reader.read_unwrapped(messa
 export fn write(fields: [NamedField]) -> Written fails WriteError { writer.write(fields) }
 
 // Splits OMM text with lines such as "INCLINATION = 51.6416 [deg]" into records for `write`.
-export fn split_kvn(text: [u8]) -> List<NamedRecord> fails NotAField { kvn.records(text) }
+export fn split_kvn(text: [u8]) -> List<NamedRecord> fails SplitError { kvn.records(text) }
 
 // Returns an orbit's values as exact text, under their OMM names.
 export fn named_fields(orbit: Elements) -> List<NamedField> { writer.named_fields(orbit) }
@@ -36,6 +36,9 @@ export fn describe_problem(reason: Problem) -> Text { "{reason}" }
 
 // Says in English why a record can't be written.
 export fn describe_write_error(reason: WriteError) -> Text { "{reason}" }
+
+// Says in English why a text can't be split into records.
+export fn describe_split_error(reason: SplitError) -> Text { "{reason}" }
 
 // Says in English how a value was changed.
 export fn describe_change(change: Change) -> Text { "{change}" }

@@ -6,21 +6,41 @@ import ./omm { NamedField }
 // A record, and the line where it begins. Lines are counted from 1.
 pub data NamedRecord { line_number: Size, fields: List<NamedField> }
 
-// A line that isn't a field, a comment or blank. It may have been meant as a field that changes
-// the orbit's meaning, so it isn't passed over.
-pub data NotAField { line_number: Size }
+// Why a whole text is refused. Each case has the number of the line at fault.
+pub type SplitError =
+  // It isn't a field, a comment or blank. It may have been meant as a field that changes the
+  // orbit's meaning, so it isn't passed over.
+  | not_a_field(Size)
+  // The text's first field isn't its first CCSDS_OMM_VERS. Every record may then have fields before
+  // its header, which would be written with the record before it.
+  | field_before_header(Size)
 
-// Each CCSDS_OMM_VERS begins a record. The first record may do without it.
-pub fn records(text: [u8]) -> List<NamedRecord> fails NotAField {
+pub SplitError is Shown {
+  fn text(self) -> Text {
+    match self {
+      :not_a_field(line_number) => "line {line_number} isn't of the form NAME = value"
+      :field_before_header(line_number) => "line {line_number} has a field before the first CCSDS_OMM_VERS, which has to begin each record"
+    }
+  }
+}
+
+// Each CCSDS_OMM_VERS begins a record. A text that has none is one record.
+pub fn records(text: [u8]) -> List<NamedRecord> fails SplitError {
   claim if succeeds { are_delimited(result) }
 
   var found = List<NamedRecord>()
   for index, line in lines_in(text) {
+    invariant are_delimited(found)
+
     content = line.trim()
     if content.is_empty() or content.words().first() == "COMMENT".bytes { continue }
 
     line_number = index + 1
-    field = field_of(content) else fail NotAField { line_number }
+    field = field_of(content) else fail :not_a_field(line_number)
+    if is_header(field) and found.first() is some(first) and not is_header(first.fields[0]) {
+      fail :field_before_header(first.line_number)
+    }
+
     if found.is_empty() or is_header(field) { found.push(NamedRecord { line_number, fields: [] }) }
 
     found[found.size - 1].fields.push(field)

@@ -15,8 +15,8 @@ test "a lone carriage return ends a comment" {
 }
 
 test "a header matches in any case, and only the whole word COMMENT begins a comment" {
-  expect records("COMMENTS = a\nccsds_omm_vers = 2.0").map(record => Int(record.line_number))
-    == [1, 2]
+  expect records("COMMENT a\nCOMMENTS = a\nccsds_omm_vers = 2.0") fails :field_before_header(2)
+  expect records("ccsds_omm_vers = 2.0\nCcsds_Omm_Vers = 2.0").size == 2
 }
 
 test "one record needs no header, and no text is no record" {
@@ -27,7 +27,7 @@ test "one record needs no header, and no text is no record" {
 test "any other line is refused" {
   expect records(
     "EPOCH = x\n" + each("TIME_SYSTEM TAI", "= 1", "TIME SYSTEM = TAI", "BSTAR")
-  ) fails NotAField { line_number: 2 }
+  ) fails :not_a_field(2)
 }
 
 fn lines_of_record(number: Int) -> List<Text> {
@@ -72,7 +72,7 @@ test "a text is refused if a field comes before its first header" {
     own
   })
 
-  expect records(lines.join("\n")) fails NotAField { line_number: 1 }
+  expect records(lines.join("\n")) fails :field_before_header(1)
 }
 
 test "whatever order the records' fields share, they're all written as sent or all refused" (
@@ -87,6 +87,6 @@ test "whatever order the records' fields share, they're all written as sent or a
   if lines[0].starts_with("CCSDS_OMM_VERS") {
     expect written(lines) == [1, 2, 3].flat_map(number => written(lines_of_record(number)))
   } else {
-    expect records(lines.join("\n")) fails NotAField { line_number: 1 }
+    expect records(lines.join("\n")) fails :field_before_header(1)
   }
 }

@@ -27,6 +27,12 @@ gives_up read examples/email.txt > /dev/null 2>&-
 gives_up write examples/record.kvn >&- 2> /dev/null
 gives_up write examples/record.kvn > /dev/null 2>&-
 
+# Nor has it if the text can't be split into records, and then it writes none.
+cat examples/record.kvn examples/record.kvn | tail -n +2 > dist/headless.kvn
+gives_up write dist/headless.kvn > dist/write.out 2> dist/write.err
+test ! -s dist/write.out
+grep -q 'has a field before the first CCSDS_OMM_VERS' dist/write.err
+
 # This runs beside the others, to keep the script under a minute.
 python3 test/remarks.py dist/orbit 300000 &
 remarks=$!

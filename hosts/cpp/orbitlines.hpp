@@ -123,9 +123,9 @@ inline Owned<orbitlines_Written> write(const Fields &fields) {
 }
 
 inline Owned<orbitlines_NamedRecordList> split_kvn(std::string_view text) {
-  Owned<orbitlines_NamedRecordListOrNotAField> result(orbitlines_try_split_kvn, bytes(text));
-  if (result->kind == orbitlines_NamedRecordListOrNotAField_ok) return {std::move(result), result->ok};
-  throw Refused("line " + std::to_string(result->failed.line_number) + " isn't of the form NAME = value");
+  Owned<orbitlines_NamedRecordListOrSplitError> result(orbitlines_try_split_kvn, bytes(text));
+  if (result->kind == orbitlines_NamedRecordListOrSplitError_ok) return {std::move(result), result->ok};
+  throw Refused(std::string(view(*Owned<orbitlines_Text>(orbitlines_try_describe_split_error, &result->failed))));
 }
 
 }  // namespace orbitlines

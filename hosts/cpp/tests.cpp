@@ -110,6 +110,8 @@ static void bad_input_throws_and_the_library_carries_on() {
   EXPECT(thrown<Refused>([] { orbitlines::write(iss_with("BSTAR", "")); }) == "BSTAR is missing");
   EXPECT(thrown<Refused>([] { orbitlines::write(orbitlines::Fields{}); }) == "NORAD_CAT_ID is missing");
   EXPECT(thrown<Refused>([] { orbitlines::split_kvn("\nBSTAR"); }) == "line 2 isn't of the form NAME = value");
+  EXPECT(thrown<Refused>([] { orbitlines::split_kvn("\nBSTAR = 0\nCCSDS_OMM_VERS = 2.0"); }) ==
+         "line 2 has a field before the first CCSDS_OMM_VERS, which has to begin each record");
   EXPECT(thrown<Stopped>([] { orbitlines::write(iss_with("BSTAR", "\xFF")); }) != "");
   EXPECT(thrown<Stopped>([] { orbitlines::epoch_time({2027, 366'00000000}); }) != "");
 }
