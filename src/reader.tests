@@ -1,8 +1,9 @@
+import ./answers { answer_to }
 import ./elements { FirstLine, SecondLine }
 import ./encode
 import ./samples {
-  a1, a2, b1, b2, c1, c2, collapsed, d1, d2, edited, iss_1, iss_2, line_of, noaa_1, noaa_2,
-  vanguard_1, vanguard_2,
+  a1, a2, b1, b2, c1, c2, collapsed, d1, d2, edited, iss_1, iss_2, later_1, later_2, line_of,
+  noaa_1, noaa_2, vanguard_1, vanguard_2,
 }
 
 fn pairs(reading: Reading) -> List<(Int, Int)> {
@@ -426,4 +427,36 @@ test "a pair is judged by the rule, wherever it lies among any three other lines
       }
     }
   }
+}
+
+test "mangled lines put a pair in doubt though they share a line with another satellite's" {
+  unwraps = each(false, true)
+  (unclear, misfit) = (Problem.unclear_partner, Problem.malformed(:satellite))
+
+  between = answer_to([a1, c1, "{c2}<br>{as_html(a2)}<br>{as_html(later_1)}", later_2], unwraps)
+  expect between.pairs == []
+  expect between.refusals
+    == [(1, unclear), (2, :partner_refused(3)), (3, :malformed(:checksum)), (4, unclear)]
+
+  around = answer_to([c1, "{c2}<br>{as_html(a1)}", a2, later_1, as_html(later_2)], unwraps)
+  expect around.pairs == []
+  expect around.refusals == [
+    (1, :partner_refused(2)),
+    (2, :malformed(:checksum)),
+    (3, unclear),
+    (4, unclear),
+    (5, misfit),
+  ]
+
+  gone = answer_to([a1, without_gaps(a2), "{without_gaps(later_1)}<br>{c1}", later_2, c2], unwraps)
+  expect gone.pairs == []
+  expect gone.refusals
+    == [(1, unclear), (2, misfit), (3, :shares_line), (4, unclear), (5, :partner_refused(3))]
+}
+
+test "refused lines that hold only what they name put no pair in doubt" {
+  bad = c1[..68] + "3"
+  answer = answer_to([a1, bad, bad, c2, a2], unwraps: each(false, true))
+  expect answer.pairs == [(1, 5)]
+  expect answer.refusals == [(2, :bad_checksum), (3, :bad_checksum), (4, :unclear_partner)]
 }
