@@ -460,3 +460,79 @@ test "refused lines that hold only what they name put no pair in doubt" {
   expect answer.pairs == [(1, 5)]
   expect answer.refusals == [(2, :bad_checksum), (3, :bad_checksum), (4, :unclear_partner)]
 }
+
+type Mangling = html | gone | other_space
+type Neighbor = intact | bad_checksum | commas | cut_short
+type Joint = space | tag | quotes
+
+fn Mangling.of(self, line: Str) -> Text {
+  match self {
+    :html => as_html(line)
+    :gone => without_gaps(line)
+    :other_space => line.replace(" ", "\u{2007}")
+  }
+}
+
+// Another satellite's line, which shares a line with a mangled one.
+data Company { kind: Kind, state: Neighbor, comes_first: Bool, joint: Joint }
+
+fn Company.with_line(self, mangled: Str) -> Text {
+  line: Text = if @kind == :first { c1 } else { c2 }
+  text: Text = match @state {
+    :intact => line
+    :bad_checksum => with_bad_checksum(line)
+    :commas => line.replace(".", ",")
+    :cut_short => line.first_bytes(30)
+  }
+
+  joint = [" ", "<br>", `","`][Int(@joint)]
+  if @comes_first { text + joint + mangled } else { mangled + joint + text }
+}
+
+type Hidden = (Mangling, Company?)
+
+fn hide(line: Str, hidden: Hidden) -> Text {
+  mangled = hidden.0.of(line)
+  if hidden.1 is some(company) { company.with_line(mangled) } else { mangled }
+}
+
+test "mangled lines splice no records, whatever other satellite's lines they share a line with" (
+  one: Hidden,
+  other: Hidden,
+) {
+  between = [a1, hide(a2, one), hide(b1, other), b2, c1, c2]
+  around = [hide(a1, one), a2, b1, hide(b2, other), c1, c2]
+  for unwraps in [false, true] {
+    expect not answer_to(between, unwraps).pairs.has((1, 4))
+    expect not answer_to(around, unwraps).pairs.has((3, 2))
+  }
+}
+
+test "nor do lines that lost only their first gap, though one then seems to name a satellite" {
+  company = Company {
+    kind: each(Kind.all),
+    state: :intact,
+    comes_first: each(false, true),
+    joint: each(Joint.all),
+  }
+
+  hidden: List<Text> = [a2, b1].map(line => company.with_line(without_first_gap(line)))
+  expect not pairs(read_lines([a1, hidden[0], hidden[1], b2, c1, c2])).has((1, 4))
+}
+
+test "a line that names its satellite puts no pair in doubt, whatever happens to its later bytes" {
+  line = each(c1, c2)
+  for at in 9..line.size {
+    (before, after) = (line[..at], line[at..])
+    for text in [
+      before,
+      before + after[1..],
+      before + "0" + after,
+      before + " " + after,
+      before + as_html(after),
+      before + without_gaps(after),
+    ] {
+      expect pairs(read_lines([a1, text, text, text, a2, c1, c2])).has((1, 5))
+    }
+  }
+}
