@@ -10,7 +10,8 @@ and strays that share a message line with a record's lines do count, as rule 3 n
 1. **No digit is ever changed.** A restored line differs from the one that arrived only in its spacing.
 2. **Spacing is never guessed.** A line is repaired only when exactly one set of field values fits it.
 3. **An orbit is never made of two satellites' lines,** or of lines that could as well belong to another record. No
-   record is made across strays that could hide a line 2 and a line 1 (see Pairing).
+   record is made across strays that could hide a line 2 and a line 1 (see Pairing). Lines whose gaps are gone or are `&nbsp;`
+   still put a pair in doubt when they share a line with another satellite's.
 4. **No element line vanishes.** Each is either in one record or refused with a reason. Outside a remark, that goes for a
    whole line that has commas in place of its points too.
 5. **Rounding carries.** A written value is the nearest that the layout holds: 359.99996° is 0°, and the last instant of
@@ -96,6 +97,9 @@ Pairing
 - A line that only seems to name a satellite with a sound line, as `140115U 14048A ...` does 14048, isn't a stray.
 - A pair is refused if the strays between its lines hold three or more long decimals in all. If its line 2 comes first,
   the whole message's strays count. Both lines then have an unclear partner, and neither is paired with another.
+- A refused line that isn't a stray adds its *spare* long decimals to that count. It has none if it names one element line, and
+  has just that line's points and no more digits than it can hold. Otherwise each line 1 that it names owns two, and each line 2
+  one, but never one with more than five bytes of its word before the point. The rest are spare.
 - That only applies to two lines that would be a record. A line whose partner was refused keeps that reason.
 - A record that's there twice is returned twice.
 

@@ -129,6 +129,9 @@ strays that hold three could be hiding one of each. A pair is *in doubt* if the 
 more. If its line 2 comes first, the whole message's strays count. Both lines are then refused, as having an unclear partner.
 What's in a stray's remark doesn't count.
 
+A refused line that isn't a stray can hide lines too, as when another satellite's line is followed by `<br>` and a mangled one. Its
+*spare* long decimals, which aren't those of the lines that it names, count as a stray's do. NOTES.md says how they're told.
+
 The cost is that good pairs that reach across such strays are refused too. One unreadable record between a block of line 1s
 and a block of line 2s costs every pair in them. A line 1 with its line 2 on the next line is never in doubt, though
 when unwrapping that means the next piece. The rule's limits are under "What the reader can't see".
@@ -203,8 +206,8 @@ about the calls that return.
 - That a line which is whole but for decimal commas is refused and keeps its place, whatever is around it.
 - Telling which satellites a refused line names, so that it keeps its place. Refusing a run that goes 2 1 2 1, or whose
   lines lag, when the satellite has more of one line than of the other.
-- That lines whose gaps are gone or are `&nbsp;` never splice a satellite's records, and that strays change no record or
-  refusal but those of the pairs in doubt. That 300,000 separated records are read among strays within a time limit.
+- That lines whose gaps are gone or are `&nbsp;` never splice a satellite's records, even beside another satellite's line, and
+  which long decimals are spare. That strays change no record or refusal but those of the pairs in doubt. That 300,000 separated records are read among strays within a time limit.
 - That cutting a line short changes none of its values but the last count, and when it's refused (see below).
 - That the pieces are the runs and leftovers of the rules, which is checked against a slow model. That a piece is refused
   when its last count may go on, and the reason that's given for a leftover's long decimal.
@@ -236,6 +239,9 @@ about the calls that return.
   satellite, but one that begins `1 40115` or `2 40115` does, and so may one that begins with some other number, or has
   words such as `2 40115 97.8571`. It can then cost a record, or change which lines are paired. A row's long decimals count as
   any stray's do. A line behind a date or a time is taken for a row if it has lost both its first decimal and a long one.
+- A hidden line that shares a line with another satellite's only counts by its spare long decimals. If that other line has lost
+  its own, it may be credited with those of a hidden line that kept most of its gaps. If it's little more than its first two words,
+  and the two have no more digits than one line, they pass as one.
 - Several records of one satellite are taken to have line 1 first. If they're backward or lag, and a line is lost as well,
   two lines of different records may be paired.
 - Either drag term may be blank, so a collapsed line that has just one is refused as ambiguous, unless it's zero. A respaced

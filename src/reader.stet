@@ -14,6 +14,7 @@ import ./pieces
 import ./places { Place }
 import ./problem { Problem }
 import ./restore { Restored }
+import ./spares
 import ./unwrap
 import ./words
 
@@ -111,8 +112,11 @@ pub spec fn is_stray(line: Found, arrived: [Found]) -> Bool {
   }
 }
 
+// All of a stray's long decimals may be those of hidden lines, and so may another refused line's
+// spare ones.
 spec fn stray_decimals_in(line: Found, arrived: [Found]) -> Int {
-  if is_stray(line, arrived) { email.long_decimals_in(line.whole) } else { 0 }
+  if is_stray(line, arrived) { return email.long_decimals_in(line.whole) }
+  if values_of(line) is none { spares.count_in(line) } else { 0 }
 }
 
 // The real partners of the line 1 and the line 2 at these positions would be between the two, or
@@ -125,7 +129,7 @@ spec fn counted_in(line: Found, first: Int, second: Int, arrived: [Found]) -> In
   }
 }
 
-// Whether strays could hide those partners.
+// Whether refused lines could hide those partners.
 pub spec fn is_in_doubt(first: Int, second: Int, arrived: [Found]) -> Bool {
   arrived.sum(line => counted_in(line, first, second, arrived)) >= 3
 }
@@ -323,16 +327,20 @@ fn is_doubtful(one: Size, other: Size, lines: [Examined], totals: [Size]) -> Boo
   hidden >= long_decimals_of_a_record
 }
 
-// Returns how many long decimals the strays hold before each line, and after the last. With these,
-// a pair takes the same time to judge however far apart its lines are.
+// Returns how many stray and spare long decimals come before each line, and after the last. With
+// these, a pair takes the same time to judge however far apart its lines are.
 fn stray_totals(lines: [Examined]) -> List<Size> {
   claim result.size == lines.size + 1 and are_totals(result, lines)
 
   placed = placed_lines(lines)
   var totals: List<Size> = [0]
   for at, line in lines {
-    is_a_stray = line.outcome is :refused(_) and not placed.has(line.found.place.start())
-    count = if is_a_stray { line.found.long_decimals() } else { 0 }
+    count = match line.outcome {
+      :refused(_) if placed.has(line.found.place.start()) => spares.count_in(line.found)
+      :refused(_) => line.found.long_decimals()
+      else => 0
+    }
+
     totals.push(Size.of(totals[at] + count) else panic("they're all in one message"))
   }
 

@@ -19,14 +19,12 @@ spec fn is_placed(position: Int, lines: [Examined]) -> Bool {
 }
 
 spec fn held_by(line: Examined, lines: [Examined]) -> Int {
-  if line.outcome is :refused(_) and not is_placed(line.found.position(), lines) {
-    email.long_decimals_in(line.found.whole)
-  } else {
-    0
-  }
+  if line.outcome is not :refused(_) { return 0 }
+  if is_placed(line.found.position(), lines) { return spares.count_in(line.found) }
+  email.long_decimals_in(line.found.whole)
 }
 
-// How many long decimals the strays hold before `end`, among the examined lines.
+// How many stray and spare long decimals come before `end`, among the examined lines.
 spec fn held_before(end: Int, lines: [Examined]) -> Int {
   decreases end
 
@@ -157,7 +155,7 @@ proof fn totals_agree(end: Int, done: Int, lines: [Examined], arrived: [Found]) 
 proof fn counted_is_a_difference(first: Int, second: Int, done: Int, arrived: [Found]) {
   require email.are_in_order(arrived), 0 <= done <= arrived.size
   require 0 <= first < arrived.size, 0 <= second < arrived.size, first != second
-  require not is_stray(arrived[first], arrived)
+  require values_of(arrived[first]) is not none
   decreases done
   claim arrived[..done].sum(
     line => counted_in(line, arrived[first].position(), arrived[second].position(), arrived)
