@@ -1,3 +1,4 @@
+import ./answers { answer_to }
 import ./elements { Elements, FirstLine, SecondLine }
 import ./encode
 import ./reader { Reading, Source, read_unwrapped }
@@ -289,4 +290,20 @@ test "no mix of wraps, joins and lost gaps splices two of a satellite's records"
   }
 
   if not message.contains("&nbsp;") { expect reading.records.size == history.size }
+}
+
+test "the next line's first digit isn't taken for a checksum" {
+  joined = "2 40115  97.8571  84.2210 0001712 101.3342 258.8061 14.85712345  67050 WORLDVIEW-2"
+  answer = answer_to(["0 WORLDVIEW-3", a1, joined, c1, c2], unwraps: each(false, true))
+  expect answer.pairs == [(4, 5)]
+  expect answer.refusals is [(2, :partner_refused(3)), (3, _)]
+}
+
+test "a digit after the checksum isn't taken for a wider gap" {
+  unwraps = each(false, true)
+  answer = answer_to(["{a1}2", a2], unwraps)
+  expect answer.pairs == [] and answer.refusals is [(1, _), (2, :partner_refused(1))]
+
+  widened = a1.replace("9991", " 9991") + "\n" + a2
+  expect restored(if unwraps { read_unwrapped(widened) } else { reader.read(widened) }) == [a1, a2]
 }
