@@ -67,6 +67,11 @@ pub fn values_of(text: [u8]) -> Values? {
 pub fn restore(text: [u8]) -> Restored fails Problem {
   claim if succeeds { result.is_from(text) }
 
+  // A sound line never comes back as another, whatever follows it.
+  claim every line: Line {
+    if is_sound(line) and text.starts_with(line) { fails or result.line == line }
+  }
+
   // A sound line is accepted if it's intact, or if it's respaced and has no other set of values.
   claim every line: Line {
     if is_sound(line) and line[..] == text { succeeds and result.line == line }

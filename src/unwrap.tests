@@ -307,3 +307,34 @@ test "a digit after the checksum isn't taken for a wider gap" {
   widened = a1.replace("9991", " 9991") + "\n" + a2
   expect restored(if unwraps { read_unwrapped(widened) } else { reader.read(widened) }) == [a1, a2]
 }
+
+// Whatever is in a record has to have the line's own values.
+fn expect_no_other_values(line: Str, partner: Str, after: Str) {
+  sent = reader.read("{partner}\n{line}").records[0].elements
+  for digit in 0..10 {
+    message = "{partner}\n{line}{after.replace("#", "{digit}")}"
+    for reading in [reader.read(message), read_unwrapped(message)] {
+      expect reading.records.all(record => record.elements == sent)
+    }
+  }
+}
+
+test "a sound line has its own values or none, whatever follows it" (
+  first: FirstLine,
+  second: SecondLine,
+  after: Text,
+) {
+  one = Text.from_latin1(encode.first_line(first))
+  other = Text.from_latin1(encode.second_line(SecondLine { ..second, satellite: first.satellite }))
+  for start in ["", "#", "7#", "# ", "#<", " #", "\n#"] {
+    expect_no_other_values(one, other, start + after)
+    expect_no_other_values(other, one, start + after)
+  }
+}
+
+test "a count doesn't become a drag term, whatever follows it" {
+  // With no B* and no ephemeris type, the count and the checksum could begin either.
+  line = edited(a1, 54, " ".repeat(11) + "1234")
+  rest = each("-3 0 999#", " 3 0 999#", "-3\n0 999#", " 3\n0 999#", "\n3 0 999#")
+  expect_no_other_values(line, a2, rest)
+}
