@@ -26,6 +26,7 @@ and strays that share a message line with a record's lines do count, as rule 3 n
     gaps become line breaks and whichever line breaks become gaps.
 12. **A line that's in a record has the values that it would have without its remark.**
 13. **The rules on remarks change nothing in a message that has no marks.**
+14. **A line that arrives sound in its 69 columns never comes back with other values,** whatever follows it.
 
 ## Other rules
 A line of an email or of KVN text ends with LF, CR LF or a lone CR. A byte order mark isn't part of the first line.
@@ -35,6 +36,8 @@ Reading
   one that was wrapped and isn't unwrapped, apart from the limit in README.md on lines that are cut short.
 - A line may be repaired although it wasn't collapsed, since a gap may have had any width.
 - A line whose 69 columns are intact is taken as it stands, even if it would be ambiguous once collapsed.
+- A line whose first 69 columns are a sound line is refused if anything but blanks or a remark follows them, even if it might
+  only have had its last gap widened.
 - Tabs and no-break spaces count as spaces. What comes before a line's first digit, such as `> ` or `TLE: `, is dropped.
 - No digit is dropped but a remark's, so a line that comes after other digits is refused, as with `WV-3: ` or two lines joined,
   unless unwrapping makes it a piece. One line of the message, or one piece, gets one refusal, however many element lines it holds.
@@ -70,6 +73,7 @@ Unwrapping
 - A *run* is a series of consecutive words, the first being `1` or `2`, that some spacing fits to an element line's
   columns, whatever its checksum and ranges. It may cross line breaks, but never a line with no words.
 - Each run is a piece, unless it shares a word with another run, even one that begins at the same word. Then neither is.
+  Nor is a run over several lines, if its first line has a sound line in its columns and then more.
 - On each message line, each unbroken stretch of the remaining words is a piece too, called a *leftover*.
 - A piece on one message line keeps its gaps. A run over several is read as if each gap were one space, and counts as
   respaced.

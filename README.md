@@ -154,9 +154,10 @@ Reading without the option
 - The search finds every layout that has a line's words, and no other. So a line is repaired only if no other spacing
   gives different values that are in range, and no word is split or joined.
 - A message's line is accepted if, from its first digit up to any remark, it's a sound line in its columns.
+- If its first 69 columns are a sound line, it comes back as that line or is refused, whatever follows them.
 - It's also accepted if only that line's gaps changed and just one set of values fits. This leaves out a text that's still
-  69 characters long, one that has two spaces in a row and could be a line in its columns that was cut short, and a line 1
-  that lacks both a drag term and the ephemeris type.
+  69 characters long, one that has two spaces in a row and could be a line in its columns that was cut short, one whose
+  first 69 columns are a sound line, and a line 1 that lacks both a drag term and the ephemeris type.
 - A record's lines are a line 1 and a line 2 of one satellite, and no line between them names that satellite.
 - If more than two lines name a satellite, the step that chooses partners only pairs a line 1 with a line 2 that follows it.
   The satellite's line before the two isn't a line 1, and its line after them isn't a line 2. If it has as many of each,
@@ -249,6 +250,9 @@ about the calls that return.
 - The format's checksum doesn't notice two swapped digits, a changed letter, or a zero that's lost or added in a count or
   before a point. A gap may have had any width, so even a line in its columns that loses the zero of 207.4627 is respaced,
   and reads as 27.4627.
+- **A digit after the checksum can't be told from a line's own once the line has lost its columns,** as when it's collapsed or
+  wrapped. If the last count has room, that digit passes for the checksum up to one time in five, and 670 revolutions are read as
+  6,705. The line has `was_respaced` set. One that has kept its columns is refused, even if its last gap was only widened.
 - **A line that's cut short can pass as a whole one,** if it ends inside its last count or has a mark there. Its last digit is
   then taken for the checksum, which matches one time in ten.
   `2 25544 51.6416 247.4627 0006703 130.5360 325.0288 15.72125391 1501` was

@@ -6,6 +6,7 @@ import ./columns
 import ./email
 import ./layouts
 import ./places { Place }
+import ./restore
 import ./words { Word, are_in_order }
 
 // The words from `start` up to `end`, by their indexes.
@@ -67,6 +68,8 @@ pub fn pieces_in(words: [Word]) -> List<Piece> {
   for run in runs {
     // Each word before `done` is in just one piece, and no later word is in any.
     invariant done <= words.size and share_out(pieces, words, done)
+
+    if overruns_its_line(words[run.start], words[run.end - 1]) { continue }
 
     add_leftovers(words, done, run.start, edit pieces)
     pieces.push(piece_of(run, words))
@@ -131,6 +134,13 @@ fn lone_runs(runs: [Span]) -> List<Span> {
   }
 
   lone
+}
+
+// Returns whether a run begins with a sound line in its columns, and goes on to a later line. Its
+// piece would have single spaces, so `restore` could no longer see that.
+fn overruns_its_line(first: Word, last: Word) -> Bool {
+  first.line_number != last.line_number
+    and restore.goes_past_sound_line(email.from_first_digit(first.line[first.start..]))
 }
 
 // Makes a piece of each line's words from `start` up to `end`.

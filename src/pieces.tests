@@ -86,6 +86,13 @@ fn is_run(series: [PlainWord]) -> Bool {
   true
 }
 
+// Whether it's over several lines, though the first has a sound line in its columns and more.
+fn overruns(first: PlainWord, last: PlainWord, lines: [Str]) -> Bool {
+  rest = lines[first.line_number - 1][first.at..].trim_end()
+  if last.line_number == first.line_number or rest.size <= 69 { return false }
+  (restore.restore(rest[..69]).line[..] == rest[..69].bytes) catch _ { false }
+}
+
 fn plain_cuts(message: Str) -> List<Cut> {
   lines = message.split('\n').list()
   all = plain_words(lines)
@@ -96,7 +103,9 @@ fn plain_cuts(message: Str) -> List<Cut> {
     }
   }
 
-  lone = runs.filter(run => runs.count(other => other.0 <= run.1 and run.0 <= other.1) == 1)
+  lone = runs
+    .filter(run => runs.count(other => other.0 <= run.1 and run.0 <= other.1) == 1)
+    .filter(run => not overruns(all[run.0], all[run.1], lines))
   var groups = List<List<PlainWord>>(), previous = ("", 0)
   for at, word in all {
     run = lone.find_where(each => each.0 <= at <= each.1)
@@ -133,6 +142,7 @@ const sendable: List<Text> = [
   a2[..7],
   edited(a1, 45, " 00000 1 15213 2"),
   edited(a1, 63, "2"),
+  edited(a1, 54, " ".repeat(11) + "1234") + "-3",
   "1",
   "2",
   "4",

@@ -24,6 +24,8 @@ pub type Problem =
   | may_be_cut_short
   // It was respaced while unwrapping, and the digits that follow it could be the rest of its count.
   | count_may_be_cut_short
+  // Its first 69 columns are a sound line, and respacing would make what follows a part of it.
+  | text_after_checksum
 
 pub Problem is Shown {
   fn text(self) -> Text {
@@ -39,6 +41,7 @@ pub Problem is Shown {
       :shares_line => "an element line comes after other digits, and needs a line of its own"
       :may_be_cut_short => "the line may have been cut short in a drag term"
       :count_may_be_cut_short => "the line may have been cut short in its last count"
+      :text_after_checksum => "the line goes on after its checksum"
     }
   }
 }

@@ -39,6 +39,10 @@ spec fn is_respaced(text: [u8]) -> Bool {
       }))
 }
 
+spec fn begins_with_sound_line(text: [u8]) -> Bool {
+  any line: Line { is_sound(line) and text.starts_with(line) }
+}
+
 // Whether a line 1 has a B* or an ephemeris type, whatever the widths of its gaps were.
 spec fn gets_past_its_drag(text: [u8]) -> Bool {
   every line: Line {
@@ -81,7 +85,8 @@ pub fn restore(text: [u8]) -> Restored fails Problem {
     if is_sound(line) and is_respaced(text) and could_have_been(line, text) {
       if values_in(line) is some(values)
           and has_no_other(text, values)
-          and gets_past_its_drag(text) {
+          and gets_past_its_drag(text)
+          and not begins_with_sound_line(text) {
         succeeds and result.values == values
       }
     }
@@ -100,7 +105,20 @@ pub fn restore(text: [u8]) -> Restored fails Problem {
     fail :may_be_cut_short
   }
 
+  if goes_past_sound_line(text) { fail :text_after_checksum }
   restored
+}
+
+// Returns whether the first 69 columns are a sound line, and there's more. A digit there may fit as
+// the checksum of a line whose last gap was widened, and may even match.
+pub fn goes_past_sound_line(text: [u8]) -> Bool {
+  claim result == (text.size > 69 and begins_with_sound_line(text))
+
+  if text.size <= columns.width { return false }
+
+  var line: Line = [' '; 69]
+  line.copy_from(text[..columns.width])
+  layouts.is_in_place(line) and has_right_checksum(line) and values_in(line) is not none
 }
 
 // With no B* and no ephemeris type before it, the element set number may be the first digits of a

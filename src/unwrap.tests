@@ -302,7 +302,8 @@ test "the next line's first digit isn't taken for a checksum" {
 test "a digit after the checksum isn't taken for a wider gap" {
   unwraps = each(false, true)
   answer = answer_to(["{a1}2", a2], unwraps)
-  expect answer.pairs == [] and answer.refusals is [(1, _), (2, :partner_refused(1))]
+  expect answer.pairs == []
+    and answer.refusals == [(1, :text_after_checksum), (2, :partner_refused(1))]
 
   widened = a1.replace("9991", " 9991") + "\n" + a2
   expect restored(if unwraps { read_unwrapped(widened) } else { reader.read(widened) }) == [a1, a2]
