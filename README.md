@@ -154,7 +154,7 @@ Reading without the option
 - The search finds every layout that has a line's words, and no other. So a line is repaired only if no other spacing
   gives different values that are in range, and no word is split or joined.
 - A message's line is accepted if, from its first digit up to any remark, it's a sound line in its columns.
-- If its first 69 columns are a sound line, it comes back as that line or is refused, whatever follows them.
+- If its first 69 columns are a sound line, it comes back with that line's values or is refused, whatever follows them.
 - It's also accepted if only that line's gaps changed and just one set of values fits. This leaves out a text that's still
   69 characters long, one that has two spaces in a row and could be a line in its columns that was cut short, one whose
   first 69 columns are a sound line, and a line 1 that lacks both a drag term and the ephemeris type.

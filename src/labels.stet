@@ -1,6 +1,7 @@
 // Tells which line of which satellite a text is, which can often be done even if it's refused.
 
 import ./columns
+import ./commas
 import ./elements { SatelliteNumber }
 import ./email
 
@@ -15,8 +16,16 @@ pub table kind_of(line_digit: u8) -> Kind? {
   else => none
 }
 
+// The element lines that a refused line seems to hold.
+pub data Held { leading: Label?, later: List<Label> }
+
+pub fn held_by(text: [u8]) -> Held {
+  mended = commas.mended(text)
+  Held { leading: leading(mended), later: later(mended) }
+}
+
 // Returns the label of the element line that the text begins with.
-pub fn leading(text: [u8]) -> Label? {
+fn leading(text: [u8]) -> Label? {
   words = text.words().list()
 
   // In "1: 1 25544U" the second word isn't satellite 1, and "12:30,2 25544" isn't a line 1.

@@ -3,7 +3,6 @@
 part proofs/reader, proofs/strays
 
 import ./columns { Line, without_spaces }
-import ./commas
 import ./decode { Values }
 import ./elements { Elements, SatelliteNumber }
 import ./email { Found }
@@ -100,9 +99,12 @@ pub spec fn is_sound_as(line: Found, kind: Kind) -> Bool {
 pub spec fn names(line: Found, satellite: Int) -> Bool {
   if values_of(line) is some(values) { return label_of(values).satellite == satellite }
 
-  text = commas.mended(line.text)
-  (labels.leading(text) is some(label) and label.satellite == satellite)
-    or any each in labels.later(text) { each.satellite == satellite }
+  if labels.held_by(line.text) returns held {
+    return (held.leading is some(label) and label.satellite == satellite)
+      or any each in held.later { each.satellite == satellite }
+  }
+
+  false
 }
 
 // Whether the line is refused, and names no satellite that has a sound line.
@@ -116,7 +118,12 @@ pub spec fn is_stray(line: Found, arrived: [Found]) -> Bool {
 // spare ones.
 spec fn stray_decimals_in(line: Found, arrived: [Found]) -> Int {
   if is_stray(line, arrived) { return email.long_decimals_in(line.whole) }
-  if values_of(line) is none { spares.count_in(line) } else { 0 }
+  if values_of(line) is none { spare_decimals_in(line) } else { 0 }
+}
+
+spec fn spare_decimals_in(line: Found) -> Int {
+  if spares.count_in(line) returns count { return count }
+  0
 }
 
 // The real partners of the line 1 and the line 2 at these positions would be between the two, or
@@ -270,12 +277,11 @@ fn examine(found: Found, edit lines: List<Examined>) {
   claim adds(found, old lines, lines)
 
   restored = accepted(found) catch problem {
-    text = commas.mended(found.text)
-    inside = labels.later(text)
-    keeps_reason = inside.is_empty() or found.problem is not none
+    held = labels.held_by(found.text)
+    keeps_reason = held.later.is_empty() or found.problem is not none
     reason: Problem = if keeps_reason { problem } else { :shares_line }
-    lines.push(Examined { found, label: labels.leading(text), outcome: :refused(reason) })
-    lines.append(inside.map(label => Examined { found, label, outcome: :inside }))
+    lines.push(Examined { found, label: held.leading, outcome: :refused(reason) })
+    lines.append(held.later.map(label => Examined { found, label, outcome: :inside }))
     return
   }
 

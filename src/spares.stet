@@ -1,9 +1,8 @@
 // Counts the *spare* long decimals of a refused line, which aren't those of the element lines that
 // it names. They may be all that shows of other lines, as in `LINE2<br>1&nbsp;40115U&nbsp;…`.
 
-import ./commas
 import ./email { Found }
-import ./labels { Kind }
+import ./labels { Held, Kind }
 
 // What an element line has of its own.
 data Contents { long_decimals: Size, points: Size, most_digits: Size }
@@ -14,20 +13,19 @@ table contents_of(kind: Kind) -> Contents {
 }
 
 pub fn count_in(line: Found) -> Size {
-  text = commas.mended(line.text)
-  var named = labels.later(text)
+  text = line.text
+  Held { leading, later } = labels.held_by(text)
+  var named = later
 
   // Beside a real line, "140115U 14048A" is a mangled one, and not one of satellite 14048.
-  if labels.leading(text) is some(label) and (named.is_empty() or text.get(1) == ' ') {
-    named.push(label)
-  }
+  if leading is some(label) and (named.is_empty() or text.get(1) == ' ') { named.push(label) }
 
   // Whatever has happened to this line's gaps, there's no room for another.
   if named is [only] and is_one_line(text, contents_of(only.kind)) { return 0 }
 
   // A named line that's cut short mustn't make up its number from a mangled one.
   own = named.sum(label => contents_of(label.kind).long_decimals)
-  max(line.long_decimals() - own, buried_in(line.text))
+  max(line.long_decimals() - own, buried_in(text))
 }
 
 fn is_one_line(text: [u8], contents: Contents) -> Bool {

@@ -20,7 +20,7 @@ spec fn is_placed(position: Int, lines: [Examined]) -> Bool {
 
 spec fn held_by(line: Examined, lines: [Examined]) -> Int {
   if line.outcome is not :refused(_) { return 0 }
-  if is_placed(line.found.position(), lines) { return spares.count_in(line.found) }
+  if is_placed(line.found.position(), lines) { return spare_decimals_in(line.found) }
   email.long_decimals_in(line.found.whole)
 }
 
