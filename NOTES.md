@@ -101,9 +101,10 @@ Pairing
 - A line that only seems to name a satellite with a sound line, as `140115U 14048A ...` does 14048, isn't a stray.
 - A pair is refused if the strays between its lines hold three or more long decimals in all. If its line 2 comes first,
   the whole message's strays count. Both lines then have an unclear partner, and neither is paired with another.
-- A refused line that isn't a stray adds its *spare* long decimals to that count. It has none if it names one element line, and
-  has just that line's points and no more digits than it can hold. Otherwise each line 1 that it names owns two, and each line 2
-  one, but never one with more than five bytes of its word before the point. The rest are spare.
+- A refused line that isn't a stray adds its *spare* long decimals to that count. It has none if it names one element line and
+  has just that line's points, unless it has more digits than that line can hold, and a word with over half that many. Otherwise each
+  line 1 that it names owns two, and each line 2 one, but never one with more than five bytes of its word before the point. The rest
+  are spare.
 - That only applies to two lines that would be a record. A line whose partner was refused keeps that reason.
 - A record that's there twice is returned twice.
 

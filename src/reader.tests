@@ -536,3 +536,12 @@ test "a line that names its satellite puts no pair in doubt, whatever happens to
     }
   }
 }
+
+test "nor does one that has lost a gap, among the digits of a label and a remark" {
+  line = each(c1, c2)
+  for at in 9..line.size {
+    if line[at] != ' ' { continue }
+    text = "2027-01-09 {line[..at].trim_end()}{line[at..].trim_start()} (updated 09:30)"
+    expect pairs(read_lines([a1, text, text, text, a2, c1, c2])).has((1, 5))
+  }
+}

@@ -28,10 +28,14 @@ pub fn count_in(line: Found) -> Size {
   max(line.long_decimals() - own, buried_in(text))
 }
 
+// Extra digits may be a label's or a remark's, unless a word is long enough to be a mangled line.
 fn is_one_line(text: [u8], contents: Contents) -> Bool {
   text.count(c => c == '.') == contents.points
-    and text.count(c => c.is_digit()) <= contents.most_digits
+    and (digits_in(text) <= contents.most_digits
+      or text.words().all(word => digits_in(word) <= contents.most_digits / 2))
 }
+
+fn digits_in(text: [u8]) -> Size { text.count(c => c.is_digit()) }
 
 // Counts the long decimals that are further into a word than an epoch's, which follows five digits.
 fn buried_in(text: [u8]) -> Size {
