@@ -2,6 +2,7 @@
 // but they have to be refused and keep their places. A looser test would also take in lists of
 // numbers, and sentences in languages that write decimals with commas.
 
+import ./email
 import ./labels
 import ./layouts
 
@@ -31,7 +32,10 @@ fn line_starts(text: [u8]) -> List<Size> {
   var starts = List<Size>(), free_from = 0
   if not text.has(',') { return starts }
 
+  // Most sentences have a comma, and needn't pay for the search.
   pointed = with_points(text)
+  if not email.has_decimals_of_a_line(pointed) { return starts }
+
   for start, c in text {
     // The designator in "1 25544U 91 12C" would otherwise begin a line of satellite 12.
     if start < free_from or labels.kind_of(c) is none or text.get(start + 1) != ' ' { continue }

@@ -33,10 +33,12 @@ gives_up write dist/headless.kvn > dist/write.out 2> dist/write.err
 test ! -s dist/write.out
 grep -q 'has a field before the first CCSDS_OMM_VERS' dist/write.err
 
-# This runs beside the others, to keep the script under a minute.
+# These two run beside the others, to keep the script under a minute.
 python3 test/remarks.py dist/orbit 300000 &
 remarks=$!
+python3 test/strays.py dist/orbit 300000 &
+strays=$!
 python3 test/reference.py dist/orbit 30000
-python3 test/strays.py dist/orbit 300000
 python3 test/unwrap.py dist/orbit 300000
 wait "$remarks"
+wait "$strays"

@@ -46,4 +46,8 @@ expect(message, range(COUNT - 2, COUNT), range(COUNT - 2))
 # Pairs that are written backward count the strays that aren't between their lines too.
 expect(seconds + firsts + [hidden] * 2, range(COUNT), [])
 expect(seconds + firsts + [hidden] * COUNT, [], range(COUNT))
+
+# Lines with decimal commas are all refused, and rows that give a satellite's number cost no pair.
+expect(firsts + [f"TLE: {second.replace('.', ',')}" for second in seconds], [], [])
+expect(firsts + [f"2027-01-09 {second[2:7]} 10:32:11 10:41:05 67.3" for second in seconds] + seconds, range(COUNT), [])
 print(f"{COUNT} separated records were read among strays as expected.")
