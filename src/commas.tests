@@ -1,7 +1,7 @@
 import ./answers { answer_to }
 import ./elements { FirstLine, SecondLine }
 import ./encode
-import ./samples { a1, a2, collapsed, edited, later_1, later_2 }
+import ./samples { a1, a2, c1, c2, collapsed, edited, later_1, later_2 }
 
 // The middle two are the lines that keep the first and the last apart.
 fn two_records(form: Str) -> List<Text> {
@@ -88,4 +88,15 @@ test "other text with commas is passed over, and so is a remark" {
   alone = answer_to([a1, a2], unwraps)
   expect answer_to([a1, a2, text], unwraps) == alone
   expect answer_to([a1, "{a2}<br>{later_1.replace(".", ",")}"], unwraps) == alone
+}
+
+test "a line with commas loses no word to another line, wherever that's cut and however they meet" {
+  other = each(c1, edited(c2, 64, "  670"))
+  (line, partner) = each((a1, a2), (edited(a1, 63, "2"), a2), (a2, a1))
+  (damaged, gap) = (line.replace(".", ","), each("", " ", "\n"))
+  for at in 0..=other.size {
+    for text in [other[..at] + gap + damaged, damaged + gap + other[at..]] {
+      expect answer_to([partner, text], unwraps: true).refusals[0] is (1, :partner_refused(_))
+    }
+  }
 }
