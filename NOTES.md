@@ -73,7 +73,8 @@ Unwrapping
 - A *run* is a series of consecutive words, the first being `1` or `2`, that some spacing fits to an element line's
   columns, whatever its checksum and ranges. It may cross line breaks, but never a line with no words.
 - Each run is a piece, unless it shares a word with another run, even one that begins at the same word. Then neither is.
-  Nor is a run over several lines, if its first line has a sound line in its columns and then more.
+  Nor is a run that shares a word with a line that's whole but for commas, or a run over several lines whose first line has a
+  sound line in its columns and then more.
 - On each message line, each unbroken stretch of the remaining words is a piece too, called a *leftover*.
 - A piece on one message line keeps its gaps. A run over several is read as if each gap were one space, and counts as
   respaced.

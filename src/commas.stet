@@ -6,18 +6,18 @@ import ./email
 import ./labels
 import ./layouts
 
-// The text has plain spaces.
-pub fn has_line(text: [u8]) -> Bool { not line_starts(text).is_empty() }
+// The bytes that such a line takes up, at the least.
+pub data Extent { start: Size, end: Size }
 
 // Returns the text as `labels` needs it. If it has such lines, they get their points back, and a
 // gap sets each apart from what's before it.
 pub fn mended(text: [u8]) -> List<u8> {
-  starts = line_starts(text)
-  if starts.is_empty() { return text }
+  extents = lines_in(text)
+  if extents.is_empty() { return text }
 
   var spaced = List<u8>(), done: Size = 0
   for at, c in with_points(text) {
-    if starts.get(done) == at {
+    if extents.get(done)?.start == at {
       if at > 0 { spaced.push(' ') }
       done += 1
     }
@@ -28,26 +28,27 @@ pub fn mended(text: [u8]) -> List<u8> {
   spaced
 }
 
-fn line_starts(text: [u8]) -> List<Size> {
-  var starts = List<Size>(), free_from = 0
-  if not text.has(',') { return starts }
+// Returns them in order. The text has plain spaces.
+pub fn lines_in(text: [u8]) -> List<Extent> {
+  var found = List<Extent>()
+  if not text.has(',') { return found }
 
   // Most sentences have a comma, and needn't pay for the search.
   pointed = with_points(text)
-  if not email.has_decimals_of_a_line(pointed) { return starts }
+  if not email.has_decimals_of_a_line(pointed) { return found }
 
   for start, c in text {
+    if labels.kind_of(c) is none or text.get(start + 1) != ' ' { continue }
+
     // The designator in "1 25544U 91 12C" would otherwise begin a line of satellite 12.
-    if start < free_from or labels.kind_of(c) is none or text.get(start + 1) != ' ' { continue }
+    if found.last() is some(last) and start < last.end { continue }
 
     size = layouts.possible_ends(pointed[start..]).min() else continue
-    if text[start..].first_items(size).has(',') {
-      starts.push(start)
-      free_from = start + size
-    }
+    line = text[start..].first_items(size)
+    if line.has(',') { found.push(Extent { start, end: start + line.size }) }
   }
 
-  starts
+  found
 }
 
 fn with_points(text: [u8]) -> List<u8> {

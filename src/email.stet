@@ -150,11 +150,10 @@ pub fn element_text(line: [u8]) -> List<u8>? {
 
   start = try line.find_where(c => c.is_digit())
   text = from_first_digit(line)
-  if is_element_line(text, line[..start]) or has_decimals_of_a_line(line) or commas.has_line(text) {
-    text
-  } else {
-    none
-  }
+  is_found = is_element_line(text, line[..start])
+    or has_decimals_of_a_line(line)
+    or not commas.lines_in(text).is_empty()
+  if is_found { text } else { none }
 }
 
 // Returns whether what comes after one element line holds another, however damaged. Many digits

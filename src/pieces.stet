@@ -3,6 +3,7 @@
 part proofs/pieces
 
 import ./columns
+import ./commas
 import ./email
 import ./layouts
 import ./places { Place }
@@ -64,12 +65,14 @@ pub fn pieces_in(words: [Word]) -> List<Piece> {
   claim share_out(result, words, words.size) and have_order(result)
 
   runs = lone_runs(runs_in(words))
+  reserved = words_of_comma_lines(words)
   var pieces = List<Piece>(), done: Size = 0
   for run in runs {
     // Each word before `done` is in just one piece, and no later word is in any.
     invariant done <= words.size and share_out(pieces, words, done)
 
     if overruns_its_line(words[run.start], words[run.end - 1]) { continue }
+    if not reserved.is_empty() and any at in run.start..run.end { reserved.has(at) } { continue }
 
     add_leftovers(words, done, run.start, edit pieces)
     pieces.push(piece_of(run, words))
@@ -141,6 +144,22 @@ fn lone_runs(runs: [Span]) -> List<Span> {
 fn overruns_its_line(first: Word, last: Word) -> Bool {
   first.line_number != last.line_number
     and restore.goes_past_sound_line(email.from_first_digit(first.line[first.start..]))
+}
+
+// Returns the indexes of the words of the lines that are whole but for commas. Such a line has no
+// long decimal to show that it was there, so it would vanish if a run took one of its words.
+fn words_of_comma_lines(words: [Word]) -> Set<Size> {
+  var found = Set<Size>(), extents = List<commas.Extent>()
+  for at, word in words {
+    if words.get(at - 1)?.line_number != word.line_number {
+      extents = if word.line.has(',') { commas.lines_in(word.plain_line()) } else { [] }
+    }
+
+    next = extents.get(extents.partition_point(extent => extent.end <= word.start))
+    if next is some(extent) and extent.start < word.end { found.add(at) }
+  }
+
+  found
 }
 
 // Makes a piece of each line's words from `start` up to `end`.

@@ -52,7 +52,13 @@ test "two runs that begin at one word share it" {
   expect texts_of("x {line} y") == ["x {line} y"]
 }
 
+test "a run that shares a word with a line that's whole but for commas is left over" {
+  damaged = a2.replace(".", ",")
+  expect texts_of("x {a1[..61]}\n{damaged} {c1}") == ["x {a1[..61]}", damaged, c1]
+}
+
 // A slow model, from the ticket's words. It tries every series of words, and every pair of runs.
+// It's given no commas.
 
 data PlainWord { line_number: Int, at: Int, text: Text }
 

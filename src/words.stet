@@ -116,6 +116,11 @@ spec fn adds(before: [Word], after: [Word], line: [u8], line_number: Int, done: 
     }
 }
 
+// Returns the word's line with a space for each byte of its gaps, so that its words stay in place.
+pub fn Word.plain_line(self) -> List<u8> {
+  List.filled_by(@line.size, at => if is_blank_at(@line, at) { ' ' } else { @line[at] })
+}
+
 // A no-break space is A0 in Latin-1, and C2 A0 in UTF-8.
 fn is_blank_at(line: [u8], at: Size) -> Bool {
   require at < line.size
