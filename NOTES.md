@@ -37,7 +37,7 @@ Reading
 - A line may be repaired although it wasn't collapsed, since a gap may have had any width.
 - A line whose 69 columns are intact is taken as it stands, even if it would be ambiguous once collapsed.
 - A line whose first 69 columns are a sound line is refused if anything but blanks or a remark follows them, even if it might
-  only have had its last gap widened.
+  only have had its last gap widened. If respacing fails anyway, that's the reason that's given.
 - Tabs and no-break spaces count as spaces. What comes before a line's first digit, such as `> ` or `TLE: `, is dropped.
 - No digit is dropped but a remark's, so a line that comes after other digits is refused, as with `WV-3: ` or two lines joined,
   unless unwrapping makes it a piece. One line of the message, or one piece, gets one refusal, however many element lines it holds.

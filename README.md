@@ -64,7 +64,8 @@ Every name and value has to be UTF-8, even in a field that isn't used, or `write
 
 Each `CCSDS_OMM_VERS` begins a record, and a text that has none is one record. `split_kvn` refuses the whole text if a field
 comes before the first one, or a line isn't a field. It can't see that a *later* record has fields before its own, as when a
-sorted file is appended to a good one. Those go to the record before, which is only refused if it has other values for them.
+sorted file is appended to a good one. Those go to the record before, which is only refused if it has other values for them,
+so a wrong orbit can still be written.
 
 No field is a float. `named_fields` gives them all as exact text, and `epoch_time` gives microseconds since 1970.
 
@@ -129,8 +130,9 @@ strays that hold three could be hiding one of each. A pair is *in doubt* if the 
 more. If its line 2 comes first, the whole message's strays count. Both lines are then refused, as having an unclear partner.
 What's in a stray's remark doesn't count.
 
-A refused line that isn't a stray can hide lines too, as when another satellite's line is followed by `<br>` and a mangled one. Its
-*spare* long decimals, which aren't those of the lines that it names, count as a stray's do. NOTES.md says how they're told.
+A refused line that isn't a stray can hide lines too, as when another satellite's line is followed by `<br>` and a mangled one.
+Its *spare* long decimals, which aren't those of the lines that it names, count as a stray's do. NOTES.md says how they're told.
+They may only be figures that stand beside the line, or come of a point that was added to it.
 
 The cost is that good pairs that reach across such strays are refused too. One unreadable record between a block of line 1s
 and a block of line 2s costs every pair in them. A line 1 with its line 2 on the next line is never in doubt, though
@@ -138,13 +140,15 @@ when unwrapping that means the next piece. The rule's limits are under "What the
 
 ## What's proved
 A line is *sound* if its characters are in columns that can hold them, its checksum matches and its values are in range.
-It's *whole* if it has all its words, on one line of the message, with spaces between them, however many.
+It's *whole* if it has all its words, on one line of the message, with spaces between them, however many. Lines with decimal
+commas are under "What's only tested".
 
 Two jobs that these rules rest on are only tested:
 - **Knowing the format:** its columns, what they mean, their ranges and the checksum's formula. The search for layouts is
   proved against the columns in src/format.stet.
 - **Telling which other text is a damaged element line, and which satellites it names.** The rules on pairs take that as
-  given. So if a row of a table is mistaken for a satellite's line, it can cost a good record or change which lines are paired.
+  given, along with which of its long decimals are spare. So if a row of a table is mistaken for a satellite's line, it can cost a
+  good record or change which lines are paired.
 
 Reading without the option
 - A whole element line never vanishes, whatever is before or after it on its line. Each line that's found is in exactly one
@@ -154,10 +158,10 @@ Reading without the option
 - The search finds every layout that has a line's words, and no other. So a line is repaired only if no other spacing
   gives different values that are in range, and no word is split or joined.
 - A message's line is accepted if, from its first digit up to any remark, it's a sound line in its columns.
-- If its first 69 columns are a sound line, it comes back with that line's values or is refused, whatever follows them.
 - It's also accepted if only that line's gaps changed and just one set of values fits. This leaves out a text that's still
   69 characters long, one that has two spaces in a row and could be a line in its columns that was cut short, one whose
   first 69 columns are a sound line, and a line 1 that lacks both a drag term and the ephemeris type.
+- A line whose first 69 columns are a sound line is never in a record with other values, whatever follows them.
 - A record's lines are a line 1 and a line 2 of one satellite, and no line between them names that satellite.
 - If more than two lines name a satellite, the step that chooses partners only pairs a line 1 with a line 2 that follows it.
   The satellite's line before the two isn't a line 1, and its line after them isn't a line 2. If it has as many of each,
@@ -203,15 +207,17 @@ about the calls that return.
 ## What's only tested
 - Finding a damaged line, such as one that's wrapped once at any byte, and passing over ordinary text. That tabs and
   no-break spaces become gaps.
-- That a row which begins with a date or a time changes no other line's answer.
+- That a row which begins with a date or a time changes no other line's answer, apart from the limits below.
 - That a line which is whole but for decimal commas is refused and keeps its place, whatever is around it.
 - Telling which satellites a refused line names, so that it keeps its place. Refusing a run that goes 2 1 2 1, or whose
   lines lag, when the satellite has more of one line than of the other.
 - That lines whose gaps are gone or are `&nbsp;` never splice a satellite's records, even beside another satellite's line, and
-  which long decimals are spare. That strays change no record or refusal but those of the pairs in doubt. That 300,000 separated records are read among strays within a time limit.
+  which long decimals are spare. That strays change no record or refusal but those of the pairs in doubt. That 300,000
+  separated records are read among strays within a time limit.
 - That cutting a line short changes none of its values but the last count, and when it's refused (see below).
 - That the pieces are the runs and leftovers of the rules, which is checked against a slow model. That a piece is refused
-  when its last count may go on, and the reason that's given for a leftover's long decimal.
+  when its last count may go on, and the reason that's given for a leftover's long decimal. That no run goes on from a line that's
+  sound in its columns.
 - That unwrapping gives written pairs back, whichever gaps and line breaks change places, and that it splices no records.
   That 300,000 records are unwrapped within a time limit, on one line or with one word to a line.
 - That a remark with words, dates or figures is ignored, and changes no record or refusal. That a piece's remark is ignored, and
@@ -239,7 +245,8 @@ about the calls that return.
 - Telling a row of a table from a damaged line is a guess. A row that begins with a date or a time in figures names no
   satellite, but one that begins `1 40115` or `2 40115` does, and so may one that begins with some other number, or has
   words such as `2 40115 97.8571`. It can then cost a record, or change which lines are paired. A row's long decimals count as
-  any stray's do. A line behind a date or a time is taken for a row if it has lost both its first decimal and a long one.
+  any stray's do. A line behind a date or a time is taken for a row if it's cut short or damaged by the end of its first decimal,
+  and lacks a line's long decimals too.
 - A hidden line that shares a line with another satellite's only counts by its spare long decimals. If that other line has lost
   its own, it may be credited with those of a hidden line that kept most of its gaps. If it's little more than its first two words,
   and the two have no more digits than one line, they pass as one.
