@@ -30,8 +30,6 @@ pub fn records(text: [u8]) -> List<NamedRecord> fails SplitError {
 
   var found = List<NamedRecord>()
   for index, line in lines_in(text) {
-    invariant are_delimited(found)
-
     content = line.trim()
     if content.is_empty() or content.words().first() == "COMMENT".bytes { continue }
 

@@ -19,7 +19,7 @@ pub table kind_of(line_digit: u8) -> Kind? {
 // The element lines that a refused line seems to hold.
 pub data Held { leading: Label?, later: List<Label> }
 
-pub fn held_by(text: [u8]) -> Held {
+pub fn all_in(text: [u8]) -> Held {
   mended = commas.mended(text)
   Held { leading: leading(mended), later: later(mended) }
 }

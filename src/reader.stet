@@ -99,7 +99,7 @@ pub spec fn is_sound_as(line: Found, kind: Kind) -> Bool {
 pub spec fn names(line: Found, satellite: Int) -> Bool {
   if values_of(line) is some(values) { return label_of(values).satellite == satellite }
 
-  if labels.held_by(line.text) returns held {
+  if labels.all_in(line.text) returns held {
     return (held.leading is some(label) and label.satellite == satellite)
       or any each in held.later { each.satellite == satellite }
   }
@@ -277,7 +277,7 @@ fn examine(found: Found, edit lines: List<Examined>) {
   claim adds(found, old lines, lines)
 
   restored = accepted(found) catch problem {
-    held = labels.held_by(found.text)
+    held = labels.all_in(found.text)
     keeps_reason = held.later.is_empty() or found.problem is not none
     reason: Problem = if keeps_reason { problem } else { :shares_line }
     lines.push(Examined { found, label: held.leading, outcome: :refused(reason) })

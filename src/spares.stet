@@ -14,7 +14,7 @@ table contents_of(kind: Kind) -> Contents {
 
 pub fn count_in(line: Found) -> Size {
   text = line.text
-  Held { leading, later } = labels.held_by(text)
+  Held { leading, later } = labels.all_in(text)
   var named = later
 
   // Beside a real line, "140115U 14048A" is a mangled one, and not one of satellite 14048.
