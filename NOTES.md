@@ -95,7 +95,8 @@ Pairing
 - A *row* has a date or a time among its first four words, counting from its first digit. That's a word that begins as
   `2027-01-09`, `1/9/27`, `10:32`, `09.01.2027` or `20270109` does. A row may be refused or passed over, and names no satellite.
 - A text isn't a row if it begins as `1 40115` or `2 40115` does. An element line further in still keeps its place if the text
-  has a line's long decimals, or a line's words up to its first decimal with no digit straight before them.
+  has a line's long decimals. So it does if no digit is straight before it and it begins as `1 40115U` or `2 40115 97.8571` does,
+  or ends in that angle.
 - A *stray* is a refused line that names no satellite with a sound line in the message. A line that's accepted in itself is
   sound, partner or not. A *long decimal* is a point with at least eight digits straight after it, anywhere on the line
   but in its remark.

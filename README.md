@@ -245,8 +245,8 @@ about the calls that return.
 - Telling a row of a table from a damaged line is a guess. A row that begins with a date or a time in figures names no
   satellite, but one that begins `1 40115` or `2 40115` does, and so may one that begins with some other number, or has
   words such as `2 40115 97.8571`. It can then cost a record, or change which lines are paired. A row's long decimals count as
-  any stray's do. A line behind a date or a time is taken for a row if it's cut short or damaged by the end of its first decimal,
-  and lacks a line's long decimals too.
+  any stray's do. A line behind a date or a time is taken for a row if it lacks a line's long decimals, and is also stuck to the
+  time's last digit or damaged in its first angle.
 - A hidden line that shares a line with another satellite's only counts by its spare long decimals. If that other line has lost
   its own, it may be credited with those of a hidden line that kept most of its gaps. If it's little more than its first two words,
   and the two have no more digits than one line, they pass as one.

@@ -55,9 +55,19 @@ pub fn later(text: [u8]) -> List<Label> {
 // Tells a row of a table, such as "2027-01-09 10:32:12 40115 67.3", from an element line that
 // comes after a date or a time.
 fn is_row(text: [u8], words: [[u8]]) -> Bool {
-  is_dated(words) and not email.has_decimals_of_a_line(text) and not any at, word in words {
-    opens_at(words, at) and word.get(word.size - 2) is not some('0'..='9')
-  }
+  is_dated(words)
+    and not email.has_decimals_of_a_line(text)
+    and not any at in 0..words.size { plainly_begins_at(words, at) }
+}
+
+// A time may end in a line's digit, and "2 40115 67.3" may be a pass and its height. But if that's
+// all, it may as well be a line that was cut in its first angle.
+fn plainly_begins_at(words: [[u8]], at: Size) -> Bool {
+  require at < words.size
+
+  label = begins_at(words, at) else return false
+  if words[at] is [.., '0'..='9', _] { return false }
+  label.kind == :first or opens_at(words, at) or at + 3 == words.size
 }
 
 // The time in "9 Jan 2027 10:32" is its fourth word.

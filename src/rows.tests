@@ -105,3 +105,11 @@ test "a line behind a date or a time keeps its place, even if it's damaged" (sta
     }
   }
 }
+
+test "so does one that's cut anywhere after its first words" {
+  (line, partner, shortest) = each((a1, a2, 8), (a2, a1, 12))
+  for size in shortest..line.size {
+    expect answer_to([partner, "2027-01-09 10:32:11.123 {line[..size]}"], unwraps: false).refusals
+      == [(1, :partner_refused(2)), (2, :shares_line)]
+  }
+}
