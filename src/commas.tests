@@ -1,4 +1,4 @@
-import ./answers { answer_to }
+import ./answers { pairs, read_lines, refusals, refused_lines, unwrap_lines }
 import ./elements { FirstLine, SecondLine }
 import ./encode
 import ./samples { a1, a2, c1, c2, collapsed, edited, later_1, later_2 }
@@ -11,9 +11,9 @@ fn two_records(form: Str) -> List<Text> {
 
 test "lines with decimal commas keep their places behind a label or in markup" {
   form = each("> …", "TLE: …", "*…*", `"…",`, "| … |", "<div>…</div>")
-  answer = answer_to(two_records(form), unwraps: each(false, true))
-  expect answer.pairs == []
-  expect answer.refusals == [
+  reading = read_lines(two_records(form), unwraps: each(false, true))
+  expect pairs(reading) == []
+  expect refusals(reading) == [
     (1, :partner_refused(2)),
     (2, :malformed(:inclination)),
     (3, :malformed(:epoch)),
@@ -22,8 +22,8 @@ test "lines with decimal commas keep their places behind a label or in markup" {
 }
 
 test "lines with decimal commas keep their places behind other digits" {
-  answer = answer_to(two_records("WV-3: …"), unwraps: each(false, true))
-  expect answer.pairs == [] and answer.refused_lines() == [1, 2, 3, 4]
+  reading = read_lines(two_records("WV-3: …"), unwraps: each(false, true))
+  expect pairs(reading) == [] and refused_lines(reading) == [1, 2, 3, 4]
 }
 
 // A point becomes a comma if its bit is set.
@@ -41,9 +41,9 @@ fn with_commas(line: Str, choice: Int) -> Text {
 fn expect_place_kept(partner: Text, before: Str, line: Str, after: Str) {
   for choice in 1..1 << line.count(".") {
     for unwraps in [false, true] {
-      answer = answer_to([partner, before + with_commas(line, choice) + after], unwraps)
-      expect answer.pairs == [] and answer.refused_lines().has(2)
-      expect answer.refusals[0] is (1, :partner_refused(2) | :unclear_partner)
+      reading = read_lines([partner, before + with_commas(line, choice) + after], unwraps)
+      expect pairs(reading) == [] and refused_lines(reading).has(2)
+      expect refusals(reading)[0] is (1, :partner_refused(2) | :unclear_partner)
     }
   }
 }
@@ -75,7 +75,7 @@ test "a whole line keeps its place behind digits, whatever its gaps and its sate
 
 test "no other line begins inside a line with commas" {
   line = edited(a1, 10, "91 12C  ").replace(".", ",")
-  expect answer_to(["TLE: {line}"], unwraps: false).refusals == [(1, :malformed(:epoch))]
+  expect refusals(read_lines(["TLE: {line}"])) == [(1, :malformed(:epoch))]
 }
 
 test "other text with commas is passed over, and so is a remark" {
@@ -85,9 +85,9 @@ test "other text with commas is passed over, and so is a remark" {
     "Orbit 7, pass 2 40115 Denver, 2027-01-09 10:32:11 10:41:05 67.3",
   )
   unwraps = each(false, true)
-  alone = answer_to([a1, a2], unwraps)
-  expect answer_to([a1, a2, text], unwraps) == alone
-  expect answer_to([a1, "{a2}<br>{later_1.replace(".", ",")}"], unwraps) == alone
+  alone = read_lines([a1, a2], unwraps)
+  expect read_lines([a1, a2, text], unwraps) == alone
+  expect read_lines([a1, "{a2}<br>{later_1.replace(".", ",")}"], unwraps) == alone
 }
 
 test "a line with commas loses no word to another line, wherever that's cut and however they meet" {
@@ -96,7 +96,7 @@ test "a line with commas loses no word to another line, wherever that's cut and 
   (damaged, gap) = (line.replace(".", ","), each("", " ", "\n"))
   for at in 0..=other.size {
     for text in [other[..at] + gap + damaged, damaged + gap + other[at..]] {
-      expect answer_to([partner, text], unwraps: true).refusals[0] is (1, :partner_refused(_))
+      expect refusals(unwrap_lines([partner, text]))[0] is (1, :partner_refused(_))
     }
   }
 }

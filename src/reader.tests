@@ -1,13 +1,9 @@
-import ./answers { answer_to }
+import ./answers { pairs, read_lines, refusals, refused_lines, restored }
 import ./elements { FirstLine, SecondLine }
 import ./encode
 import ./samples {
   a1, a2, b1, b2, c1, c2, collapsed, d1, d2, edited, iss_1, iss_2, later_1, later_2, line_of,
   noaa_1, noaa_2, vanguard_1, vanguard_2,
-}
-
-fn pairs(reading: Reading) -> List<(Int, Int)> {
-  reading.records.map(record => (Int(record.first.line_number), Int(record.second.line_number)))
 }
 
 fn reasons(reading: Reading) -> List<Text> {
@@ -220,12 +216,7 @@ fn with_bad_checksum(line: Str) -> Text {
   line[..68] + if line[68] == '0' { "1" } else { "0" }
 }
 
-fn read_lines(lines: [Text]) -> Reading { read(lines.join("\n")) }
 fn unclear(line_number: Size) -> Refusal { refused(line_number, :unclear_partner) }
-
-fn refused_lines(reading: Reading) -> List<Int> {
-  reading.refusals.map(each => Int(each.line_number))
-}
 
 // The refusal that a damaged line gets for its own fault, whatever is around it.
 fn damaged(line_number: Size, line: Str) -> Refusal {
@@ -433,14 +424,14 @@ test "mangled lines put a pair in doubt though they share a line with another sa
   unwraps = each(false, true)
   (unclear, misfit) = (Problem.unclear_partner, Problem.malformed(:satellite))
 
-  between = answer_to([a1, c1, "{c2}<br>{as_html(a2)}<br>{as_html(later_1)}", later_2], unwraps)
-  expect between.pairs == []
-  expect between.refusals
+  between = read_lines([a1, c1, "{c2}<br>{as_html(a2)}<br>{as_html(later_1)}", later_2], unwraps)
+  expect pairs(between) == []
+  expect refusals(between)
     == [(1, unclear), (2, :partner_refused(3)), (3, :malformed(:checksum)), (4, unclear)]
 
-  around = answer_to([c1, "{c2}<br>{as_html(a1)}", a2, later_1, as_html(later_2)], unwraps)
-  expect around.pairs == []
-  expect around.refusals == [
+  around = read_lines([c1, "{c2}<br>{as_html(a1)}", a2, later_1, as_html(later_2)], unwraps)
+  expect pairs(around) == []
+  expect refusals(around) == [
     (1, :partner_refused(2)),
     (2, :malformed(:checksum)),
     (3, unclear),
@@ -448,17 +439,17 @@ test "mangled lines put a pair in doubt though they share a line with another sa
     (5, misfit),
   ]
 
-  gone = answer_to([a1, without_gaps(a2), "{without_gaps(later_1)}<br>{c1}", later_2, c2], unwraps)
-  expect gone.pairs == []
-  expect gone.refusals
+  gone = read_lines([a1, without_gaps(a2), "{without_gaps(later_1)}<br>{c1}", later_2, c2], unwraps)
+  expect pairs(gone) == []
+  expect refusals(gone)
     == [(1, unclear), (2, misfit), (3, :shares_line), (4, unclear), (5, :partner_refused(3))]
 }
 
 test "refused lines that hold only what they name put no pair in doubt" {
   bad = c1[..68] + "3"
-  answer = answer_to([a1, bad, bad, c2, a2], unwraps: each(false, true))
-  expect answer.pairs == [(1, 5)]
-  expect answer.refusals == [(2, :bad_checksum), (3, :bad_checksum), (4, :unclear_partner)]
+  reading = read_lines([a1, bad, bad, c2, a2], unwraps: each(false, true))
+  expect pairs(reading) == [(1, 5)]
+  expect refusals(reading) == [(2, :bad_checksum), (3, :bad_checksum), (4, :unclear_partner)]
 }
 
 type Mangling = html | gone | other_space
@@ -503,8 +494,8 @@ test "mangled lines splice no records, whatever other satellite's lines they sha
   between = [a1, hide(a2, one), hide(b1, other), b2, c1, c2]
   around = [hide(a1, one), a2, b1, hide(b2, other), c1, c2]
   for unwraps in [false, true] {
-    expect not answer_to(between, unwraps).pairs.has((1, 4))
-    expect not answer_to(around, unwraps).pairs.has((3, 2))
+    expect not pairs(read_lines(between, unwraps)).has((1, 4))
+    expect not pairs(read_lines(around, unwraps)).has((3, 2))
   }
 }
 

@@ -1,33 +1,23 @@
+import ./answers { read_lines, refusals, respaced, restored }
 import ./elements { FirstLine, SecondLine }
 import ./encode
-import ./problem { Problem }
 import ./reader { Reading, read, read_unwrapped }
 import ./samples { a1, a2, b1, b2, c1, c2, collapsed, edited }
 
-fn read_lines(lines: [Text]) -> Reading { read(lines.join("\n")) }
 fn as_html(line: Str) -> Text { line.replace(" ", "&nbsp;") }
 
 // Reads the message, and expects the same records and reasons if it's unwrapped.
 fn read_both_ways(message: Str) -> Reading {
   (plain, unwrapped) = (read(message), read_unwrapped(message))
-  expect restored(unwrapped) == restored(plain) and refusals(unwrapped) == refusals(plain)
+  expect restored(unwrapped) == restored(plain) and respaced(unwrapped) == respaced(plain)
+  expect refusals(unwrapped) == refusals(plain)
   plain
-}
-
-// Each line of a record, and whether it was respaced.
-fn restored(reading: Reading) -> List<(Text, Bool)> {
-  reading.records
-    .flat_map(record => [record.first, record.second])
-    .map(source => (Text.from_latin1(source.restored), source.was_respaced))
-}
-
-fn refusals(reading: Reading) -> List<(Int, Problem)> {
-  reading.refusals.map(refusal => (Int(refusal.line_number), refusal.problem))
 }
 
 test "lines in quotes or in a table are read, and aren't respaced" {
   reading = read_both_ways(each("\"{a1}\",\n\"{a2}\"", "| {a1} | new |\n| {a2} | new |"))
-  expect restored(reading) == [(a1, false), (a2, false)] and reading.refusals.is_empty()
+  expect restored(reading) == [a1, a2] and respaced(reading) == [false, false]
+  expect reading.refusals.is_empty()
 }
 
 test "collapsed lines with remarks are restored" {
@@ -36,7 +26,8 @@ test "collapsed lines with remarks are restored" {
     > 2 40115 97.8571 84.2210 0001712 101.3342 258.8061 14.85712345672108 (updated 09:30, pass 12)
     """)
 
-  expect restored(reading) == [(a1, true), (a2, true)] and reading.refusals.is_empty()
+  expect restored(reading) == [a1, a2] and respaced(reading) == [true, true]
+  expect reading.refusals.is_empty()
 }
 
 test "a line with a remark still has its checksum checked" {

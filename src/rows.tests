@@ -1,7 +1,8 @@
 // A row of a table may give a satellite's number, but it isn't that satellite's line.
 
-import ./answers { answer_to }
+import ./answers { pairs, read_lines, refusals }
 import ./problem { Problem }
+import ./reader { Reading }
 import ./samples { a1, a2, c1, c2, later_1, later_2 }
 
 const pass = "2027-01-09 40115 10:32:11 10:41:05 67.3"
@@ -9,19 +10,20 @@ const pass = "2027-01-09 40115 10:32:11 10:41:05 67.3"
 test "a list of passes costs no record" {
   unwraps = each(false, true)
   last = each(pass, "Generated 2027-01-09T09:30:00.123Z 40115 ok 1 record")
-  expect answer_to([a1, a2, "", "Passes:", last], unwraps).pairs == [(1, 2)]
-  expect answer_to(["10:32:11 40115 2027-01-09 67.3 deg", a1, a2], unwraps).pairs == [(2, 3)]
+  expect pairs(read_lines([a1, a2, "", "Passes:", last], unwraps)) == [(1, 2)]
+  expect pairs(read_lines(["10:32:11 40115 2027-01-09 67.3 deg", a1, a2], unwraps)) == [(2, 3)]
 }
 
 test "a mention of a satellite is passed over" {
-  answer = answer_to(["Pass 2 40115", a1, a2, "We still want 1 25544U"], unwraps: each(false, true))
-  expect answer.pairs == [(2, 3)] and answer.refusals == []
+  reading =
+    read_lines(["Pass 2 40115", a1, a2, "We still want 1 25544U"], unwraps: each(false, true))
+  expect pairs(reading) == [(2, 3)] and refusals(reading) == []
 }
 
 test "a list of passes undoes no refusal" {
-  answer = answer_to([a2, a1, later_2, later_1, pass], unwraps: each(false, true))
-  expect answer.pairs == []
-  expect answer.refusals.first_items(4) == [1, 2, 3, 4].map(n => (n, Problem.unclear_partner))
+  reading = read_lines([a2, a1, later_2, later_1, pass], unwraps: each(false, true))
+  expect pairs(reading) == []
+  expect refusals(reading).first_items(4) == [1, 2, 3, 4].map(n => (n, Problem.unclear_partner))
 }
 
 type Day = Int where 1 <= it <= 31
@@ -59,12 +61,12 @@ const cells = [
 ]
 
 // What happens to the other lines if this text is put among them.
-fn around(text: Str, at: Size, lines: [Text], unwraps: Bool) -> answers.Answer {
+fn around(text: Str, at: Size, lines: [Text], unwraps: Bool) -> Reading {
   var message = copy lines
   message.insert(at, text)
-  var answer = answer_to(message, unwraps)
-  answer.refusals.retain(refusal => refusal.0 != at + 1)
-  answer
+  var reading = read_lines(message, unwraps)
+  reading.refusals.retain(refusal => refusal.line_number != at + 1)
+  reading
 }
 
 type Sample = Int where 0 <= it < 6
@@ -86,7 +88,7 @@ test "a row changes no record and no other refusal" (mail: Mail, stamp: Stamp, p
 test "a row is a remark like any other, whatever digit its time ends in" {
   time = "2027-01-09 10:32:1{each(0..10)}"
   row = "{time} {each(cells.filter(rest => not rest.contains("14.85712345")))}"
-  expect answer_to([a1, "{a2} # {row}"], unwraps: each(false, true)).pairs == [(1, 2)]
+  expect pairs(read_lines([a1, "{a2} # {row}"], unwraps: each(false, true))) == [(1, 2)]
 }
 
 test "a line behind a date or a time keeps its place, even if it's damaged" (stamp: Stamp) {
@@ -99,7 +101,7 @@ test "a line behind a date or a time keeps its place, even if it's damaged" (sta
         ",{line[..30]}",
         " {line.replace("7.", ".")}",
       ] {
-        expect answer_to([partner, start + text], unwraps: false).refusals
+        expect refusals(read_lines([partner, start + text]))
           == [(1, :partner_refused(2)), (2, :shares_line)]
       }
     }
@@ -109,7 +111,7 @@ test "a line behind a date or a time keeps its place, even if it's damaged" (sta
 test "so does one that's cut anywhere after its first words" {
   (line, partner, shortest) = each((a1, a2, 8), (a2, a1, 12))
   for size in shortest..line.size {
-    expect answer_to([partner, "2027-01-09 10:32:11.123 {line[..size]}"], unwraps: false).refusals
+    expect refusals(read_lines([partner, "2027-01-09 10:32:11.123 {line[..size]}"]))
       == [(1, :partner_refused(2)), (2, :shares_line)]
   }
 }

@@ -1,33 +1,12 @@
-import ./answers { answer_to }
+import ./answers {
+  pairs, placed_refusals, places, read_lines, read_message, refusals, respaced, restored,
+  revolutions, unwrap_lines,
+}
 import ./elements { Elements, FirstLine, SecondLine }
 import ./encode
-import ./reader { Reading, Source, read_unwrapped }
+import ./reader { read_unwrapped }
 import ./samples { a1, a2, b1, b2, c1, c2, collapsed, edited }
 
-// A starting line, a byte and an ending line.
-type At = (Int, Int, Int)
-
-fn sources(reading: Reading) -> List<Source> {
-  reading.records.flat_map(record => [record.first, record.second])
-}
-
-fn restored(reading: Reading) -> List<Text> {
-  sources(reading).map(source => Text.from_latin1(source.restored))
-}
-
-fn places(reading: Reading) -> List<At> {
-  sources(reading)
-    .map(source => (Int(source.line_number), Int(source.first_byte), Int(source.last_line_number)))
-}
-
-fn refusals(reading: Reading) -> List<(At, Problem)> {
-  reading.refusals.map(refusal => {
-    at = (Int(refusal.line_number), Int(refusal.first_byte), Int(refusal.last_line_number))
-    (at, refusal.problem)
-  })
-}
-
-fn read_lines(lines: [Text]) -> Reading { read_unwrapped(lines.join("\n")) }
 fn as_html(line: Str) -> Text { line.replace(" ", "&nbsp;") }
 
 test "a record that was quoted and wrapped is restored, but only with the option" {
@@ -40,7 +19,7 @@ test "a record that was quoted and wrapped is restored, but only with the option
 
   reading = read_unwrapped(message)
   expect restored(reading) == [a1, a2] and places(reading) == [(1, 5, 2), (3, 5, 4)]
-  expect sources(reading).all(source => source.was_respaced) and reading.refusals.is_empty()
+  expect respaced(reading) == [true, true] and reading.refusals.is_empty()
   expect reader.read(message).records.is_empty()
 }
 
@@ -48,7 +27,7 @@ test "records that are joined on one line are read from among their names and la
   reading = read_unwrapped("WV-3 {a1} {a2} Line 1: {c1} Line 2: {c2}")
   expect restored(reading) == [a1, a2, c1, c2] and reading.refusals.is_empty()
   expect places(reading) == [(1, 6, 1), (1, 76, 1), (1, 154, 1), (1, 232, 1)]
-  expect not sources(reading).any(source => source.was_respaced)
+  expect not respaced(reading).has(true)
 }
 
 test "records are read with one word to a line" {
@@ -58,9 +37,10 @@ test "records are read with one word to a line" {
 }
 
 test "a wrapped line gets one refusal, and so does a long decimal in a sentence" {
-  reading = read_lines([a1[..54], a1[54..68] + "0", a2, "Its mean motion was 14.85712345 before."])
+  reading =
+    unwrap_lines([a1[..54], a1[54..68] + "0", a2, "Its mean motion was 14.85712345 before."])
   expect reading.records.is_empty()
-  expect refusals(reading) == [
+  expect placed_refusals(reading) == [
     ((1, 1, 2), :bad_checksum),
     ((3, 1, 3), :partner_refused(1)),
     ((4, 1, 4), :malformed(:satellite)),
@@ -68,22 +48,23 @@ test "a wrapped line gets one refusal, and so does a long decimal in a sentence"
 }
 
 test "a line that lost its last words doesn't take them from the next" {
-  reading = read_lines(["1 40115U 14048A 27007.18833796 .00001204 00000-0 15213-3", a2, c1, c2])
+  reading = unwrap_lines(["1 40115U 14048A 27007.18833796 .00001204 00000-0 15213-3", a2, c1, c2])
   expect restored(reading) == [c1, c2] and places(reading) == [(3, 1, 3), (4, 1, 4)]
-  expect refusals(reading)
+  expect placed_refusals(reading)
     == [((1, 1, 1), :malformed(:ephemeris_type)), ((2, 1, 2), :partner_refused(1))]
 }
 
 test "a line isn't put together across a line with no words" {
-  reading = read_lines(["> {a1[..52]}", ">", "> 15213-3 0  9991", "> {a2}"])
+  reading = unwrap_lines(["> {a1[..52]}", ">", "> 15213-3 0  9991", "> {a2}"])
   expect reading.records.is_empty()
-  expect refusals(reading) == [((1, 3, 1), :malformed(:bstar)), ((4, 3, 4), :partner_refused(1))]
+  expect placed_refusals(reading)
+    == [((1, 3, 1), :malformed(:bstar)), ((4, 3, 4), :partner_refused(1))]
 }
 
 test "a record isn't made across a stray on its own message line" {
   reading = read_unwrapped([a1, as_html(a2), as_html(b1), b2].join(" "))
   expect reading.records.is_empty()
-  expect refusals(reading) == [
+  expect placed_refusals(reading) == [
     ((1, 1, 1), :unclear_partner),
     ((1, 71, 1), :malformed(:satellite)),
     ((1, 326, 1), :unclear_partner),
@@ -96,42 +77,38 @@ test "a stray is still one if another piece of its line names a satellite with a
 }
 
 test "a wrapped line counts as respaced, even if all its gaps were one space" {
-  reading = read_lines([samples.iss_1, "2 25544", edited(samples.iss_2, 9, "151")[8..]])
-  expect sources(reading).map(source => source.was_respaced) == [false, true]
+  reading = unwrap_lines([samples.iss_1, "2 25544", edited(samples.iss_2, 9, "151")[8..]])
+  expect respaced(reading) == [false, true]
 }
 
 test "a leftover is read as a line would be" {
-  reading = read_lines(["TLE:{a1}", "| {a2}", "2 25544  51.64", "2 more to come"])
+  reading = unwrap_lines(["TLE:{a1}", "| {a2}", "2 25544  51.64", "2 more to come"])
   expect restored(reading) == [a1, a2] and places(reading) == [(1, 1, 1), (2, 3, 2)]
-  expect refusals(reading) == [((3, 1, 3), :malformed(:inclination))]
+  expect placed_refusals(reading) == [((3, 1, 3), :malformed(:inclination))]
 }
 
 test "no spacing fits a leftover that would be passed over, whatever else is wrong with it" {
   // On a line that's found, these would share a line, and end before the checksum.
   text = each("See 3 or 1 5U at 4.85712345", "TLE: 1     5U      A   27007.18833796")
   expect reader.read(text).refusals.is_empty()
-  expect refusals(read_unwrapped(text)) is [((1, 1, 1), :malformed(_))]
+  expect placed_refusals(read_unwrapped(text)) is [((1, 1, 1), :malformed(_))]
 }
 
 test "such a leftover keeps its place if it names a satellite, and is a stray if it doesn't" {
-  expect refusals(read_lines([a1, "Try 2 40115 at 4.85712345", a2]))[0]
+  expect placed_refusals(unwrap_lines([a1, "Try 2 40115 at 4.85712345", a2]))[0]
     == ((1, 1, 1), :unclear_partner)
 
   stray = "It was 4.85712345"
-  expect read_lines([a1, stray, stray, a2]).records.size == 1
-  expect read_lines([a1, stray, stray, stray, a2]).records.is_empty()
+  expect unwrap_lines([a1, stray, stray, a2]).records.size == 1
+  expect unwrap_lines([a1, stray, stray, stray, a2]).records.is_empty()
 }
 
 // This was sent with 6727 revolutions and the checksum 4, but 7 is the checksum of what's left.
 const broken = "2 40115 97.8571 84.2210 0001712 101.3342 258.8061 14.85712345 6727"
 
-fn revolutions(reading: Reading) -> List<Int> {
-  reading.records.map(record => Int(record.elements.second.revolution_number))
-}
-
 test "a line is refused if the digits after it could be the rest of its count" {
   message = "{a1}\n{broken}{each("\n", "\n> ", "\n\n", " ")}4{each("", "\nRegards", " {c1} {c2}")}"
-  expect refusals(read_unwrapped(message))
+  expect placed_refusals(read_unwrapped(message))
     == [((1, 1, 1), :partner_refused(2)), ((2, 1, 2), :count_may_be_cut_short)]
   expect not revolutions(read_unwrapped(message)).has(672)
 }
@@ -141,40 +118,41 @@ test "such a break gives a wrong count without the option" {
 }
 
 test "a line stands if what follows isn't a single word of digits that would fit" {
-  reading = read_lines([a1, broken + "4", each("0 SKYSAT 4", "0", "")])
+  reading = unwrap_lines([a1, broken + "4", each("0 SKYSAT 4", "0", "")])
   expect revolutions(reading) == [6727] and reading.refusals.is_empty()
-  expect revolutions(read_lines([a1, broken, each("4 5", "4.", "45")])) == [672]
+  expect revolutions(unwrap_lines([a1, broken, each("4 5", "4.", "45")])) == [672]
 }
 
 test "digits after a line only count against it if it's respaced" {
-  expect read_lines([samples.iss_1, "7", samples.iss_2]).records.size == 1
+  expect unwrap_lines([samples.iss_1, "7", samples.iss_2]).records.size == 1
 
   first = each(collapsed(samples.iss_1), "TLE:{collapsed(samples.iss_1)}")
-  expect refusals(read_lines([first, "7", samples.iss_2]))
+  expect placed_refusals(unwrap_lines([first, "7", samples.iss_2]))
     == [((1, 1, 1), :count_may_be_cut_short), ((3, 1, 3), :partner_refused(1))]
 }
 
 test "a line that's refused anyway keeps its reason, whatever digits follow" {
-  expect refusals(read_lines([broken[..broken.size - 1] + "8", "4"]))
+  expect placed_refusals(unwrap_lines([broken[..broken.size - 1] + "8", "4"]))
     == [((1, 1, 1), :bad_checksum)]
 }
 
 test "a line that may be cut short isn't sound, so it can be a stray" {
-  expect read_lines([c1, broken, "4", as_html(b1), c2]).records.is_empty()
-  expect read_lines([c1, broken, "4", as_html(b1), c2, a1]).records.size == 1
+  expect unwrap_lines([c1, broken, "4", as_html(b1), c2]).records.is_empty()
+  expect unwrap_lines([c1, broken, "4", as_html(b1), c2, a1]).records.size == 1
 }
 
 test "a line that has a remark stands, whatever digits follow" {
-  reading = read_lines([a1, broken + ";", "4"])
+  reading = unwrap_lines([a1, broken + ";", "4"])
   expect revolutions(reading) == [672] and reading.refusals.is_empty()
-  expect sources(reading).map(source => source.was_respaced) == [false, true]
+  expect respaced(reading) == [false, true]
 }
 
 test "a wrapped line isn't put together if a mark is stuck to its last word" {
-  reading = read_lines([a1[..53], "{a1[53..]}<br>", "{a2}<br>"])
+  reading = unwrap_lines([a1[..53], "{a1[53..]}<br>", "{a2}<br>"])
   expect reading.records.is_empty()
-  expect refusals(reading) == [((1, 1, 1), :malformed(:bstar)), ((3, 1, 3), :partner_refused(1))]
-  expect restored(read_lines([a1[..53], "{a1[53..]} <br>", "{a2}<br>"])) == [a1, a2]
+  expect placed_refusals(reading)
+    == [((1, 1, 1), :malformed(:bstar)), ((3, 1, 3), :partner_refused(1))]
+  expect restored(unwrap_lines([a1[..53], "{a1[53..]} <br>", "{a2}<br>"])) == [a1, a2]
 }
 
 test "a piece's remark ends where the next piece begins" {
@@ -184,21 +162,22 @@ test "a piece's remark ends where the next piece begins" {
 }
 
 test "a long decimal doesn't vanish into a piece's remark" {
-  reading = read_lines([a1, "{a2}; was 14.85712345"])
+  reading = unwrap_lines([a1, "{a2}; was 14.85712345"])
   expect reading.records.is_empty()
-  expect refusals(reading) == [((1, 1, 1), :partner_refused(2)), ((2, 1, 2), :malformed(:checksum))]
-  expect restored(read_lines([a1, "{a2}; was 14.8571234"])) == [a1, a2]
+  expect placed_refusals(reading)
+    == [((1, 1, 1), :partner_refused(2)), ((2, 1, 2), :malformed(:checksum))]
+  expect restored(unwrap_lines([a1, "{a2}; was 14.8571234"])) == [a1, a2]
 }
 
 test "what follows a run is a piece of its own, even if it begins with a mark" {
-  reading = read_lines([a1, "{a2} # was 14.85712345"])
+  reading = unwrap_lines([a1, "{a2} # was 14.85712345"])
   expect restored(reading) == [a1, a2]
-  expect refusals(reading) == [((2, 71, 2), :malformed(:satellite))]
+  expect placed_refusals(reading) == [((2, 71, 2), :malformed(:satellite))]
 }
 
 test "an element line doesn't vanish into a piece's remark" {
-  reading = read_lines(["{a1}<br>{each(a2, a2[..20])}", b2])
-  expect reading.records.is_empty() and refusals(reading)[0] == ((1, 1, 1), :shares_line)
+  reading = unwrap_lines(["{a1}<br>{each(a2, a2[..20])}", b2])
+  expect reading.records.is_empty() and placed_refusals(reading)[0] == ((1, 1, 1), :shares_line)
 }
 
 // Returns the written lines as one text, where each gap or line ending is a line break if its bit
@@ -294,19 +273,19 @@ test "no mix of wraps, joins and lost gaps splices two of a satellite's records"
 
 test "the next line's first digit isn't taken for a checksum" {
   joined = "2 40115  97.8571  84.2210 0001712 101.3342 258.8061 14.85712345  67050 WORLDVIEW-2"
-  answer = answer_to(["0 WORLDVIEW-3", a1, joined, c1, c2], unwraps: each(false, true))
-  expect answer.pairs == [(4, 5)]
-  expect answer.refusals is [(2, :partner_refused(3)), (3, _)]
+  reading = read_lines(["0 WORLDVIEW-3", a1, joined, c1, c2], unwraps: each(false, true))
+  expect pairs(reading) == [(4, 5)]
+  expect refusals(reading) is [(2, :partner_refused(3)), (3, _)]
 }
 
 test "a digit after the checksum isn't taken for a wider gap" {
   unwraps = each(false, true)
-  answer = answer_to(["{a1}2", a2], unwraps)
-  expect answer.pairs == []
-    and answer.refusals == [(1, :text_after_checksum), (2, :partner_refused(1))]
+  reading = read_lines(["{a1}2", a2], unwraps)
+  expect pairs(reading) == []
+    and refusals(reading) == [(1, :text_after_checksum), (2, :partner_refused(1))]
 
   widened = a1.replace("9991", " 9991") + "\n" + a2
-  expect restored(if unwraps { read_unwrapped(widened) } else { reader.read(widened) }) == [a1, a2]
+  expect restored(read_message(widened, unwraps)) == [a1, a2]
 }
 
 // Whatever is in a record has to have the line's own values.
