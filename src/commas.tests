@@ -1,11 +1,11 @@
 import ./answers { pairs, read_lines, refusals, refused_lines, unwrap_lines }
 import ./elements { FirstLine, SecondLine }
 import ./encode
-import ./samples { a1, a2, c1, c2, collapsed, edited, later_1, later_2 }
+import ./samples { a1, a2, b1, b2, c1, c2, collapsed, edited }
 
 // The middle two are the lines that keep the first and the last apart.
 fn two_records(form: Str) -> List<Text> {
-  lines: List<Text> = [a1, a2.replace(".", ","), later_1.replace(".", ","), later_2]
+  lines: List<Text> = [a1, a2.replace(".", ","), b1.replace(".", ","), b2]
   lines.map(line => form.replace("…", line))
 }
 
@@ -87,7 +87,7 @@ test "other text with commas is passed over, and so is a remark" {
   unwraps = each(false, true)
   alone = read_lines([a1, a2], unwraps)
   expect read_lines([a1, a2, text], unwraps) == alone
-  expect read_lines([a1, "{a2}<br>{later_1.replace(".", ",")}"], unwraps) == alone
+  expect read_lines([a1, "{a2}<br>{b1.replace(".", ",")}"], unwraps) == alone
 }
 
 test "a line with commas loses no word to another line, wherever that's cut and however they meet" {

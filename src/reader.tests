@@ -2,8 +2,8 @@ import ./answers { pairs, read_lines, refusals, refused_lines, restored }
 import ./elements { FirstLine, SecondLine }
 import ./encode
 import ./samples {
-  a1, a2, b1, b2, c1, c2, collapsed, d1, d2, edited, iss_1, iss_2, later_1, later_2, line_of,
-  noaa_1, noaa_2, vanguard_1, vanguard_2,
+  a1, a2, b1, b2, c1, c2, collapsed, d1, d2, edited, iss_1, iss_2, line_of, noaa_1, noaa_2,
+  vanguard_1, vanguard_2,
 }
 
 fn reasons(reading: Reading) -> List<Text> {
@@ -424,12 +424,12 @@ test "mangled lines put a pair in doubt though they share a line with another sa
   unwraps = each(false, true)
   (unclear, misfit) = (Problem.unclear_partner, Problem.malformed(:satellite))
 
-  between = read_lines([a1, c1, "{c2}<br>{as_html(a2)}<br>{as_html(later_1)}", later_2], unwraps)
+  between = read_lines([a1, c1, "{c2}<br>{as_html(a2)}<br>{as_html(b1)}", b2], unwraps)
   expect pairs(between) == []
   expect refusals(between)
     == [(1, unclear), (2, :partner_refused(3)), (3, :malformed(:checksum)), (4, unclear)]
 
-  around = read_lines([c1, "{c2}<br>{as_html(a1)}", a2, later_1, as_html(later_2)], unwraps)
+  around = read_lines([c1, "{c2}<br>{as_html(a1)}", a2, b1, as_html(b2)], unwraps)
   expect pairs(around) == []
   expect refusals(around) == [
     (1, :partner_refused(2)),
@@ -439,7 +439,7 @@ test "mangled lines put a pair in doubt though they share a line with another sa
     (5, misfit),
   ]
 
-  gone = read_lines([a1, without_gaps(a2), "{without_gaps(later_1)}<br>{c1}", later_2, c2], unwraps)
+  gone = read_lines([a1, without_gaps(a2), "{without_gaps(b1)}<br>{c1}", b2, c2], unwraps)
   expect pairs(gone) == []
   expect refusals(gone)
     == [(1, unclear), (2, misfit), (3, :shares_line), (4, unclear), (5, :partner_refused(3))]

@@ -3,7 +3,7 @@
 import ./answers { pairs, read_lines, refusals }
 import ./problem { Problem }
 import ./reader { Reading }
-import ./samples { a1, a2, c1, c2, later_1, later_2 }
+import ./samples { a1, a2, b1, b2, c1, c2 }
 
 const pass = "2027-01-09 40115 10:32:11 10:41:05 67.3"
 
@@ -21,7 +21,7 @@ test "a mention of a satellite is passed over" {
 }
 
 test "a list of passes undoes no refusal" {
-  reading = read_lines([a2, a1, later_2, later_1, pass], unwraps: each(false, true))
+  reading = read_lines([a2, a1, b2, b1, pass], unwraps: each(false, true))
   expect pairs(reading) == []
   expect refusals(reading).first_items(4) == [1, 2, 3, 4].map(n => (n, Problem.unclear_partner))
 }
@@ -73,7 +73,7 @@ type Sample = Int where 0 <= it < 6
 type Mail = List<Sample> where it.size <= 5
 
 test "a row changes no record and no other refusal" (mail: Mail, stamp: Stamp, place: Size) {
-  lines: List<Text> = mail.map(sample => [a1, a2, later_1, later_2, c1, c2][sample])
+  lines: List<Text> = mail.map(sample => [a1, a2, b1, b2, c1, c2][sample])
   at = place % (lines.size + 1)
   for unwraps in [false, true] {
     without = around("", at, lines, unwraps)

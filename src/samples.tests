@@ -18,19 +18,16 @@ pub const noaa_2 = "2 11416  98.5105  69.3305 0012788  63.2828 296.9658 14.24899
 
 pub const published = [iss_1, iss_2, vanguard_1, vanguard_2, report_1, report_2, noaa_1, noaa_2]
 
-// A and B are two days' records of one satellite. C and D are two other satellites.
+// A and B are two days' records of one satellite, and differ only in their day and their node.
+// C and D are two other satellites.
 pub const a1 = "1 40115U 14048A   27007.18833796  .00001204  00000-0  15213-3 0  9991"
 pub const a2 = "2 40115  97.8571  84.2210 0001712 101.3342 258.8061 14.85712345672108"
-pub const b1 = "1 40115U 14048A   27008.67060301  .00001177  00000-0  14877-3 0  9994"
-pub const b2 = "2 40115  97.8570  85.6814 0001698  96.7015 143.4410 14.85716012672325"
+pub const b1 = "1 40115U 14048A   27008.18833796  .00001204  00000-0  15213-3 0  9992"
+pub const b2 = "2 40115  97.8571  85.2210 0001712 101.3342 258.8061 14.85712345672109"
 pub const c1 = "1 35946U 09055A   27008.38337847  .00000288  00000-0  71240-4 0  9992"
 pub const c2 = "2 35946  98.4702  83.9177 0002104 170.1203 190.0034 14.37921230905110"
 pub const d1 = "1 33331U 08042A   27008.49161111  .00000551  00000-0  10932-3 0  9997"
 pub const d2 = "2 33331  98.1188  82.4409 0009315 222.9071 137.1410 14.64811907978033"
-
-// Another record of A's satellite, which differs from A only in its day and its node.
-pub const later_1 = "1 40115U 14048A   27008.18833796  .00001204  00000-0  15213-3 0  9992"
-pub const later_2 = "2 40115  97.8571  85.2210 0001712 101.3342 258.8061 14.85712345672109"
 
 pub fn line_of(text: Str) -> Line {
   require text.size == 69
