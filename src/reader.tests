@@ -1,4 +1,4 @@
-import ./answers { pairs, read_lines, refusals, refused_lines, restored }
+import ./answers { pairs, read_lines, refusals, refused_lines, respaced, restored }
 import ./elements { FirstLine, SecondLine }
 import ./encode
 import ./samples {
@@ -38,6 +38,21 @@ test "an email's separated and collapsed lines become records" {
   expect iss.second == on_line(7, iss_2, was_respaced: false)
   expect iss.elements.first.epoch.day == 264.51782528
   expect iss.elements.second.inclination == 51.6416
+}
+
+test "a record is read from among markup, a row and a line with commas" {
+  lines: List<Text> = [
+    "*{a1}*",
+    "2027-01-09 40115 10:32:11 10:41:05 67.3",
+    "| {c1} |",
+    "TLE: {c2.replace(".", ",")}",
+    "{a2} (updated 09:30)",
+  ]
+
+  reading = read_lines(lines, unwraps: each(false, true))
+  expect restored(reading) == [a1, a2] and respaced(reading) == [false, false]
+  expect refusals(reading)
+    == [(2, :malformed(:satellite)), (3, :partner_refused(4)), (4, :malformed(:inclination))]
 }
 
 test "a named record is read however its lines end" {

@@ -30,6 +30,15 @@ test "records that are joined on one line are read from among their names and la
   expect not respaced(reading).has(true)
 }
 
+test "a piece's place counts each byte of a tab or a no-break space" {
+  (blank, second_byte) = each(("\t".bytes, 71), ([u8(0xA0)][..], 71), ("\u{A0}".bytes, 86))
+  message = "{a1} {a2}".bytes.replace(" ", blank)
+  reading = read_unwrapped(message)
+  expect places(reading) == [(1, 1, 1), (1, second_byte, 1)] and reading.refusals.is_empty()
+  expect respaced(reading) == [false, false]
+  expect refusals(reader.read(message)) == [(1, :shares_line)]
+}
+
 test "records are read with one word to a line" {
   reading = read_unwrapped(collapsed("{a1} {a2} {b1} {b2}").replace(" ", "\n"))
   expect restored(reading) == [a1, a2, b1, b2] and reading.refusals.is_empty()

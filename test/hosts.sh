@@ -15,6 +15,11 @@ cat dist/read.out dist/read.err | diff test/expected/read.txt -
 dist/orbit write < examples/record.kvn > dist/write.out 2> dist/write.err
 cat dist/write.out dist/write.err | diff test/expected/write.txt -
 
+# A text that's cut inside its last value can't be told from a whole one, so this exits with 0.
+{ sed '$d' examples/record.kvn; printf 'MEAN_MOTION_DDOT = 0.12345E-1'; } > dist/cut.kvn
+dist/orbit write < dist/cut.kvn > dist/write.out 2> dist/write.err
+grep -q ' 12345-1 ' dist/write.out
+
 # If the lines or the reports can't be written, the caller hasn't done its job.
 gives_up() {
   status=0
