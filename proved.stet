@@ -2,6 +2,7 @@
 
 import ./orbitlines
 import ./src/columns { Line }
+import ./src/decimals { is_decimal_at, long_decimals_in }
 import ./src/decode { Values }
 import ./src/elements { Elements }
 import ./src/email { Found }
@@ -33,7 +34,7 @@ pub proof fn no_line_vanishes(
     reading.uses_of(position(line_number, 1)) == 1
   }
 
-  email.a_line_shows_its_decimals(lines.list_of(message)[line_number - 1], at, text, original)
+  decimals.a_line_shows_its_decimals(lines.list_of(message)[line_number - 1], at, text, original)
 }
 
 // Nor does any part of it go with a remark, as it would if two lines were joined by `<br>`.
@@ -46,7 +47,7 @@ pub proof fn no_remark_hides_a_line(line: [u8], at: Int, text: [u8], original: L
     // The text can't be after the mark, or its decimals would show. Nor can it have the mark in it.
     layout_is_plain(original)
     if at >= mark {
-      email.a_line_shows_its_decimals(line[mark..], at - mark, text, original)
+      decimals.a_line_shows_its_decimals(line[mark..], at - mark, text, original)
     } else if mark < at + text.size {
       layouts.text_has_no_other_character(original, text, mark - at)
     }
@@ -143,19 +144,19 @@ spec fn hides(line: Found, line_digit: u8) -> Bool {
 }
 
 proof fn hidden_line_shows(line: Found) {
-  claim if hides(line, '1') { email.long_decimals_in(line.whole) >= 2 }
-  claim if hides(line, '2') { email.long_decimals_in(line.whole) >= 1 }
+  claim if hides(line, '1') { long_decimals_in(line.whole) >= 2 }
+  claim if hides(line, '2') { long_decimals_in(line.whole) >= 1 }
 
   prove every original: Line {
     every text: [u8] {
       every at: Int {
         if layouts.could_have_been(original, text) and appears_at(line.whole, text, at) {
-          email.long_decimals_in(line.whole) >= if original[0] == '1' { 2 } else { 1 }
+          long_decimals_in(line.whole) >= if original[0] == '1' { 2 } else { 1 }
         }
       }
     }
   } by {
-    email.a_line_shows_its_decimals(line.whole, at, text, original)
+    decimals.a_line_shows_its_decimals(line.whole, at, text, original)
   }
 }
 
@@ -210,7 +211,7 @@ pub proof fn no_long_decimal_vanishes(message: [u8], line_number: Size, point: I
   spec cut = pieces.pieces_in(all)
 
   require 1 <= line_number <= lines.list_of(message).size
-  require email.is_decimal_at(lines.list_of(message)[line_number - 1], point, 8)
+  require is_decimal_at(lines.list_of(message)[line_number - 1], point, 8)
 
   claim if orbitlines.read_unwrapped(message) returns reading {
     any piece in cut {
@@ -219,8 +220,7 @@ pub proof fn no_long_decimal_vanishes(message: [u8], line_number: Size, point: I
           not holds_decimal(other, all, line_number, point) or other == piece
         })
         and reading.uses_of(piece.place.position()) == 1
-        and email.long_decimals_in(unwrap.without_remark(piece))
-          == email.long_decimals_in(piece.text)
+        and long_decimals_in(unwrap.without_remark(piece)) == long_decimals_in(piece.text)
     }
   }
 
@@ -275,8 +275,8 @@ proof fn sound_lines_are_read(message: [u8], first: Line, second: Line, orbit: E
   layout_is_plain(first)
   layout_is_plain(second)
   lines.two_lines(first, second)
-  email.a_line_shows_its_decimals(first, 0, first, first)
-  email.a_line_shows_its_decimals(second, 0, second, second)
+  decimals.a_line_shows_its_decimals(first, 0, first, first)
+  decimals.a_line_shows_its_decimals(second, 0, second, second)
   if orbitlines.read(message) returns reading {
     arrived = email.element_lines(message)
     prove lines.list_of(message)[0] == first[..] and lines.list_of(message)[1] == second[..]

@@ -2,7 +2,7 @@
 // but they have to be refused and keep their places. A looser test would also take in lists of
 // numbers, and sentences in languages that write decimals with commas.
 
-import ./email
+import ./decimals { has_decimals_of_a_line }
 import ./labels
 import ./layouts
 
@@ -35,7 +35,7 @@ pub fn lines_in(text: [u8]) -> List<Extent> {
 
   // Most sentences have a comma, and needn't pay for the search.
   pointed = with_points(text)
-  if not email.has_decimals_of_a_line(pointed) { return found }
+  if not has_decimals_of_a_line(pointed) { return found }
 
   for start, c in text {
     if labels.kind_of(c) is none or text.get(start + 1) != ' ' { continue }

@@ -1,11 +1,9 @@
 // Picks the element lines out of an email's text.
 
-part proofs/email
-
-import ./columns { Line }
+import ./columns
 import ./commas
+import ./decimals { has_decimals_of_a_line, long_decimals_in, shows_decimals }
 import ./labels
-import ./layouts
 import ./lines { lines_in }
 import ./places { Place }
 import ./problem { Problem }
@@ -25,7 +23,6 @@ pub data Found {
 pub spec fn Found.position(self) -> Int { @place.position() }
 
 const no_break_space: u8 = 0xA0
-const digit = ascii_set("0123456789")
 
 // What a line says, apart from its blanks. UTF-8 writes a no-break space as C2 A0.
 pub spec fn visible(text: [u8]) -> [u8] {
@@ -52,31 +49,6 @@ pub spec fn has_gaps_of(text: [u8], line: [u8]) -> Bool {
   if every c in line { c is ' '..='~' } {
     line.find_where(c => c is '0'..='9') is some(start) and text == line[start..].trim_end()
   }
-}
-
-pub spec fn is_decimal_at(line: [u8], point: Int, places: Int) -> Bool {
-  0 <= point < line.size - places
-    and line.get(point) == '.'
-    and every at in point + 1..point + 1 + places { line[at] is '0'..='9' }
-}
-
-spec fn decimals_before(line: [u8], places: Int, end: Int) -> Int {
-  decreases end
-  claim result >= 0
-
-  if end <= 0 {
-    0
-  } else {
-    decimals_before(line, places, end - 1) + Int(is_decimal_at(line, end - 1, places))
-  }
-}
-
-// A long decimal is a point with at least eight digits straight after it.
-pub spec fn long_decimals_in(line: [u8]) -> Int { decimals_before(line, 8, line.size) }
-
-pub spec fn shows_decimals(line: [u8]) -> Bool {
-  long = long_decimals_in(line)
-  long >= 2 or (long >= 1 and decimals_before(line, 4, line.size) >= 5)
 }
 
 pub spec fn are_in_order(found: [Found]) -> Bool {
@@ -219,35 +191,9 @@ fn is_element_line(text: [u8], before: [u8]) -> Bool {
 // Every whole element line has more digits than this, and hardly any sentence does.
 const many_digits = 20
 
-// Line 1 has two numbers with eight places, and line 2 has four angles and one such number. Nothing
-// that's put around a line or in its gaps can hide those. A wrap may take line 2's first angle.
-pub fn has_decimals_of_a_line(line: [u8]) -> Bool {
-  long = decimals(line, 8)
-  long >= 2 or (long == 1 and decimals(line, 4) >= 4)
-}
-
-pub fn has_long_decimal(line: [u8]) -> Bool {
-  claim result == (long_decimals_in(line) > 0)
-  claim if result { line.any(c => c is '0'..='9') }
-
-  decimals(line, 8) > 0
-}
-
 // It takes the whole line, since a point may be just before the first digit.
 pub fn Found.long_decimals(self) -> Size {
   claim result == long_decimals_in(@whole)
 
-  decimals(@whole, 8)
-}
-
-// Counts the points that have at least this many digits after them.
-fn decimals(line: [u8], places: u8) -> Size {
-  claim result == decimals_before(line, places, line.size)
-
-  var count = 0
-  for at, c in line {
-    if c == '.' and line.skip(at + 1, digit) > at + places { count += 1 }
-  }
-
-  count
+  decimals.count_long(@whole)
 }

@@ -2,8 +2,8 @@
 
 import ./columns
 import ./commas
+import ./decimals { has_decimals_of_a_line }
 import ./elements { SatelliteNumber }
-import ./email
 
 pub type Kind = first | second
 
@@ -56,7 +56,7 @@ pub fn later(text: [u8]) -> List<Label> {
 // comes after a date or a time.
 fn is_row(text: [u8], words: [[u8]]) -> Bool {
   is_dated(words)
-    and not email.has_decimals_of_a_line(text)
+    and not has_decimals_of_a_line(text)
     and not any at in 0..words.size { plainly_begins_at(words, at) }
 }
 

@@ -4,6 +4,7 @@ part proofs/pieces
 
 import ./columns
 import ./commas
+import ./decimals { is_decimal_at, long_decimals_in }
 import ./email
 import ./layouts
 import ./places { Place }

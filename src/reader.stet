@@ -2,7 +2,8 @@
 
 part proofs/reader, proofs/strays
 
-import ./columns { Line, without_spaces }
+import ./columns { Line }
+import ./decimals { long_decimals_in }
 import ./decode { Values }
 import ./elements { Elements, SatelliteNumber }
 import ./email { Found }
@@ -117,7 +118,7 @@ pub spec fn is_stray(line: Found, arrived: [Found]) -> Bool {
 // All of a stray's long decimals may be those of hidden lines, and so may another refused line's
 // spare ones.
 spec fn stray_decimals_in(line: Found, arrived: [Found]) -> Int {
-  if is_stray(line, arrived) { return email.long_decimals_in(line.whole) }
+  if is_stray(line, arrived) { return long_decimals_in(line.whole) }
   if values_of(line) is none { spare_decimals_in(line) } else { 0 }
 }
 

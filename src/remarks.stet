@@ -1,6 +1,7 @@
 // Finds the remark that may follow an element line, such as `<br>` or `(updated 09:30)`.
 
 import ./columns { Line }
+import ./decimals { shows_decimals }
 import ./email
 import ./layouts
 
@@ -26,7 +27,7 @@ pub spec fn without_remark(line: [u8]) -> [u8] { line[..start_in(line) else line
 // Returns where the line's remark begins, if it has one.
 pub fn start_in(line: [u8]) -> Size? {
   claim if result is some(mark) {
-    may_begin_at(line, mark) and not email.shows_decimals(line[mark..])
+    may_begin_at(line, mark) and not shows_decimals(line[mark..])
   }
 
   claim every mark in 0..line.size {

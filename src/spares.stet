@@ -1,6 +1,7 @@
 // Counts the *spare* long decimals of a refused line, which aren't those of the element lines that
 // it names. They may be all that shows of other lines, as in `LINE2<br>1&nbsp;40115U&nbsp;…`.
 
+import ./decimals { has_long_decimal }
 import ./email { Found }
 import ./labels { Held, Kind }
 
@@ -43,7 +44,7 @@ fn buried_in(text: [u8]) -> Size {
   for at in 6..text.size {
     if text[at] == '.'
         and not text[at - 6..at].has(' ')
-        and email.has_long_decimal(text[at..].first_items(9)) {
+        and has_long_decimal(text[at..].first_items(9)) {
       count += 1
     }
   }

@@ -1,5 +1,6 @@
 // Picks the element lines out of a message's pieces.
 
+import ./decimals { has_long_decimal, long_decimals_in }
 import ./email { Found }
 import ./layouts
 import ./pieces { Piece, have_order }
@@ -18,7 +19,7 @@ pub spec fn stands_for(line: Found, piece: Piece) -> Bool {
   line.place == piece.place
     and (line.whole == without_remark(piece)
       or (line.whole == piece.text and line.problem is not none))
-    and email.long_decimals_in(line.whole) == email.long_decimals_in(piece.text)
+    and long_decimals_in(line.whole) == long_decimals_in(piece.text)
     and email.is_rest_of(line.text, line.whole)
     and email.has_gaps_of(line.text, line.whole)
     and line.text == email.from_first_digit(line.whole)
@@ -32,7 +33,7 @@ pub fn element_pieces(pieces: [Piece]) -> List<Found> {
   }
 
   claim every piece in pieces {
-    if email.long_decimals_in(piece.text) > 0 {
+    if long_decimals_in(piece.text) > 0 {
       any line in result { stands_for(line, piece) }
     }
   }
@@ -56,7 +57,7 @@ fn element_piece(piece: Piece, next: Piece?) -> Found? {
   claim if result is some(line) {
     stands_for(line, piece)
   } else {
-    email.long_decimals_in(piece.text) == 0
+    long_decimals_in(piece.text) == 0
   }
 
   if email.element_text(piece.text) is some(text) {
@@ -71,7 +72,7 @@ fn element_piece(piece: Piece, next: Piece?) -> Found? {
   }
 
   // A long decimal may be all that's left to show that an element line was here.
-  if not email.has_long_decimal(piece.text) { return none }
+  if not has_long_decimal(piece.text) { return none }
 
   text = email.from_first_digit(piece.text)
   Found { place: piece.place, problem: Box.of(misfit_of(text)), text, whole: piece.text }
@@ -81,12 +82,12 @@ fn element_piece(piece: Piece, next: Piece?) -> Found? {
 fn remark_start(piece: Piece) -> Size? {
   claim if result is some(remark) {
     remarks.start_in(piece.text) == remark
-      and email.long_decimals_in(piece.text[..remark]) == email.long_decimals_in(piece.text)
+      and long_decimals_in(piece.text[..remark]) == long_decimals_in(piece.text)
   }
 
   remark = try remarks.start_in(piece.text)
-  proof email.decimals_are_on_either_side(piece.text, remark, piece.text.size)
-  if email.has_long_decimal(piece.text[remark..]) { none } else { remark }
+  proof decimals.decimals_are_on_either_side(piece.text, remark, piece.text.size)
+  if has_long_decimal(piece.text[remark..]) { none } else { remark }
 }
 
 // Returns whether a sound, respaced line could have been broken inside its last word. The last

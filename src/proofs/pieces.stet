@@ -16,21 +16,21 @@ proof fn joining_keeps_a_word(words: [Word], index: Int) {
 
 pub proof fn piece_keeps_a_decimal(piece: Piece, words: [Word], index: Int, point: Int) {
   require are_in_order(words), piece.is_made_of(words), piece.has_word(index)
-  require email.is_decimal_at(words[index].text(), point, 8)
-  claim email.long_decimals_in(piece.text) > 0
+  require is_decimal_at(words[index].text(), point, 8)
+  claim long_decimals_in(piece.text) > 0
 
   // Either way the word is in the piece's text, whole, at an offset that can be named.
   (first, word) = (words[piece.span.start], words[index])
   if piece.place.is_wrapped() {
     own = words[piece.span.start..piece.span.end]
     joining_keeps_a_word(own, index - piece.span.start)
-    email.decimal_in_a_part_is_counted(
+    decimals.decimal_in_a_part_is_counted(
       piece.text,
       offset_of(index - piece.span.start, own),
       word.text(),
       point,
     )
   } else {
-    email.decimal_in_a_part_is_counted(piece.text, word.start - first.start, word.text(), point)
+    decimals.decimal_in_a_part_is_counted(piece.text, word.start - first.start, word.text(), point)
   }
 }

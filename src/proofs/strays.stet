@@ -21,7 +21,7 @@ spec fn is_placed(position: Int, lines: [Examined]) -> Bool {
 spec fn held_by(line: Examined, lines: [Examined]) -> Int {
   if line.outcome is not :refused(_) { return 0 }
   if is_placed(line.found.position(), lines) { return spare_decimals_in(line.found) }
-  email.long_decimals_in(line.found.whole)
+  long_decimals_in(line.found.whole)
 }
 
 // How many stray and spare long decimals come before `end`, among the examined lines.
@@ -199,7 +199,7 @@ pub proof fn next_line_is_not_in_doubt(line_number: Int, arrived: [Found]) {
 pub proof fn two_strays_put_in_doubt(one: Found, other: Found, arrived: [Found]) {
   require one != other, arrived.has(one), arrived.has(other)
   require is_stray(one, arrived), is_stray(other, arrived)
-  require email.long_decimals_in(one.whole) >= 2, email.long_decimals_in(other.whole) >= 1
+  require long_decimals_in(one.whole) >= 2, long_decimals_in(other.whole) >= 1
   claim every first_place: Place {
     every second_place: Place {
       (first, second) = (first_place.position(), second_place.position())

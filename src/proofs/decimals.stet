@@ -1,6 +1,6 @@
 // Why a line's long decimals are there, whatever is done to its gaps.
 
-part of email
+part of decimals
 
 proof fn more_text_has_more_decimals(line: [u8], places: Int, end: Int, later: Int) {
   require 0 <= end <= later
