@@ -1,6 +1,7 @@
 // Rules about the exports, which take several of the library's claims together.
 
 import ./orbitlines
+import ./src/blanks { from_first_digit }
 import ./src/columns { Line }
 import ./src/decimals { is_decimal_at, long_decimals_in }
 import ./src/decode { Values }
@@ -70,7 +71,7 @@ pub proof fn remarks_change_no_value(message: [u8]) {
 }
 
 spec fn says(line: [u8], values: Values) -> Bool {
-  restore.values_of(email.from_first_digit(line)) == values
+  restore.values_of(from_first_digit(line)) == values
 }
 
 // So does a piece.
@@ -200,7 +201,7 @@ pub proof fn unwrapped_lines_are_the_messages_words(message: [u8]) {
 spec fn is_a_piece(source: Source, cut: [Piece]) -> Bool {
   any piece in cut {
     source.place() == piece.place
-      and email.is_rest_of(source.restored, unwrap.without_remark(piece))
+      and blanks.is_rest_of(source.restored, unwrap.without_remark(piece))
   }
 }
 

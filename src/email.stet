@@ -1,6 +1,6 @@
 // Picks the element lines out of an email's text.
 
-import ./columns
+import ./blanks { from_first_digit }
 import ./commas
 import ./decimals { has_decimals_of_a_line, long_decimals_in, shows_decimals }
 import ./labels
@@ -22,33 +22,11 @@ pub data Found {
 
 pub spec fn Found.position(self) -> Int { @place.position() }
 
-const no_break_space: u8 = 0xA0
-
-// What a line says, apart from its blanks. UTF-8 writes a no-break space as C2 A0.
-pub spec fn visible(text: [u8]) -> [u8] {
-  text.filter(c => c is not ' ' | '\t' | '\r' | '\n' | 0x0C | 0xC2 | 0xA0)
-}
-
-pub proof fn spaces_are_blanks(text: [u8]) {
-  claim visible(columns.without_spaces(text)) == visible(text)
-}
-
 // Whether the text is all that this line of the message says, from its first digit up to any
 // remark.
 pub spec fn is_line_of(text: [u8], line_number: Int, message: [u8]) -> Bool {
   all = lines.list_of(message)
-  1 <= line_number <= all.size and is_rest_of(text, without_remark(all[line_number - 1]))
-}
-
-pub spec fn is_rest_of(text: [u8], line: [u8]) -> Bool {
-  line.find_where(c => c is '0'..='9') is some(start) and visible(text) == visible(line[start..])
-}
-
-// A line of plain ASCII keeps its gaps too.
-pub spec fn has_gaps_of(text: [u8], line: [u8]) -> Bool {
-  if every c in line { c is ' '..='~' } {
-    line.find_where(c => c is '0'..='9') is some(start) and text == line[start..].trim_end()
-  }
+  1 <= line_number <= all.size and blanks.is_rest_of(text, without_remark(all[line_number - 1]))
 }
 
 pub spec fn are_in_order(found: [Found]) -> Bool {
@@ -64,7 +42,7 @@ pub fn element_lines(message: [u8]) -> List<Found> {
   claim every each in result { each.place == places.whole_line(each.place.line_number) }
   claim every each in result { is_line_of(each.text, each.place.line_number, message) }
   claim every each in result {
-    has_gaps_of(each.text, each.whole) and each.text == from_first_digit(each.whole)
+    blanks.has_gaps_of(each.text, each.whole) and each.text == from_first_digit(each.whole)
   }
 
   claim every each in result {
@@ -85,7 +63,7 @@ pub fn element_lines(message: [u8]) -> List<Found> {
       each.place.line_number <= index
         and each.place == places.whole_line(each.place.line_number)
         and is_line_of(each.text, each.place.line_number, message)
-        and has_gaps_of(each.text, each.whole)
+        and blanks.has_gaps_of(each.text, each.whole)
         and each.text == from_first_digit(each.whole)
         and each.whole == without_remark(all[each.place.line_number - 1])
         and each.problem is none
@@ -115,7 +93,9 @@ pub fn found_before(remark: Size, line: [u8], place: Place) -> Found {
 // Returns none if it isn't an element line.
 pub fn element_text(line: [u8]) -> List<u8>? {
   claim if result is some(text) {
-    is_rest_of(text, line) and has_gaps_of(text, line) and text == from_first_digit(line)
+    blanks.is_rest_of(text, line)
+      and blanks.has_gaps_of(text, line)
+      and text == from_first_digit(line)
   } else {
     not shows_decimals(line)
   }
@@ -140,37 +120,10 @@ pub fn holds_element_line(rest: [u8]) -> Bool {
   is_element_line(text, rest[..start]) and labels.has_first_words(text)
 }
 
-// Returns the line from its first digit on, with plain spaces inside and none after.
-pub fn from_first_digit(line: [u8]) -> List<u8> {
-  claim if line.any(c => c is '0'..='9') { is_rest_of(result, line) and has_gaps_of(result, line) }
-
-  start = line.find_where(c => c.is_digit()) else line.size
-  var plain = with_plain_spaces(line[start..])
-  size = plain.trim_end().size
-  proof filter_none(plain[size..], c => c is not ' ' | '\t' | '\r' | '\n' | 0x0C | 0xC2 | 0xA0)
-  plain.truncate(size)
-  plain
-}
-
-// Mail programs keep columns by no-break spaces, in UTF-8 or Latin-1, and some put in tabs.
-fn with_plain_spaces(line: [u8]) -> List<u8> {
-  claim visible(result) == visible(line)
-  claim if every c in line { c is ' '..='~' } { result == line }
-
-  var plain = List<u8>()
-  plain.reserve(line.size)
-  for at, c in line {
-    if c == 0xC2 and line.get(at + 1) == no_break_space { continue }
-    plain.push(if c == no_break_space or c == '\t' { ' ' } else { c })
-  }
-
-  plain
-}
-
 // Tells an element line from a sentence such as "2 more passes on Friday". It leans toward element
 // lines, since a sentence that's taken for one is only refused, but a line that's missed is lost.
 fn is_element_line(text: [u8], before: [u8]) -> Bool {
-  follows_words = with_plain_spaces(before).any(c => c is not ' ' | '>')
+  follows_words = blanks.one_space_per_blank(before).any(c => c is not ' ' | '>')
   digits = text.count(c => c.is_digit())
   is_mostly_digits = digits > text.count(c => c.is_letter())
   is_long = digits >= many_digits and text.has('.')

@@ -15,7 +15,7 @@ test "quote marks, labels, margins and a byte order mark are dropped" {
 }
 
 test "no-break spaces and tabs are spaces" {
-  space: [u8] = each("\u{A0}".bytes, [no_break_space][..], "\t".bytes)
+  space: [u8] = each("\u{A0}".bytes, [u8(0xA0)][..], "\t".bytes)
   expect element_lines(iss_1.bytes.replace(" ", space))[0].text == iss_1.bytes
 }
 

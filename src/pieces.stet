@@ -2,10 +2,10 @@
 
 part proofs/pieces
 
+import ./blanks { from_first_digit }
 import ./columns
 import ./commas
 import ./decimals { is_decimal_at, long_decimals_in }
-import ./email
 import ./layouts
 import ./places { Place }
 import ./restore
@@ -144,7 +144,7 @@ fn lone_runs(runs: [Span]) -> List<Span> {
 // piece would have single spaces, so `restore` could no longer see that.
 fn overruns_its_line(first: Word, last: Word) -> Bool {
   first.line_number != last.line_number
-    and restore.goes_past_sound_line(email.from_first_digit(first.line[first.start..]))
+    and restore.goes_past_sound_line(from_first_digit(first.line[first.start..]))
 }
 
 // Returns the indexes of the words of the lines that are whole but for commas. Such a line has no
@@ -153,7 +153,11 @@ fn words_of_comma_lines(words: [Word]) -> Set<Size> {
   var found = Set<Size>(), extents = List<commas.Extent>()
   for at, word in words {
     if words.get(at - 1)?.line_number != word.line_number {
-      extents = if word.line.has(',') { commas.lines_in(word.plain_line()) } else { [] }
+      extents = if word.line.has(',') {
+        commas.lines_in(blanks.one_space_per_byte(word.line))
+      } else {
+        []
+      }
     }
 
     next = extents.get(extents.partition_point(extent => extent.end <= word.start))

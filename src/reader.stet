@@ -2,6 +2,7 @@
 
 part proofs/reader, proofs/strays
 
+import ./blanks
 import ./columns { Line }
 import ./decimals { long_decimals_in }
 import ./decode { Values }
@@ -56,7 +57,7 @@ spec fn is_faithful(source: Source, values: Values, arrived: [Found]) -> Bool {
     and any line in arrived {
       line.place == source.place()
         and values_of(line) == values
-        and email.visible(source.restored) == email.visible(line.text)
+        and blanks.visible(source.restored) == blanks.visible(line.text)
         and layouts.could_have_been(source.restored, line.text)
         and source.was_respaced == (line.place.is_wrapped() or source.restored[..] != line.text)
         and (source.restored[..] == line.text or restore.has_no_other(line.text, values))

@@ -1,5 +1,6 @@
 // Finds the remark that may follow an element line, such as `<br>` or `(updated 09:30)`.
 
+import ./blanks { from_first_digit }
 import ./columns { Line }
 import ./decimals { shows_decimals }
 import ./email
@@ -18,7 +19,7 @@ pub spec fn may_begin_at(line: [u8], mark: Int) -> Bool {
     and is_mark(line[mark])
     and (every at in first_digit..mark { not is_mark(line[at]) })
     and any original: Line {
-      layouts.could_have_been(original, email.from_first_digit(line[..mark]))
+      layouts.could_have_been(original, from_first_digit(line[..mark]))
     }
 }
 
@@ -36,7 +37,7 @@ pub fn start_in(line: [u8]) -> Size? {
 
   first_digit = try line.find_where(c => c.is_digit())
   mark = first_digit + try line[first_digit..].find_in(marks)
-  text = email.from_first_digit(line[..mark])
+  text = from_first_digit(line[..mark])
   _ = layouts.candidates(text) catch _ { return none }
   prove layouts.candidates(text) returns lines and layouts.could_have_been(lines[0], text)
 

@@ -1,5 +1,6 @@
 // Picks the element lines out of a message's pieces.
 
+import ./blanks { from_first_digit }
 import ./decimals { has_long_decimal, long_decimals_in }
 import ./email { Found }
 import ./layouts
@@ -20,9 +21,9 @@ pub spec fn stands_for(line: Found, piece: Piece) -> Bool {
     and (line.whole == without_remark(piece)
       or (line.whole == piece.text and line.problem is not none))
     and long_decimals_in(line.whole) == long_decimals_in(piece.text)
-    and email.is_rest_of(line.text, line.whole)
-    and email.has_gaps_of(line.text, line.whole)
-    and line.text == email.from_first_digit(line.whole)
+    and blanks.is_rest_of(line.text, line.whole)
+    and blanks.has_gaps_of(line.text, line.whole)
+    and line.text == from_first_digit(line.whole)
 }
 
 pub fn element_pieces(pieces: [Piece]) -> List<Found> {
@@ -74,7 +75,7 @@ fn element_piece(piece: Piece, next: Piece?) -> Found? {
   // A long decimal may be all that's left to show that an element line was here.
   if not has_long_decimal(piece.text) { return none }
 
-  text = email.from_first_digit(piece.text)
+  text = from_first_digit(piece.text)
   Found { place: piece.place, problem: Box.of(misfit_of(text)), text, whole: piece.text }
 }
 

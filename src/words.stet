@@ -1,5 +1,6 @@
 // Splits a message into words, without the quote marks that begin its lines.
 
+import ./blanks { is_blank_at }
 import ./lines { lines_in }
 
 // The bytes from `start` to `end` of a message line, whose number is counted from 1.
@@ -8,16 +9,11 @@ pub data Word { line_number: Size, line: [u8], start: Size, end: Size }
 
 pub fn Word.text(self) -> [u8] { @line[@start..@end] }
 
-// Whether the byte is a space or a tab, or is part of a no-break space.
-spec fn is_gap(line: [u8], at: Int) -> Bool {
-  line.get(at) is some(' ' | '\t' | 0xA0) or (line.get(at) == 0xC2 and line.get(at + 1) == 0xA0)
-}
-
 // Whether the byte is neither in a gap nor among the quote marks that begin the line.
 pub spec fn is_in_word(line: [u8], at: Int) -> Bool {
   0 <= at < line.size
-    and not is_gap(line, at)
-    and any first in 0..at + 1 { line[first] != '>' and not is_gap(line, first) }
+    and not blanks.is_gap(line, at)
+    and any first in 0..at + 1 { line[first] != '>' and not blanks.is_gap(line, first) }
 }
 
 // Whether it has no gap in it, and can't be made longer.
@@ -114,17 +110,4 @@ spec fn adds(before: [Word], after: [Word], line: [u8], line_number: Int, done: 
         any word in after { word.holds(line_number, at) }
       }
     }
-}
-
-// Returns the word's line with a space for each byte of its gaps, so that its words stay in place.
-pub fn Word.plain_line(self) -> List<u8> {
-  List.filled_by(@line.size, at => if is_blank_at(@line, at) { ' ' } else { @line[at] })
-}
-
-// A no-break space is A0 in Latin-1, and C2 A0 in UTF-8.
-fn is_blank_at(line: [u8], at: Size) -> Bool {
-  require at < line.size
-  claim result == is_gap(line, at)
-
-  line[at] is ' ' | '\t' | 0xA0 or (line[at] == 0xC2 and line.get(at + 1) == 0xA0)
 }

@@ -167,7 +167,7 @@ proof fn source_is_faithful(source: Source, values: Values, line: Examined, arri
   require is_source_of(source, values, line), arrived.has(line.found)
   claim is_faithful(source, values, arrived)
 
-  email.spaces_are_blanks(line.found.text)
+  blanks.spaces_are_blanks(line.found.text)
 }
 
 proof fn reading_is_right(
