@@ -6,8 +6,9 @@ import ./src/columns { Line }
 import ./src/decimals { is_decimal_at, long_decimals_in }
 import ./src/decode { Values }
 import ./src/elements { Elements }
-import ./src/email { Found }
+import ./src/email
 import ./src/format
+import ./src/found { Found }
 import ./src/layouts
 import ./src/lines
 import ./src/omm { NamedField }

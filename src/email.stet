@@ -2,37 +2,18 @@
 
 import ./blanks { from_first_digit }
 import ./commas
-import ./decimals { has_decimals_of_a_line, long_decimals_in, shows_decimals }
+import ./decimals { has_decimals_of_a_line, shows_decimals }
+import ./found { Found, are_in_order }
 import ./labels
 import ./lines { lines_in }
-import ./places { Place }
-import ./problem { Problem }
+import ./places
 import ./remarks { without_remark }
-
-// A line that's meant as an element line, however damaged it is.
-pub data Found {
-  place: Place,
-  // From its first digit up to any remark, with plain spaces inside and none after.
-  text: List<u8>,
-  // The message's line, or the piece, as it stands up to any remark.
-  whole: [u8],
-  // Why unwrapping refuses it, whatever its text holds. Few lines have one, so it's boxed.
-  problem: Box<Problem>? = none,
-}
-
-pub spec fn Found.position(self) -> Int { @place.position() }
 
 // Whether the text is all that this line of the message says, from its first digit up to any
 // remark.
 pub spec fn is_line_of(text: [u8], line_number: Int, message: [u8]) -> Bool {
   all = lines.list_of(message)
   1 <= line_number <= all.size and blanks.is_rest_of(text, without_remark(all[line_number - 1]))
-}
-
-pub spec fn are_in_order(found: [Found]) -> Bool {
-  every later in 0..found.size {
-    every earlier in 0..later { found[earlier].position() < found[later].position() }
-  }
 }
 
 pub fn element_lines(message: [u8]) -> List<Found> {
@@ -72,22 +53,13 @@ pub fn element_lines(message: [u8]) -> List<Found> {
     if element_text(line) is some(text) {
       place = places.whole_line(index + 1)
       found.push(match remarks.start_in(line) {
-        some(remark) => found_before(remark, line, place)
+        some(remark) => Found.new(line[..remark], place)
         none => Found { place, text, whole: line }
       })
     }
   }
 
   found
-}
-
-// Takes the line as if it ended where its remark begins.
-pub fn found_before(remark: Size, line: [u8], place: Place) -> Found {
-  from line
-
-  proved require remark <= line.size
-
-  Found { place, text: from_first_digit(line[..remark]), whole: line[..remark] }
 }
 
 // Returns none if it isn't an element line.
@@ -143,10 +115,3 @@ fn is_element_line(text: [u8], before: [u8]) -> Bool {
 
 // Every whole element line has more digits than this, and hardly any sentence does.
 const many_digits = 20
-
-// It takes the whole line, since a point may be just before the first digit.
-pub fn Found.long_decimals(self) -> Size {
-  claim result == long_decimals_in(@whole)
-
-  decimals.count_long(@whole)
-}

@@ -7,7 +7,8 @@ import ./columns { Line }
 import ./decimals { long_decimals_in }
 import ./decode { Values }
 import ./elements { Elements, SatelliteNumber }
-import ./email { Found }
+import ./email
+import ./found { Found, are_in_order }
 import ./labels { Kind, Label }
 import ./layouts
 import ./pairing { Partner }
@@ -233,7 +234,7 @@ pub fn read_unwrapped(message: [u8]) -> Reading {
 }
 
 fn reading_of(arrived: [Found]) -> Reading {
-  proved require email.are_in_order(arrived)
+  proved require are_in_order(arrived)
   claim result.is_of(arrived)
 
   lines = examine_all(arrived)
@@ -260,7 +261,7 @@ type Examined { found: read Found, label: Label?, outcome: Outcome }
   }
 
 fn examine_all(arrived: [Found]) -> List<Examined> {
-  proved require email.are_in_order(arrived)
+  proved require are_in_order(arrived)
   claim stand_for(result, arrived)
 
   var lines = List<Examined>()

@@ -2,7 +2,7 @@
 // it names. They may be all that shows of other lines, as in `LINE2<br>1&nbsp;40115U&nbsp;…`.
 
 import ./decimals { has_long_decimal }
-import ./email { Found }
+import ./found { Found }
 import ./labels { Held, Kind }
 
 // What an element line has of its own.

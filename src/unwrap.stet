@@ -2,7 +2,8 @@
 
 import ./blanks { from_first_digit }
 import ./decimals { has_long_decimal, long_decimals_in }
-import ./email { Found }
+import ./email
+import ./found { Found, are_in_order }
 import ./layouts
 import ./pieces { Piece, have_order }
 import ./places { Place }
@@ -28,7 +29,7 @@ pub spec fn stands_for(line: Found, piece: Piece) -> Bool {
 
 pub fn element_pieces(pieces: [Piece]) -> List<Found> {
   proved require have_order(pieces)
-  claim email.are_in_order(result)
+  claim are_in_order(result)
   claim every line in result {
     any piece in pieces { stands_for(line, piece) }
   }
@@ -63,9 +64,7 @@ fn element_piece(piece: Piece, next: Piece?) -> Found? {
 
   if email.element_text(piece.text) is some(text) {
     // The mark has closed its count, so no digits that follow can be the rest of it.
-    if remark_start(piece) is some(remark) {
-      return email.found_before(remark, piece.text, piece.place)
-    }
+    if remark_start(piece) is some(remark) { return Found.new(piece.text[..remark], piece.place) }
 
     is_cut = next is some(following) and may_go_on(text, piece.place, following.text)
     problem: Box<Problem>? = if is_cut { Box.of(Problem.count_may_be_cut_short) } else { none }

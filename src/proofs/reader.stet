@@ -45,7 +45,7 @@ spec fn adds(found: Found, before: [Examined], after: [Examined]) -> Bool {
 }
 
 proof fn one_more_is_examined(before: [Examined], after: [Examined], arrived: [Found], done: Int) {
-  require email.are_in_order(arrived), 0 <= done < arrived.size
+  require are_in_order(arrived), 0 <= done < arrived.size
   require stand_for(before, arrived[..done]), adds(arrived[done], before, after)
   claim stand_for(after, arrived[..done + 1])
 
@@ -177,7 +177,7 @@ proof fn reading_is_right(
   partners: [Partner],
   arrived: [Found],
 ) {
-  require email.are_in_order(arrived), stand_for(lines, arrived)
+  require are_in_order(arrived), stand_for(lines, arrived)
   require are_settled(lines, proposed), are_kept(partners, proposed, lines)
   require is_sorted_out(reading, lines, partners, lines.size)
   claim every record in reading.records { record.is_from(arrived) }
@@ -211,7 +211,7 @@ proof fn record_is_faithful(
   partners: [Partner],
   arrived: [Found],
 ) {
-  require email.are_in_order(arrived), stand_for(lines, arrived)
+  require are_in_order(arrived), stand_for(lines, arrived)
   require are_settled(lines, proposed), are_kept(partners, proposed, lines)
   require is_record_at(record, index, lines, partners)
   claim record.is_from(arrived)
@@ -255,7 +255,7 @@ proof fn pair_is_returned(
   partners: [Partner],
   arrived: [Found],
 ) {
-  require email.are_in_order(arrived), stand_for(lines, arrived)
+  require are_in_order(arrived), stand_for(lines, arrived)
   require are_settled(lines, proposed), are_kept(partners, proposed, lines)
   require not is_in_doubt(first.position(), second.position(), arrived)
   require arrived.has(first), arrived.has(second), belong_together(first, second, arrived)

@@ -92,7 +92,7 @@ proof fn sound_lines_hold_none(end: Int, lines: [Examined]) {
 }
 
 proof fn strays_are_found(line: Examined, lines: [Examined], arrived: [Found]) {
-  require email.are_in_order(arrived), stand_for(lines, arrived)
+  require are_in_order(arrived), stand_for(lines, arrived)
   require any each in lines { identical(each, line) }
   require line.outcome is not :inside
   claim held_by(line, lines) == stray_decimals_in(line.found, arrived)
@@ -134,7 +134,7 @@ spec fn are_level(end: Int, done: Int, lines: [Examined], arrived: [Found]) -> B
 }
 
 proof fn totals_agree(end: Int, done: Int, lines: [Examined], arrived: [Found]) {
-  require email.are_in_order(arrived), stand_for(lines, arrived)
+  require are_in_order(arrived), stand_for(lines, arrived)
   require are_level(end, done, lines, arrived)
   decreases end
   claim held_before(end, lines) == arrived_before(done, arrived)
@@ -153,7 +153,7 @@ proof fn totals_agree(end: Int, done: Int, lines: [Examined], arrived: [Found]) 
 }
 
 proof fn counted_is_a_difference(first: Int, second: Int, done: Int, arrived: [Found]) {
-  require email.are_in_order(arrived), 0 <= done <= arrived.size
+  require are_in_order(arrived), 0 <= done <= arrived.size
   require 0 <= first < arrived.size, 0 <= second < arrived.size, first != second
   require values_of(arrived[first]) is not none
   decreases done
@@ -170,7 +170,7 @@ proof fn counted_is_a_difference(first: Int, second: Int, done: Int, arrived: [F
 }
 
 proof fn doubts_agree(first: Int, second: Int, lines: [Examined], arrived: [Found]) {
-  require email.are_in_order(arrived), stand_for(lines, arrived)
+  require are_in_order(arrived), stand_for(lines, arrived)
   require 0 <= first < lines.size, 0 <= second < lines.size, first != second
   require lines[first].outcome is :sound(_), lines[second].outcome is :sound(_)
   claim (held_for(first, second, lines) >= 3)
