@@ -9,8 +9,8 @@ import ./layouts
 // The bytes that such a line takes up, at the least.
 pub data Extent { start: Size, end: Size }
 
-// Returns the text as `labels` needs it. If it has such lines, they get their points back, and a
-// gap sets each apart from what's before it.
+// Returns the text as `labels` needs it. If it has such lines, all its commas become points, and a
+// gap sets each line apart from what's before it.
 pub fn mended(text: [u8]) -> List<u8> {
   extents = lines_in(text)
   if extents.is_empty() { return text }

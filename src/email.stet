@@ -4,6 +4,7 @@ import ./blanks { from_first_digit }
 import ./commas
 import ./decimals { has_decimals_of_a_line, shows_decimals }
 import ./found { Found, are_in_order }
+import ./guess
 import ./labels
 import ./lines { lines_in }
 import ./places
@@ -89,7 +90,7 @@ pub fn holds_element_line(rest: [u8]) -> Bool {
 
   start = rest.find_where(c => c.is_digit()) else return false
   text = from_first_digit(rest)
-  is_element_line(text, rest[..start]) and labels.has_first_words(text)
+  is_element_line(text, rest[..start]) and has_first_words(text)
 }
 
 // Tells an element line from a sentence such as "2 more passes on Friday". It leans toward element
@@ -108,9 +109,17 @@ fn is_element_line(text: [u8], before: [u8]) -> Bool {
     is_long or (is_mostly_digits and text.get(1) == ' ')
   }
 
-  (begins_as_one and is_like_one)
-    or (is_long and not labels.later(text).is_empty())
-    or labels.has_opening(text)
+  if begins_as_one and is_like_one { return true }
+
+  words = text.words().list()
+  (is_long and not guess.named_as_written(text, words).later.is_empty())
+    or any at in 0..words.size { labels.reaches_first_decimal(words, at) }
+}
+
+fn has_first_words(text: [u8]) -> Bool {
+  words = text.words().list()
+  (labels.has_lone_first_digit(words) and labels.first_words_at(words, 0) is not none)
+    or not guess.named_as_written(text, words).later.is_empty()
 }
 
 // Every whole element line has more digits than this, and hardly any sentence does.

@@ -9,6 +9,7 @@ import ./decode { Values }
 import ./elements { Elements, SatelliteNumber }
 import ./email
 import ./found { Found, are_in_order }
+import ./guess
 import ./labels { Kind, Label }
 import ./layouts
 import ./pairing { Partner }
@@ -102,9 +103,9 @@ pub spec fn is_sound_as(line: Found, kind: Kind) -> Bool {
 pub spec fn names(line: Found, satellite: Int) -> Bool {
   if values_of(line) is some(values) { return label_of(values).satellite == satellite }
 
-  if labels.all_in(line.text) returns held {
-    return (held.leading is some(label) and label.satellite == satellite)
-      or any each in held.later { each.satellite == satellite }
+  if guess.named_in(line.text) returns named {
+    return (named.leading is some(label) and label.satellite == satellite)
+      or any each in named.later { each.satellite == satellite }
   }
 
   false
@@ -280,11 +281,11 @@ fn examine(found: Found, edit lines: List<Examined>) {
   claim adds(found, old lines, lines)
 
   restored = accepted(found) catch problem {
-    held = labels.all_in(found.text)
-    keeps_reason = held.later.is_empty() or found.problem is not none
+    named = guess.named_in(found.text)
+    keeps_reason = named.later.is_empty() or found.problem is not none
     reason: Problem = if keeps_reason { problem } else { :shares_line }
-    lines.push(Examined { found, label: held.leading, outcome: :refused(reason) })
-    lines.append(held.later.map(label => Examined { found, label, outcome: :inside }))
+    lines.push(Examined { found, label: named.leading, outcome: :refused(reason) })
+    lines.append(named.later.map(label => Examined { found, label, outcome: :inside }))
     return
   }
 

@@ -3,7 +3,8 @@
 
 import ./decimals { has_long_decimal }
 import ./found { Found }
-import ./labels { Held, Kind }
+import ./guess
+import ./labels { Kind, Named }
 
 // What an element line has of its own.
 data Contents { long_decimals: Size, points: Size, most_digits: Size }
@@ -15,7 +16,7 @@ table contents_of(kind: Kind) -> Contents {
 
 pub fn count_in(line: Found) -> Size {
   text = line.text
-  Held { leading, later } = labels.all_in(text)
+  Named { leading, later } = guess.named_in(text)
   var named = later
 
   // Beside a real line, "140115U 14048A" is a mangled one, and not one of satellite 14048.

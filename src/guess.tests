@@ -1,6 +1,7 @@
+import ./labels { Label }
 import ./samples { collapsed, edited, iss_1, iss_2, vanguard_1 }
 
-fn satellite_in(text: Str) -> Int? { (try leading(text)).satellite }
+fn satellite_in(text: Str) -> Int? { (try named_in(text).leading).satellite }
 
 test satellite_in {
   "1 25544U 98067A" => 25544
@@ -16,7 +17,7 @@ test satellite_in {
 
 test "lines are told apart, whatever is before them and between them" {
   gap = each("", " ", " LANDSAT 8 ", "<br>", `","`)
-  expect later("8{gap}{iss_1}{gap}{collapsed(iss_2)}{gap}{vanguard_1}") == [
+  expect named_in("8{gap}{iss_1}{gap}{collapsed(iss_2)}{gap}{vanguard_1}").later == [
     Label { kind: :first, satellite: 25544 },
     Label { kind: :second, satellite: 25544 },
     Label { kind: :first, satellite: 5 },
@@ -31,5 +32,5 @@ test "no other line begins inside a line" {
     edited(iss_1, 63, "2"),
     edited(iss_2, 63, "2 1501"),
   )
-  expect later(line).is_empty()
+  expect named_in(line).later.is_empty()
 }
