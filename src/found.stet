@@ -24,11 +24,20 @@ pub spec fn are_in_order(found: [Found]) -> Bool {
   }
 }
 
-// Takes a line of the message, or a piece, without its remark.
-pub fn Found.new(whole: [u8], place: Place) -> Found {
+// Takes a line of the message, or a piece. Returns none if it has no digit.
+pub fn Found.of(whole: [u8], place: Place) -> Found? {
   from whole
 
+  if not whole.any(c => c.is_digit()) { return none }
   Found { place, text: from_first_digit(whole), whole }
+}
+
+// Takes the line as if it ended where its remark begins.
+pub fn Found.end_at(edit self, remark: Size) {
+  proved require remark <= @whole.size
+
+  @whole = @whole[..remark]
+  @text = from_first_digit(@whole)
 }
 
 // It takes the whole line, since a point may be just before the first digit.

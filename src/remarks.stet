@@ -3,7 +3,7 @@
 import ./blanks { from_first_digit }
 import ./columns { Line }
 import ./decimals { shows_decimals }
-import ./email
+import ./guess
 import ./layouts
 
 const marks = ascii_set("\"'`,;*|<(#")
@@ -32,7 +32,7 @@ pub fn start_in(line: [u8]) -> Size? {
   }
 
   claim every mark in 0..line.size {
-    if may_begin_at(line, mark) and not email.holds_element_line(line[mark..]) { result == mark }
+    if may_begin_at(line, mark) and not guess.hides_element_line(line[mark..]) { result == mark }
   }
 
   first_digit = try line.find_where(c => c.is_digit())
@@ -42,5 +42,5 @@ pub fn start_in(line: [u8]) -> Size? {
   prove layouts.candidates(text) returns lines and layouts.could_have_been(lines[0], text)
 
   // Such a line would vanish, and its partner could then be paired with another record's line.
-  if email.holds_element_line(line[mark..]) { none } else { mark }
+  if guess.hides_element_line(line[mark..]) { none } else { mark }
 }

@@ -2,8 +2,8 @@
 
 import ./blanks { from_first_digit }
 import ./decimals { has_long_decimal, long_decimals_in }
-import ./email
 import ./found { Found, are_in_order }
+import ./guess
 import ./layouts
 import ./pieces { Piece, have_order }
 import ./places { Place }
@@ -62,20 +62,23 @@ fn element_piece(piece: Piece, next: Piece?) -> Found? {
     long_decimals_in(piece.text) == 0
   }
 
-  if email.element_text(piece.text) is some(text) {
+  var line = try Found.of(piece.text, piece.place)
+  if guess.is_element_line(line) {
     // The mark has closed its count, so no digits that follow can be the rest of it.
-    if remark_start(piece) is some(remark) { return Found.new(piece.text[..remark], piece.place) }
+    if remark_start(piece) is some(remark) {
+      line.end_at(remark)
+    } else if next is some(following) and may_go_on(line.text, piece.place, following.text) {
+      line.problem = Box.of(Problem.count_may_be_cut_short)
+    }
 
-    is_cut = next is some(following) and may_go_on(text, piece.place, following.text)
-    problem: Box<Problem>? = if is_cut { Box.of(Problem.count_may_be_cut_short) } else { none }
-    return Found { place: piece.place, text, whole: piece.text, problem }
+    return line
   }
 
   // A long decimal may be all that's left to show that an element line was here.
   if not has_long_decimal(piece.text) { return none }
 
-  text = from_first_digit(piece.text)
-  Found { place: piece.place, problem: Box.of(misfit_of(text)), text, whole: piece.text }
+  line.problem = Box.of(misfit_of(line.text))
+  line
 }
 
 // A piece has a remark as a line does, but no long decimal may be dropped with it.
