@@ -3,12 +3,20 @@
 // are.
 
 import ./columns
+import ./decode { Values }
 import ./elements { SatelliteNumber }
 
 pub type Kind = first | second
 
 // All that pairing knows of a line.
 pub data Label { kind: Kind, satellite: SatelliteNumber }
+
+pub fn label_of(values: Values) -> Label {
+  match values {
+    :first(line) => Label { kind: :first, satellite: line.satellite }
+    :second(line) => Label { kind: :second, satellite: line.satellite }
+  }
+}
 
 pub table kind_of(line_digit: u8) -> Kind? {
   '1'  => :first

@@ -8,9 +8,11 @@ import ./decimals { long_decimals_in }
 import ./decode { Values }
 import ./elements { Elements, SatelliteNumber }
 import ./email
+import ./examined {
+  Examined, are_numbered, cover, has_satellite, index_of, is_sound_as, names, stand_for, values_of,
+}
 import ./found { Found, are_in_order }
-import ./guess
-import ./labels { Kind, Label }
+import ./labels { Kind, Label, label_of }
 import ./layouts
 import ./pairing { Partner }
 import ./pieces
@@ -88,27 +90,6 @@ pub spec fn Reading.uses_of(self, position: Int) -> Int {
   @records.count(record => record.first.position() == position)
     + @records.count(record => record.second.position() == position)
     + @refusals.count(refusal => refusal.position() == position)
-}
-
-// What a line says. It's none if the line is refused.
-pub spec fn values_of(line: Found) -> Values? {
-  if line.problem is none { restore.values_of(line.text) } else { none }
-}
-
-pub spec fn is_sound_as(line: Found, kind: Kind) -> Bool {
-  values_of(line) is some(values) and label_of(values).kind == kind
-}
-
-// Whether the line is this satellite's, or is refused and seems to hold one of its lines.
-pub spec fn names(line: Found, satellite: Int) -> Bool {
-  if values_of(line) is some(values) { return label_of(values).satellite == satellite }
-
-  if guess.named_in(line.text) returns named {
-    return (named.leading is some(label) and label.satellite == satellite)
-      or any each in named.later { each.satellite == satellite }
-  }
-
-  false
 }
 
 // Whether the line is refused, and names no satellite that has a sound line.
@@ -238,70 +219,13 @@ fn reading_of(arrived: [Found]) -> Reading {
   proved require are_in_order(arrived)
   claim result.is_of(arrived)
 
-  lines = examine_all(arrived)
+  lines = examined.examine_all(arrived)
   var partners = pairing.partners(lines.map(line => line.label))
   spec proposed = partners
   partners = without_doubtful_pairs(partners, lines)
   reading = sort_out(lines, partners)
   proof reading_is_right(reading, lines, proposed, partners, arrived)
   reading
-}
-
-type Outcome =
-  | sound(Restored)
-  | refused(Problem)
-  // It begins inside a line that's refused. It only takes part in pairing, to keep its place.
-  | inside
-
-type Examined { found: read Found, label: Label?, outcome: Outcome }
-  claim match @outcome {
-    :sound(restored) => values_of(@found) == restored.values
-      and restored.is_from(@found.text)
-      and @label == label_of(restored.values)
-    else => values_of(@found) is none
-  }
-
-fn examine_all(arrived: [Found]) -> List<Examined> {
-  proved require are_in_order(arrived)
-  claim stand_for(result, arrived)
-
-  var lines = List<Examined>()
-  for done, found in arrived {
-    spec before = lines
-    examine(found, edit lines)
-    proof one_more_is_examined(before, lines, arrived, done)
-  }
-
-  lines
-}
-
-fn examine(found: Found, edit lines: List<Examined>) {
-  from found
-
-  claim adds(found, old lines, lines)
-
-  restored = accepted(found) catch problem {
-    named = guess.named_in(found.text)
-    keeps_reason = named.later.is_empty() or found.problem is not none
-    reason: Problem = if keeps_reason { problem } else { :shares_line }
-    lines.push(Examined { found, label: named.leading, outcome: :refused(reason) })
-    lines.append(named.later.map(label => Examined { found, label, outcome: :inside }))
-    return
-  }
-
-  lines.push(Examined { found, label: label_of(restored.values), outcome: :sound(restored) })
-}
-
-fn accepted(found: Found) -> Restored fails Problem {
-  if found.problem is some(boxed) { fail boxed.value }
-  restore.restore(found.text)
-}
-
-fn label_of(values: Values) -> Label {
-  match values {
-    :first(line) => Label { kind: :first, satellite: line.satellite }
-    :second(line) => Label { kind: :second, satellite: line.satellite }
-  }
 }
 
 // Line 1 has two, and line 2 has one.
