@@ -5,6 +5,7 @@ import ./src/blanks { from_first_digit }
 import ./src/columns { Line }
 import ./src/decimals { is_decimal_at, long_decimals_in }
 import ./src/decode { Values }
+import ./src/doubts { is_in_doubt, is_stray }
 import ./src/elements { Elements }
 import ./src/email
 import ./src/format
@@ -106,7 +107,7 @@ pub proof fn no_record_spans_hidden_lines(message: [u8], one: Found, other: Foun
   spec arrived = email.element_lines(message)
 
   require one != other, arrived.has(one), arrived.has(other)
-  require reader.is_stray(one, arrived), reader.is_stray(other, arrived)
+  require is_stray(one, arrived), is_stray(other, arrived)
   require hides(one, '1'), hides(other, '2')
 
   claim if orbitlines.read(message) returns reading {
@@ -120,13 +121,13 @@ pub proof fn no_record_spans_hidden_lines(message: [u8], one: Found, other: Foun
 
   hidden_line_shows(one)
   hidden_line_shows(other)
-  reader.two_strays_put_in_doubt(one, other, arrived)
+  doubts.two_strays_put_in_doubt(one, other, arrived)
   prove one.place.first_byte == 1 and other.place.first_byte == 1
   if orbitlines.read(message) returns reading {
     prove every record in reading.records { record.first.line_number != record.second.line_number }
 
     prove every record in reading.records {
-      not reader.is_in_doubt(record.first.position(), record.second.position(), arrived)
+      not is_in_doubt(record.first.position(), record.second.position(), arrived)
     }
 
     prove every record in reading.records { record.first.position() < record.second.position() }
@@ -174,7 +175,7 @@ pub proof fn adjacent_lines_are_returned(message: [u8], at: Int) {
     any record in reading.records { record.is_on(arrived[at], arrived[at + 1]) }
   }
 
-  reader.next_line_is_not_in_doubt(arrived[at].place.line_number, arrived)
+  doubts.next_line_is_not_in_doubt(arrived[at].place.line_number, arrived)
 }
 
 // When unwrapping, each line of a record is consecutive words of the message, from its first digit
@@ -293,8 +294,8 @@ proof fn sound_lines_are_read(message: [u8], first: Line, second: Line, orbit: E
     prove restore.values_of(first) == :first(orbit.first)
       and restore.values_of(second) == :second(orbit.second)
     prove reader.belong_together(arrived[0], arrived[1], arrived)
-    reader.next_line_is_not_in_doubt(1, arrived)
-    prove not reader.is_in_doubt(arrived[0].position(), arrived[1].position(), arrived)
+    doubts.next_line_is_not_in_doubt(1, arrived)
+    prove not is_in_doubt(arrived[0].position(), arrived[1].position(), arrived)
     prove reader.has_every_pair(reading.records, arrived)
     prove any record in reading.records { record.is_on(arrived[0], arrived[1]) }
     prove reading.uses_of(position(1, 1)) == 1 and reading.uses_of(position(2, 1)) == 1

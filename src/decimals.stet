@@ -6,7 +6,7 @@ part proofs/decimals
 import ./columns { Line }
 import ./layouts
 
-pub const long_places = 8
+const long_places = 8
 const angle_places = 4
 const digit = ascii_set("0123456789")
 
@@ -46,6 +46,13 @@ pub fn has_long_decimal(line: [u8]) -> Bool {
   claim if result { line.any(c => c is '0'..='9') }
 
   count_long(line) > 0
+}
+
+// Returns whether a long decimal has its point here.
+pub fn is_long_at(line: [u8], point: Size) -> Bool {
+  require point < line.size
+
+  has_long_decimal(line[point..].first_items(1 + long_places))
 }
 
 pub fn count_long(line: [u8]) -> Size { count_with(line, long_places) }

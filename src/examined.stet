@@ -6,6 +6,7 @@ import ./decode { Values }
 import ./found { Found, are_in_order }
 import ./guess
 import ./labels { Kind, Label, label_of }
+import ./pairing { Partner }
 import ./problem { Problem }
 import ./restore { Restored }
 

@@ -1,15 +1,16 @@
 // Reads all the records in a message.
 
-part proofs/reader, proofs/strays
+part proofs/reader
 
 import ./blanks
 import ./columns { Line }
-import ./decimals { long_decimals_in }
 import ./decode { Values }
-import ./elements { Elements, SatelliteNumber }
+import ./doubts { are_kept, is_in_doubt }
+import ./elements { Elements }
 import ./email
 import ./examined {
-  Examined, are_numbered, cover, has_satellite, index_of, is_sound_as, names, stand_for, values_of,
+  Examined, are_mutual, are_numbered, cover, has_satellite, index_of, is_sound_as, names, stand_for,
+  values_of,
 }
 import ./found { Found, are_in_order }
 import ./labels { Kind, Label, label_of }
@@ -19,7 +20,6 @@ import ./pieces
 import ./places { Place }
 import ./problem { Problem }
 import ./restore { Restored }
-import ./spares
 import ./unwrap
 import ./words
 
@@ -90,40 +90,6 @@ pub spec fn Reading.uses_of(self, position: Int) -> Int {
   @records.count(record => record.first.position() == position)
     + @records.count(record => record.second.position() == position)
     + @refusals.count(refusal => refusal.position() == position)
-}
-
-// Whether the line is refused, and names no satellite that has a sound line.
-pub spec fn is_stray(line: Found, arrived: [Found]) -> Bool {
-  values_of(line) is none and every other in arrived {
-    if values_of(other) is some(values) { not names(line, label_of(values).satellite) }
-  }
-}
-
-// All of a stray's long decimals may be those of hidden lines, and so may another refused line's
-// spare ones.
-spec fn stray_decimals_in(line: Found, arrived: [Found]) -> Int {
-  if is_stray(line, arrived) { return long_decimals_in(line.whole) }
-  if values_of(line) is none { spare_decimals_in(line) } else { 0 }
-}
-
-spec fn spare_decimals_in(line: Found) -> Int {
-  if spares.count_in(line) returns count { return count }
-  0
-}
-
-// The real partners of the line 1 and the line 2 at these positions would be between the two, or
-// anywhere if the line 2 comes first.
-spec fn counted_in(line: Found, first: Int, second: Int, arrived: [Found]) -> Int {
-  if second < first or first < line.position() < second {
-    stray_decimals_in(line, arrived)
-  } else {
-    0
-  }
-}
-
-// Whether refused lines could hide those partners.
-pub spec fn is_in_doubt(first: Int, second: Int, arrived: [Found]) -> Bool {
-  arrived.sum(line => counted_in(line, first, second, arrived)) >= 3
 }
 
 // Whether both name the satellite, and no line between them does.
@@ -222,96 +188,10 @@ fn reading_of(arrived: [Found]) -> Reading {
   lines = examined.examine_all(arrived)
   var partners = pairing.partners(lines.map(line => line.label))
   spec proposed = partners
-  partners = without_doubtful_pairs(partners, lines)
+  partners = doubts.without_doubtful_pairs(partners, lines)
   reading = sort_out(lines, partners)
   proof reading_is_right(reading, lines, proposed, partners, arrived)
   reading
-}
-
-// Line 1 has two, and line 2 has one.
-const long_decimals_of_a_record = 3
-
-// Pairing can't place a stray, so it may have joined one record's line to another's. This comes
-// after it, so that neither line gets another partner instead.
-fn without_doubtful_pairs(take partners: List<Partner>, lines: [Examined]) -> List<Partner> {
-  proved require are_mutual(lines, partners)
-  claim are_kept(result, old partners, lines) and are_mutual(lines, result)
-
-  proof sound_lines_hold_none(lines.size, lines)
-
-  // Most mail has no refused line, and needn't pay for the search for strays.
-  if lines.all(line => line.outcome is :sound(_)) { return partners }
-
-  totals = stray_totals(lines)
-  List.filled_by(lines.size, index => match partners[index] {
-    :at(other) if is_doubtful(index, other, lines, totals) => Partner.unclear
-    else => partners[index]
-  })
-}
-
-fn is_doubtful(one: Size, other: Size, lines: [Examined], totals: [Size]) -> Bool {
-  proved require one < lines.size and other < lines.size and totals.size == lines.size + 1
-  claim if are_totals(totals, lines) { result == is_withdrawn(one, other, lines) }
-
-  // These would make no record anyway, and keep the reasons that they have.
-  if lines[one].outcome is not :sound(_) or lines[other].outcome is not :sound(_) { return false }
-
-  (first, second) = if lines[one].label?.kind == :first { (one, other) } else { (other, one) }
-  hidden = if first < second { totals[second] - totals[first] } else { totals[lines.size] }
-  hidden >= long_decimals_of_a_record
-}
-
-// Returns how many stray and spare long decimals come before each line, and after the last. With
-// these, a pair takes the same time to judge however far apart its lines are.
-fn stray_totals(lines: [Examined]) -> List<Size> {
-  claim result.size == lines.size + 1 and are_totals(result, lines)
-
-  placed = placed_lines(lines)
-  var totals: List<Size> = [0]
-  for at, line in lines {
-    count = match line.outcome {
-      :refused(_) if placed.has(line.found.place.start()) => spares.count_in(line.found)
-      :refused(_) => line.found.long_decimals()
-      else => 0
-    }
-
-    totals.push(Size.of(totals[at] + count) else panic("they're all in one message"))
-  }
-
-  totals
-}
-
-// Returns the starts of the refused lines that name a satellite that has a sound line.
-fn placed_lines(lines: [Examined]) -> Set<(Size, Size)> {
-  claim every place: Place {
-    result.has(place.start()) == is_placed(place.position(), lines)
-  }
-
-  var satellites = Set<SatelliteNumber>()
-  for done, line in lines {
-    invariant every each: SatelliteNumber {
-      satellites.has(each) == has_sound_line(each, lines[..done])
-    }
-
-    if line.outcome is :sound(_) and line.label is some(label) { satellites.add(label.satellite) }
-  }
-
-  var placed = Set<(Size, Size)>()
-  for done, line in lines {
-    invariant every place: Place {
-      placed.has(place.start()) == any each in lines[..done] {
-        each.found.position() == place.position() and is_placed_by(each, lines)
-      }
-    }
-
-    if line.outcome is not :sound(_)
-        and line.label is some(label)
-        and satellites.has(label.satellite) {
-      placed.add(line.found.place.start())
-    }
-  }
-
-  placed
 }
 
 // Puts each line in a record or a refusal.

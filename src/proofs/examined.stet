@@ -54,6 +54,18 @@ proof fn one_more_is_examined(before: [Examined], after: [Examined], arrived: [F
   prove every found in arrived[..done] { cover(after, found) }
 }
 
+pub spec fn are_mutual(lines: [Examined], partners: [Partner]) -> Bool {
+  partners.size == lines.size and every index, partner in partners {
+    if partner is :at(other) {
+      other < lines.size
+        and partners[other] is :at(back)
+        and back == index
+        and lines[other].label?.satellite == lines[index].label?.satellite
+        and lines[other].label?.kind != lines[index].label?.kind
+    }
+  }
+}
+
 // Where a sound line is among the examined ones.
 pub spec fn index_of(found: Found, lines: [Examined], arrived: [Found]) -> Int {
   claim if stand_for(lines, arrived) and arrived.has(found) and values_of(found) is some(values) {

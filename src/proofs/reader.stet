@@ -2,18 +2,6 @@
 
 part of reader
 
-spec fn are_mutual(lines: [Examined], partners: [Partner]) -> Bool {
-  partners.size == lines.size and every index, partner in partners {
-    if partner is :at(other) {
-      other < lines.size
-        and partners[other] is :at(back)
-        and back == index
-        and lines[other].label?.satellite == lines[index].label?.satellite
-        and lines[other].label?.kind != lines[index].label?.kind
-    }
-  }
-}
-
 // Whether this is a sound line 1 or line 2 whose partner is sound too.
 spec fn is_paired_as(kind: Kind, index: Int, lines: [Examined], partners: [Partner]) -> Bool {
   0 <= index < min(lines.size, partners.size)
@@ -168,7 +156,7 @@ proof fn record_is_faithful(
     source_is_faithful(record.first, :first(record.elements.first), lines[index], arrived)
     source_is_faithful(record.second, :second(record.elements.second), lines[other], arrived)
     prove pairing.is_settled(proposed, labels_of(lines), index)
-    doubts_agree(index, other, lines, arrived)
+    doubts.doubts_agree(index, other, lines, arrived)
     neighbors_stay_neighbors(
       lines,
       arrived,
@@ -238,7 +226,7 @@ proof fn pair_is_returned(
   prove pairing.must_pair(labels_of(lines), min(one, other), max(one, other))
   prove pairing.is_settled(proposed, labels_of(lines), min(one, other))
   prove is_paired_as(:first, one, lines, proposed)
-  doubts_agree(one, other, lines, arrived)
+  doubts.doubts_agree(one, other, lines, arrived)
   prove is_paired_as(:first, one, lines, partners)
 }
 

@@ -1,35 +1,35 @@
 // Why the running totals over the examined lines tell just which pairs are in doubt.
 
-part of reader
+part of doubts
 
 spec fn has_sound_line(satellite: Int, lines: [Examined]) -> Bool {
   any line in lines { line.outcome is :sound(_) and has_satellite(line, satellite) }
 }
 
-spec fn is_placed_by(line: Examined, lines: [Examined]) -> Bool {
+spec fn names_a_sound_satellite(line: Examined, lines: [Examined]) -> Bool {
   line.outcome is not :sound(_)
     and line.label is some(label)
     and has_sound_line(label.satellite, lines)
 }
 
-spec fn is_placed(position: Int, lines: [Examined]) -> Bool {
+spec fn is_non_stray_at(position: Int, lines: [Examined]) -> Bool {
   any line in lines {
-    line.found.position() == position and is_placed_by(line, lines)
+    line.found.position() == position and names_a_sound_satellite(line, lines)
   }
 }
 
-spec fn held_by(line: Examined, lines: [Examined]) -> Int {
+spec fn hidden_in(line: Examined, lines: [Examined]) -> Int {
   if line.outcome is not :refused(_) { return 0 }
-  if is_placed(line.found.position(), lines) { return spare_decimals_in(line.found) }
+  if is_non_stray_at(line.found.position(), lines) { return spare_decimals_in(line.found) }
   long_decimals_in(line.found.whole)
 }
 
-// How many stray and spare long decimals come before `end`, among the examined lines.
-spec fn held_before(end: Int, lines: [Examined]) -> Int {
+// How many long decimals that may be hidden lines' come before `end`, among the examined lines.
+spec fn hidden_before(end: Int, lines: [Examined]) -> Int {
   decreases end
 
   if 0 < end <= lines.size {
-    held_before(end - 1, lines) + held_by(lines[end - 1], lines)
+    hidden_before(end - 1, lines) + hidden_in(lines[end - 1], lines)
   } else {
     0
   }
@@ -40,21 +40,21 @@ spec fn arrived_before(done: Int, arrived: [Found]) -> Int {
   decreases done
 
   if 0 < done <= arrived.size {
-    arrived_before(done - 1, arrived) + stray_decimals_in(arrived[done - 1], arrived)
+    arrived_before(done - 1, arrived) + hidden_decimals_in(arrived[done - 1], arrived)
   } else {
     0
   }
 }
 
 spec fn are_totals(totals: [Size], lines: [Examined]) -> Bool {
-  every at, total in totals { total == held_before(at, lines) }
+  every at, total in totals { total == hidden_before(at, lines) }
 }
 
-spec fn held_for(first: Int, second: Int, lines: [Examined]) -> Int {
+spec fn hidden_for(first: Int, second: Int, lines: [Examined]) -> Int {
   if first < second {
-    held_before(second, lines) - held_before(first, lines)
+    hidden_before(second, lines) - hidden_before(first, lines)
   } else {
-    held_before(lines.size, lines)
+    hidden_before(lines.size, lines)
   }
 }
 
@@ -65,14 +65,14 @@ spec fn is_withdrawn(one: Int, other: Int, lines: [Examined]) -> Bool {
     and lines[other].outcome is :sound(_)
     and 3
       <= if lines[one].label?.kind == :first {
-        held_for(one, other, lines)
+        hidden_for(one, other, lines)
       } else {
-        held_for(other, one, lines)
+        hidden_for(other, one, lines)
       }
 }
 
 // Whether these are the proposed partners, without just the pairs that are withdrawn.
-spec fn are_kept(partners: [Partner], proposed: [Partner], lines: [Examined]) -> Bool {
+pub spec fn are_kept(partners: [Partner], proposed: [Partner], lines: [Examined]) -> Bool {
   partners.size == proposed.size and every index, partner in proposed {
     if partner is :at(other) and is_withdrawn(index, other, lines) {
       partners[index] == :unclear
@@ -82,20 +82,20 @@ spec fn are_kept(partners: [Partner], proposed: [Partner], lines: [Examined]) ->
   }
 }
 
-proof fn sound_lines_hold_none(end: Int, lines: [Examined]) {
+proof fn sound_lines_hide_none(end: Int, lines: [Examined]) {
   decreases end
   claim if every line in lines { line.outcome is :sound(_) } {
-    every at in 0..end + 1 { held_before(at, lines) == 0 }
+    every at in 0..end + 1 { hidden_before(at, lines) == 0 }
   }
 
-  if end > 0 { sound_lines_hold_none(end - 1, lines) }
+  if end > 0 { sound_lines_hide_none(end - 1, lines) }
 }
 
 proof fn strays_are_found(line: Examined, lines: [Examined], arrived: [Found]) {
   require are_in_order(arrived), stand_for(lines, arrived)
   require any each in lines { identical(each, line) }
   require line.outcome is not :inside
-  claim held_by(line, lines) == stray_decimals_in(line.found, arrived)
+  claim hidden_in(line, lines) == hidden_decimals_in(line.found, arrived)
 
   prove arrived.has(line.found) and cover(lines, line.found)
   prove every each in lines {
@@ -110,7 +110,7 @@ proof fn strays_are_found(line: Examined, lines: [Examined], arrived: [Found]) {
       prove lines[at].label is some(label)
         and has_sound_line(label.satellite, lines)
         and names(line.found, label.satellite)
-      prove is_placed(line.found.position(), lines)
+      prove is_non_stray_at(line.found.position(), lines)
     } else {
       prove is_stray(line.found, arrived)
       prove every each in lines {
@@ -119,7 +119,7 @@ proof fn strays_are_found(line: Examined, lines: [Examined], arrived: [Found]) {
         }
       }
 
-      prove not is_placed(line.found.position(), lines)
+      prove not is_non_stray_at(line.found.position(), lines)
     }
   }
 }
@@ -137,7 +137,7 @@ proof fn totals_agree(end: Int, done: Int, lines: [Examined], arrived: [Found]) 
   require are_in_order(arrived), stand_for(lines, arrived)
   require are_level(end, done, lines, arrived)
   decreases end
-  claim held_before(end, lines) == arrived_before(done, arrived)
+  claim hidden_before(end, lines) == arrived_before(done, arrived)
 
   if done > 0 { prove cover(lines, arrived[done - 1]) }
   if end == 0 {
@@ -169,11 +169,11 @@ proof fn counted_is_a_difference(first: Int, second: Int, done: Int, arrived: [F
   if done > 0 { counted_is_a_difference(first, second, done - 1, arrived) }
 }
 
-proof fn doubts_agree(first: Int, second: Int, lines: [Examined], arrived: [Found]) {
+pub proof fn doubts_agree(first: Int, second: Int, lines: [Examined], arrived: [Found]) {
   require are_in_order(arrived), stand_for(lines, arrived)
   require 0 <= first < lines.size, 0 <= second < lines.size, first != second
   require lines[first].outcome is :sound(_), lines[second].outcome is :sound(_)
-  claim (held_for(first, second, lines) >= 3)
+  claim (hidden_for(first, second, lines) >= 3)
     == is_in_doubt(lines[first].found.position(), lines[second].found.position(), arrived)
 
   prove arrived.has(lines[first].found) and arrived.has(lines[second].found)
