@@ -8,7 +8,8 @@ import ./src/epochs
 import ./src/kvn { NamedRecord, SplitError }
 import ./src/omm { NamedField, WriteError }
 import ./src/problem { Problem }
-import ./src/reader { Reading }
+import ./src/reader
+import ./src/reading { Reading }
 import ./src/writer { Change, Written }
 
 // Finds the records in an email's body or a file, restoring spacing that was lost. The bytes

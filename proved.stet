@@ -15,7 +15,7 @@ import ./src/lines
 import ./src/omm { NamedField }
 import ./src/pieces { Piece }
 import ./src/places { Place, position }
-import ./src/reader { Source }
+import ./src/reading { Reading, Source, belong_together, has_every_pair }
 import ./src/remarks
 import ./src/restore
 import ./src/unwrap
@@ -169,7 +169,7 @@ pub proof fn adjacent_lines_are_returned(message: [u8], at: Int) {
 
   require 0 <= at < arrived.size - 1,
     arrived[at + 1].place.line_number == arrived[at].place.line_number + 1
-  require reader.belong_together(arrived[at], arrived[at + 1], arrived)
+  require belong_together(arrived[at], arrived[at + 1], arrived)
 
   claim if orbitlines.read(message) returns reading {
     any record in reading.records { record.is_on(arrived[at], arrived[at + 1]) }
@@ -241,7 +241,7 @@ pub proof fn no_long_decimal_vanishes(message: [u8], line_number: Size, point: I
   }
 }
 
-proof fn found_is_used_once(piece: Piece, reading: reader.Reading, arrived: [Found]) {
+proof fn found_is_used_once(piece: Piece, reading: Reading, arrived: [Found]) {
   require reading.uses_each_of(arrived), any found in arrived { found.place == piece.place }
   claim reading.uses_of(piece.place.position()) == 1
 }
@@ -264,7 +264,7 @@ pub proof fn written_lines_read_back(fields: [NamedField], written: Written, mes
   sound_lines_are_read(message, written.first, written.second, written.elements)
 }
 
-spec fn is_just(reading: reader.Reading, orbit: Elements) -> Bool {
+spec fn is_just(reading: Reading, orbit: Elements) -> Bool {
   reading.records.size == 1 and reading.records[0].elements == orbit and reading.refusals.size == 0
 }
 
@@ -293,10 +293,10 @@ proof fn sound_lines_are_read(message: [u8], first: Line, second: Line, orbit: E
     prove arrived[0].text == first[..] and arrived[1].text == second[..]
     prove restore.values_of(first) == :first(orbit.first)
       and restore.values_of(second) == :second(orbit.second)
-    prove reader.belong_together(arrived[0], arrived[1], arrived)
+    prove belong_together(arrived[0], arrived[1], arrived)
     doubts.next_line_is_not_in_doubt(1, arrived)
     prove not is_in_doubt(arrived[0].position(), arrived[1].position(), arrived)
-    prove reader.has_every_pair(reading.records, arrived)
+    prove has_every_pair(reading.records, arrived)
     prove any record in reading.records { record.is_on(arrived[0], arrived[1]) }
     prove reading.uses_of(position(1, 1)) == 1 and reading.uses_of(position(2, 1)) == 1
     prove every record in reading.records { record.is_from(arrived) }

@@ -1,7 +1,8 @@
 // Ways to read a message in a test, and to look at a part of its answer.
 
 import ./problem { Problem }
-import ./reader { Reading, Source }
+import ./reader
+import ./reading { Reading, Source }
 
 pub fn read_message(message: Str, unwraps: Bool) -> Reading {
   if unwraps { reader.read_unwrapped(message) } else { reader.read(message) }

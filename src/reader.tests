@@ -1,10 +1,12 @@
 import ./answers { pairs, read_lines, refusals, refused_lines, respaced, restored }
 import ./elements { FirstLine, SecondLine }
 import ./encode
+import ./reading { Refusal }
 import ./samples {
   a1, a2, b1, b2, c1, c2, collapsed, d1, d2, edited, iss_1, iss_2, line_of, noaa_1, noaa_2,
   vanguard_1, vanguard_2,
 }
+import ./columns
 
 fn reasons(reading: Reading) -> List<Text> {
   reading.refusals.map(refusal => "{refusal.line_number}: {refusal.problem}")
@@ -91,7 +93,7 @@ test "a record that was wrapped behind a sentence is refused, and not passed ove
 }
 
 // A sender's line as it may arrive: with a long or a short satellite number, and collapsed or not.
-fn forms_of(line: Line) -> List<Text> {
+fn forms_of(line: columns.Line) -> List<Text> {
   whole = Text.from_latin1(line)
   short = edited(whole, 3, "   ")
   [whole, collapsed(whole), short, collapsed(short)]

@@ -1,7 +1,8 @@
 import ./answers { read_lines, refusals, respaced, restored }
 import ./elements { FirstLine, SecondLine }
 import ./encode
-import ./reader { Reading, read, read_unwrapped }
+import ./reader { read, read_unwrapped }
+import ./reading { Reading }
 import ./samples { a1, a2, b1, b2, c1, c2, collapsed, edited }
 
 fn as_html(line: Str) -> Text { line.replace(" ", "&nbsp;") }

@@ -2,7 +2,7 @@
 
 import ./answers { pairs, read_lines, refusals }
 import ./problem { Problem }
-import ./reader { Reading }
+import ./reading { Reading }
 import ./samples { a1, a2, b1, b2, c1, c2 }
 
 const pass = "2027-01-09 40115 10:32:11 10:41:05 67.3"
