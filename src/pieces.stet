@@ -1,4 +1,6 @@
-// Cuts a message's words into the pieces that are read as lines when unwrapping.
+// Cuts a message's words into the *pieces* that are read as lines when unwrapping. A piece is
+// a *run* of words that fits an element line's columns, or a *leftover*, which is a stretch of the
+// other words on one line.
 
 part proofs/pieces
 
@@ -65,15 +67,11 @@ pub fn pieces_in(words: [Word]) -> List<Piece> {
   proved require are_in_order(words)
   claim share_out(result, words, words.size) and have_order(result)
 
-  runs = lone_runs(runs_in(words))
-  reserved = words_of_comma_lines(words)
+  runs = chosen_runs(words)
   var pieces = List<Piece>(), done: Size = 0
   for run in runs {
     // Each word before `done` is in just one piece, and no later word is in any.
     invariant done <= words.size and share_out(pieces, words, done)
-
-    if overruns_its_line(words[run.start], words[run.end - 1]) { continue }
-    if not reserved.is_empty() and any at in run.start..run.end { reserved.has(at) } { continue }
 
     add_leftovers(words, done, run.start, edit pieces)
     pieces.push(piece_of(run, words))
@@ -82,6 +80,35 @@ pub fn pieces_in(words: [Word]) -> List<Piece> {
 
   add_leftovers(words, done, words.size, edit pieces)
   pieces
+}
+
+// Returns the runs that become pieces. The other runs' words are left over.
+fn chosen_runs(words: [Word]) -> List<Span> {
+  claim every run in result { run.end <= words.size }
+  claim every later in 0..result.size {
+    every earlier in 0..later { result[earlier].end <= result[later].start }
+  }
+
+  runs = runs_in(words)
+  comma_words = words_of_comma_lines(words)
+
+  // `reach` is the furthest that any run so far goes, whether or not it was chosen.
+  var chosen = List<Span>(), reach: Size = 0
+  for at, run in runs {
+    invariant every each in chosen { each.end <= reach }
+
+    meets_another_run =
+      run.start < reach or (runs.get(at + 1) is some(next) and next.start < run.end)
+    if not meets_another_run
+        and not meets_comma_line(run, comma_words)
+        and not overruns_its_line(words[run.start], words[run.end - 1]) {
+      chosen.push(run)
+    }
+
+    reach = max(reach, run.end)
+  }
+
+  chosen
 }
 
 // Returns every run, in the order of their first words. One word may begin several.
@@ -121,25 +148,6 @@ fn within_reach(words: [Word]) -> [Word] {
   words
 }
 
-// Returns the runs that share no word with another.
-fn lone_runs(runs: [Span]) -> List<Span> {
-  claim every run in result { runs.has(run) }
-  claim every later in 0..result.size {
-    every earlier in 0..later { result[earlier].end <= result[later].start }
-  }
-
-  var lone = List<Span>(), reach: Size = 0
-  for at, run in runs {
-    invariant every each in lone { each.end <= reach }
-
-    meets_next = runs.get(at + 1) is some(next) and next.start < run.end
-    if reach <= run.start and not meets_next { lone.push(run) }
-    reach = max(reach, run.end)
-  }
-
-  lone
-}
-
 // Returns whether a run begins with a sound line in its columns, and goes on to a later line. Its
 // piece would have single spaces, so `restore` could no longer see that.
 fn overruns_its_line(first: Word, last: Word) -> Bool {
@@ -147,8 +155,13 @@ fn overruns_its_line(first: Word, last: Word) -> Bool {
     and restore.goes_past_sound_line(from_first_digit(first.line[first.start..]))
 }
 
-// Returns the indexes of the words of the lines that are whole but for commas. Such a line has no
-// long decimal to show that it was there, so it would vanish if a run took one of its words.
+// A line that's whole but for commas has no long decimal to show that it was there, so it would
+// vanish if a run took one of its words.
+fn meets_comma_line(run: Span, comma_words: Set<Size>) -> Bool {
+  not comma_words.is_empty() and any at in run.start..run.end { comma_words.has(at) }
+}
+
+// Returns the indexes of the words of such lines.
 fn words_of_comma_lines(words: [Word]) -> Set<Size> {
   var found = Set<Size>(), extents = List<commas.Extent>()
   for at, word in words {

@@ -57,8 +57,8 @@ test "a run that shares a word with a line that's whole but for commas is left o
   expect texts_of("x {a1[..61]}\n{damaged} {c1}") == ["x {a1[..61]}", damaged, c1]
 }
 
-// A slow model, from the ticket's words. It tries every series of words, and every pair of runs.
-// It's given no commas.
+// A slow model of the rules on unwrapping in NOTES.md. It tries every series of words, and every
+// pair of runs. It's given no commas.
 
 data PlainWord { line_number: Int, at: Int, text: Text }
 
