@@ -49,11 +49,13 @@ pub fn element_lines(message: [u8]) -> List<Found> {
         and each.problem is none
     }
 
-    var candidate = Found.of(line, places.whole_line(index + 1)) else continue
+    candidate = Found.of(line, places.whole_line(index + 1)) else continue
     if not guess.is_element_line(candidate) { continue }
 
-    if remarks.start_in(line) is some(remark) { candidate.end_at(remark) }
-    found.push(candidate)
+    found.push(match remarks.start_in(line) {
+      some(remark) => candidate.before(remark)
+      none => candidate
+    })
   }
 
   found

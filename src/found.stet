@@ -32,12 +32,15 @@ pub fn Found.of(whole: [u8], place: Place) -> Found? {
   Found { place, text: from_first_digit(whole), whole }
 }
 
-// Takes the line as if it ended where its remark begins.
-pub fn Found.end_at(edit self, remark: Size) {
+// Returns the line as if it ended where its remark begins.
+pub fn Found.before(take self, remark: Size) -> Found {
   proved require remark <= @whole.size
 
-  @whole = @whole[..remark]
-  @text = from_first_digit(@whole)
+  Found { ..self, text: from_first_digit(@whole[..remark]), whole: @whole[..remark] }
+}
+
+pub fn Found.refused_for(take self, take problem: Problem) -> Found {
+  Found { ..self, problem: Box.of(problem) }
 }
 
 // It takes the whole line, since a point may be just before the first digit.

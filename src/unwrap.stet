@@ -6,8 +6,6 @@ import ./found { Found, are_in_order }
 import ./guess
 import ./layouts
 import ./pieces { Piece, have_order }
-import ./places { Place }
-import ./problem { Problem }
 import ./remarks
 import ./restore
 
@@ -62,23 +60,14 @@ fn element_piece(piece: Piece, next: Piece?) -> Found? {
     long_decimals_in(piece.text) == 0
   }
 
-  var line = try Found.of(piece.text, piece.place)
-  if guess.is_element_line(line) {
+  line = try Found.of(piece.text, piece.place)
+  if not guess.is_element_line(line) { return refuse_or_pass_over(line) }
+
+  match remark_start(piece) {
     // The mark has closed its count, so no digits that follow can be the rest of it.
-    if remark_start(piece) is some(remark) {
-      line.end_at(remark)
-    } else if next is some(following) and may_go_on(line.text, piece.place, following.text) {
-      line.problem = Box.of(Problem.count_may_be_cut_short)
-    }
-
-    return line
+    some(remark) => line.before(remark)
+    none => refuse_if_cut(line, next)
   }
-
-  // A long decimal may be all that's left to show that an element line was here.
-  if not has_long_decimal(piece.text) { return none }
-
-  line.problem = Box.of(misfit_of(line.text))
-  line
 }
 
 // A piece has a remark as a line does, but no long decimal may be dropped with it.
@@ -93,19 +82,31 @@ fn remark_start(piece: Piece) -> Size? {
   if has_long_decimal(piece.text[remark..]) { none } else { remark }
 }
 
-// Returns whether a sound, respaced line could have been broken inside its last word. The last
-// digit that's left of its count would then pass for the checksum one time in ten.
-fn may_go_on(text: [u8], place: Place, next: [u8]) -> Bool {
-  if not next.all(c => c.is_digit()) { return false }
+// Takes a piece that isn't like an element line. If it has a long decimal it's refused, since that
+// may be all that's left to show that an element line was here.
+fn refuse_or_pass_over(take line: Found) -> Found? {
+  if not has_long_decimal(line.whole) { return none }
 
-  restored = restore.restore(text) catch _ { return false }
-  if not place.is_wrapped() and restored.line[..] == text { return false }
-
-  _ = layouts.candidates(concat([text, next])) catch _ { return false }
-  true
+  _ = layouts.candidates(line.text) catch e { return line.refused_for(:malformed(e.field)) }
+  panic("a text that has a layout isn't passed over")
 }
 
-fn misfit_of(text: [u8]) -> Problem {
-  _ = layouts.candidates(text) catch e { return :malformed(e.field) }
-  panic("a text that has a layout isn't passed over")
+// Refuses a line that could have been broken inside its last word. The last digit that's left of
+// its count would then pass for the checksum one time in ten.
+fn refuse_if_cut(take line: Found, next: Piece?) -> Found {
+  from line
+
+  is_cut = next is some(following) and may_go_on(line, following.text)
+  if is_cut { line.refused_for(:count_may_be_cut_short) } else { line }
+}
+
+// Returns whether the line is sound and respaced, and the next text is digits that would fit it.
+fn may_go_on(line: Found, next: [u8]) -> Bool {
+  if not next.all(c => c.is_digit()) { return false }
+
+  restored = restore.restore(line.text) catch _ { return false }
+  if not line.place.is_wrapped() and restored.line[..] == line.text { return false }
+
+  _ = layouts.candidates(concat([line.text, next])) catch _ { return false }
+  true
 }
