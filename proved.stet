@@ -8,6 +8,7 @@ import ./src/decode { Values }
 import ./src/doubts { is_in_doubt, is_stray }
 import ./src/elements { Elements }
 import ./src/email
+import ./src/examined
 import ./src/format
 import ./src/found { Found }
 import ./src/layouts
@@ -70,6 +71,17 @@ pub proof fn remarks_change_no_value(message: [u8]) {
         )
     }
   }
+
+  if orbitlines.read(message) returns reading {
+    arrived = email.element_lines(message)
+    prove every line in arrived {
+      if examined.values_of(line) is some(values) {
+        says(remarks.without_remark(all[line.place.line_number - 1]), values)
+      }
+    }
+
+    prove every record in reading.records { record.is_from(arrived) }
+  }
 }
 
 spec fn says(line: [u8], values: Values) -> Bool {
@@ -121,17 +133,45 @@ pub proof fn no_record_spans_hidden_lines(message: [u8], one: Found, other: Foun
 
   hidden_line_shows(one)
   hidden_line_shows(other)
-  doubts.two_strays_put_in_doubt(one, other, arrived)
   prove one.place.first_byte == 1 and other.place.first_byte == 1
   if orbitlines.read(message) returns reading {
+    prove every record in reading.records {
+      record.first.first_byte == 1 and record.second.first_byte == 1
+    }
+
     prove every record in reading.records { record.first.line_number != record.second.line_number }
 
     prove every record in reading.records {
       not is_in_doubt(record.first.position(), record.second.position(), arrived)
     }
 
-    prove every record in reading.records { record.first.position() < record.second.position() }
+    prove every record in reading.records {
+      (first, second) = (record.first.line_number, record.second.line_number)
+      first < second
+        and not (first < one.place.line_number < second
+          and first < other.place.line_number < second)
+    } by {
+      pair_spans_no_strays(record.first.place(), record.second.place(), one, other, arrived)
+    }
   }
+}
+
+proof fn pair_spans_no_strays(
+  first: Place,
+  second: Place,
+  one: Found,
+  other: Found,
+  arrived: [Found],
+) {
+  require one != other, arrived.has(one), arrived.has(other)
+  require is_stray(one, arrived), is_stray(other, arrived)
+  require long_decimals_in(one.whole) >= 2, long_decimals_in(other.whole) >= 1
+  require not is_in_doubt(first.position(), second.position(), arrived)
+  claim first.position() <= second.position()
+    and not (first.position() < one.position() < second.position()
+      and first.position() < other.position() < second.position())
+
+  doubts.two_strays_put_in_doubt(one, other, arrived)
 }
 
 spec fn hides(line: Found, line_digit: u8) -> Bool {

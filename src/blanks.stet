@@ -59,6 +59,8 @@ pub fn one_space_per_blank(line: [u8]) -> List<u8> {
 
 // Gives each byte of a blank one space, so the *bytes* keep their places, but a gap may widen.
 pub fn one_space_per_byte(line: [u8]) -> List<u8> {
+  claim result.size == line.size
+
   List.filled_by(line.size, at => plain_byte(line, at))
 }
 

@@ -5,7 +5,7 @@ import ./decimals { long_decimals_in }
 import ./places { Place }
 import ./problem { Problem }
 
-// A line that's meant as an element line, however damaged it is.
+// A line or a piece that may be meant as an element line, however damaged it is.
 pub data Found {
   place: Place,
   // From its first digit up to any remark, with plain spaces inside and none after.
@@ -28,7 +28,15 @@ pub spec fn are_in_order(found: [Found]) -> Bool {
 pub fn Found.of(whole: [u8], place: Place) -> Found? {
   from whole
 
-  if not whole.any(c => c.is_digit()) { return none }
+  claim if result is some(line) {
+    line == Found { place, text: from_first_digit(whole), whole }
+      and blanks.is_rest_of(line.text, whole)
+      and blanks.has_gaps_of(line.text, whole)
+  } else {
+    long_decimals_in(whole) == 0
+  }
+
+  if whole.find_where(c => c.is_digit()) is none { return none }
   Found { place, text: from_first_digit(whole), whole }
 }
 
