@@ -1,11 +1,12 @@
 import ./answers { pairs, read_lines, refusals, refused_lines, unwrap_lines }
+import ./damage { collapsed, with_commas }
 import ./elements { FirstLine, SecondLine }
 import ./encode
-import ./samples { a1, a2, b1, b2, c1, c2, collapsed, edited }
+import ./samples { a1, a2, b1, b2, c1, c2, edited }
 
 // The middle two are the lines that keep the first and the last apart.
 fn two_records(form: Str) -> List<Text> {
-  lines: List<Text> = [a1, a2.replace(".", ","), b1.replace(".", ","), b2]
+  lines: List<Text> = [a1, with_commas(a2), with_commas(b1), b2]
   lines.map(line => form.replace("…", line))
 }
 
@@ -27,7 +28,7 @@ test "lines with decimal commas keep their places behind other digits" {
 }
 
 // A point becomes a comma if its bit is set.
-fn with_commas(line: Str, choice: Int) -> Text {
+fn with_some_commas(line: Str, choice: Int) -> Text {
   var text = "", bits = choice
   for c in line.chars {
     text.push_char(if c == '.' and bits % 2 == 1 { ',' } else { c })
@@ -41,7 +42,7 @@ fn with_commas(line: Str, choice: Int) -> Text {
 fn expect_place_kept(partner: Text, before: Str, line: Str, after: Str) {
   for choice in 1..1 << line.count(".") {
     for unwraps in [false, true] {
-      reading = read_lines([partner, before + with_commas(line, choice) + after], unwraps)
+      reading = read_lines([partner, before + with_some_commas(line, choice) + after], unwraps)
       expect pairs(reading) == [] and refused_lines(reading).has(2)
       expect refusals(reading)[0] is (1, :partner_refused(2) | :unclear_partner)
     }
@@ -74,7 +75,7 @@ test "a whole line keeps its place behind digits, whatever its gaps and its sate
 }
 
 test "no other line begins inside a line with commas" {
-  line = edited(a1, 10, "91 12C  ").replace(".", ",")
+  line = with_commas(edited(a1, 10, "91 12C  "))
   expect refusals(read_lines(["TLE: {line}"])) == [(1, :malformed(:epoch))]
 }
 
@@ -87,13 +88,13 @@ test "other text with commas is passed over, and so is a remark" {
   unwraps = each(false, true)
   alone = read_lines([a1, a2], unwraps)
   expect read_lines([a1, a2, text], unwraps) == alone
-  expect read_lines([a1, "{a2}<br>{b1.replace(".", ",")}"], unwraps) == alone
+  expect read_lines([a1, "{a2}<br>{with_commas(b1)}"], unwraps) == alone
 }
 
 test "a line with commas loses no word to another line, wherever that's cut and however they meet" {
   other = each(c1, edited(c2, 64, "  670"))
   (line, partner) = each((a1, a2), (edited(a1, 63, "2"), a2), (a2, a1))
-  (damaged, gap) = (line.replace(".", ","), each("", " ", "\n"))
+  (damaged, gap) = (with_commas(line), each("", " ", "\n"))
   for at in 0..=other.size {
     for text in [other[..at] + gap + damaged, damaged + gap + other[at..]] {
       expect refusals(unwrap_lines([partner, text]))[0] is (1, :partner_refused(_))

@@ -1,5 +1,6 @@
+import ./damage { collapsed }
 import ./restore { restore }
-import ./samples { collapsed, edited, iss_1, iss_2, line_of }
+import ./samples { edited, iss_1, iss_2, line_of }
 
 test "a modern line is written as it was published" {
   text = each(

@@ -1,6 +1,7 @@
+import ./damage { collapsed, without_gaps }
 import ./email { element_lines }
 import ./labels { Label }
-import ./samples { collapsed, edited, iss_1, iss_2, vanguard_1 }
+import ./samples { edited, iss_1, iss_2, vanguard_1 }
 
 test "a damaged line is still an element line" {
   text = each(
@@ -8,7 +9,7 @@ test "a damaged line is still an element line" {
     "Line 1: {iss_1}",
     "l{iss_1[1..]}",
     "2 25544  51.64",
-    iss_1.replace(" ", ""),
+    without_gaps(iss_1),
     iss_2 + " is the latest".repeat(9),
     "3{iss_1[1..]}",
     "> 2 25544  51.64",
@@ -16,7 +17,7 @@ test "a damaged line is still an element line" {
     "125544U98067A08264.5178",
     "WV-3: {iss_1.replace("08264.", "08264,")}",
     "WV-3: {iss_2.first_bytes(40)}",
-    "WV-3: {iss_2.replace(" ", "")}",
+    "WV-3: {without_gaps(iss_2)}",
   )
   expect element_lines(text).size == 1
 }

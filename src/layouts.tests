@@ -1,5 +1,6 @@
+import ./damage { collapsed }
 import ./format
-import ./samples { collapsed, edited, iss_1, iss_2, line_of }
+import ./samples { edited, iss_1, iss_2, line_of }
 
 fn layouts_of(text: Str) -> List<Text> { candidates(text).map(line => Text.from_latin1(line)) }
 

@@ -1,4 +1,5 @@
-import ./samples { a1, a2, c1, collapsed, edited }
+import ./damage { collapsed, with_bad_checksum, with_commas }
+import ./samples { a1, a2, c1, edited }
 import ./words { words_in }
 
 // Each piece's starting line, first byte, ending line and text.
@@ -29,7 +30,7 @@ test "a run over several lines has single spaces, whatever their quoting" {
 }
 
 test "a run needs neither its checksum nor its ranges" {
-  line = each(a2[..68] + "0", edited(a2, 9, "999"))
+  line = each(with_bad_checksum(a2), edited(a2, 9, "999"))
   expect texts_of("x {line} y") == ["x", line, "y"]
 }
 
@@ -53,7 +54,7 @@ test "two runs that begin at one word share it" {
 }
 
 test "a run that shares a word with a line that's whole but for commas is left over" {
-  damaged = a2.replace(".", ",")
+  damaged = with_commas(a2)
   expect texts_of("x {a1[..61]}\n{damaged} {c1}") == ["x {a1[..61]}", damaged, c1]
 }
 

@@ -1,12 +1,15 @@
 import ./answers { pairs, read_lines, refusals, refused_lines, respaced, restored }
+import ./damage {
+  Damage, as_html, collapsed, with_bad_checksum, with_commas, without_first_gap, without_gaps,
+}
 import ./elements { FirstLine, SecondLine }
 import ./encode
 import ./reading { Refusal }
-import ./samples {
-  a1, a2, b1, b2, c1, c2, collapsed, d1, d2, edited, iss_1, iss_2, line_of, noaa_1, noaa_2,
-  vanguard_1, vanguard_2,
-}
 import ./columns
+import ./samples {
+  a1, a2, b1, b2, c1, c2, d1, d2, edited, iss_1, iss_2, line_of, noaa_1, noaa_2, vanguard_1,
+  vanguard_2,
+}
 
 fn reasons(reading: Reading) -> List<Text> {
   reading.refusals.map(refusal => "{refusal.line_number}: {refusal.problem}")
@@ -47,7 +50,7 @@ test "a record is read from among markup, a row and a line with commas" {
     "*{a1}*",
     "2027-01-09 40115 10:32:11 10:41:05 67.3",
     "| {c1} |",
-    "TLE: {c2.replace(".", ",")}",
+    "TLE: {with_commas(c2)}",
     "{a2} (updated 09:30)",
   ]
 
@@ -170,20 +173,17 @@ test "a history whose second lines lag behind isn't paired across its records" {
 }
 
 type Sample = Int where 0 <= it < 8
-type Damage = intact | collapsed | cut_short | prose
+type Wear = Damage where it is :intact | :collapsed | :cut_at_40
 
-test "every element line is accounted for once" (lines: [(Sample, Damage)]) {
+test "every element line is accounted for once" (lines: [(Sample, Wear)?]) {
   var message = "", expected = List<Int>()
-  for index, (sample, damage) in lines {
-    line = samples.published[sample]
-    message.add(match damage {
-      :intact => "{line}\n"
-      :collapsed => "{collapsed(line)}\n"
-      :cut_short => "{line.first_bytes(40)}\n"
-      :prose => "2 more to come\n"
-    })
-
-    if damage != :prose { expected.push(index + 1) }
+  for index, line in lines {
+    if line is some((sample, damage)) {
+      message.add("{damage.of(samples.published[sample])}\n")
+      expected.push(index + 1)
+    } else {
+      message.add("2 more to come\n")
+    }
   }
 
   reading = read(message)
@@ -223,14 +223,6 @@ test "no mix of mishaps splices two of a satellite's records" (history: History)
   whole = history.count(pair => pair.0 is :intact | :collapsed and pair.1 is :intact | :collapsed)
   swallowed = history.count(pair => pair.1 == :joined_to_next)
   expect whole - swallowed <= reading.records.size <= whole
-}
-
-fn as_html(line: Str) -> Text { line.replace(" ", "&nbsp;") }
-fn without_gaps(line: Str) -> Text { line.replace(" ", "") }
-fn without_first_gap(line: Str) -> Text { line[..1] + line[2..] }
-
-fn with_bad_checksum(line: Str) -> Text {
-  line[..68] + if line[68] == '0' { "1" } else { "0" }
 }
 
 fn unclear(line_number: Size) -> Refusal { refused(line_number, :unclear_partner) }
@@ -359,8 +351,8 @@ test "the lines of a pair in doubt aren't given other partners" {
 }
 
 type Satellite = a | c | d
-type Harm = bad_checksum | html
-data Sent { satellite: Satellite, kind: Kind, harm: Harm? }
+type Harm = Damage where it is :intact | :bad_checksum | :html
+data Sent { satellite: Satellite, kind: Kind, harm: Harm }
 
 fn Sent.line(self) -> Text {
   (first, second) = match @satellite {
@@ -369,12 +361,7 @@ fn Sent.line(self) -> Text {
     :d => (d1, d2)
   }
 
-  line = if @kind == :first { first } else { second }
-  match @harm {
-    none => line
-    some(:bad_checksum) => with_bad_checksum(line)
-    some(:html) => as_html(line)
-  }
+  @harm.of(if @kind == :first { first } else { second })
 }
 
 // A slow model of the rule on strays. It knows them from how they were made, and starts from what's
@@ -382,7 +369,7 @@ fn Sent.line(self) -> Text {
 fn expect_rule_on_strays(sent: [Sent]) {
   are_strays = sent.map(
     line => line.harm == :html
-      or not sent.any(other => other.satellite == line.satellite and other.harm is none)
+      or not sent.any(other => other.satellite == line.satellite and other.harm == :intact)
   )
   plain =
     read_lines(List.filled_by(sent.size, at => if are_strays[at] { "" } else { sent[at].line() }))
@@ -417,20 +404,18 @@ test "strays change nothing but the pairs that they put in doubt" (sent: [Sent])
 }
 
 test "a pair is judged by the rule, wherever it lies among any three other lines" {
-  others = Kind.all.flat_map(
-    kind => [none, some(Harm.bad_checksum), some(Harm.html)].map(harm => Sent {
-      satellite: :c,
-      kind,
-      harm,
-    })
-  )
+  others = Kind.all.flat_map(kind => [Damage.intact, :bad_checksum, :html].map(harm => Sent {
+    satellite: :c,
+    kind,
+    harm,
+  }))
 
   for choices in 0..6.pow(3) {
     for first in 0..4 {
       for second in 0..5 {
         var sent = List.filled_by(3, at => others[choices / 6.pow(at) % 6])
-        sent.insert(first, Sent { satellite: :a, kind: :first, harm: none })
-        sent.insert(second, Sent { satellite: :a, kind: :second, harm: none })
+        sent.insert(first, Sent { satellite: :a, kind: :first, harm: :intact })
+        sent.insert(second, Sent { satellite: :a, kind: :second, harm: :intact })
         expect_rule_on_strays(sent)
       }
     }
@@ -469,30 +454,15 @@ test "refused lines that hold only what they name put no pair in doubt" {
   expect refusals(reading) == [(2, :bad_checksum), (3, :bad_checksum), (4, :unclear_partner)]
 }
 
-type Mangling = html | gone | other_space
-type Neighbor = intact | bad_checksum | commas | cut_short
+type Mangling = Damage where it is :html | :no_gaps | :figure_spaces
+type Neighbor = Damage where it is :intact | :bad_checksum | :commas | :cut_at_30
 type Joint = space | tag | quotes
-
-fn Mangling.of(self, line: Str) -> Text {
-  match self {
-    :html => as_html(line)
-    :gone => without_gaps(line)
-    :other_space => line.replace(" ", "\u{2007}")
-  }
-}
 
 // Another satellite's line, which shares a line with a mangled one.
 data Company { kind: Kind, state: Neighbor, comes_first: Bool, joint: Joint }
 
 fn Company.with_line(self, mangled: Str) -> Text {
-  line: Text = if @kind == :first { c1 } else { c2 }
-  text: Text = match @state {
-    :intact => line
-    :bad_checksum => with_bad_checksum(line)
-    :commas => line.replace(".", ",")
-    :cut_short => line.first_bytes(30)
-  }
-
+  text = @state.of(if @kind == :first { c1 } else { c2 })
   joint = [" ", "<br>", `","`][Int(@joint)]
   if @comes_first { text + joint + mangled } else { mangled + joint + text }
 }

@@ -1,11 +1,10 @@
 import ./answers { read_lines, refusals, respaced, restored }
+import ./damage { Damage, as_html, collapsed, with_bad_checksum, without_gaps }
 import ./elements { FirstLine, SecondLine }
 import ./encode
 import ./reader { read, read_unwrapped }
 import ./reading { Reading }
-import ./samples { a1, a2, b1, b2, c1, c2, collapsed, edited }
-
-fn as_html(line: Str) -> Text { line.replace(" ", "&nbsp;") }
+import ./samples { a1, a2, b1, b2, c1, c2, edited }
 
 // Reads the message, and expects the same records and reasons if it's unwrapped.
 fn read_both_ways(message: Str) -> Reading {
@@ -83,7 +82,7 @@ test "a remark is ignored, digits and all" {
 }
 
 test "a refused line's remark names no satellite, and adds no long decimal to a stray's" {
-  bad = c1[..68] + "0"
+  bad = with_bad_checksum(c1)
   reading = read_lines([a1, bad + each(" # see 1 40115U", " # was 14.85712345"), a2])
   expect reading == read_lines([a1, bad, a2]) and reading.records.size == 1
 }
@@ -93,7 +92,7 @@ test "an element line doesn't vanish into a remark" {
     a2,
     collapsed(b1),
     as_html(a2),
-    b1.replace(" ", ""),
+    without_gaps(b1),
     a2[..20],
     b1[..30],
     b1.replace("27008.", "27008,"),
@@ -125,23 +124,16 @@ test "a line that begins in a remark doesn't vanish, wherever it's wrapped" (
   }
 }
 
-type Damage = intact | collapsed | bad_checksum | out_of_range | no_checksum
+// Some spacing fits a line after each of these.
+type Fitting = Damage
+  where it is :intact | :collapsed | :bad_checksum | :out_of_range | :no_checksum
+
 type Sample = Int where 0 <= it < 6
 type Mark = Int where 0 <= it < 10
-data Sent { sample: Sample, damage: Damage, remark: (Mark, Text)? }
+data Sent { sample: Sample, damage: Fitting, remark: (Mark, Text)? }
 type Mail = List<Sent> where it.size <= 8
 
-// Some spacing fits each of these.
-fn Sent.line(self) -> Text {
-  line = [a1, a2, b1, b2, c1, c2][@sample]
-  match @damage {
-    :intact => line
-    :collapsed => collapsed(line)
-    :bad_checksum => line[..68] + if line[68] == '0' { "1" } else { "0" }
-    :out_of_range => edited(line, if line[0] == '1' { 21 } else { 9 }, "999")
-    :no_checksum => if line[0] == '1' { line[..68] } else { "{line[..63]} 6727" }
-  }
-}
+fn Sent.line(self) -> Text { @damage.of([a1, a2, b1, b2, c1, c2][@sample]) }
 
 // With no point, it can't hold an element line or a long decimal. With no line break, it's all on
 // its line.

@@ -1,6 +1,7 @@
+import ./damage { collapsed }
 import ./elements { FirstLine, SecondLine }
 import ./encode
-import ./samples { collapsed, edited, iss_1, iss_2, line_of, noaa_1 }
+import ./samples { edited, iss_1, iss_2, line_of, noaa_1 }
 
 test "an intact line is taken as it stands" {
   line = each(samples.published)

@@ -1,4 +1,4 @@
-// Published lines, and helpers that the other tests share.
+// Sample lines and fields, and ways to edit them, which the other tests share.
 
 import ./columns { Line }
 import ./omm { NamedField }
@@ -44,8 +44,6 @@ pub fn edited(text: Str, column: Int, part: Str) -> Text {
   line[68] = columns.checksum(line)
   Text.from_latin1(line)
 }
-
-pub fn collapsed(text: Str) -> Text { text.words().list().join(" ") }
 
 // The same orbit as iss_1 and iss_2.
 const iss_pairs = [

@@ -2,12 +2,11 @@ import ./answers {
   pairs, placed_refusals, places, read_lines, read_message, refusals, respaced, restored,
   revolutions, unwrap_lines,
 }
+import ./damage { as_html, collapsed, with_bad_checksum }
 import ./elements { Elements, FirstLine, SecondLine }
 import ./encode
 import ./reader { read_unwrapped }
-import ./samples { a1, a2, b1, b2, c1, c2, collapsed, edited }
-
-fn as_html(line: Str) -> Text { line.replace(" ", "&nbsp;") }
+import ./samples { a1, a2, b1, b2, c1, c2, edited }
 
 test "a record that was quoted and wrapped is restored, but only with the option" {
   message = """
@@ -81,7 +80,7 @@ test "a record isn't made across a stray on its own message line" {
 }
 
 test "a stray is still one if another piece of its line names a satellite with a sound line" {
-  reading = read_unwrapped([a1, as_html(a2), as_html(b1), c1[..68] + "0", b2, c2].join(" "))
+  reading = read_unwrapped([a1, as_html(a2), as_html(b1), with_bad_checksum(c1), b2, c2].join(" "))
   expect reading.records.is_empty() and reading.refusals.size == 5
 }
 
