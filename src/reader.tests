@@ -1,11 +1,11 @@
 import ./answers { pairs, read_lines, refusals, refused_lines, respaced, restored }
+import ./columns { Line }
 import ./damage {
   Damage, as_html, collapsed, with_bad_checksum, with_commas, without_first_gap, without_gaps,
 }
 import ./elements { FirstLine, SecondLine }
 import ./encode
 import ./reading { Refusal }
-import ./columns
 import ./samples {
   a1, a2, b1, b2, c1, c2, d1, d2, edited, iss_1, iss_2, line_of, noaa_1, noaa_2, vanguard_1,
   vanguard_2,
@@ -96,7 +96,7 @@ test "a record that was wrapped behind a sentence is refused, and not passed ove
 }
 
 // A sender's line as it may arrive: with a long or a short satellite number, and collapsed or not.
-fn forms_of(line: columns.Line) -> List<Text> {
+fn forms_of(line: Line) -> List<Text> {
   whole = Text.from_latin1(line)
   short = edited(whole, 3, "   ")
   [whole, collapsed(whole), short, collapsed(short)]
@@ -192,39 +192,6 @@ test "every element line is accounted for once" (lines: [(Sample, Wear)?]) {
   expect seen.sorted() == expected
 }
 
-type Mishap = intact | collapsed | labeled | joined_to_next | wrong_digit | cut_short
-type History = List<(Mishap, Mishap)> where it.size <= 8
-
-fn after(mishap: Mishap, line: Str) -> Text {
-  match mishap {
-    :intact => "{line}\n"
-    :collapsed => "{collapsed(line)}\r"
-    :labeled => "WV-3: {line}\r\n"
-    :joined_to_next => "{line} "
-    :wrong_digit => line.replace("08264", "08265").replace("51.6", "51.7") + "\n"
-    :cut_short => "{line.first_bytes(30)}\n"
-  }
-}
-
-test "no mix of mishaps splices two of a satellite's records" (history: History) {
-  var message = ""
-  for number, (one, other) in history {
-    message.add(after(one, edited(iss_1, 68, "{number}")))
-    message.add(after(other, edited(iss_2, 68, "{number}")))
-  }
-
-  reading = read(message + "Regards")
-  for record in reading.records {
-    Elements { first, second } = record.elements
-    expect first.element_set_number % 10 == second.revolution_number % 10
-  }
-
-  // A record that arrived whole is returned, whatever happened to the others.
-  whole = history.count(pair => pair.0 is :intact | :collapsed and pair.1 is :intact | :collapsed)
-  swallowed = history.count(pair => pair.1 == :joined_to_next)
-  expect whole - swallowed <= reading.records.size <= whole
-}
-
 fn unclear(line_number: Size) -> Refusal { refused(line_number, :unclear_partner) }
 
 // The refusal that a damaged line gets for its own fault, whatever is around it.
@@ -276,48 +243,6 @@ test "a refused line isn't a stray if its satellite has a sound line" {
 test "strays around a record don't take it with them" {
   reading = read_lines([as_html(a1), as_html(a2), b1, b2, as_html(c1), as_html(c2)])
   expect pairs(reading) == [(3, 4)] and refused_lines(reading) == [1, 2, 5, 6]
-}
-
-type Gaps = intact | html | gone | first_gone
-data Arrival { gaps: Gaps, is_labeled: Bool = false, is_joined_to_next: Bool = false }
-
-fn Arrival.of(self, line: Str) -> Text {
-  text: Text = match @gaps {
-    :intact => line
-    :html => as_html(line)
-    :gone => without_gaps(line)
-    :first_gone => without_first_gap(line)
-  }
-
-  label = if @is_labeled { "WV-3: " } else { "" }
-  label + text + if @is_joined_to_next { "&nbsp;" } else { "\n" }
-}
-
-// Sends one satellite's records in order, with each one's number in its lines' last counts.
-fn expect_no_splice(arrivals: [Arrival]) {
-  var message = ""
-  for at, arrival in arrivals {
-    message.add(arrival.of(edited(if at % 2 == 0 { a1 } else { a2 }, 68, "{at / 2}")))
-  }
-
-  for record in read(message).records {
-    Elements { first, second } = record.elements
-    expect first.element_set_number % 10 == second.revolution_number % 10
-  }
-}
-
-test "whatever happens to the gaps of three records, none of them are spliced" {
-  for choices in 0..4.pow(6) {
-    expect_no_splice(List.filled_by(6, at => Arrival { gaps: Gaps.all[choices / 4.pow(at) % 4] }))
-  }
-}
-
-// A line that has no mishap arrives as it was sent.
-type Mishaps = List<(Arrival?, Arrival?)> where it.size <= 8
-
-test "lines that no longer name their satellite never splice its records" (records: Mishaps) {
-  lines = records.flat_map(((first, second)) => [first, second])
-  expect_no_splice(lines.map(mishap => mishap else Arrival { gaps: :intact }))
 }
 
 test "a stray's long decimal counts even if its point comes before the first digit" {

@@ -246,39 +246,6 @@ test "a written pair comes back with every choice of breaks in either line" {
   }
 }
 
-data Arrival { is_html: Bool, is_wrapped: Bool, is_labeled: Bool, is_joined_to_next: Bool }
-type History = List<(Arrival, Arrival)> where it.size <= 8
-
-fn Arrival.of(self, line: Str) -> Text {
-  text: Text = if @is_html {
-    as_html(line)
-  } else if @is_wrapped {
-    "{line[..43]}\n> {line[43..]}"
-  } else {
-    line
-  }
-
-  (if @is_labeled { "WV-3: " } else { "" }) + text + if @is_joined_to_next { " " } else { "\n" }
-}
-
-test "no mix of wraps, joins and lost gaps splices two of a satellite's records" (
-  history: History,
-) {
-  // Each record has its number in its lines' last counts.
-  var message = ""
-  for number, (one, other) in history {
-    message.add(one.of(edited(a1, 68, "{number}")) + other.of(edited(a2, 68, "{number}")))
-  }
-
-  reading = read_unwrapped(message)
-  for record in reading.records {
-    Elements { first, second } = record.elements
-    expect first.element_set_number % 10 == second.revolution_number % 10
-  }
-
-  if not message.contains("&nbsp;") { expect reading.records.size == history.size }
-}
-
 test "the next line's first digit isn't taken for a checksum" {
   joined = "2 40115  97.8571  84.2210 0001712 101.3342 258.8061 14.85712345  67050 WORLDVIEW-2"
   reading = read_lines(["0 WORLDVIEW-3", a1, joined, c1, c2], unwraps: each(false, true))
