@@ -2,7 +2,7 @@
 
 import ./problem { Problem }
 import ./reader
-import ./reading { Reading, Source }
+import ./reading { Reading, Refusal, Source }
 
 pub fn read_message(message: Str, unwraps: Bool) -> Reading {
   if unwraps { reader.read_unwrapped(message) } else { reader.read(message) }
@@ -47,6 +47,11 @@ pub type At = (Int, Int, Int)
 pub fn places(reading: Reading) -> List<At> {
   sources(reading)
     .map(source => (Int(source.line_number), Int(source.first_byte), Int(source.last_line_number)))
+}
+
+// A refusal of a whole line of the message.
+pub fn refused(line_number: Size, take problem: Problem) -> Refusal {
+  Refusal { line_number, problem, first_byte: 1, last_line_number: line_number }
 }
 
 pub fn placed_refusals(reading: Reading) -> List<(At, Problem)> {
