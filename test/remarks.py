@@ -4,9 +4,9 @@ and without it. test/hosts.sh runs it.
 import subprocess
 import sys
 
+from samples import FIRST, SECOND, catalog
+
 PROGRAM, COUNT = sys.argv[1], int(sys.argv[2])
-FIRST = "1 40115U 14048A   27007.18833796  .00001204  00000-0  15213-3 0  9991"
-SECOND = "2 40115  97.8571  84.2210 0001712 101.3342 258.8061 14.85712345672108"
 FORMS = ["*{}*", "`{}`", '"{}",', "'{}'", "{}<br>", "| {} | new |", "{}; sent 09:30", "{} (pass 12)", "{} # checked"]
 
 # Each message takes a few seconds. Trying each of a line's marks would take hours.
@@ -25,14 +25,7 @@ expect(f"{FIRST}<br>{SECOND}", 1, [], [
     "line 1: refused: an element line comes after other digits, and needs a line of its own",
 ])
 
-
-def renumbered(line, satellite):
-    high, low = divmod(satellite, 10000)
-    line = f"{line[:2]}{'0123456789ABCDEFGHJKLMNPQRSTUVWXYZ'[high]}{low:04}{line[7:68]}"
-    return line + str((sum(int(c) for c in line if c.isdigit()) + line.count("-")) % 10)
-
-
-lines = [renumbered(line, satellite) for satellite in range(COUNT) for line in (FIRST, SECOND)]
+lines = catalog(COUNT)
 expect("\n".join(FORMS[at % len(FORMS)].format(line) for at, line in enumerate(lines)), 0, lines, [])
 expect(f"{FIRST}{',1 2 3.4' * (10 * COUNT)}\n{SECOND}{'*' * (100 * COUNT)}", 0, [FIRST, SECOND], [])
 print(f"{COUNT} records with remarks were read as expected.")

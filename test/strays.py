@@ -4,19 +4,13 @@ them. test/hosts.sh runs it.
 import subprocess
 import sys
 
+from samples import FIRST, SECOND, renumbered
+
 PROGRAM, COUNT = sys.argv[1], int(sys.argv[2])
-FIRST = "1 40115U 14048A   27007.18833796  .00001204  00000-0  15213-3 0  9991"
-SECOND = "2 40115  97.8571  84.2210 0001712 101.3342 258.8061 14.85712345672108"
 UNCLEAR = "refused: it isn't clear which of its satellite's lines it goes with"
 
 # Each message takes about a second. Going through every pair's lines or strays would take minutes.
 SECONDS = 20
-
-
-def renumbered(line, satellite):
-    high, low = divmod(satellite, 10000)
-    line = f"{line[:2]}{'0123456789ABCDEFGHJKLMNPQRSTUVWXYZ'[high]}{low:04}{line[7:68]}"
-    return line + str((sum(int(c) for c in line if c.isdigit()) + line.count("-")) % 10)
 
 
 def expect(message, paired, in_doubt):

@@ -4,9 +4,9 @@ line breaks. test/hosts.sh runs it.
 import subprocess
 import sys
 
+from samples import FIRST, SECOND, catalog
+
 PROGRAM, COUNT = sys.argv[1], int(sys.argv[2])
-FIRST = "1 40115U 14048A   27007.18833796  .00001204  00000-0  15213-3 0  9991"
-SECOND = "2 40115  97.8571  84.2210 0001712 101.3342 258.8061 14.85712345672108"
 
 # Each message takes a few seconds. Going back over a line for each of its pieces would take minutes.
 SECONDS = 40
@@ -35,14 +35,7 @@ assert run(f"{FIRST}\n2 40115 97.8571 84.2210 0001712 101.3342 258.8061 14.85712
 for arguments in (["write", "--unwrap"], ["read", "--wrap"], ["--unwrap"], ["read", "--unwrap", "--unwrap"]):
     assert run("", arguments) == (2, [], ["usage: orbit read [--unwrap] < EMAIL, or orbit write < KVN"])
 
-
-def renumbered(line, satellite):
-    high, low = divmod(satellite, 10000)
-    line = f"{line[:2]}{'0123456789ABCDEFGHJKLMNPQRSTUVWXYZ'[high]}{low:04}{line[7:68]}"
-    return line + str((sum(int(c) for c in line if c.isdigit()) + line.count("-")) % 10)
-
-
-lines = [renumbered(line, satellite) for satellite in range(COUNT) for line in (FIRST, SECOND)]
+lines = catalog(COUNT)
 assert run(" ".join(lines)) == (0, lines, [])
 
 # A record has 17 words.
