@@ -8,5 +8,9 @@ dist/orbit: hosts/cpp/orbit.cpp hosts/cpp/orbitlines.hpp $(LIBRARY)
 dist/tests: hosts/cpp/tests.cpp hosts/cpp/orbitlines.hpp $(LIBRARY)
 	$(CXX) $(CXXFLAGS) -g -fsanitize=address,undefined -fno-sanitize-recover=all $< $(LIBRARY) -pthread -o $@
 
+# README.md's example, which test/readme.py copies here.
+dist/readme: dist/readme.cpp hosts/cpp/orbitlines.hpp $(LIBRARY)
+	$(CXX) $(CXXFLAGS) -iquote hosts/cpp $< $(LIBRARY) -pthread -o $@
+
 dist/%.o: dist/c/%.c dist/c/liborbitlines.a
 	$(CC) -O2 -c $< -o $@

@@ -5,6 +5,7 @@ set -e
 stet build --lib c orbitlines.stet -o dist/c
 make -s -B dist/orbit dist/tests
 dist/tests
+python3 test/readme.py
 
 # One of the example's lines is ambiguous, so the caller exits with 1.
 status=0
