@@ -43,7 +43,7 @@ fn is_first_of_two(line: [u8], at: Size) -> Bool {
   line[at] == 0xC2 and line.get(at + 1) == 0xA0
 }
 
-// Gives each blank one space, so the line has its *columns* back, but its bytes may move.
+// Gives each blank one space, so the line has its columns back, but its bytes may move.
 pub fn one_space_per_blank(line: [u8]) -> List<u8> {
   claim visible(result) == visible(line)
   claim if every c in line { c is ' '..='~' } { result == line }
@@ -57,7 +57,7 @@ pub fn one_space_per_blank(line: [u8]) -> List<u8> {
   plain
 }
 
-// Gives each byte of a blank one space, so the *bytes* keep their places, but a gap may widen.
+// Gives each byte of a blank one space, so the bytes keep their places, but a gap may widen.
 pub fn one_space_per_byte(line: [u8]) -> List<u8> {
   claim result.size == line.size
 

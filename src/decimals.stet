@@ -57,6 +57,8 @@ pub fn is_long_at(line: [u8], point: Size) -> Bool {
 
 pub fn count_long(line: [u8]) -> Size { count_with(line, long_places) }
 
+pub fn digits_in(text: [u8]) -> Size { text.count(c => c.is_digit()) }
+
 // Counts the points that have at least this many digits after them.
 fn count_with(line: [u8], places: u8) -> Size {
   claim result == decimals_before(line, places, line.size)

@@ -6,14 +6,12 @@
 
 part specs/doubts, proofs/doubts
 
-import ./decimals { long_decimals_in }
+import ./decimals { digits_in }
 import ./elements { SatelliteNumber }
-import ./examined {
-  Examined, are_mutual, cover, has_satellite, index_of, names, stand_for, values_of,
-}
-import ./found { Found, are_in_order }
+import ./examined { Examined, are_mutual }
+import ./found { Found }
 import ./guess
-import ./labels { Kind, Named, label_of }
+import ./labels { Kind, Named }
 import ./pairing { Partner }
 import ./places { Place }
 
@@ -146,8 +144,6 @@ fn is_one_line(text: [u8], contents: Contents) -> Bool {
     and (digits_in(text) <= contents.most_digits
       or text.words().all(word => digits_in(word) <= most_in_a_word))
 }
-
-fn digits_in(text: [u8]) -> Size { text.count(c => c.is_digit()) }
 
 // No long decimal of an element line has more of its word before the point than the epoch, which
 // has two digits of the year and three of the day.

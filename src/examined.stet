@@ -2,11 +2,9 @@
 
 part specs/examined, proofs/examined
 
-import ./decode { Values }
 import ./found { Found, are_in_order }
 import ./guess
-import ./labels { Kind, Label, label_of }
-import ./pairing { Partner }
+import ./labels { Label, label_of }
 import ./problem { Problem }
 import ./restore { Restored }
 

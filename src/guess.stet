@@ -4,7 +4,7 @@
 
 import ./blanks { from_first_digit, is_blank_at }
 import ./commas
-import ./decimals { has_decimals_of_a_line, shows_decimals }
+import ./decimals { digits_in, has_decimals_of_a_line, shows_decimals }
 import ./found { Found }
 import ./labels { Named }
 import ./rows
@@ -31,24 +31,24 @@ pub fn hides_element_line(remark: [u8]) -> Bool {
 }
 
 // Returns whether the text begins with 1 or 2, and has too many digits for a sentence such as
-// "2 more passes on Friday". It's the whole line from its first digit on.
+// "2 more passes on Friday". `text` is `whole` from its first digit on.
 fn has_figures_of_a_line(text: [u8], whole: [u8]) -> Bool {
   if text.first() is not some('1' | '2') { return false }
 
   if has_words_before_digits(whole) {
     // A mail header can be long and mostly digits too, but then it hasn't a line's five words.
-    is_long(text) and is_mostly_digits(text) and text.words().count() >= 5
+    has_many_figures(text) and is_mostly_digits(text) and text.words().count() >= 5
   } else {
-    is_long(text) or (text.get(1) == ' ' and is_mostly_digits(text))
+    has_many_figures(text) or (text.get(1) == ' ' and is_mostly_digits(text))
   }
 }
 
 // Returns whether the text has a line's words up to its first decimal, as the first half of a
-// wrapped line does, or is long and has a line's first words further in.
+// wrapped line does, or has many figures and a line's first words further in.
 fn has_words_of_a_line(text: [u8]) -> Bool {
   words = text.words().list()
   (any at in 0..words.size { labels.reaches_first_decimal(words, at) })
-    or (is_long(text) and not named_as_written(text, words).later.is_empty())
+    or (has_many_figures(text) and not named_as_written(text, words).later.is_empty())
 }
 
 // Returns whether the text has a line's first words, at its start or further in.
@@ -61,9 +61,8 @@ fn has_first_words(text: [u8]) -> Bool {
 // Every whole element line has more digits than this, and hardly any sentence does.
 const many_digits = 20
 
-fn is_long(text: [u8]) -> Bool { text.has('.') and digits_in(text) >= many_digits }
+fn has_many_figures(text: [u8]) -> Bool { text.has('.') and digits_in(text) >= many_digits }
 fn is_mostly_digits(text: [u8]) -> Bool { digits_in(text) > text.count(c => c.is_letter()) }
-fn digits_in(text: [u8]) -> Size { text.count(c => c.is_digit()) }
 
 // Blanks and quote marks aren't words.
 fn has_words_before_digits(line: [u8]) -> Bool {

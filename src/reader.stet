@@ -3,25 +3,15 @@
 
 part proofs/reader
 
-import ./blanks
-import ./decode { Values }
-import ./doubts { are_kept, is_in_doubt }
+import ./doubts
 import ./elements { Elements }
 import ./email
-import ./examined {
-  Examined, are_mutual, are_numbered, cover, has_satellite, index_of, is_sound_as, names, stand_for,
-  values_of,
-}
+import ./examined { Examined, are_mutual, are_numbered }
 import ./found { Found, are_in_order }
-import ./labels { Kind, Label, label_of }
 import ./pairing { Partner }
 import ./pieces
-import ./places { Place }
 import ./problem { Problem }
-import ./reading {
-  Reading, Record, Source, are_neighbors, belong_together, has_every_pair, is_faithful,
-  is_whole_line, refusal_at, source_of, takes_turns,
-}
+import ./reading { Reading, Record, is_whole_line, refusal_at, source_of }
 import ./restore { Restored }
 import ./unwrap
 import ./words

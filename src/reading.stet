@@ -2,18 +2,11 @@
 
 part specs/reading
 
-import ./blanks
 import ./columns { Line }
-import ./decode { Values }
-import ./doubts { is_in_doubt }
 import ./elements { Elements }
-import ./email
-import ./examined { is_sound_as, names, values_of }
 import ./found { Found }
-import ./layouts
 import ./places { Place }
 import ./problem { Problem }
-import ./restore
 
 // Where one of a record's lines came from: the message line where it starts, its first byte on that
 // line, and the message line where it ends. All three are counted from 1.

@@ -2,6 +2,9 @@
 
 part of doubts
 
+import ../examined { cover, has_satellite, index_of, stand_for }
+import ../found { are_in_order }
+
 spec fn has_sound_line(satellite: Int, lines: [Examined]) -> Bool {
   any line in lines { line.outcome is :sound(_) and has_satellite(line, satellite) }
 }

@@ -2,6 +2,8 @@
 
 part of examined
 
+import ../pairing { Partner }
+
 pub spec fn has_satellite(line: Examined, satellite: Int) -> Bool {
   line.label is some(label) and label.satellite == satellite
 }

@@ -2,6 +2,16 @@
 
 part of reader
 
+import ../blanks
+import ../decode { Values }
+import ../doubts { are_kept, is_in_doubt }
+import ../examined { cover, has_satellite, index_of, is_sound_as, names, stand_for, values_of }
+import ../labels { Kind, Label, label_of }
+import ../places { Place }
+import ../reading {
+  Source, are_neighbors, belong_together, has_every_pair, is_faithful, takes_turns,
+}
+
 // Whether this is a sound line 1 or line 2 whose partner is sound too.
 spec fn is_paired_as(kind: Kind, index: Int, lines: [Examined], partners: [Partner]) -> Bool {
   0 <= index < min(lines.size, partners.size)

@@ -2,6 +2,10 @@
 
 part of doubts
 
+import ../decimals { long_decimals_in }
+import ../examined { names, values_of }
+import ../labels { label_of }
+
 // Whether the line is refused, and names no satellite that has a sound line.
 pub spec fn is_stray(line: Found, arrived: [Found]) -> Bool {
   values_of(line) is none and every other in arrived {

@@ -2,6 +2,9 @@
 
 part of examined
 
+import ../decode { Values }
+import ../labels { Kind }
+
 // What a line says. It's none if the line is refused.
 pub spec fn values_of(line: Found) -> Values? {
   if line.problem is none { restore.values_of(line.text) } else { none }

@@ -2,6 +2,14 @@
 
 part of reading
 
+import ../blanks
+import ../decode { Values }
+import ../doubts { is_in_doubt }
+import ../email
+import ../examined { is_sound_as, names, values_of }
+import ../layouts
+import ../restore
+
 pub spec fn Source.place(self) -> Place {
   Place { line_number: @line_number, first_byte: @first_byte, last_line_number: @last_line_number }
 }
