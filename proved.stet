@@ -74,6 +74,8 @@ pub proof fn remarks_change_no_value(message: [u8]) {
 
   if orbitlines.read(message) returns reading {
     arrived = email.element_lines(message)
+
+    // It's so of every line that's accepted, and a record is made of those.
     prove every line in arrived {
       if examined.values_of(line) is some(values) {
         says(remarks.without_remark(all[line.place.line_number - 1]), values)

@@ -28,6 +28,8 @@ proof fn decimal_is_counted(
   start = layouts.place_of(point, original, text)
   layouts.word_is_kept(original, text, point, point + places + 1)
   layouts.word_is_kept(original, text, point, point + 1)
+
+  // The point comes no earlier in the text than the first of these columns does.
   layouts.places_are_in_order(original, text, from, point)
   prove is_decimal_at(whole, at + start, places)
 }

@@ -144,6 +144,7 @@ proof fn totals_agree(end: Int, done: Int, lines: [Examined], arrived: [Found]) 
 
   if done > 0 { prove cover(lines, arrived[done - 1]) }
   if end == 0 {
+    // Each line that arrived has an examined one, so none of them is done either.
     prove done == 0
   } else if lines[end - 1].outcome is :inside {
     totals_agree(end - 1, done, lines, arrived)

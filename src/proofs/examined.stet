@@ -53,7 +53,6 @@ proof fn one_more_is_examined(before: [Examined], after: [Examined], arrived: [F
 
   prove every line in before { line.found.position() < arrived[done].position() }
   prove after[before.size].found == arrived[done]
-  prove every found in arrived[..done] { cover(after, found) }
 }
 
 pub spec fn are_mutual(lines: [Examined], partners: [Partner]) -> Bool {

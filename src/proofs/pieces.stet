@@ -24,6 +24,8 @@ pub proof fn piece_keeps_a_decimal(piece: Piece, words: [Word], index: Int, poin
   if piece.place.is_wrapped() {
     own = words[piece.span.start..piece.span.end]
     joining_keeps_a_word(own, index - piece.span.start)
+
+    // The word's decimal is then one of the joined text's.
     decimals.decimal_in_a_part_is_counted(
       piece.text,
       offset_of(index - piece.span.start, own),
