@@ -84,7 +84,7 @@ pub fn pieces_in(words: [Word]) -> List<Piece> {
 
 // Returns the runs that become pieces. The other runs' words are left over.
 fn chosen_runs(words: [Word]) -> List<Span> {
-  claim every run in result { run.end <= words.size }
+  claim every run in result { runs_in(words).has(run) and run.end <= words.size }
   claim every later in 0..result.size {
     every earlier in 0..later { result[earlier].end <= result[later].start }
   }
